@@ -1,4 +1,5 @@
 // Helpers for the tests that run the real server on a simulated network, disk and clock.
+import json
 import server/scenarios { TestClient, anonymous, as_user }
 import ./main
 
@@ -13,3 +14,17 @@ pub fn log_in(name: Str) -> TestClient { enter("/login", name) }
 fn enter(path: Str, name: Str) -> TestClient {
   as_user(name).with_login(anonymous().post(path, "name={name}&password={name}+password", :form))
 }
+
+// `path` is where the course's routes begin.
+pub data Course { path: Text, head: TestClient, instructor: TestClient }
+
+// Creates a course whose head is called `name`, and whose instructor is called `{name}-ta`.
+pub fn new_course(name: Str) -> Course {
+  (head, instructor) = (sign_up(name), sign_up("{name}-ta"))
+  body = json.object().put("name", "French with {name}").put("head", name).finish()
+  path = "/courses/{log_in("office").post("/courses", body).text_at("id")}"
+  expect head.put("{path}/instructors", instructors(["{name}-ta"])).status() == 200
+  Course { path, head, instructor }
+}
+
+pub fn instructors(names: List<Text>) -> Text { json.object().put("instructors", names).finish() }
