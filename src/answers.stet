@@ -1,0 +1,35 @@
+// When two answers count as identical.
+import unicode
+
+// Removes the differences that come from a keyboard and not from the student: how an accent is
+// encoded, the shape of an apostrophe, invisible characters and spare spaces. Accents, capitals and
+// punctuation are kept, since those are for an instructor to rule on.
+pub fn tidy(written: Str) -> Text {
+  var visible = ""
+  for c in written.chars {
+    match c {
+      '\u{ad}' | '\u{200b}' | '\u{200e}' | '\u{200f}' | '\u{2060}' | '\u{feff}' => {}
+      '\u{2018}' | '\u{2019}' | '\u{2bc}' => visible.push('\'')
+      else => visible.push_char(c)
+    }
+  }
+
+  var spaced = ""
+  for word in unicode.words(visible) {
+    if not spaced.is_empty() and word[0] is not '.' | ',' | ';' | ':' | '!' | '?' {
+      spaced.push(' ')
+    }
+
+    spaced.add(word)
+  }
+
+  unicode.nfc(spaced)
+}
+
+expect tidy("  l\u{2019}e\u{301}cole\u{a0}\t est\u{200b} là ! ") == "l'école est là!"
+expect tidy(" \n\u{feff}") == ""
+expect tidy("Élève.") == "Élève."
+
+test "tidying twice changes nothing more" (written: Text) {
+  expect tidy(tidy(written)) == tidy(written)
+}
