@@ -1,0 +1,97 @@
+// An answer taken apart into words, letters and accents, so that it can be compared with another.
+import unicode
+import ./languages { Language }
+
+// `base` is in lower case, and `written` is the same letter in the student's case. Neither has an
+// accent.
+pub data Letter { base: Char, written: Char, accents: Text = "" }
+
+// A word ends at a space or at any punctuation, so "l'école" has two. `bare` is its base letters.
+pub data Word { letters: List<Letter>, bare: Text, is_article: Bool }
+
+pub data Phrase {
+  words: List<Word>,
+  bare: Text,            // every word's base letters, run together
+  spelled: Text,         // the same, with their accents
+  accented: List<Text>,  // just the letters that have accents, sorted
+  layout: Text,          // the text with an x for each letter
+  punctuation: Text,     // without spaces, or an article's own apostrophe
+}
+
+pub fn Phrase.new(text: Str, language: Language) -> Phrase {
+  var words = List<Word>(), letters = List<Letter>(), layout = "", punctuation = ""
+  for c in unicode.nfd(text).chars {
+    if is_accent(c) and edit letters.last() is some(letter) {
+      letter.accents.push_char(c)
+    } else if is_in_word(c) {
+      letters.push(Letter(c))
+      layout.push('x')
+    } else {
+      word = Word.of(replace(edit letters, []), language)
+      is_elision = c == '\'' and word?.is_article == true
+      if c != ' ' and not is_elision { punctuation.push_char(c) }
+      layout.push_char(c)
+      if take word is some(ended) { words.push(ended) }
+    }
+  }
+
+  if Word.of(letters, language) is some(last) { words.push(last) }
+
+  Phrase {
+    bare: words.map(word => word.bare).join(""),
+    spelled: words.map(word => spell(word.letters)).join(""),
+    accented: words.flat_map(word => accented_letters(word.letters)).sorted(),
+    words,
+    layout,
+    punctuation,
+  }
+}
+
+pub fn Phrase.letters(self) -> List<Letter> { @words.flat_map(word => word.letters) }
+
+pub fn accented_letters(letters: [Letter]) -> List<Text> {
+  letters.filter(letter => letter.accents != "").map(letter => "{letter.base}{letter.accents}")
+}
+
+fn Word.of(take letters: List<Letter>, language: Language) -> Word? {
+  if letters.is_empty() { return none }
+  var bare = ""
+  for letter in letters { bare.push_char(letter.base) }
+  Word { is_article: language.is_article(spell(letters)), bare, letters }
+}
+
+fn spell(letters: [Letter]) -> Text {
+  var spelled = ""
+  for letter in letters {
+    spelled.push_char(letter.base)
+    spelled.add(letter.accents)
+  }
+
+  spelled
+}
+
+// Unicode doesn't split a stroke from its letter, but a teacher counts it as an accent.
+fn Letter.new(c: Char) -> Letter {
+  written = without_stroke(c)
+  Letter { base: unicode.fold_char(written), written, accents: if written == c { "" } else { "/" } }
+}
+
+fn without_stroke(c: Char) -> Char {
+  match c {
+    'ø' => 'o'
+    'Ø' => 'O'
+    'ł' => 'l'
+    'Ł' => 'L'
+    'đ' => 'd'
+    'Đ' => 'D'
+    'ħ' => 'h'
+    'Ħ' => 'H'
+    else => c
+  }
+}
+
+fn is_accent(c: Char) -> Bool { unicode.category(c) is :nonspacing_mark }
+
+fn is_in_word(c: Char) -> Bool {
+  unicode.is_letter(c) or unicode.is_digit(c) or unicode.category(c) is :spacing_mark
+}
