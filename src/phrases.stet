@@ -49,7 +49,7 @@ pub fn Phrase.new(text: Str, language: Language) -> Phrase {
 
 pub fn Phrase.letters(self) -> List<Letter> { @words.flat_map(word => word.letters) }
 
-pub fn accented_letters(letters: [Letter]) -> List<Text> {
+fn accented_letters(letters: [Letter]) -> List<Text> {
   letters.filter(letter => letter.accents != "").map(letter => "{letter.base}{letter.accents}")
 }
 

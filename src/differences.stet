@@ -1,0 +1,145 @@
+// The kinds of difference between an answer and the key, which decide the answer's group.
+import ./languages { Language }
+import ./pairing { Pair }
+import ./phrases { Letter, Phrase, Word }
+
+// `distance` is how far one such difference takes an answer from an accepted one. A replaced word
+// is nearer than an extra one, so with the key "chat [noir]", "chat blanc" has a different word.
+pub table Kind    | distance: Int {
+  accents         | 2
+  capitals        | 1
+  punctuation     | 1
+  articles        | 5
+  word_order      | 4
+  endings         | 6
+  spelling        | 7
+  missing_words   | 11
+  extra_words     | 11
+  different_words | 10
+}
+
+// The kinds that a group's answers have, once each and in the order above. Rulings are saved under
+// their groups, so the kinds have to stay in that order.
+pub type Group = List<Kind> where it.size > 0
+
+pub fn group_of(kinds: [Kind]) -> Group? { Group.of(Kind.all.filter(kind => kinds.has(kind))) }
+
+// `nearest` is a position among the accepted answers.
+pub data Comparison { nearest: Int, group: Group }
+
+// Compares an answer that isn't accepted with the nearest one that is, or the first if there's a
+// tie.
+pub fn compare(
+  answer: Phrase,
+  accepted: [Phrase],
+  language: Language,
+  tests_accents: Bool,
+) -> Comparison {
+  require accepted.size > 0
+  claim if tests_accents and not has_accents_of_key(answer, accepted) { result.group.has(:accents) }
+
+  found = accepted.map(expected => list_differences(expected, answer, language))
+  nearest = found.find_min_by(kinds => kinds.sum(kind => kind.distance))
+    else panic("a key accepts some answer")
+
+  // Wrong answers share one group, whatever their capitals or commas.
+  var kinds: List<Kind> = if found[nearest].has(:different_words) {
+    [:different_words]
+  } else {
+    copy found[nearest]
+  }
+
+  // This doesn't rely on the pairing, so a wrong accent can't hide in a word that has no partner.
+  if tests_accents
+      and (found[nearest].has(:accents)
+        or answer.accented != accepted[nearest].accented
+        or not has_accents_of_key(answer, accepted)) {
+    kinds.push(:accents)
+  }
+
+  Comparison { nearest, group: group_of(kinds) else panic("the answer isn't an accepted one") }
+}
+
+// An answer with the letters of an accepted one needs each accent in its place. Any other needs the
+// same accented letters as an accepted one.
+pub fn has_accents_of_key(answer: Phrase, accepted: [Phrase]) -> Bool {
+  if accepted.any(expected => expected.bare == answer.bare) {
+    return accepted.any(expected => expected.spelled == answer.spelled)
+  }
+
+  accepted.any(expected => expected.accented == answer.accented)
+}
+
+// Lists a kind each time that it's found.
+fn list_differences(expected: Phrase, answer: Phrase, language: Language) -> List<Kind> {
+  if answer.words.is_empty() { return [:different_words] }
+
+  var kinds = List<Kind>()
+  if expected.bare == answer.bare {
+    // The words may be split in other places, as in "dont" and "don't".
+    add_letter_differences(edit kinds, expected.letters(), answer.letters())
+    if expected.layout != answer.layout { kinds.push(:punctuation) }
+  } else {
+    add_word_differences(edit kinds, expected.words, answer.words, language)
+    if expected.punctuation != answer.punctuation { kinds.push(:punctuation) }
+  }
+
+  kinds
+}
+
+fn add_word_differences(
+  edit kinds: List<Kind>,
+  expected: [Word],
+  given: [Word],
+  language: Language,
+) {
+  paired = pairing.pair_words(expected, given, language)
+  for pair in paired.pairs {
+    add_letter_differences(edit kinds, expected[pair.expected].letters, given[pair.given].letters)
+    match pair.likeness {
+      :same_letters => {}
+      :other_ending => kinds.push(:endings)
+      :misspelled => kinds.push(:spelling)
+    }
+  }
+
+  main_pairs = paired.pairs.filter(pair => not expected[pair.expected].is_article)
+  if not is_in_order(main_pairs) {
+    kinds.push(:word_order)
+  } else if not is_in_order(paired.pairs) {
+    kinds.push(:articles)
+  }
+
+  missing = paired.missing.count(at => not expected[at].is_article)
+  extra = paired.extra.count(at => not given[at].is_article)
+  kinds.grow_by(max(paired.missing.size - missing, paired.extra.size - extra), :articles)
+
+  shares_nothing = main_pairs.is_empty() and (missing > 0 or paired.pairs.is_empty())
+  if shares_nothing or (missing > 0 and extra > 0) {
+    kinds.grow_by(max(missing, extra), :different_words)
+  } else {
+    kinds.grow_by(missing, :missing_words)
+    kinds.grow_by(extra, :extra_words)
+  }
+}
+
+fn is_in_order(pairs: [Pair]) -> Bool { pairs.map(pair => pair.given).is_sorted() }
+
+// Compares the letters that the two have in common.
+fn add_letter_differences(edit kinds: List<Kind>, a: [Letter], b: [Letter]) {
+  (start, end) = pairing.common_ends(a, b)
+  var other_accents = false, other_case = false
+  for at in 0..start + end {
+    (in_a, in_b) = if at < start {
+      (at, at)
+    } else {
+      (a.size - 1 - at + start, b.size - 1 - at + start)
+    }
+
+    if a[in_a].accents != b[in_b].accents { other_accents = true }
+    if a[in_a].written != b[in_b].written { other_case = true }
+  }
+
+  if other_accents { kinds.push(:accents) }
+  if other_case { kinds.push(:capitals) }
+}

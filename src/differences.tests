@@ -1,0 +1,102 @@
+import unicode
+import ./answers
+import ./keys
+
+fn group(key: Str, answer: Str, language: Language = :french, tests_accents: Bool = false) -> Text {
+  accepted = (keys.expand(key) catch _ { panic("a bad key") }).map(text => Phrase(text, language))
+  comparison = compare(Phrase(answers.tidy(answer), language), accepted, language, tests_accents)
+  comparison.group.map(kind => kind.name).join(" ")
+}
+
+test "each kind of difference is recognized" {
+  key = "l'élève mange une pomme verte"
+  expect group(key, "l'eleve mange une pomme verte") == "accents"
+  expect group(key, "L'Élève mange une pomme verte") == "capitals"
+  expect group(key, "l'élève mange une pomme verte.") == "punctuation"
+  expect group(key, "l élève mange une pomme-verte") == "punctuation"
+  expect group(key, "un élève mange la pomme verte") == "articles"
+  expect group(key, "élève mange pomme verte") == "articles"
+  expect group(key, "l'élève mange une verte pomme") == "word_order"
+  expect group(key, "l'élève mangent une pomme vert") == "endings"
+  expect group(key, "l'élève mange une pome verte") == "spelling"
+  expect group(key, "l'élève mange une pomme") == "missing_words"
+  expect group(key, "l'élève mange vite une pomme verte") == "extra_words"
+  expect group(key, "l'élève mange une poire verte") == "different_words"
+}
+
+test "an answer may have several kinds" {
+  expect group("les élèves français", "Français eleve")
+    == "accents capitals articles word_order endings"
+}
+
+test "two articles that trade places aren't a difference in word order" {
+  expect group("le chat et la souris", "la chat et le souris") == "articles"
+  expect group("le chat suit la souris", "la souris suit le chat") == "word_order"
+}
+
+test "wrong answers share one group" {
+  answer = each("Le Chien!", "je ne sais pas", "?", "le", "la")
+  expect group("le chat", answer) == "different_words"
+}
+
+expect group("la", "le") == "articles"
+expect group("la", "chien") == "different_words"
+expect group("don't go", "dont go", :english) == "punctuation"
+expect group("der Hund", "den hund", :german) == "capitals articles"
+
+test "an answer is compared with the nearest accepted one" {
+  expect group("chat [noir]", "chat noire") == "endings"
+  expect group("chat [noir]", "chat blanc") == "different_words"
+  expect group("estas bien|está bien", "esta bien", :spanish) == "accents"
+}
+
+test "on a question that tests accents, no other difference hides a wrong one" {
+  expect group("élève", "eleves", tests_accents: true) == "accents endings"
+  expect group("élève", "élèves", tests_accents: true) == "endings"
+  expect group("élève", "èlèvés", tests_accents: true) == "accents endings"
+  expect group("élève", "èléves", tests_accents: true) == "accents endings"
+  expect group("il va à Paris", "il va Paris", tests_accents: true) == "accents missing_words"
+  expect group("été", "hiver", tests_accents: true) == "accents different_words"
+  expect group("cet été", "mon été", tests_accents: true) == "different_words"
+  expect group("él ve el gato", "el ve él gato", :spanish, true) == "accents"
+  expect group("él come", "come", :spanish, true) == "accents missing_words"
+  expect group("łódź", "lódź", :other, true) == "accents"
+}
+
+type Pick = Int where 0 <= it <= 15
+
+fn text_of(picks: [Pick]) -> Text {
+  pieces = "le /l'/là /é/e/È/s/ /,/chat /\u{301}/ø/o/ς/σ/İ".split('/').list()
+  answers.tidy(picks.map(pick => pieces[pick]).join(""))
+}
+
+test "every answer that isn't accepted has a group" (
+  key: List<Pick>,
+  answer: List<Pick>,
+  tests_accents: Bool,
+) {
+  (expected, given) = (text_of([4] + key), text_of(answer))
+  if expected != given { expect group(expected, given, :french, tests_accents) != "" }
+}
+
+type Position = Int where 0 <= it <= 3
+type Slip = move_to_end(Position) | add_ending(Position) | shout(Position) | add_article | add_word
+
+test "a wrong accent is found among any other slips" (wrong: Position, slips: List<Slip>) {
+  var words: List<Text> = ["zoé", "préfère", "déjà", "noël"]
+  words[wrong] = ["zoè", "prèfére", "dèjà", "noel"][wrong]
+  for slip in slips.first_items(3) {
+    match slip {
+      :move_to_end(at) => {
+        moved = words.remove(at)
+        words.push(moved)
+      }
+      :add_ending(at) => if not words[at].lower_ascii().ends_with("s") { words[at].add("s") }
+      :shout(at) => words[at] = unicode.upper(words[at])
+      :add_article => words.push("le")
+      :add_word => words.push("vite")
+    }
+  }
+
+  expect group("zoé préfère déjà noël", words.join(" "), :french, true).starts_with("accents")
+}
