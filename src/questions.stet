@@ -1,0 +1,76 @@
+// A question, its key and the rulings on its groups.
+import server/store
+import ./differences { Group, Kind }
+import ./keys
+
+pub type Hundredths = Decimal(2)
+pub type Points = Hundredths where 0 <= it <= 1_000
+pub type FullPoints = Hundredths where 0 < it <= 1_000
+
+pub type Question {
+  pub readonly key: Text,
+  pub readonly accepted: List<Text>,
+  pub readonly points: FullPoints,
+  pub readonly tests_accents: Bool,
+  pub readonly rulings: Map<Group, Points> = Map(),
+}
+  claim every _, earned in @rulings { earned <= @points }
+  // A wrong accent costs something, unless there's nothing left to lose.
+  // allow(slow-guard): ten kinds make at most 1,023 groups.
+  claim every group, earned in @rulings {
+    if @tests_accents and group.has(:accents) and earned > 0 {
+      earned < @points and every other, its_points in @rulings {
+        if other == group.filter(kind => kind is not :accents) { earned < its_points }
+      }
+    }
+  }
+
+pub Question is store.Row
+
+pub fn Question.new(key: Str, points: FullPoints, tests_accents: Bool) -> Question {
+  Question { key, accepted: keys.expand(key), points, tests_accents }
+}
+
+// A ruling means something else once a question's points or its test of accents have changed, so
+// rulings only carry over to a question that has the same ones.
+pub fn Question.inherit_rulings(edit self, earlier: Question) {
+  if @points == earlier.points and @tests_accents == earlier.tests_accents {
+    @rulings = earlier.rulings
+  }
+}
+
+pub type RulingError = over_full_points | accent_ignored
+
+// Gives each group its points, or withdraws its ruling if those are none. The rulings are judged
+// together, since one may only be fair beside another.
+pub fn Question.rule(edit self, changes: [(Group, Points?)]) {
+  claim if fails { identical(self, old self) }
+
+  var rulings = @rulings
+  for (group, earned) in changes {
+    if earned is some(points) { rulings[group] = points } else { _ = rulings.swap_remove(group) }
+  }
+
+  if rulings.any((_, earned) => earned > @points) { fail RulingError.over_full_points }
+  if @tests_accents
+      and rulings.any((group, earned) => ignores_accents(group, earned, rulings, @points)) {
+    fail RulingError.accent_ignored
+  }
+
+  @rulings = rulings
+}
+
+fn ignores_accents(
+  group: Group,
+  earned: Points,
+  rulings: Map<Group, Points>,
+  full: Points,
+) -> Bool {
+  if not group.has(:accents) or earned == 0 { return false }
+  with_right_accents = Group.of(group.filter(kind => kind is not :accents))
+  if with_right_accents is some(other) and rulings.get(other) is some(its_points) {
+    return earned >= its_points
+  }
+
+  earned >= full
+}
