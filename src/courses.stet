@@ -5,7 +5,8 @@ import server/http { Created, Reply, Request, Response, SignedIn, Staff }
 import server/members { Members }
 import server/verbs { Verbs }
 import ./access
-import ./state { database, Course, Title }
+import ./exams { Title }
+import ./state { database, Course }
 
 pub fn add_routes(edit router: http.Router<Text>) {
   router.write("POST /courses", create)

@@ -28,3 +28,14 @@ pub fn new_course(name: Str) -> Course {
 }
 
 pub fn instructors(names: List<Text>) -> Text { json.object().put("instructors", names).finish() }
+
+// Three questions, worth 2, 2 and 1 points, of which only the first tests accents.
+pub const quiz = `{"title":"Quiz","language":"french","pass_percent":60,"questions":[`
+  + `{"id":"q1","key":"[un] élève","points":2,"tests_accents":true},`
+  + `{"id":"q2","key":"(le|un) café [noir]","points":2,"tests_accents":false},`
+  + `{"id":"q3","key":"nous parlons","points":1,"tests_accents":false}]}`
+
+// Returns the path of a new copy of the quiz.
+pub fn Course.add_quiz(self) -> Text {
+  "{@path}/exams/{@instructor.post("{@path}/exams", quiz).text_at("id")}"
+}

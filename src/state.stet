@@ -1,8 +1,9 @@
 // The stored data, and the rules that every change to it has to pass.
+import error
 import server/saved_state { Tx }
 import server/store
-
-pub type Title = Text where 1 <= it.char_count() <= 200
+import ./access { Teacher }
+import ./exams { Exam, Title }
 
 // `head` and `instructors` are members' ids.
 pub data Course { name: Title, head: Text, instructors: List<Text> = [] }
@@ -16,8 +17,11 @@ pub CourseIndexes is store.Indexes<Text, Course> {
   }
 }
 
+// The private tables' keys begin with a course and an exam. Other modules reach them only through
+// the methods below, each of which takes a check from access.stet.
 pub type State {
   pub courses: store.Table<Text, Course, store.InMemory, CourseIndexes> = store.Table(),
+  exams: store.Table<(Text, Text), Exam> = store.Table(),
 }
 
 pub State is store.Tables
@@ -34,11 +38,47 @@ pub fn State.teaches(self, member: Str, course: Str) -> Bool {
   @courses.get(course) is some(row) and (row.head == member or row.instructors.has(member))
 }
 
+const max_exams_in_a_course = 1_000
+
+pub fn State.exam_titles(self, teacher: Teacher) -> List<(Text, Title)> {
+  @exams.all().under(teacher.course).map(row => (row.key().1, row.value().title))
+}
+
+pub fn State.exam(self, teacher: Teacher, id: Str) -> Exam {
+  error.found(@exams.get((teacher.course, id)))
+}
+
+pub fn State.add_exam(edit self, teacher: Teacher, id: Str, take exam: Exam) {
+  if @exams.count_under(teacher.course) >= max_exams_in_a_course {
+    fail error.conflict(
+      "a course has at most {max_exams_in_a_course} exams",
+      code: "too_many_exams",
+    )
+  }
+
+  @exams.insert((teacher.course, id), exam)
+}
+
+// Returns the exam's new revision.
+pub fn State.revise_exam<E>(
+  edit self,
+  teacher: Teacher,
+  id: Str,
+  change: fn(edit Exam) fails E,
+) -> Int {
+  var exam = @exam(teacher, id)
+  revision = exam.revision + 1
+  change(edit exam)
+  exam.revision = revision
+  @exams.put((teacher.course, id), exam)
+  revision
+}
+
 pub State is saved_state.Stored {
   keeps_members = true
 
   fn rules(before: State, after: State, edit tx: Tx) {
-    State { courses } = after  // A new table won't compile until it's listed here.
+    State { courses, exams } = after  // A new table won't compile until it's listed here.
 
     heads_are_appointed = courses.all_changes(before.courses, (_, was, now) => {
       was?.head == now?.head or tx.role >= administrator_role
@@ -51,5 +91,13 @@ pub State is saved_state.Stored {
     })
 
     tx.guard_rule("only a course's head chooses its instructors", heads_choose_instructors)
+
+    teachers_revise_exams = exams.all_changes(before.exams, ((course, _), was, now) => {
+      before.teaches(tx.user_id, course)
+        and now is some(exam)
+        and (was is none or was is some(earlier) and exam.revision > earlier.revision)
+    })
+
+    tx.guard_rule("each change to an exam is a new revision, by its teacher", teachers_revise_exams)
   }
 }

@@ -1,10 +1,17 @@
 // These tests break each rule in `State.rules` on purpose. The routes never do, so nothing else
 // would notice if a rule were weakened or removed.
 
-// Ann is the head of the course "c", and Bo is its instructor.
+// Ann is the head of the course "c", and Bo is its instructor. It has the exam "e".
 fn with_course() -> State {
   var state = State {}
   state.courses.put("c", Course { name: "French", head: "ann", instructors: ["bo"] })
+  state.exams.put(("c", "e"), Exam {
+    title: "Quiz",
+    language: :french,
+    pass_percent: 50,
+    questions: Map(),
+  })
+
   state
 }
 
@@ -32,4 +39,25 @@ test "only the head chooses the instructors" {
   })
 
   expect allowed == (member == "ann")
+}
+
+fn revise(edit state: State) {
+  _ = state.exams.update(("c", "e"), exam => { exam.revision += 1 })
+}
+
+test "each change to an exam is a new revision, by one of its teachers" {
+  expect is_allowed(with_course(), each("ann", "bo"), state => revise(edit state))
+  expect not is_allowed(with_course(), each("office", "cy"), state => revise(edit state))
+  expect not is_allowed(with_course(), "ann", state => state.exams.remove(("c", "e")))
+  expect not is_allowed(with_course(), "ann", state => {
+    _ = state.exams.update(("c", "e"), exam => { exam.pass_percent = 90 })
+  })
+}
+
+test "a course has at most 1,000 exams" {
+  var state = with_course()
+  teacher = access.editor(state, saved_state.fake_tx("bo", Moment.epoch()), "c")
+  exam = state.exam(teacher, "e")
+  for id in 1..1_000 { state.add_exam(teacher, "{id}", exam) }
+  expect state.add_exam(teacher, "more", exam) fails error.Error { status: 409, .. }
 }

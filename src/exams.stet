@@ -1,0 +1,36 @@
+// An exam, as it's being marked.
+import ./languages { Language }
+import ./questions { Hundredths, Question }
+
+pub type Title = Text where 1 <= it.char_count() <= 200
+pub type Percent = Hundredths where 0 <= it <= 100
+
+// A question's or a student's id, which is safe in a path and in a spreadsheet.
+pub type Label = Text
+  where is_label(it),
+    "must be 1 to 64 letters, digits or . _ - @, and begin with a letter or a digit"
+
+fn is_label(text: Str) -> Bool {
+  1 <= text.size <= 64
+    and (text[0].is_letter() or text[0].is_digit())
+    and text.bytes.all(c => c.is_letter() or c.is_digit() or c is '.' | '_' | '-' | '@')
+}
+
+pub const max_questions = 50
+
+// `revision` goes up with every change that could alter a preview.
+pub data Exam {
+  title: Title,
+  language: Language,
+  pass_percent: Percent,
+  questions: Map<Label, Question>,
+  revision: Int = 1,
+}
+
+pub fn Exam.replace_key(edit self, take new: Exam) {
+  for id, edit question in new.questions {
+    if @questions.get(id) is some(earlier) { question.inherit_rulings(earlier) }
+  }
+
+  self = Exam { ..new, revision: @revision }
+}
