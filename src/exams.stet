@@ -17,6 +17,12 @@ fn is_label(text: Str) -> Bool {
 }
 
 pub const max_questions = 50
+pub const max_students = 1_000
+
+pub type Answer = Text where it.size <= 500, "can't be over 500 bytes"
+
+// One student's answers by question, as they were written.
+pub data Paper { answers: Map<Label, Answer> = Map() }
 
 // `revision` goes up with every change that could alter a preview.
 pub data Exam {

@@ -11,12 +11,14 @@ import server/saved_state
 import ./accounts
 import ./courses
 import ./exam_routes
+import ./response_routes
 import ./state { administrator_role, database }
 
 fn add_routes(edit router: http.Router<Text>) {
   accounts.add_routes(edit router)
   courses.add_routes(edit router)
   exam_routes.add_routes(edit router)
+  response_routes.add_routes(edit router)
   router.health("/healthz", () => true)
 }
 

@@ -39,3 +39,15 @@ pub const quiz = `{"title":"Quiz","language":"french","pass_percent":60,"questio
 pub fn Course.add_quiz(self) -> Text {
   "{@path}/exams/{@instructor.post("{@path}/exams", quiz).text_at("id")}"
 }
+
+// Each row is a student's id, and then their answers to q1, q2 and so on, separated by slashes.
+pub fn responses(rows: [Str]) -> Text {
+  objects = rows.map(row => {
+    cells = row.split('/').list()
+    var answers = json.object()
+    for at in 1..cells.size { answers = answers.put("q{at}", cells[at]) }
+    json.object().put("student", cells[0]).object("answers", answers).finish()
+  })
+
+  `{"responses":[` + objects.join(",") + "]}"
+}

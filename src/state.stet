@@ -3,7 +3,7 @@ import error
 import server/saved_state { Tx }
 import server/store
 import ./access { Teacher }
-import ./exams { Exam, Title }
+import ./exams { Exam, Label, max_students, Paper, Title }
 
 // `head` and `instructors` are members' ids.
 pub data Course { name: Title, head: Text, instructors: List<Text> = [] }
@@ -22,6 +22,7 @@ pub CourseIndexes is store.Indexes<Text, Course> {
 pub type State {
   pub courses: store.Table<Text, Course, store.InMemory, CourseIndexes> = store.Table(),
   exams: store.Table<(Text, Text), Exam> = store.Table(),
+  papers: store.Table<(Text, Text, Text), Paper> = store.Table(),  // by student
 }
 
 pub State is store.Tables
@@ -74,11 +75,48 @@ pub fn State.revise_exam<E>(
   revision
 }
 
+pub fn State.paper(self, teacher: Teacher, exam: Str, student: Str) -> Paper {
+  error.found(@papers.get((teacher.course, exam, student)))
+}
+
+// Replaces the answers that are given and keeps the others, so that an exam can be uploaded a few
+// questions at a time. Returns the exam's new revision.
+pub fn State.add_papers(edit self, teacher: Teacher, exam: Str, papers: Map<Label, Paper>) -> Int {
+  questions = Set.of(@exam(teacher, exam).questions.keys())
+  for student, uploaded in papers {
+    var paper = @papers.get((teacher.course, exam, student)) else Paper {}
+    for question, answer in uploaded.answers {
+      if not questions.has(question) {
+        unknown = error.bad_request("isn't a question of this exam", code: "unknown_question")
+        fail error.with_field(unknown, question)
+      }
+
+      paper.answers[question] = answer
+    }
+
+    @papers.put((teacher.course, exam, student), paper)
+  }
+
+  if @papers.count_under((teacher.course, exam)) > max_students {
+    fail error.conflict("an exam has at most {max_students} students", code: "too_many_students")
+  }
+
+  @revise_exam(teacher, exam, _ => {})
+}
+
+// Returns the exam's new revision.
+pub fn State.remove_paper(edit self, teacher: Teacher, exam: Str, student: Str) -> Int {
+  key: (Text, Text, Text) = (teacher.course, exam, student)
+  if not @papers.has(key) { fail error.not_found() }
+  @papers.remove(key)
+  @revise_exam(teacher, exam, _ => {})
+}
+
 pub State is saved_state.Stored {
   keeps_members = true
 
   fn rules(before: State, after: State, edit tx: Tx) {
-    State { courses, exams } = after  // A new table won't compile until it's listed here.
+    State { courses, exams, papers } = after  // A new table won't compile until it's listed here.
 
     heads_are_appointed = courses.all_changes(before.courses, (_, was, now) => {
       was?.head == now?.head or tx.role >= administrator_role
@@ -99,5 +137,11 @@ pub State is saved_state.Stored {
     })
 
     tx.guard_rule("each change to an exam is a new revision, by its teacher", teachers_revise_exams)
+
+    answers_are_revisions = papers.all_changes(before.papers, ((course, id, _), _, _) => {
+      exams.get((course, id))?.revision != before.exams.get((course, id))?.revision
+    })
+
+    tx.guard_rule("a change to the answers is a new revision of their exam", answers_are_revisions)
   }
 }

@@ -61,3 +61,11 @@ test "a course has at most 1,000 exams" {
   for id in 1..1_000 { state.add_exam(teacher, "{id}", exam) }
   expect state.add_exam(teacher, "more", exam) fails error.Error { status: 409, .. }
 }
+
+test "answers can't change without a new revision" {
+  expect not is_allowed(with_course(), "bo", state => state.papers.put(("c", "e", "s1"), Paper {}))
+  expect is_allowed(with_course(), "bo", state => {
+    state.papers.put(("c", "e", "s1"), Paper {})
+    revise(edit state)
+  })
+}

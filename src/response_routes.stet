@@ -1,0 +1,79 @@
+// The routes that upload, show and remove students' answers.
+import error
+import json { Json }
+import server/http { Request, Response, SignedIn }
+import server/verbs { Verbs }
+import ./access
+import ./exam_routes { Saved }
+import ./exams { Answer, Label, Paper }
+import ./state { database }
+
+pub fn add_routes(edit router: http.Router<Text>) {
+  router.read("GET /courses/:course/exams/:exam/responses/:student", show)
+  router.write("DELETE /courses/:course/exams/:exam/responses/:student", remove)
+  router.with(http.Options { max_body: 8 << 20, cpu: 5s }, group => {
+    group.write("POST /courses/:course/exams/:exam/responses", upload_json)
+  })
+}
+
+data Answers is Json { student: Label, answers: Map<Label, Answer> }
+data Upload is Json { responses: List<Answers> }
+
+fn show(
+  caller: SignedIn<Text>,
+  request: Request,
+  course: Str,
+  exam: Str,
+  student: Label,
+) -> Answers {
+  database.read(request, state => {
+    paper = state.paper(access.teacher(state, caller, course), exam, student)
+    Answers { student, answers: paper.answers }
+  })
+}
+
+fn remove(
+  caller: SignedIn<Text>,
+  request: Request,
+  course: Str,
+  exam: Str,
+  student: Label,
+) -> Response {
+  database.write(request, caller, (state, tx) => {
+    revision = state.remove_paper(access.editor(state, tx, course), exam, student)
+    http.json_of(200, Saved { id: exam, revision })
+  })
+}
+
+fn upload_json(
+  caller: SignedIn<Text>,
+  request: Request,
+  course: Str,
+  exam: Str,
+  upload: Upload,
+) -> Response {
+  save(caller, request, course, exam, upload.responses)
+}
+
+fn save(
+  caller: SignedIn<Text>,
+  request: Request,
+  course: Str,
+  exam: Str,
+  responses: [Answers],
+) -> Response {
+  error.check(not responses.is_empty(), "there are no responses")
+  var papers = Map<Label, Paper>()
+  for Answers { student, answers } in responses {
+    if papers.has(student) {
+      fail error.with_field(error.bad_request("is listed twice", code: "repeated_student"), student)
+    }
+
+    papers[student] = Paper { answers }
+  }
+
+  database.write(request, caller, (state, tx) => {
+    revision = state.add_papers(access.editor(state, tx, course), exam, papers)
+    http.json_of(200, Saved { id: exam, revision })
+  })
+}
