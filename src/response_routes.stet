@@ -6,6 +6,7 @@ import server/verbs { Verbs }
 import ./access
 import ./exam_routes { Saved }
 import ./exams { Answer, Label, Paper }
+import ./spreadsheets
 import ./state { database }
 
 pub fn add_routes(edit router: http.Router<Text>) {
@@ -13,6 +14,7 @@ pub fn add_routes(edit router: http.Router<Text>) {
   router.write("DELETE /courses/:course/exams/:exam/responses/:student", remove)
   router.with(http.Options { max_body: 8 << 20, cpu: 5s }, group => {
     group.write("POST /courses/:course/exams/:exam/responses", upload_json)
+    group.write("POST /courses/:course/exams/:exam/responses.csv", upload_csv)
   })
 }
 
@@ -52,7 +54,18 @@ fn upload_json(
   exam: Str,
   upload: Upload,
 ) -> Response {
-  save(caller, request, course, exam, upload.responses)
+  rows = upload.responses.map(each => (each.student, Paper { answers: each.answers }))
+  save(caller, request, course, exam, rows)
+}
+
+fn upload_csv(
+  caller: SignedIn<Text>,
+  request: Request,
+  course: Str,
+  exam: Str,
+  file: http.Body,
+) -> Response {
+  save(caller, request, course, exam, spreadsheets.read_papers(file.bytes))
 }
 
 fn save(
@@ -60,16 +73,16 @@ fn save(
   request: Request,
   course: Str,
   exam: Str,
-  responses: [Answers],
+  rows: [(Label, Paper)],
 ) -> Response {
-  error.check(not responses.is_empty(), "there are no responses")
+  error.check(not rows.is_empty(), "there are no responses")
   var papers = Map<Label, Paper>()
-  for Answers { student, answers } in responses {
+  for (student, paper) in rows {
     if papers.has(student) {
       fail error.with_field(error.bad_request("is listed twice", code: "repeated_student"), student)
     }
 
-    papers[student] = Paper { answers }
+    papers[student] = paper
   }
 
   database.write(request, caller, (state, tx) => {

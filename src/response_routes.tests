@@ -39,3 +39,13 @@ test "an exam has at most 1,000 students" {
     expect ta.post(path, responses(["s1/élève"])).status() == 200
   })
 }
+
+test "answers are uploaded from a spreadsheet" {
+  with_server(() => {
+    course = new_course("ann")
+    (ta, path) = (course.instructor, "{course.add_quiz()}/responses")
+    expect ta.post("{path}.csv", "student,q3,q1\ns1,nous parlez,élève\n", :text).status() == 200
+    expect ta.get("{path}/s1").json_at("answers") == `{"q3":"nous parlez","q1":"élève"}`
+    expect ta.post("{path}.csv", "student,q9\ns1,a\n", :text).text_at("error") == "unknown_question"
+  })
+}

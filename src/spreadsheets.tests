@@ -1,0 +1,34 @@
+test "a file is read as spreadsheets write it" {
+  text = each(
+    "student,q1,q2\ns1,\"oui, déjà\",\n",
+    "\u{feff}student;q1;q2\r\ns1;oui, déjà;\r\n;;\r\n",
+    "student\tq1\tq2\ns1\toui, déjà\t",
+  )
+
+  [(student, paper)] = read_papers(text) else panic("there's one row")
+  expect student == "s1" and paper.answers.keys() == ["q1", "q2"]
+  expect paper.answers.values() == ["oui, déjà", ""]
+}
+
+test "a file that could be misread is refused" {
+  text = each(
+    "",
+    "s1,oui\ns2,non",
+    "student,q1,q1\ns1,a,b",
+    "student,q 1\ns1,a",
+    "student,q1\ns1,oui, merci",
+    "student,q1,q2\ns1,oui",
+    "student,q1\ns1,\"oui",
+    "student,q1\n,oui",
+    "student,q1\ns1,{"a".repeat(501)}",
+  )
+
+  expect read_papers(text) fails error.Error { status: 400, .. }
+}
+
+test "a file in Latin-1 is refused" {
+  expect read_papers(concat(["student,q1\ns1,caf", [0xe9]])) fails error.Error {
+    code: "not_utf8",
+    ..,
+  }
+}
