@@ -1,4 +1,5 @@
 // An exam, as it's being marked.
+import error
 import ./languages { Language }
 import ./questions { Hundredths, Question }
 
@@ -24,6 +25,9 @@ pub type Answer = Text where it.size <= 500, "can't be over 500 bytes"
 // One student's answers by question, as they were written.
 pub data Paper { answers: Map<Label, Answer> = Map() }
 
+// A question that the student left out has a blank answer.
+pub fn Paper.answer_to(self, question: Label) -> Text { @answers.get(question) else "" }
+
 // `revision` goes up with every change that could alter a preview.
 pub data Exam {
   title: Title,
@@ -39,4 +43,8 @@ pub fn Exam.replace_key(edit self, take new: Exam) {
   }
 
   self = Exam { ..new, revision: @revision }
+}
+
+pub fn unknown_question(id: Label) -> error.Error {
+  error.with_field(error.bad_request("isn't a question of this exam", code: "unknown_question"), id)
 }

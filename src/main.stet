@@ -12,6 +12,7 @@ import ./accounts
 import ./courses
 import ./exam_routes
 import ./response_routes
+import ./ruling_routes
 import ./state { administrator_role, database }
 
 fn add_routes(edit router: http.Router<Text>) {
@@ -19,6 +20,7 @@ fn add_routes(edit router: http.Router<Text>) {
   courses.add_routes(edit router)
   exam_routes.add_routes(edit router)
   response_routes.add_routes(edit router)
+  ruling_routes.add_routes(edit router)
   router.health("/healthz", () => true)
 }
 

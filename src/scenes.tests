@@ -51,3 +51,14 @@ pub fn responses(rows: [Str]) -> Text {
 
   `{"responses":[` + objects.join(",") + "]}"
 }
+
+// Each row is a question, its group's differences and its points, as in "q1 accents+endings 0.5".
+pub fn rulings(rows: [Str]) -> Text {
+  objects = rows.map(row => {
+    [question, group, points] = row.words().list() else panic("a ruling has three parts")
+    kinds = json.encode(group.split('+').map(kind => "{kind}"))
+    `{"question":"` + question + `","differences":` + kinds + `,"points":` + points + "}"
+  })
+
+  `{"rulings":[` + objects.join(",") + "]}"
+}

@@ -3,7 +3,7 @@ import error
 import server/saved_state { Tx }
 import server/store
 import ./access { Teacher }
-import ./exams { Exam, Label, max_students, Paper, Title }
+import ./exams { Exam, Label, max_students, Paper, Title, unknown_question }
 
 // `head` and `instructors` are members' ids.
 pub data Course { name: Title, head: Text, instructors: List<Text> = [] }
@@ -79,6 +79,11 @@ pub fn State.paper(self, teacher: Teacher, exam: Str, student: Str) -> Paper {
   error.found(@papers.get((teacher.course, exam, student)))
 }
 
+// Returns each student's id and paper, in the order of the ids.
+pub fn State.papers(self, teacher: Teacher, exam: Str) -> List<(Text, Paper)> {
+  @papers.all().under((teacher.course, exam)).map(row => (row.key().2, row.value()))
+}
+
 // Replaces the answers that are given and keeps the others, so that an exam can be uploaded a few
 // questions at a time. Returns the exam's new revision.
 pub fn State.add_papers(edit self, teacher: Teacher, exam: Str, papers: Map<Label, Paper>) -> Int {
@@ -86,11 +91,7 @@ pub fn State.add_papers(edit self, teacher: Teacher, exam: Str, papers: Map<Labe
   for student, uploaded in papers {
     var paper = @papers.get((teacher.course, exam, student)) else Paper {}
     for question, answer in uploaded.answers {
-      if not questions.has(question) {
-        unknown = error.bad_request("isn't a question of this exam", code: "unknown_question")
-        fail error.with_field(unknown, question)
-      }
-
+      if not questions.has(question) { fail unknown_question(question) }
       paper.answers[question] = answer
     }
 

@@ -1,0 +1,85 @@
+// The routes that show an exam's groups and rule on them.
+import error
+import json { Json }
+import server/http { Request, Response, SignedIn }
+import server/verbs { Verbs }
+import ./access
+import ./differences { Group, Kind }
+import ./exam_routes { Saved }
+import ./exams { Exam, Label }
+import ./groups { QuestionGroups }
+import ./questions { Points }
+import ./state { database }
+
+// For a route that marks every answer to an exam.
+pub const marks_whole_exam = http.Options { time_limit: 120s, memory: 1 << 30 }
+
+pub fn add_routes(edit router: http.Router<Text>) {
+  router.write("POST /courses/:course/exams/:exam/rulings", rule)
+  router.with(marks_whole_exam, group => {
+    group.read("GET /courses/:course/exams/:exam/groups", show_groups)
+  })
+}
+
+data ExamGroups is Json { revision: Int, questions: List<QuestionGroups> }
+
+// `points` has to be sent, and is null to withdraw a ruling.
+data NewRuling { question: Label, differences: List<Kind>, points: Points?? }
+data NewRulings is Json { rulings: List<NewRuling> }
+
+fn show_groups(caller: SignedIn<Text>, request: Request, course: Str, exam: Str) -> ExamGroups {
+  database.read(request, state => {
+    teacher = access.teacher(state, caller, course)
+    stored = state.exam(teacher, exam)
+    ExamGroups {
+      revision: stored.revision,
+      questions: groups.of_exam(stored, state.papers(teacher, exam)),
+    }
+  })
+}
+
+fn rule(
+  caller: SignedIn<Text>,
+  request: Request,
+  course: Str,
+  exam: Str,
+  new: NewRulings,
+) -> Response {
+  database.write(request, caller, (state, tx) => {
+    teacher = access.editor(state, tx, course)
+    revision = state.revise_exam(teacher, exam, stored => new.apply_to(edit stored))
+    http.json_of(200, Saved { id: exam, revision })
+  })
+}
+
+fn NewRulings.apply_to(self, edit exam: Exam) {
+  error.check(not @rulings.is_empty(), "there are no rulings")
+  var by_question = Map<Label, List<(Group, Points?)>>()
+  for at, ruling in @rulings {
+    group = error.check_field(
+      "rulings[{at}].differences",
+      differences.group_of(ruling.differences),
+      "can't be empty",
+    )
+    points = error.check_field("rulings[{at}].points", ruling.points, "is needed")
+    edit changes = by_question.get_or_insert(ruling.question, [])
+    if changes.any(((earlier, _)) => earlier == group) {
+      fail error.with_field(error.bad_request("repeats an earlier group"), "rulings[{at}]")
+    }
+
+    changes.push((group, points))
+  }
+
+  for id, changes in by_question {
+    edit question = exam.questions.get(id) else fail exams.unknown_question(id)
+    question.rule(changes) catch e {
+      refusal = match e {
+        :over_full_points => error.conflict("is worth less than that", code: "over_full_points")
+        :accent_ignored =>
+          error.conflict("tests accents, so a wrong one has to cost points", code: "accent_ignored")
+      }
+
+      fail error.with_field(refusal, id)
+    }
+  }
+}

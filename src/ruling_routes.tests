@@ -1,0 +1,62 @@
+import server/scenarios
+import ./scenes { new_course, responses, rulings, with_server }
+
+with scenarios
+
+test "unmatched answers are grouped, with the largest group first" {
+  with_server(() => {
+    course = new_course("ann")
+    (ta, exam) = (course.instructor, course.add_quiz())
+    rows = ["a/élèves", "b/un eleve", "c/elève", "d/ ele\u{300}ve ", "e/élève", "f/ ", "g"]
+    _ = ta.post("{exam}/responses", responses(rows))
+
+    shown = ta.get("{exam}/groups")
+    expect shown.int_at("questions.0.accepted") == 1 and shown.int_at("questions.0.blank") == 2
+    expect shown.int_at("questions.0.groups.size") == 2
+    expect shown.json_at("questions.0.groups.0")
+      == `{"differences":["accents"],"points":null,`
+        + `"students":3,"answers":[{"answer":"elève","nearest":"élève","students":["c","d"]},`
+        + `{"answer":"un eleve","nearest":"un élève","students":["b"]}]}`
+    expect shown.json_at("questions.0.groups.1.differences") == `["endings"]`
+  })
+}
+
+test "a ruling covers its group on one question, even before the group has answers" {
+  with_server(() => {
+    course = new_course("ann")
+    (ta, exam) = (course.instructor, course.add_quiz())
+    expect ta.post("{exam}/rulings", rulings(["q2 articles+accents 1.5"])).status() == 200
+    expect ta.get("{exam}/groups").int_at("questions.1.groups.0.students") == 0
+
+    _ = ta.post("{exam}/responses", responses(["a/le eleve/la cafe"]))
+    shown = ta.get("{exam}/groups")
+    expect shown.json_at("questions.0.groups.0.points") == "null"
+    expect shown.json_at("questions.1.groups.0.points") == "1.50"
+    expect shown.int_at("questions.1.groups.0.students") == 1
+
+    _ = ta.post("{exam}/rulings", rulings(["q2 accents+articles null"]))
+    expect ta.get("{exam}/groups").json_at("questions.1.groups.0.points") == "null"
+  })
+}
+
+test "if one ruling is refused, none is saved" {
+  with_server(() => {
+    course = new_course("ann")
+    (ta, exam) = (course.instructor, course.add_quiz())
+    for (bad, status) in [
+      ("q1 accents 2", 409),
+      ("q3 endings 1.01", 409),
+      ("q3 endings -1", 400),
+      ("q3 handwriting 1", 400),
+      ("q9 endings 1", 400),
+      ("q2 accents 1", 400),
+    ] {
+      expect ta.post("{exam}/rulings", rulings(["q2 accents 2", bad])).status() == status
+    }
+
+    good = rulings(["q2 accents 2"])
+    expect ta.post("{exam}/rulings", good.replace(`,"points":2`, "")).status() == 400
+    expect ta.post("{exam}/rulings", good.replace(`"accents"`, "")).status() == 400
+    expect ta.get("{exam}/groups").int_at("questions.1.groups.size") == 0
+  })
+}
