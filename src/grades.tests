@@ -1,0 +1,45 @@
+import ./questions { Question }
+
+fn score(points: Total, out_of: Total, passed: Bool = true) -> Score {
+  Score { points, out_of, passed }
+}
+
+expect Score(3, 5, 60).passed and not Score(2.99, 5, 60).passed
+expect Score(2, 3, 66.66).passed and not Score(2, 3, 66.67).passed
+expect Score(0, 5, 0).passed and Score(50_000, 50_000, 100).passed
+
+test "a grade is lower if its points, its share or its pass is lost" {
+  expect score(7.99, 10).is_lower_than(score(8, 10))
+  expect score(8, 12).is_lower_than(score(8, 10))
+  expect score(7, 7).is_lower_than(score(8, 10))
+  expect score(8, 10, passed: false).is_lower_than(score(8, 10))
+  expect not score(8, 10).is_lower_than(score(8, 10, passed: each(false, true)))
+  expect not score(16, 20).is_lower_than(score(8, 10))
+  expect not score(0, 12, passed: false).is_lower_than(score(0, 10, passed: false))
+}
+
+test "accepted, ruled, waiting and blank answers add up" {
+  var question = Question("le café", 2, false)
+  question.rule([([:accents], 1.5)])
+  exam = Exam {
+    title: "Quiz",
+    language: :french,
+    pass_percent: 75,
+    questions: Map.of_pairs([("q1", question), ("q2", question)]),
+  }
+
+  graded = of_exam(exam, [
+    ("a", paper(["le café", "le cafe"])),
+    ("b", paper(["le  cafe", "café"])),
+    ("c", paper([])),
+  ])
+  expect graded.values().map(grade => grade.score)
+    == [score(3.5, 4), score(1.5, 4, false), score(0, 4, false)]
+  expect graded.values().map(grade => grade.waiting()) == [0, 1, 0]
+}
+
+fn paper(answers: [Str]) -> Paper {
+  var written = Paper {}
+  for at, answer in answers { written.answers["q{at + 1}"] = answer }
+  written
+}
