@@ -7,7 +7,9 @@ import ./access
 import ./differences { Group, Kind }
 import ./exam_routes { Saved }
 import ./exams { Exam, Label }
+import ./grades
 import ./groups { QuestionGroups }
+import ./previews { Preview }
 import ./questions { Points }
 import ./state { database }
 
@@ -18,6 +20,7 @@ pub fn add_routes(edit router: http.Router<Text>) {
   router.write("POST /courses/:course/exams/:exam/rulings", rule)
   router.with(marks_whole_exam, group => {
     group.read("GET /courses/:course/exams/:exam/groups", show_groups)
+    group.read("POST /courses/:course/exams/:exam/rulings/preview", try_out)
   })
 }
 
@@ -35,6 +38,23 @@ fn show_groups(caller: SignedIn<Text>, request: Request, course: Str, exam: Str)
       revision: stored.revision,
       questions: groups.of_exam(stored, state.papers(teacher, exam)),
     }
+  })
+}
+
+// Shows what these rulings would do to the draft grades, without saving them.
+fn try_out(
+  caller: SignedIn<Text>,
+  request: Request,
+  course: Str,
+  exam: Str,
+  new: NewRulings,
+) -> Preview {
+  database.read(request, state => {
+    teacher = access.teacher(state, caller, course)
+    (stored, papers) = (state.exam(teacher, exam), state.papers(teacher, exam))
+    var proposed = copy stored
+    new.apply_to(edit proposed)
+    Preview(stored.revision, grades.of_exam(stored, papers), grades.of_exam(proposed, papers))
   })
 }
 

@@ -60,3 +60,23 @@ test "if one ruling is refused, none is saved" {
     expect ta.get("{exam}/groups").int_at("questions.1.groups.size") == 0
   })
 }
+
+test "trying a ruling out shows just the grades that it affects, and saves nothing" {
+  with_server(() => {
+    course = new_course("ann")
+    (ta, exam) = (course.instructor, course.add_quiz())
+    _ = ta.post("{exam}/responses", responses(["a/élève/le cafe", "b/élève/le café", "c/eleve"]))
+
+    shown = ta.post("{exam}/rulings/preview", rulings(["q2 accents 1"]))
+    expect shown.int_at("passes_before") == 1 and shown.int_at("passes_after") == 2
+    expect shown.int_at("waiting") == 1
+    expect shown.json_at("changes")
+      == `[{"student":"a",`
+        + `"before":{"points":2.00,"out_of":5.00,"passed":false},`
+        + `"after":{"points":3.00,"out_of":5.00,"passed":true},"marks":[{"question":"q2",`
+        + `"before":{"answer":"le cafe","points":null},"after":{"answer":"le cafe","points":1.00}}]}]`
+
+    expect ta.get("{exam}/groups").json_at("questions.1.groups.0.points") == "null"
+    expect ta.post("{exam}/rulings/preview", rulings(["q1 accents 2"])).status() == 409
+  })
+}
