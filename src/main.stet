@@ -11,6 +11,7 @@ import server/saved_state
 import ./accounts
 import ./courses
 import ./exam_routes
+import ./grade_routes
 import ./response_routes
 import ./ruling_routes
 import ./state { administrator_role, database }
@@ -21,6 +22,7 @@ fn add_routes(edit router: http.Router<Text>) {
   exam_routes.add_routes(edit router)
   response_routes.add_routes(edit router)
   ruling_routes.add_routes(edit router)
+  grade_routes.add_routes(edit router)
   router.health("/healthz", () => true)
 }
 

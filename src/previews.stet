@@ -11,25 +11,36 @@ pub MarkChange is Json { writes_null = true }
 pub data Change { student: Text, before: Score?, after: Score, marks: List<MarkChange> }
 pub Change is Json { writes_null = true }
 
-// `waiting` counts the answers that would still need a ruling.
+// `waiting` counts the answers that would still need a ruling, and `needs_approval` lists the
+// students who would have a lower grade than their released one.
 pub data Preview is Json {
   revision: Int,
   students: Int,
   waiting: Int,
   passes_before: Int,
   passes_after: Int,
+  needs_approval: List<Text>,
   changes: List<Change>,
 }
 
-pub fn Preview.new(revision: Int, before: Grades, after: Grades) -> Preview {
+pub fn Preview.new(revision: Int, before: Grades, after: Grades, released: Grades) -> Preview {
   Preview {
     revision,
     students: after.size,
     waiting: after.values().sum(grade => grade.waiting()),
     passes_before: before.count((_, grade) => grade.score.passed),
     passes_after: after.count((_, grade) => grade.score.passed),
+    needs_approval: lowered(released, after),
     changes: changes(before, after),
   }
+}
+
+fn lowered(released: Grades, after: Grades) -> List<Text> {
+  after.keys().filter(student => {
+    after.get(student) is some(grade)
+      and released.get(student) is some(earlier)
+      and grade.score.is_lower_than(earlier.score)
+  })
 }
 
 // A grade whose marks moved is listed even if its total is the same.

@@ -54,7 +54,8 @@ fn try_out(
     (stored, papers) = (state.exam(teacher, exam), state.papers(teacher, exam))
     var proposed = copy stored
     new.apply_to(edit proposed)
-    Preview(stored.revision, grades.of_exam(stored, papers), grades.of_exam(proposed, papers))
+    (before, after) = (grades.of_exam(stored, papers), grades.of_exam(proposed, papers))
+    Preview(stored.revision, before, after, state.released_grades(teacher, exam))
   })
 }
 

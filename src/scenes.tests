@@ -1,6 +1,6 @@
 // Helpers for the tests that run the real server on a simulated network, disk and clock.
 import json
-import server/scenarios { TestClient, anonymous, as_user }
+import server/scenarios { Reply, TestClient, anonymous, as_user }
 import ./main
 
 pub fn with_server(scene: fn()) {
@@ -61,4 +61,30 @@ pub fn rulings(rows: [Str]) -> Text {
   })
 
   `{"rulings":[` + objects.join(",") + "]}"
+}
+
+pub fn release_body(revision: Int, approved: List<Text> = []) -> Text {
+  json.object().put("revision", revision).put("approve_lower", approved).finish()
+}
+
+// Has the head preview the exam and commit what they saw.
+pub fn Course.release(self, exam: Str, approved: List<Text> = []) -> Reply {
+  revision = @head.get("{exam}/preview").int_at("revision")
+  @head.post("{exam}/releases", release_body(revision, approved))
+}
+
+// Returns the path of a quiz in which a and b have 4 points, c has 5 and d has 2, none released
+// yet.
+pub fn Course.add_marked_quiz(self) -> Text {
+  exam = @add_quiz()
+  rows = [
+    "a/élève/le cafe",
+    "b/élève/le cafe",
+    "c/élève/le café/nous parlons",
+    "d/eleve//nous parlons",
+  ]
+  expect @instructor.post("{exam}/responses", responses(rows)).status() == 200
+  expect @instructor.post("{exam}/rulings", rulings(["q1 accents 1", "q2 accents 2"])).status()
+    == 200
+  exam
 }

@@ -1,9 +1,13 @@
 // The stored data, and the rules that every change to it has to pass.
 import error
+import json { Json }
 import server/saved_state { Tx }
 import server/store
-import ./access { Teacher }
+import ./access { Head, Teacher }
 import ./exams { Exam, Label, max_students, Paper, Title, unknown_question }
+import ./grades { Grade, Grades, Score }
+
+part releases
 
 // `head` and `instructors` are members' ids.
 pub data Course { name: Title, head: Text, instructors: List<Text> = [] }
@@ -23,6 +27,8 @@ pub type State {
   pub courses: store.Table<Text, Course, store.InMemory, CourseIndexes> = store.Table(),
   exams: store.Table<(Text, Text), Exam> = store.Table(),
   papers: store.Table<(Text, Text, Text), Paper> = store.Table(),  // by student
+  released: store.Table<(Text, Text, Text), ReleasedGrade> = store.Table(),  // by student
+  releases: store.Table<(Text, Text, Int), Release> = store.Table(),  // by the exam's revision
 }
 
 pub State is store.Tables
@@ -109,6 +115,10 @@ pub fn State.add_papers(edit self, teacher: Teacher, exam: Str, papers: Map<Labe
 pub fn State.remove_paper(edit self, teacher: Teacher, exam: Str, student: Str) -> Int {
   key: (Text, Text, Text) = (teacher.course, exam, student)
   if not @papers.has(key) { fail error.not_found() }
+  if @released.has(key) {
+    fail error.conflict("that student has a released grade", code: "grade_released")
+  }
+
   @papers.remove(key)
   @revise_exam(teacher, exam, _ => {})
 }
@@ -117,7 +127,8 @@ pub State is saved_state.Stored {
   keeps_members = true
 
   fn rules(before: State, after: State, edit tx: Tx) {
-    State { courses, exams, papers } = after  // A new table won't compile until it's listed here.
+    // A new table won't compile until it's listed here.
+    State { courses, exams, papers, released: _, releases: _ } = after
 
     heads_are_appointed = courses.all_changes(before.courses, (_, was, now) => {
       was?.head == now?.head or tx.role >= administrator_role

@@ -1,0 +1,80 @@
+// The routes that preview, release and show grades.
+import json { Json }
+import server/http { Created, Reply, Request, Response, SignedIn }
+import server/members { Members }
+import server/verbs { Verbs }
+import ./access
+import ./courses
+import ./exams { Label }
+import ./grades { Mark, Score }
+import ./previews { Preview }
+import ./ruling_routes { marks_whole_exam }
+import ./state { database, Release, ScoreChange }
+
+pub fn add_routes(edit router: http.Router<Text>) {
+  router.read("GET /courses/:course/exams/:exam/grades", list_grades)
+  router.with(http.Options { ..marks_whole_exam, max_body: 1 << 20 }, group => {
+    group.read("GET /courses/:course/exams/:exam/preview", preview)
+    group.write("POST /courses/:course/exams/:exam/releases", release)
+  })
+}
+
+data NewRelease is Json { revision: Int, approve_lower: List<Label> = [] }
+
+data ReleaseView is Json {
+  revision: Int,
+  by: Text,
+  at: Moment,
+  approved_lower: List<Text>,
+  changes: List<ScoreChange>,
+}
+
+data GradeView { student: Text, score: Score, marks: Map<Label, Mark> }
+data GradeList is Json { grades: List<GradeView> }
+
+fn preview(caller: SignedIn<Text>, request: Request, course: Str, exam: Str) -> Preview {
+  database.read(request, state => {
+    teacher = access.teacher(state, caller, course)
+    (draft, released) = (state.draft(teacher, exam), state.released_grades(teacher, exam))
+    Preview(draft.revision, before: released, after: draft.grades, released)
+  })
+}
+
+fn release(
+  caller: SignedIn<Text>,
+  request: Request,
+  course: Str,
+  exam: Str,
+  new: NewRelease,
+) -> Response {
+  draft = database.read(request, state => state.draft(access.teacher(state, caller, course), exam))
+  database.write(request, caller, (state, tx) => {
+    head = access.head(state, tx, course)
+    made = state.release(head, draft, new.revision, Set.of(new.approve_lower), tx.now)
+    Created(view(tx.members, draft.revision, made)).respond()
+  })
+}
+
+fn list_grades(caller: SignedIn<Text>, request: Request, course: Str, exam: Str) -> GradeList {
+  database.read(request, state => {
+    released = state.released_grades(access.teacher(state, caller, course), exam)
+    GradeList {
+      grades: released.map((student, grade) => GradeView {
+        student,
+        score: grade.score,
+        marks: grade.marks,
+      }),
+    }
+  })
+}
+
+fn view(people: Members, revision: Int, made: Release) -> ReleaseView {
+  by = courses.member_name(people, made.by)
+  ReleaseView {
+    revision,
+    by,
+    at: made.at,
+    approved_lower: made.approved.keys(),
+    changes: made.changes,
+  }
+}

@@ -1,0 +1,88 @@
+// Released grades. `State.release` is the only way to change them.
+part of state
+
+// `revision` is the key of the release that last changed this grade.
+data ReleasedGrade { grade: Grade, revision: Int }
+
+pub data ScoreChange is Json { student: Text, before: Score?, after: Score }
+
+// `by` is the head who committed it, and `approved` has the students whose grades they let fall.
+pub data Release { by: Text, at: Moment, approved: Set<Text>, changes: List<ScoreChange> }
+
+// The grades that one revision of an exam gives. Marking can take too long to hold up other
+// writers, so this is made in a read, and its revision is checked again when it's released.
+pub type Draft { course: Text, exam: Text, pub readonly revision: Int, pub readonly grades: Grades }
+
+pub fn State.draft(self, teacher: Teacher, exam: Str) -> Draft {
+  stored = @exam(teacher, exam)
+  graded = grades.of_exam(stored, @papers(teacher, exam))
+  Draft { course: teacher.course, exam, revision: stored.revision, grades: graded }
+}
+
+pub fn State.released_grades(self, teacher: Teacher, exam: Str) -> Grades {
+  if not @exams.has((teacher.course, exam)) { fail error.not_found() }
+  Map.of_pairs(
+    @released.all().under((teacher.course, exam)).map(row => (row.key().2, row.value().grade))
+  )
+}
+
+// Releases all of the draft's grades or, if it fails, none of them. `previewed` is the revision
+// that the head saw, and `approved` has to name just the students whose grades fall.
+pub fn State.release(
+  edit self,
+  head: Head,
+  draft: Draft,
+  previewed: Int,
+  approved: Set<Text>,
+  now: Moment,
+) -> Release {
+  require draft.course == head.teacher.course
+
+  Draft { course, exam, revision, .. } = draft
+  if previewed != revision or @exam(head.teacher, exam).revision != revision {
+    fail error.conflict("the exam has changed since that preview", code: "stale_preview")
+  }
+
+  if draft.grades.any((_, grade) => grade.waiting() > 0) {
+    fail error.conflict("some answers still need a ruling", code: "rulings_needed")
+  }
+
+  var changes = List<ScoreChange>(), lowered = Set<Text>()
+  for student, grade in draft.grades {
+    earlier = @released.get((course, exam, student))?.grade
+    if earlier == some(grade) { continue }
+    if earlier is some(was) and grade.score.is_lower_than(was.score) {
+      if not approved.has(student) { fail approval_needed(student) }
+      lowered.add(student)
+    }
+
+    changes.push(ScoreChange { student, before: earlier?.score, after: grade.score })
+    @released.put((course, exam, student), ReleasedGrade { grade, revision })
+  }
+
+  if changes.is_empty() {
+    fail error.conflict("no grade would change", code: "nothing_to_release")
+  }
+
+  // Otherwise a client could approve the whole class every time, without looking.
+  for student in approved {
+    if not lowered.has(student) { fail approval_not_needed(student) }
+  }
+
+  release = Release { by: head.id, at: now, approved, changes }
+  @releases.insert((course, exam, revision), release)
+  _ = @revise_exam(head.teacher, exam, _ => {})
+  release
+}
+
+fn approval_needed(student: Str) -> error.Error {
+  refusal = error.conflict("would get a lower grade, which needs approval", code: "approval_needed")
+  error.with_field(refusal, student)
+}
+
+fn approval_not_needed(student: Str) -> error.Error {
+  error.with_field(
+    error.conflict("wouldn't get a lower grade", code: "approval_not_needed"),
+    student,
+  )
+}
