@@ -13,6 +13,7 @@ import ./state { database, Release, ScoreChange }
 
 pub fn add_routes(edit router: http.Router<Text>) {
   router.read("GET /courses/:course/exams/:exam/grades", list_grades)
+  router.read("GET /courses/:course/exams/:exam/releases", list_releases)
   router.with(http.Options { ..marks_whole_exam, max_body: 1 << 20 }, group => {
     group.read("GET /courses/:course/exams/:exam/preview", preview)
     group.write("POST /courses/:course/exams/:exam/releases", release)
@@ -29,6 +30,7 @@ data ReleaseView is Json {
   changes: List<ScoreChange>,
 }
 
+data ReleaseList is Json { releases: List<ReleaseView> }
 data GradeView { student: Text, score: Score, marks: Map<Label, Mark> }
 data GradeList is Json { grades: List<GradeView> }
 
@@ -66,6 +68,13 @@ fn list_grades(caller: SignedIn<Text>, request: Request, course: Str, exam: Str)
       }),
     }
   })
+}
+
+fn list_releases(caller: SignedIn<Text>, request: Request, course: Str, exam: Str) -> ReleaseList {
+  history =
+    database.read(request, state => state.history(access.teacher(state, caller, course), exam))
+  people = database.members()
+  ReleaseList { releases: history.map(((revision, made)) => view(people, revision, made)) }
 }
 
 fn view(people: Members, revision: Int, made: Release) -> ReleaseView {

@@ -1,5 +1,5 @@
 import server/scenarios
-import ./scenes { Course, new_course, quiz, release_body, responses, rulings, with_server }
+import ./scenes { Course, log_in, new_course, quiz, release_body, responses, rulings, with_server }
 
 with scenarios
 
@@ -110,5 +110,20 @@ test "a grade can't be lowered by way of the pass mark, the key or the answers" 
     expect course.head.get("{exam}/preview").json_at("needs_approval") == lowered
     expect course.release(exam).text_at("error") == "approval_needed"
     expect ta.delete("{exam}/responses/a").text_at("error") == "grade_released"
+  })
+}
+
+test "the history shows who released what, and whose lower grades they approved" {
+  with_released((course, exam) => {
+    _ = course.instructor.post("{exam}/rulings", rulings(["q1 accents 0"]))
+    expect log_in("office").put("{course.path}/head", `{"head":"ann-ta"}`).status() == 200
+    expect Course { ..course, head: course.instructor }.release(exam, ["d"]).status() == 201
+
+    shown = course.instructor.get("{exam}/releases")
+    expect shown.text_at("releases.0.by") == "ann" and shown.int_at("releases.0.changes.size") == 4
+    expect shown.text_at("releases.1.by") == "ann-ta"
+    expect shown.json_at("releases.1.approved_lower") == `["d"]`
+    expect shown.json_at("releases.1.changes.0.before.points") == "2.00"
+    expect shown.json_at("releases.1.changes.0.after.points") == "1.00"
   })
 }

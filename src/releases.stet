@@ -4,7 +4,8 @@ part of state
 // `revision` is the key of the release that last changed this grade.
 data ReleasedGrade { grade: Grade, revision: Int }
 
-pub data ScoreChange is Json { student: Text, before: Score?, after: Score }
+pub data ScoreChange { student: Text, before: Score?, after: Score }
+pub ScoreChange is Json { writes_null = true }
 
 // `by` is the head who committed it, and `approved` has the students whose grades they let fall.
 pub data Release { by: Text, at: Moment, approved: Set<Text>, changes: List<ScoreChange> }
@@ -24,6 +25,12 @@ pub fn State.released_grades(self, teacher: Teacher, exam: Str) -> Grades {
   Map.of_pairs(
     @released.all().under((teacher.course, exam)).map(row => (row.key().2, row.value().grade))
   )
+}
+
+// Returns each release and the revision that it committed, oldest first.
+pub fn State.history(self, teacher: Teacher, exam: Str) -> List<(Int, Release)> {
+  if not @exams.has((teacher.course, exam)) { fail error.not_found() }
+  @releases.all().under((teacher.course, exam)).map(row => (row.key().2, row.value()))
 }
 
 // Releases all of the draft's grades or, if it fails, none of them. `previewed` is the revision
