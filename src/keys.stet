@@ -36,6 +36,7 @@ fn Parser.next(edit self) -> Char? {
 }
 
 // Reads up to a closing bracket, or the end of the key.
+// allow(may-not-terminate): each level of the recursion reads an opening bracket, and a key is short.
 fn Parser.alternatives(edit self) -> List<Text> fails KeyError {
   var found = @sequence()
   while @chars.get(@at) is some('|') {

@@ -4,8 +4,12 @@ part of state
 // `revision` is the key of the release that last changed this grade.
 data ReleasedGrade { grade: Grade, revision: Int }
 
+type GradeTable = store.Table<(Text, Text, Text), ReleasedGrade>
+
 pub data ScoreChange { student: Text, before: Score?, after: Score }
 pub ScoreChange is Json { writes_null = true }
+
+fn ScoreChange.is_lower(self) -> Bool { @before is some(earlier) and @after.is_lower_than(earlier) }
 
 // `by` is the head who committed it, and `approved` has the students whose grades they let fall.
 pub data Release { by: Text, at: Moment, approved: Set<Text>, changes: List<ScoreChange> }
@@ -54,24 +58,13 @@ pub fn State.release(
     fail error.conflict("some answers still need a ruling", code: "rulings_needed")
   }
 
-  var changes = List<ScoreChange>(), lowered = Set<Text>()
-  for student, grade in draft.grades {
-    earlier = @released.get((course, exam, student))?.grade
-    if earlier == some(grade) { continue }
-    if earlier is some(was) and grade.score.is_lower_than(was.score) {
-      if not approved.has(student) { fail approval_needed(student) }
-      lowered.add(student)
-    }
-
-    changes.push(ScoreChange { student, before: earlier?.score, after: grade.score })
-    @released.put((course, exam, student), ReleasedGrade { grade, revision })
-  }
-
+  changes = replace_grades(edit @released, draft, approved)
   if changes.is_empty() {
     fail error.conflict("no grade would change", code: "nothing_to_release")
   }
 
   // Otherwise a client could approve the whole class every time, without looking.
+  lowered = Set.of(changes.filter(change => change.is_lower()).map(change => change.student))
   for student in approved {
     if not lowered.has(student) { fail approval_not_needed(student) }
   }
@@ -80,6 +73,49 @@ pub fn State.release(
   @releases.insert((course, exam, revision), release)
   _ = @revise_exam(head.teacher, exam, _ => {})
   release
+}
+
+fn replace_grades(
+  edit released: GradeTable,
+  draft: Draft,
+  approved: Set<Text>,
+) -> List<ScoreChange> {
+  claim only_lowers_approved(old released, released, draft, approved)
+
+  standing = copy released
+  var changes = List<ScoreChange>()
+  for student, grade in draft.grades {
+    invariant only_lowers_approved(standing, released, draft, approved)
+
+    key = (draft.course, draft.exam, student)
+    earlier = standing.get(key)?.grade
+    if earlier == some(grade) { continue }
+
+    change = ScoreChange { student, before: earlier?.score, after: grade.score }
+    if change.is_lower() and not approved.has(student) { fail approval_needed(student) }
+    changes.push(change)
+    released.put(key, ReleasedGrade { grade, revision: draft.revision })
+  }
+
+  changes
+}
+
+// Each row is as it was, or else is one of the draft's exam, which is approved if it's lower.
+spec fn only_lowers_approved(
+  before: GradeTable,
+  after: GradeTable,
+  draft: Draft,
+  approved: Set<Text>,
+) -> Bool {
+  every key: (Text, Text, Text) {
+    identical(after.row(key), before.row(key))
+      or (key.0 == draft.course
+        and key.1 == draft.exam
+        and after.row(key) is some(row)
+        and row.revision == draft.revision
+        and (approved.has(key.2)
+          or not (before.row(key) is some(was) and row.grade.score.is_lower_than(was.grade.score))))
+  }
 }
 
 fn approval_needed(student: Str) -> error.Error {

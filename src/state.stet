@@ -26,8 +26,8 @@ pub CourseIndexes is store.Indexes<Text, Course> {
 pub type State {
   pub courses: store.Table<Text, Course, store.InMemory, CourseIndexes> = store.Table(),
   exams: store.Table<(Text, Text), Exam> = store.Table(),
-  papers: store.Table<(Text, Text, Text), Paper> = store.Table(),  // by student
-  released: store.Table<(Text, Text, Text), ReleasedGrade> = store.Table(),  // by student
+  papers: store.Table<(Text, Text, Text), Paper> = store.Table(),     // by student
+  released: GradeTable = store.Table(),                               // by student
   releases: store.Table<(Text, Text, Int), Release> = store.Table(),  // by the exam's revision
 }
 
@@ -128,7 +128,7 @@ pub State is saved_state.Stored {
 
   fn rules(before: State, after: State, edit tx: Tx) {
     // A new table won't compile until it's listed here.
-    State { courses, exams, papers, released: _, releases: _ } = after
+    State { courses, exams, papers, released, releases } = after
 
     heads_are_appointed = courses.all_changes(before.courses, (_, was, now) => {
       was?.head == now?.head or tx.role >= administrator_role
@@ -155,5 +155,35 @@ pub State is saved_state.Stored {
     })
 
     tx.guard_rule("a change to the answers is a new revision of their exam", answers_are_revisions)
+
+    heads_release = releases.all_changes(before.releases, ((course, _, _), was, now) => {
+      was is none and now?.by == some(tx.user_id) and before.is_head(tx.user_id, course)
+    })
+
+    kept_heads_release =
+      tx.keeps_rule("only a head makes a release, and it's never changed", heads_release)
+    proved require kept_heads_release
+
+    lowering_is_approved = released.all_changes(
+      before.released,
+      ((course, exam, student), was, now) => {
+        row = now else return false
+        release = releases.get((course, exam, row.revision)) else return false
+        is_lower = was is some(earlier) and row.grade.score.is_lower_than(earlier.grade.score)
+        not before.releases.has((course, exam, row.revision))
+          and (not is_lower or release.approved.has(student))
+      },
+    )
+
+    kept_lowering_is_approved = tx.keeps_rule(
+      "a grade only changes in a new release, which approves it if it's lower",
+      lowering_is_approved,
+    )
+    proved require kept_lowering_is_approved
+
+    // A regrade marks every paper, so this keeps it from leaving a released grade behind.
+    graded_papers_stay =
+      papers.all_changes(before.papers, (key, _, now) => now is not none or not released.has(key))
+    tx.guard_rule("the answers behind a released grade are never removed", graded_papers_stay)
   }
 }

@@ -69,3 +69,51 @@ test "answers can't change without a new revision" {
     revise(edit state)
   })
 }
+
+const student_key: (Text, Text, Text) = ("c", "e", "s1")
+
+fn put_grade(edit state: State, revision: Int, points: grades.Total) {
+  grade = Grade { marks: Map(), score: Score { points, out_of: 10, passed: true } }
+  state.released.put(student_key, ReleasedGrade { grade, revision })
+}
+
+fn put_release(edit state: State, revision: Int, by: Str, approved: List<Text> = []) {
+  release = Release { by, at: Moment.epoch(), approved: Set.of(approved), changes: [] }
+  state.releases.put(("c", "e", revision), release)
+}
+
+// The student s1 got 8 points in release 1, which approved a lower grade for them.
+fn with_grade() -> State {
+  var state = with_course()
+  state.papers.put(student_key, Paper {})
+  put_grade(edit state, 1, 8)
+  put_release(edit state, 1, "ann", ["s1"])
+  state
+}
+
+test "only the head makes a release, and it's never changed" {
+  expect is_allowed(with_grade(), "ann", state => put_release(edit state, 2, "ann"))
+  expect not is_allowed(with_grade(), "bo", state => put_release(edit state, 2, each("ann", "bo")))
+  expect not is_allowed(with_grade(), "ann", state => put_release(edit state, 2, "bo"))
+  expect not is_allowed(with_grade(), "ann", state => put_release(edit state, 1, "ann"))
+  expect not is_allowed(with_grade(), "ann", state => state.releases.remove(("c", "e", 1)))
+}
+
+test "a grade is only lowered by a release that approves that student" {
+  (points, approved): (grades.Total, Text) = (each(7, 9), each("s1", "s2"))
+  allowed = is_allowed(with_grade(), "ann", state => {
+    put_grade(edit state, 2, points)
+    put_release(edit state, 2, "ann", [approved])
+  })
+
+  expect allowed == (points == 9 or approved == "s1")
+}
+
+test "a grade can't change without a new release, or be taken away" {
+  expect not is_allowed(with_grade(), "ann", state => put_grade(edit state, each(1, 2), each(7, 9)))
+  expect not is_allowed(with_grade(), "ann", state => state.released.remove(student_key))
+  expect not is_allowed(with_grade(), "ann", state => {
+    state.papers.remove(student_key)
+    revise(edit state)
+  })
+}
