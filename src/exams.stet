@@ -1,5 +1,6 @@
 // An exam, as it's being marked.
 import error
+import ./answers { tidy }
 import ./languages { Language }
 import ./questions { Hundredths, Question }
 
@@ -25,8 +26,8 @@ pub type Answer = Text where it.size <= 500, "can't be over 500 bytes"
 // One student's answers by question, as they were written.
 pub data Paper { answers: Map<Label, Answer> = Map() }
 
-// A question that the student left out has a blank answer.
-pub fn Paper.answer_to(self, question: Label) -> Text { @answers.get(question) else "" }
+// Returns the answer tidied, which is blank if the student left the question out.
+pub fn Paper.answer_to(self, question: Label) -> Text { tidy(@answers.get(question) else "") }
 
 // `revision` goes up with every change that could alter a preview.
 pub data Exam {

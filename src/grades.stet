@@ -1,7 +1,7 @@
 // Adds a student's marks up to a grade, and says when one grade is lower than another.
 import json { Json }
 import ./exams { Exam, Label, Paper, Percent }
-import ./marking { Verdict }
+import ./marking { Verdicts }
 import ./questions { Hundredths, Points }
 
 // `points` is none while the answer's group waits for a ruling.
@@ -17,25 +17,80 @@ pub type Grades = Map<Text, Grade>
 
 // An answer that waits for a ruling counts as 0 for now.
 pub fn of_exam(exam: Exam, papers: [(Text, Paper)]) -> Grades {
-  var verdicts = Map<Label, List<Verdict>>()
-  for id, question in exam.questions {
-    written = papers.map(((_, paper)) => paper.answer_to(id))
-    verdicts[id] = marking.mark_answers(question, exam.language, written)
-  }
+  claim every _, grade in result { follows_key(exam, grade.marks) }
 
+  verdicts = mark_each_question(exam, papers)
   out_of = exam.questions.values().sum(question => question.points)
   var grades: Grades = Map()
-  for at, (student, _) in papers {
-    var marks = Map<Label, Mark>()
-    for id, column in verdicts {
-      marks[id] = Mark { answer: column[at].answer, points: column[at].points }
-    }
+  for (student, paper) in papers {
+    invariant every _, grade in grades { follows_key(exam, grade.marks) }
 
+    marks = mark_paper(paper, verdicts)
+    prove follows_key(exam, marks)
     points = marks.values().sum(mark => mark.points else 0)
     grades[student] = Grade { marks, score: Score(points, out_of, exam.pass_percent) }
   }
 
   grades
+}
+
+spec fn follows_key(exam: Exam, marks: Map<Label, Mark>) -> Bool {
+  every id, mark in marks {
+    exam.questions.get(id) is some(question)
+      and mark.points == marking.verdict_for(question, exam.language, mark.answer).points
+  }
+}
+
+// Identical answers to the same question earn identical points.
+pub proof fn identical_answers_earn_the_same(
+  exam: Exam,
+  papers: [(Text, Paper)],
+  a: Text,
+  b: Text,
+  id: Label,
+) {
+  claim if of_exam(exam, papers).get(a)?.marks.get(id) is some(first)
+      and of_exam(exam, papers).get(b)?.marks.get(id) is some(second)
+      and first.answer == second.answer {
+    first.points == second.points
+  }
+}
+
+fn mark_each_question(exam: Exam, papers: [(Text, Paper)]) -> Map<Label, Verdicts> {
+  claim every id, verdicts in result { is_judged(exam, id, verdicts) }
+
+  var by_question = Map<Label, Verdicts>()
+  for id, question in exam.questions {
+    invariant every done, verdicts in by_question { is_judged(exam, done, verdicts) }
+
+    answers = papers.map(((_, paper)) => paper.answer_to(id))
+    marked = marking.mark_answers(question, exam.language, answers)
+    prove is_judged(exam, id, marked)
+    by_question[id] = marked
+  }
+
+  by_question
+}
+
+spec fn is_judged(exam: Exam, id: Label, verdicts: Verdicts) -> Bool {
+  exam.questions.get(id) is some(question) and every answer, verdict in verdicts {
+    verdict == marking.verdict_for(question, exam.language, answer)
+  }
+}
+
+fn mark_paper(paper: Paper, by_question: Map<Label, Verdicts>) -> Map<Label, Mark> {
+  claim every id, mark in result {
+    by_question.get(id)?.get(mark.answer) is some(verdict) and mark.points == verdict.points
+  }
+
+  var marks = Map<Label, Mark>()
+  for id, verdicts in by_question {
+    answer = paper.answer_to(id)
+    verdict = verdicts.get(answer) else panic("each answer has a verdict")
+    marks[id] = Mark { answer, points: verdict.points }
+  }
+
+  marks
 }
 
 // Nothing is rounded, so 59.999% doesn't pass at 60%.
@@ -46,6 +101,11 @@ fn Score.new(points: Total, out_of: Total, pass_percent: Percent) -> Score {
 // A change to the key can move the possible points or the pass mark, so points aren't all that
 // counts.
 pub fn Score.is_lower_than(self, earlier: Score) -> Bool {
+  // Whoever isn't asked about keeps their points and their pass.
+  claim if not result {
+    @points >= earlier.points and (@passed or not earlier.passed)
+  }
+
   @points < earlier.points
     or @points.units * earlier.out_of.units < earlier.points.units * @out_of.units
     or (earlier.passed and not @passed)

@@ -35,11 +35,12 @@ pub fn of_exam(exam: Exam, papers: [(Text, Paper)]) -> List<QuestionGroups> {
     // A group with a ruling is listed even if it's empty, since a later upload would fall under it.
     var members = Map<Group, Map<Text, AnswerView>>()
     for group, _ in question.rulings { members[group] = Map() }
-    for at, verdict in verdicts {
+    for at, answer in written {
+      verdict = verdicts.get(answer) else panic("each answer has a verdict")
       comparison = verdict.comparison else continue
-      first = AnswerView { answer: verdict.answer, nearest: question.accepted[comparison.nearest] }
+      first = AnswerView { answer, nearest: question.accepted[comparison.nearest] }
       edit group = members.get_or_insert(comparison.group, Map())
-      group.get_or_insert(verdict.answer, first).students.push(papers[at].0)
+      group.get_or_insert(answer, first).students.push(papers[at].0)
     }
 
     groups = members.map((group, views) => GroupView {
@@ -53,8 +54,8 @@ pub fn of_exam(exam: Exam, papers: [(Text, Paper)]) -> List<QuestionGroups> {
       question: id,
       points: question.points,
       tests_accents: question.tests_accents,
-      accepted: verdicts.count(verdict => question.accepted.has(verdict.answer)),
-      blank: verdicts.count(verdict => verdict.answer.is_empty()),
+      accepted: written.count(answer => question.accepted.has(answer)),
+      blank: written.count(answer => answer.is_empty()),
       groups: groups.sorted_by(group => -group.students),
     }
   })

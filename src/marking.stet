@@ -1,26 +1,45 @@
 // Works out what each answer to a question earns.
-import ./answers
 import ./differences { Comparison }
 import ./languages { Language }
 import ./phrases { Phrase }
 import ./questions { Points, Question }
 
-// `answer` is tidied. `points` is none while the answer's group waits for a ruling, and
-// `comparison` is none if the answer is blank or the key accepts it.
-pub data Verdict { answer: Text, points: Points?, comparison: Comparison? = none }
+// `points` is none while the answer's group waits for a ruling, and `comparison` is none if the
+// answer is blank or the key accepts it.
+pub data Verdict { points: Points?, comparison: Comparison? = none }
 
-// Returns a verdict for each of the answers. One that's repeated is only compared with the key
-// once.
-pub fn mark_answers(question: Question, language: Language, written: [Text]) -> List<Verdict> {
+// By tidied answer, so that identical answers share one.
+pub type Verdicts = Map<Text, Verdict>
+
+pub fn mark_answers(question: Question, language: Language, answers: [Text]) -> Verdicts {
+  claim every answer, verdict in result { verdict == verdict_for(question, language, answer) }
+
   accepted = accepted_phrases(question, language)
-  var known = Map<Text, Verdict>(), verdicts = List<Verdict>()
-  for text in written {
-    answer = answers.tidy(text)
-    if not known.has(answer) { known[answer] = judge(question, language, accepted, answer) }
-    verdicts.push(known.get(answer) else panic("it has been judged"))
+  var verdicts: Verdicts = Map()
+  for answer in answers {
+    invariant every seen, verdict in verdicts { verdict == verdict_for(question, language, seen) }
+
+    if not verdicts.has(answer) {
+      verdicts[answer] = judge(question, language, accepted, answer)
+    }
   }
 
   verdicts
+}
+
+// What a tidied answer earns, which has nothing to do with who wrote it or what others wrote.
+pub fn verdict_for(question: Question, language: Language, answer: Str) -> Verdict {
+  claim if result.points is some(points) { points <= question.points }
+  claim if question.accepted.has(answer) { result.points == some(question.points) }
+  claim if question.tests_accents and result.points == some(question.points) {
+    question.accepted.has(answer)
+      or differences.has_accents_of_key(
+        Phrase(answer, language),
+        accepted_phrases(question, language),
+      )
+  }
+
+  judge(question, language, accepted_phrases(question, language), answer)
 }
 
 fn accepted_phrases(question: Question, language: Language) -> List<Phrase> {
@@ -28,10 +47,10 @@ fn accepted_phrases(question: Question, language: Language) -> List<Phrase> {
 }
 
 fn judge(question: Question, language: Language, accepted: [Phrase], answer: Str) -> Verdict {
-  if question.accepted.has(answer) { return Verdict { answer, points: question.points } }
-  if answer.is_empty() { return Verdict { answer, points: 0 } }
+  if question.accepted.has(answer) { return Verdict { points: question.points } }
+  if answer.is_empty() { return Verdict { points: 0 } }
 
   comparison =
     differences.compare(Phrase(answer, language), accepted, language, question.tests_accents)
-  Verdict { answer, points: question.rulings.get(comparison.group), comparison }
+  Verdict { points: question.rulings.get(comparison.group), comparison }
 }

@@ -48,6 +48,17 @@ pub fn State.release(
   now: Moment,
 ) -> Release {
   require draft.course == head.teacher.course
+  claim if succeeds {
+    (old @exams).row((draft.course, draft.exam))?.revision == some(previewed)
+      and draft.revision == previewed
+  }
+
+  claim if succeeds {
+    every student, grade in draft.grades {
+      @released.row((draft.course, draft.exam, student))?.grade == some(grade)
+        and every _, mark in grade.marks { mark.points is not none }
+    }
+  }
 
   Draft { course, exam, revision, .. } = draft
   if previewed != revision or @exam(head.teacher, exam).revision != revision {
@@ -81,6 +92,11 @@ fn replace_grades(
   approved: Set<Text>,
 ) -> List<ScoreChange> {
   claim only_lowers_approved(old released, released, draft, approved)
+  claim if succeeds {
+    every student, grade in draft.grades {
+      released.row((draft.course, draft.exam, student))?.grade == some(grade)
+    }
+  }
 
   standing = copy released
   var changes = List<ScoreChange>()
