@@ -29,6 +29,7 @@ test "only the head chooses the instructors" {
     course = new_course("ann")
     path = "{course.path}/instructors"
     expect course.instructor.put(path, instructors([])).status() == 403
+    expect new_course("bo").head.put(path, instructors([])).status() == 404
     expect log_in("office").put(path, instructors([])).status() == 404
     expect course.head.put(path, instructors(["nobody"])).status() == 400
 

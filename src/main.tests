@@ -1,0 +1,100 @@
+// Tests of the whole server: who may reach what, requests at the same time, and failures.
+import tasks
+import server/access_test { Customer }
+import server/request_search
+import server/scenarios { kill, start }
+import ./scenes {
+  instructors, log_in, new_course, quiz, release_body, responses, rulings, sign_up, with_server,
+}
+
+with scenarios
+
+// Sends each route a request that works, for the next two tests to copy and vary.
+fn set_up_course(name: Str) -> Customer {
+  course = new_course(name)
+  (head, ta, spare) = (course.head, course.instructor, sign_up("{name}-spare"))
+  _ = head.put("{course.path}/instructors", instructors(["{name}-ta", "{name}-spare"]))
+
+  exam = course.add_marked_quiz()
+  _ = ta.put(exam, quiz.replace("Quiz", "Quiz by {name}"))
+  _ = ta.post("{exam}/responses.csv", "student,q3\n{name}-student,nous parlons\n", :text)
+  _ = course.release(exam)
+  _ = ta.post("{exam}/rulings/preview", rulings(["q1 accents 0"]))
+  _ = ta.post("{exam}/rulings", rulings(["q1 accents 0"]))
+  _ = course.release(exam, ["d"])
+  _ = ta.post("{exam}/responses", responses(["{name}-late/élève", "{name}-absent"]))
+  _ = ta.get("{exam}/responses/{name}-late")
+  _ = ta.delete("{exam}/responses/{name}-absent")
+
+  dismissal = head.new_request("PUT", "{course.path}/instructors", instructors(["{name}-ta"]))
+  Customer {
+    people: [head, ta],
+    staff: [log_in("office")],
+    staff_only: ["POST /courses", "PUT /courses/:course/head"],
+    refused: [
+      (ta, "PUT /courses/:course/instructors"),
+      (ta, "POST /courses/:course/exams/:exam/releases"),
+    ],
+    leavers: [(spare, dismissal)],
+  }
+}
+
+test "each route keeps courses apart" {
+  set_time_limit(10m)
+
+  // Accounts belong to the whole department, so a head may name anyone as an instructor.
+  // courses.tests checks who may call that route.
+  access_test.run(with_server, set_up_course, [:shared("PUT /courses/:course/instructors")])
+}
+
+test "no sequence of requests breaks a rule" (seed: request_search.Seed) {
+  set_time_limit(10m)
+  request_search.run(with_server, seed, set_up_course)
+}
+
+test "a release that races with a ruling has the previewed grades, or is refused" {
+  with_server(() => {
+    course = new_course("ann")
+    exam = course.add_marked_quiz()
+    body = release_body(course.head.get("{exam}/preview").int_at("revision"))
+    statuses = simulate(only: [], () => tasks.map_index(3, i => {
+      if i == 0 {
+        return course.instructor.post("{exam}/rulings", rulings(["q2 accents 0"])).status()
+      }
+
+      course.head.post("{exam}/releases", body).status()
+    }))
+
+    shown = course.head.get("{exam}/grades")
+    if statuses.has(201) {
+      expect statuses.sorted() == [200, 201, 409]
+      expect shown.json_at("grades.0.score.points") == "4.00"
+    } else {
+      expect statuses == [200, 409, 409] and shown.int_at("grades.size") == 0
+    }
+  })
+}
+
+test "whatever fails, a regrade is saved whole or not at all, and a retry saves it once" {
+  with_server(() => {
+    course = new_course("ann")
+    exam = course.add_marked_quiz()
+    _ = course.release(exam)
+    _ = course.instructor.post("{exam}/rulings", rulings(["q2 accents 1"]))
+    body = release_body(course.head.get("{exam}/preview").int_at("revision"), ["a", "b"])
+    head = course.head.with_header("idempotency-key", "regrade")
+    reply = simulate(() => head.post("{exam}/releases", body))
+
+    shown = course.head.get("{exam}/grades")
+    points = shown.json_at("grades.0.score.points")
+    expect points == shown.json_at("grades.1.score.points")
+    if reply.end is :status(201) { expect points == "3.00" }
+
+    expect head.post("{exam}/releases", body).status() == 201
+    kill()
+    start([])
+    expect course.head.get("{exam}/releases").int_at("releases.size") == 2
+    expect course.head.get("{exam}/grades").json_at("grades.1.score.points") == "3.00"
+    expect course.head.get("{exam}/preview").int_at("changes.size") == 0
+  })
+}
