@@ -13,8 +13,9 @@ import ./previews { Preview }
 import ./questions { Points }
 import ./state { database }
 
-// For a route that marks every answer to an exam.
-pub const marks_whole_exam = http.Options { time_limit: 120s, memory: 1 << 30 }
+// For a route that marks every answer to an exam. That takes seconds for 50,000 short answers, but
+// minutes if every answer and key is as long as it may be.
+pub const marks_whole_exam = http.Options { time_limit: 20m, memory: 1 << 30 }
 
 pub fn add_routes(edit router: http.Router<Text>) {
   router.write("POST /courses/:course/exams/:exam/rulings", rule)

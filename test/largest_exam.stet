@@ -1,0 +1,110 @@
+// Takes an exam of 50 questions and 1,000 students through the built server, from its key to a
+// regrade, and kills the server on the way. The server's path is in PROGRAM, and its address in
+// URL.
+import exec
+import json { Json }
+import settings
+import web
+
+const students = 1_000
+const questions = 50
+const password = "a long password"
+
+data Login is Json { name: Text, password: Text }
+data Session is Json { token: Text }
+data Made is Json { id: Text }
+data Question is Json { id: Text, key: Text, points: Int = 2, tests_accents: Bool = true }
+data Group { differences: List<Text> }
+data QuestionGroups { question: Text, groups: List<Group> }
+data Groups is Json { questions: List<QuestionGroups> }
+data Ruling is Json { question: Text, differences: List<Text>, points: Int }
+data Preview is Json { revision: Int, passes_after: Int, needs_approval: List<Text> }
+data Release is Json { approved_lower: List<Text> }
+data History is Json { releases: List<Release> }
+
+fn start() -> exec.Child {
+  program = settings.program("PROGRAM") else panic("PROGRAM isn't set")
+  options = exec.Start {
+    output: :pipe,
+    error: :inherit,
+    overrides: exec.any_environment(),
+    env: [
+      exec.Variable { name: "ADMIN_NAME", value: "office" },
+      exec.Variable { name: "ADMIN_PASSWORD", value: password },
+    ],
+  }
+
+  :started(server) = exec.start(program, options) else panic("the server didn't start")
+  if Exec.stream(server, :output)?.next() is none { panic("the server didn't start") }
+  server
+}
+
+fn exam_json() -> Text {
+  key = "(le|un|cet) [petit] élève (mange|prend) une pomme [verte] dans le jardin"
+  json.object()
+    .put("title", "Final")
+    .put("language", "french")
+    .put("pass_percent", 50)
+    .put("questions", List.filled_by(questions, i => Question { id: "q{i}", key }))
+    .finish()
+}
+
+// No two students give the same answer, and every second one leaves the accents out.
+fn responses_csv() -> Text {
+  var text = "student,{List.filled_by(questions, i => "q{i}").join(",")}\n"
+  for i in 0..students {
+    subject = if i % 2 == 0 { "élève" } else { "eleve" }
+    text += "s{i}{",un {subject} prend une pomme dans le jardin {i}".repeat(questions)}\n"
+  }
+
+  text
+}
+
+// Gives `points` to each group whose accents are right, and 0 to the rest.
+fn rulings_json(groups: Groups, points: Int) -> Text {
+  rulings = groups.questions.flat_map(each => each.groups.map(group => Ruling {
+    question: each.question,
+    differences: group.differences,
+    points: if group.differences.has("accents") { 0 } else { points },
+  }))
+
+  json.object().put("rulings", rulings).finish()
+}
+
+fn release(api: web.Client, course: Str, exam: Str) {
+  preview = api.get_json<Preview>("/courses/{course}/exams/{exam}/preview")
+  if preview.passes_after != students / 2 { panic("half of the students should pass") }
+  body =
+    json.object().put("revision", preview.revision).put("approve_lower", preview.needs_approval)
+  _ = api.post_json<Release>("/courses/{course}/exams/{exam}/releases", body.finish())
+}
+
+fn main() {
+  url = settings.url("URL") else panic("URL isn't set")
+  var api = web.Client { site: web.site(url), timeout: 2m }, server = start()
+  token = api.post_json<Session>("/login", json.encode(Login { name: "office", password })).token
+  api.auth = web.bearer_from_secret(copy token, url)
+
+  course = api.post_json<Made>("/courses", `{"name":"French","head":"office"}`).id
+  exam = api.post_json<Made>("/courses/{course}/exams", exam_json()).id
+  _ = api.post(
+    "/courses/{course}/exams/{exam}/responses.csv",
+    :bytes("text/csv", responses_csv().into_bytes()),
+  )
+  groups = api.get_json<Groups>("/courses/{course}/exams/{exam}/groups")
+  if groups.questions.any(each => each.groups.size != 2) { panic("each question has two groups") }
+
+  for points in [2, 1] {
+    _ = api.post_json<Made>("/courses/{course}/exams/{exam}/rulings", rulings_json(groups, points))
+    release(api, course, exam)
+    _ = exec.stop(server, :kill, 0s)
+    server = start()
+  }
+
+  history = api.get_json<History>("/courses/{course}/exams/{exam}/releases")
+  if history.releases.map(each => each.approved_lower.size) != [0, students / 2] {
+    panic("the releases weren't kept")
+  }
+
+  if exec.stop(server, :term, 10s) is not :exited(0) { panic("the server didn't stop cleanly") }
+}
