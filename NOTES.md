@@ -23,3 +23,27 @@
    answer is waiting for a ruling.
 5. An answer that the key accepts earns full points, and no answer earns more.
 6. Only a course's head and instructors see or change its exams, and only its head commits grades.
+
+## Other rules
+
+- Answers are identical if they differ only in spare spaces (including one before `.,;:!?`), invisible
+  characters, the shape of an apostrophe or how an accent is encoded. Capitals and punctuation need
+  a ruling.
+- An accent is any mark on a letter, including a tilde, a cedilla, an umlaut or a stroke.
+- Where accents are tested, leaving out or adding an accented word counts as a wrong accent. To give
+  such an answer full points, add it to the key.
+- A blank or missing answer earns 0 and needs no ruling. One that waits for a ruling counts as 0 in a
+  preview.
+- A ruling is for a whole group on one question, and can't single out an answer or a student. It
+  also covers answers that join the group later, through an upload or a new key.
+- Answers with different words share one group, whatever else differs, apart from a tested accent.
+- Replacing the key keeps a question's rulings, unless its points or `tests_accents` change or it's
+  removed. Uploaded answers are always kept.
+- An upload replaces the answers that it gives, even with a blank, and keeps the others. If any of
+  it is refused, none is saved. Students' ids are case-sensitive.
+- A student passes with at least `pass_percent` of the possible points. Nothing is rounded.
+- A student's answers can be removed only until they have a released grade.
+- An approval is for one regrade, and one for a student whose grade doesn't fall is refused.
+- A release that would change no grade is refused.
+- Anyone may make an account, and its name isn't verified. Accounts, courses and exams are never
+  deleted. An administrator sees no exams, unless they teach the course.
