@@ -63,6 +63,16 @@ pub fn compare(
 // An answer with the letters of an accepted one needs each accent in its place. Any other needs the
 // same accented letters as an accepted one.
 pub fn has_accents_of_key(answer: Phrase, accepted: [Phrase]) -> Bool {
+  claim if result {
+    any expected in accepted {
+      expected.spelled == answer.spelled or expected.accented == answer.accented
+    }
+  }
+
+  claim if result and any expected in accepted { expected.bare == answer.bare } {
+    any expected in accepted { expected.spelled == answer.spelled }
+  }
+
   if accepted.any(expected => expected.bare == answer.bare) {
     return accepted.any(expected => expected.spelled == answer.spelled)
   }

@@ -37,8 +37,9 @@ pub fn State.history(self, teacher: Teacher, exam: Str) -> List<(Int, Release)> 
   @releases.all().under((teacher.course, exam)).map(row => (row.key().2, row.value()))
 }
 
-// Releases all of the draft's grades or, if it fails, none of them. `previewed` is the revision
-// that the head saw, and `approved` has to name just the students whose grades fall.
+// Releases all of the draft's grades, or fails so that the change saves none of them. `previewed`
+// is the revision that the head saw, and `approved` has to name just the students whose grades
+// fall.
 pub fn State.release(
   edit self,
   head: Head,
