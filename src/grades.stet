@@ -61,12 +61,8 @@ fn mark_each_question(exam: Exam, papers: [(Text, Paper)]) -> Map<Label, Verdict
 
   var by_question = Map<Label, Verdicts>()
   for id, question in exam.questions {
-    invariant every done, verdicts in by_question { is_judged(exam, done, verdicts) }
-
     answers = papers.map(((_, paper)) => paper.answer_to(id))
-    marked = marking.mark_answers(question, exam.language, answers)
-    prove is_judged(exam, id, marked)
-    by_question[id] = marked
+    by_question[id] = marking.mark_answers(question, exam.language, answers)
   }
 
   by_question

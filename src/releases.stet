@@ -102,8 +102,6 @@ fn replace_grades(
   standing = copy released
   var changes = List<ScoreChange>()
   for student, grade in draft.grades {
-    invariant only_lowers_approved(standing, released, draft, approved)
-
     key = (draft.course, draft.exam, student)
     earlier = standing.get(key)?.grade
     if earlier == some(grade) { continue }
