@@ -46,8 +46,49 @@ expect group("der Hund", "den hund", :german) == "capitals articles"
 
 test "an answer is compared with the nearest accepted one" {
   expect group("chat [noir]", "chat noire") == "endings"
-  expect group("chat [noir]", "chat blanc") == "different_words"
   expect group("estas bien|está bien", "esta bien", :spanish) == "accents"
+}
+
+test "an optional word doesn't turn a near miss into a wrong answer" {
+  key = "[yo] tengo veinte años"
+  expect group(key, "yo tengo veinte años hoy", :spanish, true) == "extra_words"
+  expect group(key, "tengo veinte años hoy", :spanish, true) == "extra_words"
+  expect group(key, "tengo veinte anos hoy", :spanish, true) == "accents extra_words"
+  expect group(key, "soy veinte años", :spanish, true) == "different_words"
+  expect group(key, "tengo treinta años", :spanish, true) == "different_words"
+
+  expect group("chat [noir]", "chat blanc", :french, true) == "extra_words"
+  expect group("chat [noir]", "chat noire", :french, true) == "endings"
+  expect group("chat [noir]", "chien noir", :french, true) == "different_words"
+}
+
+test "an alternative doesn't turn a near miss into a wrong answer" {
+  key = "une forêt (sombre|verte)"
+  expect group(key, "une vrete forêt", :french, true) == "word_order spelling"
+  expect group(key, "une vert forêt", :french, true) == "word_order endings"
+  expect group(key, "une forêt bleue", :french, true) == "different_words"
+}
+
+test "an optional word that's left out is no wrong accent" {
+  expect group("[él] come pan", "come pan hoy", :spanish, true) == "extra_words"
+  expect group("[él] come pan", "come mucho arroz", :spanish, true) == "different_words"
+  expect group("un café [très sucré]", "un café bien chaud", :french, true) == "extra_words"
+}
+
+test "an optional word that's written needs its accents" {
+  key = "un café [très sucré]"
+  expect group(key, "un café tres chaud", :french, true) == "accents extra_words"
+  expect group(key, "un café tres", :french, true) == "accents extra_words"
+  expect group(key, "un café tres chaud", :french, false) == "extra_words"
+  expect group("chat [forêt]", "chat foert", :french, true) == "accents spelling"
+  expect group("[él mismo] come el pan", "el solo come el pan", :spanish, true)
+    == "accents articles extra_words"
+}
+
+test "a word that the key has both with and without an accent may be either" {
+  expect group("estas bien|estás bien", "estas bien hoy", :spanish, true) == "extra_words"
+  expect group("[él] come [el] pan", "Come el pan", :spanish, true) == "capitals"
+  expect group("[él] come el pan", "come el pan hoy", :spanish, true) == "extra_words"
 }
 
 test "on a question that tests accents, no other difference hides a wrong one" {

@@ -21,6 +21,33 @@ test "unmatched answers are grouped, with the largest group first" {
   })
 }
 
+test "near misses share a ruling, with or without an optional word" {
+  with_server(() => {
+    course = new_course("ann")
+    ta = course.instructor
+    spanish = `{"title":"Edad","language":"spanish","pass_percent":50,"questions":[`
+      + `{"id":"q1","key":"[yo] tengo veinte años","points":2,"tests_accents":true}]}`
+    exam = "{course.path}/exams/{ta.post("{course.path}/exams", spanish).text_at("id")}"
+    rows = [
+      "a/yo tengo veinte años hoy",
+      "b/tengo veinte años hoy",
+      "c/soy veinte años",
+      "d/tengo treinta años",
+    ]
+    _ = ta.post("{exam}/responses", responses(rows))
+    _ = ta.post("{exam}/rulings", rulings(["q1 extra_words 1.5", "q1 different_words 0"]))
+
+    shown = ta.get("{exam}/groups")
+    expect shown.json_at("questions.0.groups.0.differences") == `["extra_words"]`
+    expect shown.text_at("questions.0.groups.0.answers.1.nearest") == "tengo veinte años"
+
+    preview = course.head.get("{exam}/preview")
+    expect preview.int_at("waiting") == 0
+    expect List.filled_by(4, i => preview.json_at("changes.{i}.after.points"))
+      == ["1.50", "1.50", "0.00", "0.00"]
+  })
+}
+
 test "a ruling covers its group on one question, even before the group has answers" {
   with_server(() => {
     course = new_course("ann")
