@@ -37,6 +37,11 @@ pub fn compare(
 ) -> Comparison {
   require accepted.size > 0
   claim if tests_accents and not has_accents_of_key(answer, accepted) { result.group.has(:accents) }
+  claim result.group.has(:different_words)
+    == every expected in accepted { has_different_words(expected, answer, language) }
+  claim 0 <= result.nearest < accepted.size
+  claim result.group.has(:different_words)
+    == has_different_words(accepted[result.nearest], answer, language)
 
   found = accepted.map(expected => list_differences(expected, answer, language))
   nearest = found.find_min_by(kinds => kinds.sum(kind => kind.distance))
@@ -58,6 +63,28 @@ pub fn compare(
   }
 
   Comparison { nearest, group: group_of(kinds) else panic("the answer isn't an accepted one") }
+}
+
+spec fn has_different_words(expected: Phrase, answer: Phrase, language: Language) -> Bool {
+  list_differences(expected, answer, language).has(:different_words)
+}
+
+// A key that accepts more never moves an answer into a group with different words.
+pub proof fn a_wider_key_keeps_near_misses(
+  answer: Phrase,
+  narrow: [Phrase],
+  wide: [Phrase],
+  language: Language,
+  tests_accents: Bool,
+) {
+  require narrow.size > 0 and wide.size > 0
+  require every expected in narrow {
+    any other in wide { identical(other, expected) }
+  }
+
+  claim if compare(answer, wide, language, tests_accents).group.has(:different_words) {
+    compare(answer, narrow, language, tests_accents).group.has(:different_words)
+  }
 }
 
 // An answer with the letters of an accepted one needs each accent in its place. Any other needs the

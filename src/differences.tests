@@ -141,3 +141,62 @@ test "a wrong accent is found among any other slips" (wrong: Position, slips: Li
 
   expect group("zoé préfère déjà noël", words.join(" "), :french, true).starts_with("accents")
 }
+
+type Term = Int where 0 <= it <= 7
+type Part = required(Term) | optional(Term) | optional_pair(Term, Term) | either(Term, Term)
+
+const terms: List<Text> = ["le", "chat", "chats", "noir", "nior", "café", "très", "vite"]
+
+fn sentence(words: [Term]) -> Text { words.first_items(5).map(word => terms[word]).join(" ") }
+
+fn key_of(word: Term, parts: [Part]) -> Text {
+  written = parts.first_items(3).map(part => match part {
+    :required(a) => "{terms[a]}"
+    :optional(a) => "[{terms[a]}]"
+    :optional_pair(a, b) => "[{terms[a]} {terms[b]}]"
+    :either(a, b) => "({terms[a]}|{terms[b]})"
+  })
+
+  "{written.join(" ")} {terms[word]}"
+}
+
+test "an answer is a near miss of a key if it's one of anything that the key accepts" (
+  word: Term,
+  parts: List<Part>,
+  words: List<Term>,
+) {
+  (key, answer) = (key_of(word, parts), sentence(words))
+  accepted = keys.expand(key)
+  if accepted.has(answer) { return }
+
+  near_misses = accepted.map(one => group(one, answer)).filter(kinds => kinds != "different_words")
+  if near_misses.is_empty() {
+    expect group(key, answer) == "different_words"
+  } else {
+    expect near_misses.has(group(key, answer))
+  }
+}
+
+test "making an accented word optional is the same as dropping it, for whoever leaves it out" (
+  before: List<Term>,
+  word: Term,
+  words: List<Term>,
+) {
+  (start, end) = (sentence(before), terms[word])
+  answer = each(sentence(words), "{start} {sentence(words)}")
+  if keys.expand("{start} {end}").has(answers.tidy(answer)) { return }
+
+  expect group("{start} [déjà] {end}", answer, :french, true)
+    == group("{start} {end}", answer, :french, true)
+}
+
+test "an optional word's wrong accent is found, whatever else the key and the answer have" (
+  word: Term,
+  parts: List<Part>,
+  before: List<Term>,
+  after: List<Term>,
+) {
+  key = "{key_of(word, parts)} {each("[déjà]", "[déjà bien cuit]", "(cru|déjà cuit)")}"
+  answer = "{sentence(before)} {each("deja", "dèjà", "Déja")} {sentence(after)}"
+  expect group(key, answer, :french, true).starts_with("accents")
+}
