@@ -10,6 +10,12 @@
   becomes a fail. Any one of those needs approval.
 - **May a wrong accent earn part of the points on a question that tests accents?** Yes, but it always
   has to cost something (rule 2).
+- **Is half of an optional phrase a wrong accent?** With the key `un café [très sucré]`, "un café très
+  chaud" adds an accented word to "un café", and "un café sucré" lacks one of "un café très sucré".
+  Both get `accents`, like any other added or missing accented word, though none is miswritten.
+- **Is "el" an article, or "él" without its accent?** If the key has `[él]` and no "el" that the word
+  could stand for, it's taken for a wrong accent, even in "come el pan". The same goes for "la" and
+  `[là]`. That way no wrong accent is missed, and a good answer can be added to the key.
 - **Who makes someone a course head?** The department's administrator. Students have no accounts.
 
 ## Rules that must always hold
@@ -23,6 +29,8 @@
    answer is waiting for a ruling.
 5. An answer that the key accepts earns full points, and no answer earns more.
 6. Only a course's head and instructors see or change its exams, and only its head commits grades.
+7. Adding an optional word or an alternative to a key never moves my answer into a `different_words`
+   group.
 
 ## Other rules
 
@@ -30,12 +38,16 @@
   characters, the shape of an apostrophe or how an accent is encoded. Capitals and punctuation need
   a ruling.
 - An accent is any mark on a letter, including a tilde, a cedilla, an umlaut or a stroke.
-- Where accents are tested, leaving out or adding an accented word counts as a wrong accent. To give
-  such an answer full points, add it to the key.
+- Where accents are tested, adding an accented word, or leaving out one that isn't optional, counts
+  as a wrong accent. To give such an answer full points, add it to the key.
+- Where accents are tested, a word of the key that's written with its own letters and the wrong
+  accents puts the answer in a group with `accents`, even if it isn't in the nearest accepted answer.
 - A blank or missing answer earns 0 and needs no ruling. One that waits for a ruling counts as 0 in a
   preview.
 - A ruling is for a whole group on one question, and can't single out an answer or a student. It
   also covers answers that join the group later, through an upload or a new key.
+- An answer is in a `different_words` group only if it has different words from every accepted
+  answer. Otherwise its `nearest` is the nearest of those from which it has none.
 - Answers with different words share one group, whatever else differs, apart from a tested accent.
 - Replacing the key keeps a question's rulings, unless its points or `tests_accents` change or it's
   removed. Uploaded answers are always kept.

@@ -1,10 +1,9 @@
 // The kinds of difference between an answer and the key, which decide the answer's group.
 import ./languages { Language }
-import ./pairing { Pair }
+import ./pairing { Pair, Pairing }
 import ./phrases { Letter, Phrase, Word }
 
-// `distance` is how far one such difference takes an answer from an accepted one. A replaced word
-// is nearer than an extra one, so with the key "chat [noir]", "chat blanc" has a different word.
+// `distance` is how far one such difference takes an answer from an accepted one.
 pub table Kind    | distance: Int {
   accents         | 2
   capitals        | 1
@@ -27,8 +26,11 @@ pub fn group_of(kinds: [Kind]) -> Group? { Group.of(Kind.all.filter(kind => kind
 // `nearest` is a position among the accepted answers.
 pub data Comparison { nearest: Int, group: Group }
 
+// How an answer differs from one accepted answer. `kinds` has a kind each time that it's found.
+data Contrast { kinds: List<Kind>, pairs: List<Pair> }
+
 // Compares an answer that isn't accepted with the nearest one that is, or the first if there's a
-// tie.
+// tie. One from which it has different words is farther than any other.
 pub fn compare(
   answer: Phrase,
   accepted: [Phrase],
@@ -43,22 +45,24 @@ pub fn compare(
   claim result.group.has(:different_words)
     == has_different_words(accepted[result.nearest], answer, language)
 
-  found = accepted.map(expected => list_differences(expected, answer, language))
-  nearest = found.find_min_by(kinds => kinds.sum(kind => kind.distance))
-    else panic("a key accepts some answer")
+  found = accepted.map(expected => contrast(expected, answer, language))
+  nearest = found.find_min_by(
+    each => (each.kinds.has(:different_words), each.kinds.sum(kind => kind.distance))
+  ) else panic("a key accepts some answer")
 
   // Wrong answers share one group, whatever their capitals or commas.
-  var kinds: List<Kind> = if found[nearest].has(:different_words) {
+  var kinds: List<Kind> = if found[nearest].kinds.has(:different_words) {
     [:different_words]
   } else {
-    copy found[nearest]
+    copy found[nearest].kinds
   }
 
-  // This doesn't rely on the pairing, so a wrong accent can't hide in a word that has no partner.
+  // The accented letters are counted too, so a wrong accent can't hide in a word with no partner.
   if tests_accents
-      and (found[nearest].has(:accents)
-        or answer.accented != accepted[nearest].accented
-        or not has_accents_of_key(answer, accepted)) {
+      and (found[nearest].kinds.has(:accents)
+        or not has_accents_of_key(answer, accepted)
+        or not has_accents_of_nearest(answer, accepted, found, nearest)
+        or misaccents_a_key_word(answer, accepted, found)) {
     kinds.push(:accents)
   }
 
@@ -66,25 +70,28 @@ pub fn compare(
 }
 
 spec fn has_different_words(expected: Phrase, answer: Phrase, language: Language) -> Bool {
-  list_differences(expected, answer, language).has(:different_words)
+  contrast(expected, answer, language).kinds.has(:different_words)
 }
 
-// A key that accepts more never moves an answer into a group with different words.
-pub proof fn a_wider_key_keeps_near_misses(
+// A key that accepts more never moves an answer into a group with different words. This is only
+// here to be proved, and isn't a `proof fn` since `compare` panics on an accepted answer.
+pub fn a_wider_key_keeps_near_misses(
   answer: Phrase,
   narrow: [Phrase],
   wide: [Phrase],
   language: Language,
   tests_accents: Bool,
-) {
+) -> Bool {
   require narrow.size > 0 and wide.size > 0
-  require every expected in narrow {
+  proved require every expected in narrow {
     any other in wide { identical(other, expected) }
   }
 
-  claim if compare(answer, wide, language, tests_accents).group.has(:different_words) {
-    compare(answer, narrow, language, tests_accents).group.has(:different_words)
-  }
+  claim result
+
+  before = compare(answer, narrow, language, tests_accents).group
+  after = compare(answer, wide, language, tests_accents).group
+  before.has(:different_words) or not after.has(:different_words)
 }
 
 // An answer with the letters of an accepted one needs each accent in its place. Any other needs the
@@ -107,30 +114,59 @@ pub fn has_accents_of_key(answer: Phrase, accepted: [Phrase]) -> Bool {
   accepted.any(expected => expected.accented == answer.accented)
 }
 
-// Lists a kind each time that it's found.
-fn list_differences(expected: Phrase, answer: Phrase, language: Language) -> List<Kind> {
-  if answer.words.is_empty() { return [:different_words] }
+// Whether the answer has the accented letters of the nearest accepted one, apart from those in
+// optional words that it leaves out. Without those words, the nearest is another accepted answer,
+// which pairs up just as many.
+fn has_accents_of_nearest(
+  answer: Phrase,
+  accepted: [Phrase],
+  found: [Contrast],
+  nearest: Int,
+) -> Bool {
+  for at, shorter in accepted {
+    if shorter.accented == answer.accented
+        and found[at].pairs.size == found[nearest].pairs.size
+        and shorter.words.all(word => accepted[nearest].has_word(word)) {
+      return true
+    }
+  }
 
+  false
+}
+
+// Whether one of the answer's words stands for a word of the key that has its letters, but never
+// for one that has its accents too. That word needn't be in the nearest accepted answer.
+fn misaccents_a_key_word(answer: Phrase, accepted: [Phrase], found: [Contrast]) -> Bool {
+  var has_letters = List.filled(answer.words.size, false), has_accents = copy has_letters
+  for at, expected in accepted {
+    for pair in found[at].pairs {
+      (wanted, given) = (expected.words[pair.expected], answer.words[pair.given])
+      if wanted.bare == given.bare { has_letters[pair.given] = true }
+      if wanted.spelled == given.spelled { has_accents[pair.given] = true }
+    }
+  }
+
+  has_letters != has_accents
+}
+
+fn contrast(expected: Phrase, answer: Phrase, language: Language) -> Contrast {
+  if answer.words.is_empty() { return Contrast { kinds: [:different_words], pairs: [] } }
+
+  paired = pairing.pair_words(expected.words, answer.words, language)
   var kinds = List<Kind>()
   if expected.bare == answer.bare {
     // The words may be split in other places, as in "dont" and "don't".
     add_letter_differences(edit kinds, expected.letters(), answer.letters())
     if expected.layout != answer.layout { kinds.push(:punctuation) }
   } else {
-    add_word_differences(edit kinds, expected.words, answer.words, language)
+    add_word_differences(edit kinds, expected.words, answer.words, paired)
     if expected.punctuation != answer.punctuation { kinds.push(:punctuation) }
   }
 
-  kinds
+  Contrast { kinds, pairs: take paired.pairs }
 }
 
-fn add_word_differences(
-  edit kinds: List<Kind>,
-  expected: [Word],
-  given: [Word],
-  language: Language,
-) {
-  paired = pairing.pair_words(expected, given, language)
+fn add_word_differences(edit kinds: List<Kind>, expected: [Word], given: [Word], paired: Pairing) {
   for pair in paired.pairs {
     add_letter_differences(edit kinds, expected[pair.expected].letters, given[pair.given].letters)
     match pair.likeness {

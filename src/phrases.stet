@@ -6,8 +6,9 @@ import ./languages { Language }
 // accent.
 pub data Letter { base: Char, written: Char, accents: Text = "" }
 
-// A word ends at a space or at any punctuation, so "l'école" has two. `bare` is its base letters.
-pub data Word { letters: List<Letter>, bare: Text, is_article: Bool }
+// A word ends at a space or at any punctuation, so "l'école" has two. `bare` is its base letters,
+// and `spelled` is those with their accents.
+pub data Word { letters: List<Letter>, bare: Text, spelled: Text, is_article: Bool }
 
 pub data Phrase {
   words: List<Word>,
@@ -39,7 +40,7 @@ pub fn Phrase.new(text: Str, language: Language) -> Phrase {
 
   Phrase {
     bare: words.map(word => word.bare).join(""),
-    spelled: words.map(word => spell(word.letters)).join(""),
+    spelled: words.map(word => word.spelled).join(""),
     accented: words.flat_map(word => accented_letters(word.letters)).sorted(),
     words,
     layout,
@@ -49,6 +50,8 @@ pub fn Phrase.new(text: Str, language: Language) -> Phrase {
 
 pub fn Phrase.letters(self) -> List<Letter> { @words.flat_map(word => word.letters) }
 
+pub fn Phrase.has_word(self, word: Word) -> Bool { @words.any(own => own.spelled == word.spelled) }
+
 fn accented_letters(letters: [Letter]) -> List<Text> {
   letters.filter(letter => letter.accents != "").map(letter => "{letter.base}{letter.accents}")
 }
@@ -57,7 +60,8 @@ fn Word.of(take letters: List<Letter>, language: Language) -> Word? {
   if letters.is_empty() { return none }
   var bare = ""
   for letter in letters { bare.push_char(letter.base) }
-  Word { is_article: language.is_article(spell(letters)), bare, letters }
+  spelled = spell(letters)
+  Word { is_article: language.is_article(spelled), bare, spelled, letters }
 }
 
 fn spell(letters: [Letter]) -> Text {
