@@ -91,6 +91,34 @@ test "a word that the key has both with and without an accent may be either" {
   expect group("[él] come el pan", "come el pan hoy", :spanish, true) == "extra_words"
 }
 
+test "a ligature that's typed as two letters is a misspelling, however short the word" {
+  expect group("ma sœur", "ma soeur", :french, true) == "spelling"
+  expect group("un œuf", "un oeuf", :french, true) == "spelling"
+  expect group("un oeil", "un œil", :french, true) == "spelling"
+  expect group("ex æquo", "ex aequo", :french, true) == "spelling"
+  expect group("der Fuß", "der Fuss", :german, true) == "spelling"
+  expect group("sehr süß", "sehr süss", :german, true) == "spelling"
+  expect group("Fußstraße", "Fussstrasse", :german, true) == "spelling"
+  expect group("groß", "gross", :other, true) == "spelling"
+  expect group("œuf neuf", "neuf oeuf", :french, true) == "word_order spelling"
+  expect group("un œuf", "un neuf", :french, true) == "different_words"
+  expect group("un œuf", "un oeufs", :french, true) == "different_words"
+}
+
+test "wrong accents and capitals are found in a word with a ligature" {
+  expect group("sehr süß", "sehr suss", :german, each(false, true)) == "accents spelling"
+  expect group("Maßgröße", "Massgrosse", :german) == "accents spelling"
+  expect group("un œuf", "un oéuf") == "accents spelling"
+  expect group("Tee [süß und heiß]", "Tee suss", :german, true) == "accents extra_words"
+  expect group("Tee [heiß und kalt]", "Tee heiss", :german, true) == "extra_words"
+
+  expect group("œuf", each("Oeuf", "oEuf", "OEUF")) == "capitals spelling"
+  expect group("Œuf", "oeuf") == "capitals spelling"
+  expect group("Œuf", each("Oeuf", "OEuf")) == "spelling"
+  expect group("OEUF", "ŒUF") == "spelling"
+  expect group("Fuß", "FUSS", :german) == "capitals spelling"
+}
+
 test "on a question that tests accents, no other difference hides a wrong one" {
   expect group("élève", "eleves", tests_accents: true) == "accents endings"
   expect group("élève", "élèves", tests_accents: true) == "endings"
