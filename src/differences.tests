@@ -228,3 +228,36 @@ test "an optional word's wrong accent is found, whatever else the key and the an
   answer = "{sentence(before)} {each("deja", "dèjà", "Déja")} {sentence(after)}"
   expect group(key, answer, :french, true).starts_with("accents")
 }
+
+// A piece of a word, as the key has it and as a student typed it.
+table Piece | wanted: Str | typed: Str {
+  plain     | "f"         | "f"
+  letter_s  | "s"         | "s"
+  digit     | "2"         | "2"
+  accented  | "ü"         | "ü"
+  no_accent | "é"         | "e"
+  capital   | "t"         | "T"
+  kept      | "œ"         | "œ"
+  split_oe  | "œ"         | "oe"
+  split_ae  | "æ"         | "ae"
+  split_ss  | "ß"         | "ss"
+  joined_oe | "oe"        | "œ"
+  joined_ae | "ae"        | "æ"
+  joined_ss | "ss"        | "ß"
+}
+
+test "a word is a misspelling whichever of its ligatures are split or joined" (
+  before: List<Piece>,
+  after: List<Piece>,
+  language: Language,
+  tests_accents: Bool,
+) {
+  ligature: Piece = each(:split_oe, :split_ae, :split_ss, :joined_oe, :joined_ae, :joined_ss)
+  pieces = before.first_items(3) + [ligature] + after.first_items(3)
+  key = pieces.map(piece => piece.wanted).join("")
+  answer = pieces.map(piece => piece.typed).join("")
+
+  accents = if pieces.has(:no_accent) { "accents " } else { "" }
+  capitals = if pieces.has(:capital) { "capitals " } else { "" }
+  expect group(key, answer, language, tests_accents) == "{accents}{capitals}spelling"
+}
