@@ -42,6 +42,9 @@
   as a wrong accent. To give such an answer full points, add it to the key.
 - Where accents are tested, a word of the key that's written with its own letters and the wrong
   accents puts the answer in a group with `accents`, even if it isn't in the nearest accepted answer.
+- A word that differs from the key's only by oe for œ, ae for æ or ss for ß, or the other way round,
+  is `spelling`, however short it is, with any wrong accents or capitals listed too. "Oe" and "OE"
+  both stand for "Œ". With another slip as well, as in "oeufs" for "œuf", it may be a different word.
 - A blank or missing answer earns 0 and needs no ruling. One that waits for a ruling counts as 0 in a
   preview.
 - A ruling is for a whole group on one question, and can't single out an answer or a student. It

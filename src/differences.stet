@@ -1,7 +1,7 @@
 // The kinds of difference between an answer and the key, which decide the answer's group.
 import ./languages { Language }
 import ./pairing { Pair, Pairing }
-import ./phrases { Letter, Phrase, Word }
+import ./phrases { Letter, Phrase, split_ligatures, Word }
 
 // `distance` is how far one such difference takes an answer from an accepted one.
 pub table Kind    | distance: Int {
@@ -123,6 +123,7 @@ fn has_accents_of_nearest(
   found: [Contrast],
   nearest: Int,
 ) -> Bool {
+  if answer.accented == accepted[nearest].accented { return true }
   for at, shorter in accepted {
     if shorter.accented == answer.accented
         and found[at].pairs.size == found[nearest].pairs.size
@@ -141,7 +142,7 @@ fn misaccents_a_key_word(answer: Phrase, accepted: [Phrase], found: [Contrast]) 
   for at, expected in accepted {
     for pair in found[at].pairs {
       (wanted, given) = (expected.words[pair.expected], answer.words[pair.given])
-      if wanted.bare == given.bare { has_letters[pair.given] = true }
+      if wanted.split == given.split { has_letters[pair.given] = true }
       if wanted.spelled == given.spelled { has_accents[pair.given] = true }
     }
   }
@@ -168,11 +169,17 @@ fn contrast(expected: Phrase, answer: Phrase, language: Language) -> Contrast {
 
 fn add_word_differences(edit kinds: List<Kind>, expected: [Word], given: [Word], paired: Pairing) {
   for pair in paired.pairs {
-    add_letter_differences(edit kinds, expected[pair.expected].letters, given[pair.given].letters)
+    (a, b) = (expected[pair.expected].letters, given[pair.given].letters)
+    if pair.likeness is :other_ligatures {
+      add_letter_differences(edit kinds, split_ligatures(a), split_ligatures(b))
+    } else {
+      add_letter_differences(edit kinds, a, b)
+    }
+
     match pair.likeness {
       :same_letters => {}
       :other_ending => kinds.push(:endings)
-      :misspelled => kinds.push(:spelling)
+      :other_ligatures | :misspelled => kinds.push(:spelling)
     }
   }
 

@@ -2,7 +2,7 @@
 import ./languages { Language }
 import ./phrases { Letter, Word }
 
-pub type Likeness = same_letters | other_ending | misspelled
+pub type Likeness = same_letters | other_ligatures | other_ending | misspelled
 
 // `expected` and `given` are positions in the two lists of words.
 pub data Pair { expected: Int, given: Int, likeness: Likeness }
@@ -15,6 +15,11 @@ pub fn pair_words(expected: [Word], given: [Word], language: Language) -> Pairin
 
   // The closest likeness goes first, so that a misspelling can't take another word's partner.
   for likeness in Likeness.all {
+    // Each likeness takes a search of every pair of words, and most phrases have no ligature.
+    if likeness is :other_ligatures and not has_ligature(expected) and not has_ligature(given) {
+      continue
+    }
+
     var still_missing = List<Int>()
     for at in pairing.missing {
       found =
@@ -32,6 +37,8 @@ pub fn pair_words(expected: [Word], given: [Word], language: Language) -> Pairin
   pairing.pairs.sort_by(pair => pair.expected)
   pairing
 }
+
+fn has_ligature(words: [Word]) -> Bool { words.any(word => word.split != word.bare) }
 
 // Pairs the longest common subsequence, so that a repeated word isn't mistaken for one that moved.
 fn in_same_order(expected: [Word], given: [Word]) -> Pairing {
@@ -70,6 +77,7 @@ fn in_same_order(expected: [Word], given: [Word]) -> Pairing {
 fn is_like(a: Word, b: Word, likeness: Likeness, language: Language) -> Bool {
   match likeness {
     :same_letters => a.bare == b.bare
+    :other_ligatures => a.split == b.split
     :other_ending => share_a_stem(a, b, language) and can_vary(a) and can_vary(b)
     :misspelled => is_one_slip_apart(a.letters, b.letters) and can_vary(a) and can_vary(b)
   }

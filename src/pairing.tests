@@ -16,7 +16,7 @@ expect likeness("книга", "книгу", :other) == :other_ending
 expect likeness("maison", "maisom") == :misspelled
 expect likeness("maison", "miason") == :misspelled
 expect likeness("éléphant", "éléfant") == :misspelled
-expect likeness("groß", "gross", :german) == :misspelled
+expect likeness("groß", "gross", :german) == :other_ligatures
 expect likeness("chat", "chaise") is none
 expect likeness("mon", "ton") is none
 expect likeness("1984", "1985") is none

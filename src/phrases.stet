@@ -6,9 +6,14 @@ import ./languages { Language }
 // accent.
 pub data Letter { base: Char, written: Char, accents: Text = "" }
 
-// A word ends at a space or at any punctuation, so "l'école" has two. `bare` is its base letters,
-// and `spelled` is those with their accents.
-pub data Word { letters: List<Letter>, bare: Text, spelled: Text, is_article: Bool }
+// A word ends at a space or at any punctuation, so "l'école" has two.
+pub data Word {
+  letters: List<Letter>,
+  bare: Text,     // its base letters
+  split: Text,    // the same, with two letters for each ligature
+  spelled: Text,  // `split`, with its accents
+  is_article: Bool,
+}
 
 pub data Phrase {
   words: List<Word>,
@@ -40,7 +45,7 @@ pub fn Phrase.new(text: Str, language: Language) -> Phrase {
 
   Phrase {
     bare: words.map(word => word.bare).join(""),
-    spelled: words.map(word => word.spelled).join(""),
+    spelled: words.map(word => spell(word.letters)).join(""),
     accented: words.flat_map(word => accented_letters(word.letters)).sorted(),
     words,
     layout,
@@ -58,10 +63,45 @@ fn accented_letters(letters: [Letter]) -> List<Text> {
 
 fn Word.of(take letters: List<Letter>, language: Language) -> Word? {
   if letters.is_empty() { return none }
+  split = split_ligatures(letters)
+  spelled = spell(split)
+  is_article = language.is_article(spelled)
+  Word { bare: bases(letters), split: bases(split), spelled, is_article, letters }
+}
+
+table Ligature | joined: Char | first: Char | second: Char {
+  oe           | 'œ'          | 'o'         | 'e'
+  ae           | 'æ'          | 'a'         | 'e'
+  ss           | 'ß'          | 's'         | 's'
+}
+
+// "Œ" may be typed as "OE" or "Oe", so all three come out as "Oe".
+pub fn split_ligatures(letters: [Letter]) -> List<Letter> {
+  var split = List<Letter>()
+  for letter in letters {
+    if Ligature.all.first_where(each => each.joined == letter.base) is some(ligature) {
+      first = ligature.first
+      written = if letter.is_capital() { unicode.upper_char(first) } else { first }
+      split.push(Letter { ..letter, base: first, written })
+      split.push(Letter(ligature.second))
+    } else if split.last() is some(previous)
+        and previous.is_capital()
+        and Ligature.all.any(each => each.first == previous.base and each.second == letter.base) {
+      split.push(Letter { ..letter, written: letter.base })
+    } else {
+      split.push(letter)
+    }
+  }
+
+  split
+}
+
+fn Letter.is_capital(self) -> Bool { @written != @base }
+
+fn bases(letters: [Letter]) -> Text {
   var bare = ""
   for letter in letters { bare.push_char(letter.base) }
-  spelled = spell(letters)
-  Word { is_article: language.is_article(spelled), bare, spelled, letters }
+  bare
 }
 
 fn spell(letters: [Letter]) -> Text {
