@@ -59,6 +59,9 @@
 - A student passes with at least `pass_percent` of the possible points. Nothing is rounded.
 - A student's answers can be removed only until they have a released grade.
 - An approval is for one regrade, and one for a student whose grade doesn't fall is refused.
+- An upgrade that groups answers differently is a new revision of every exam, so the head has to
+  preview again (rule 4). Rulings stay with their groups, and an answer that moves takes the ruling of
+  its new group, or waits for one.
 - A release that would change no grade is refused.
 - Anyone may make an account, and its name isn't verified. Accounts, courses and exams are never
   deleted. An administrator sees no exams, unless they teach the course.

@@ -11,6 +11,7 @@ or a later regrade. NOTES.md has the rules and the open questions.
     ADMIN_NAME=office ADMIN_PASSWORD='a long password' tmp/main
 
 It listens on `HOST` (127.0.0.1) and `PORT` (8080), and keeps its data in the folder `DATA` (data).
+Back that up before an upgrade, since an earlier build may not open it afterwards.
 The administrator creates courses and names their heads. In another shell:
 
 ```sh

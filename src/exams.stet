@@ -1,5 +1,6 @@
 // An exam, as it's being marked.
 import error
+import server/store
 import ./answers { tidy }
 import ./languages { Language }
 import ./questions { Hundredths, Question }
@@ -37,6 +38,28 @@ pub data Exam {
   questions: Map<Label, Question>,
   revision: Int = 1,
 }
+
+// A change to how answers are grouped can alter a preview too, so it needs a new version. Otherwise
+// a head could preview under the old program, and release other grades under the new one.
+pub Exam is store.Row {
+  version = 2
+
+  fn upgrade(take old: ExamV1) -> Exam {
+    ExamV1 { title, language, pass_percent, questions, revision } = take old
+    Exam { title, language, pass_percent, questions, revision: revision + 1 }
+  }
+}
+
+// Revisions count up from 1, so none that was saved is the last Int.
+data ExamV1 {
+  title: Title,
+  language: Language,
+  pass_percent: Percent,
+  questions: Map<Label, Question>,
+  revision: Int = 1,
+} where revision < Int.max_value()
+
+pub ExamV1 is store.Row
 
 pub fn Exam.replace_key(edit self, take new: Exam) {
   for id, edit question in new.questions {
