@@ -42,6 +42,7 @@
   as a wrong accent. To give such an answer full points, add it to the key.
 - Where accents are tested, a word of the key that's written with its own letters and the wrong
   accents puts the answer in a group with `accents`, even if it isn't in the nearest accepted answer.
+  If its letters are wrong too, and it isn't in the nearest, it's like any other extra word.
 - A word that differs from the key's only by oe for œ, ae for æ or ss for ß, or the other way round,
   is `spelling`, however short it is, with any wrong accents or capitals listed too. "Oe" and "OE"
   both stand for "Œ". With another slip as well, as in "oeufs" for "œuf", it may be a different word.

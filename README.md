@@ -83,7 +83,8 @@ character an ordinary one. Brackets can be nested, or inside a word, as in `(l'|
 accepted answer: `accents`, `capitals`, `punctuation`, `articles`, `word_order`, `endings`,
 `spelling`, `missing_words`, `extra_words` and `different_words`. The exam's `language` says what the
 articles and endings are. It's `dutch`, `english`, `french`, `german`, `italian`, `portuguese`,
-`spanish` or `other`.
+`spanish` or `other`. An accepted answer from which the student's has different words is only the
+nearest if they all are like that.
 
 **Limits.** An exam has up to 50 questions and 1,000 students, and a course 1,000 exams. A key or an
 answer has up to 500 bytes, a key 100 combinations, and an upload 8 MiB. A question is worth up to
@@ -101,6 +102,10 @@ would take minutes if every key and answer were at its limit.
   points there if it has the same accented letters as an accepted one, each in its place if the
   letters are otherwise the same. Recognizing letters and accents, and finding a misplaced accent
   in an answer that has other slips too, are only tested.
+- Comparing an answer with a list of accepted ones gives `different_words` exactly if it has different
+  words from all of them, so a longer list never moves it there. Otherwise it's compared with one from
+  which it has none. Telling whether two phrases have different words, picking the nearest of the
+  rest, and checking an optional word's accents are only tested.
 - No route takes a released grade away, or changes one outside a new release by the course's head.
   If it loses points or a pass, that release lists the student as approved. The store also checks
   this on every write.
@@ -110,5 +115,5 @@ would take minutes if every key and answer were at its limit.
 The store checks on every write that each change to a key, a ruling or an answer is a new revision
 by one of the course's teachers, and who appoints heads and instructors.
 
-Everything else is only tested. That includes which group an answer falls in, totals and pass
-results, what a preview shows, who can read what, and that a release survives races and crashes.
+Everything else is only tested. That includes the rest of the grouping, totals and pass results, what
+a preview shows, who can read what, and that a release survives races and crashes.
