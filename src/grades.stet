@@ -97,14 +97,36 @@ fn Score.new(points: Total, out_of: Total, pass_percent: Percent) -> Score {
 // A change to the key can move the possible points or the pass mark, so points aren't all that
 // counts.
 pub fn Score.is_lower_than(self, earlier: Score) -> Bool {
-  // Whoever isn't asked about keeps their points and their pass.
+  claim result == is_worse(self, earlier)
+
+  // Whoever isn't asked about keeps their points and their pass,
   claim if not result {
     @points >= earlier.points and (@passed or not earlier.passed)
+  }
+
+  // and still reaches any percentage that they reached before.
+  claim if not result and earlier.out_of > 0 {
+    every percent: Percent {
+      if reaches(earlier, percent) { reaches(self, percent) }
+    }
   }
 
   @points < earlier.points
     or @points.units * earlier.out_of.units < earlier.points.units * @out_of.units
     or (earlier.passed and not @passed)
+}
+
+// NOTES.md's lower grade. The shares are compared by cross-multiplying, so nothing is rounded.
+pub spec fn is_worse(now: Score, earlier: Score) -> Bool {
+  has_fewer_points = now.points < earlier.points
+  has_smaller_share =
+    now.points.units * earlier.out_of.units < earlier.points.units * now.out_of.units
+  has_fewer_points or has_smaller_share or (earlier.passed and not now.passed)
+}
+
+// A unit is a hundredth, of a point or of a percent.
+spec fn reaches(score: Score, percent: Percent) -> Bool {
+  100 * 100 * score.points.units >= percent.units * score.out_of.units
 }
 
 // Counts the answers that wait for a ruling.
