@@ -17,16 +17,34 @@ pub type Grades = Map<Text, Grade>
 
 // An answer that waits for a ruling counts as 0 for now.
 pub fn of_exam(exam: Exam, papers: [(Text, Paper)]) -> Grades {
-  claim every _, grade in result { follows_key(exam, grade.marks) }
+  claim every _, grade in result { follows_key(exam, grade.marks) and adds_up(exam, grade) }
+  claim every _, grade in result { grade.score.points <= grade.score.out_of }
+
+  // Everyone who has a paper gets a grade, which is for their own answers, and nobody else does.
+  claim every (student, _) in papers { result.has(student) }
+  claim every student, grade in result {
+    any (writer, paper) in papers {
+      writer == student and marks_whole_paper(exam, paper, grade.marks)
+    }
+  }
 
   verdicts = mark_each_question(exam, papers)
   out_of = exam.questions.values().sum(question => question.points)
   var grades: Grades = Map()
-  for (student, paper) in papers {
-    invariant every _, grade in grades { follows_key(exam, grade.marks) }
+  for at, (student, paper) in papers {
+    invariant every _, grade in grades { follows_key(exam, grade.marks) and adds_up(exam, grade) }
+    invariant every _, grade in grades { grade.score.points <= grade.score.out_of }
+    invariant every i in 0..at { grades.has(papers[i].0) }
+    invariant every graded, grade in grades {
+      any (writer, own) in papers {
+        writer == graded and marks_whole_paper(exam, own, grade.marks)
+      }
+    }
 
     marks = mark_paper(paper, verdicts)
     prove follows_key(exam, marks)
+    prove marks_whole_paper(exam, paper, marks)
+    proof earns_at_most_full_points(exam, marks)
     points = marks.values().sum(mark => mark.points else 0)
     grades[student] = Grade { marks, score: Score(points, out_of, exam.pass_percent) }
   }
@@ -34,10 +52,23 @@ pub fn of_exam(exam: Exam, papers: [(Text, Paper)]) -> Grades {
   grades
 }
 
+pub spec fn marks_whole_paper(exam: Exam, paper: Paper, marks: Map<Label, Mark>) -> Bool {
+  every id, _ in exam.questions {
+    marks.get(id) is some(mark) and mark.answer == paper.answer_to(id)
+  }
+}
+
+pub spec fn adds_up(exam: Exam, grade: Grade) -> Bool {
+  grade.score.points == grade.marks.values().sum(mark => mark.points else 0)
+    and grade.score.out_of == exam.questions.values().sum(question => question.points)
+    and grade.score.passed == reaches(grade.score, exam.pass_percent)
+}
+
 spec fn follows_key(exam: Exam, marks: Map<Label, Mark>) -> Bool {
   every id, mark in marks {
     exam.questions.get(id) is some(question)
       and mark.points == marking.verdict_for(question, exam.language, mark.answer).points
+      and (mark.points else 0) <= question.points
   }
 }
 
@@ -56,8 +87,23 @@ pub proof fn identical_answers_earn_the_same(
   }
 }
 
+proof fn earns_at_most_full_points(exam: Exam, marks: Map<Label, Mark>) {
+  require follows_key(exam, marks) and marks.keys() == exam.questions.keys()
+  claim marks.values().sum(mark => mark.points else 0)
+    <= exam.questions.values().sum(question => question.points)
+
+  prove every i in 0..marks.size {
+    (marks.values()[i].points else 0) <= exam.questions.values()[i].points
+  } by {
+    spec id = marks.keys()[i]
+    prove identical(marks.get(id), some(marks.values()[i]))
+    prove identical(exam.questions.get(id), some(exam.questions.values()[i]))
+  }
+}
+
 fn mark_each_question(exam: Exam, papers: [(Text, Paper)]) -> Map<Label, Verdicts> {
   claim every id, verdicts in result { is_judged(exam, id, verdicts) }
+  claim result.keys() == exam.questions.keys()
 
   var by_question = Map<Label, Verdicts>()
   for id, question in exam.questions {
@@ -71,12 +117,18 @@ fn mark_each_question(exam: Exam, papers: [(Text, Paper)]) -> Map<Label, Verdict
 spec fn is_judged(exam: Exam, id: Label, verdicts: Verdicts) -> Bool {
   exam.questions.get(id) is some(question) and every answer, verdict in verdicts {
     verdict == marking.verdict_for(question, exam.language, answer)
+      and (verdict.points else 0) <= question.points
   }
 }
 
 fn mark_paper(paper: Paper, by_question: Map<Label, Verdicts>) -> Map<Label, Mark> {
   claim every id, mark in result {
     by_question.get(id)?.get(mark.answer) is some(verdict) and mark.points == verdict.points
+  }
+
+  claim result.keys() == by_question.keys()
+  claim every id, _ in by_question {
+    result.get(id) is some(mark) and mark.answer == paper.answer_to(id)
   }
 
   var marks = Map<Label, Mark>()
@@ -91,6 +143,13 @@ fn mark_paper(paper: Paper, by_question: Map<Label, Verdicts>) -> Map<Label, Mar
 
 // Nothing is rounded, so 59.999% doesn't pass at 60%.
 fn Score.new(points: Total, out_of: Total, pass_percent: Percent) -> Score {
+  claim result.points == points and result.out_of == out_of
+  claim result.passed == reaches(result, pass_percent)
+
+  // Full marks always pass, and no marks only pass if nothing is needed.
+  claim if points == out_of { result.passed }
+  claim if points == 0 and out_of > 0 { result.passed == (pass_percent == 0) }
+
   Score { points, out_of, passed: points.units * 10_000 >= pass_percent.units * out_of.units }
 }
 

@@ -13,6 +13,7 @@ pub type Verdicts = Map<Text, Verdict>
 
 pub fn mark_answers(question: Question, language: Language, answers: [Text]) -> Verdicts {
   claim every answer, verdict in result { verdict == verdict_for(question, language, answer) }
+  claim every _, verdict in result { (verdict.points else 0) <= question.points }
 
   accepted = accepted_phrases(question, language)
   var verdicts: Verdicts = Map()
