@@ -190,3 +190,7 @@ spec fn reaches(score: Score, percent: Percent) -> Bool {
 
 // Counts the answers that wait for a ruling.
 pub fn Grade.waiting(self) -> Int { @marks.count((_, mark) => mark.points is none) }
+
+pub spec fn is_fully_marked(grade: Grade) -> Bool {
+  every _, mark in grade.marks { mark.points is not none }
+}
