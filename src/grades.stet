@@ -64,7 +64,7 @@ pub spec fn adds_up(exam: Exam, grade: Grade) -> Bool {
     and grade.score.passed == reaches(grade.score, exam.pass_percent)
 }
 
-spec fn follows_key(exam: Exam, marks: Map<Label, Mark>) -> Bool {
+pub spec fn follows_key(exam: Exam, marks: Map<Label, Mark>) -> Bool {
   every id, mark in marks {
     exam.questions.get(id) is some(question)
       and mark.points == marking.verdict_for(question, exam.language, mark.answer).points

@@ -19,16 +19,62 @@ pub data Release { by: Text, at: Moment, approved: Set<Text>, changes: List<Scor
 pub type Draft { course: Text, exam: Text, pub readonly revision: Int, pub readonly grades: Grades }
 
 pub fn State.draft(self, teacher: Teacher, exam: Str) -> Draft {
+  claim succeeds == (@exams.row((teacher.course, exam)) is not none)
+  claim if succeeds {
+    result.course == teacher.course and result.exam == exam and @is_current(result)
+  }
+
   stored = @exam(teacher, exam)
   graded = grades.of_exam(stored, @papers(teacher, exam))
   Draft { course: teacher.course, exam, revision: stored.revision, grades: graded }
 }
 
+// The draft has a grade for just the students who have a paper, by today's key and rulings.
+spec fn State.is_current(self, draft: Draft) -> Bool {
+  @exams.row((draft.course, draft.exam)) is some(exam)
+    and draft.revision == exam.revision
+    and every student: Text {
+      match (@papers.row((draft.course, draft.exam, student)), draft.grades.get(student)) {
+        (some(paper), some(grade)) => grades.marks_whole_paper(exam, paper, grade.marks)
+          and grades.follows_key(exam, grade.marks)
+          and grades.adds_up(exam, grade)
+        (none, none) => true
+        else => false
+      }
+    }
+}
+
 pub fn State.released_grades(self, teacher: Teacher, exam: Str) -> Grades {
+  claim succeeds == (@exams.row((teacher.course, exam)) is not none)
+  claim if succeeds {
+    every student: Text {
+      identical(result.get(student), @released.row((teacher.course, exam, student))?.grade)
+    }
+  }
+
   if not @exams.has((teacher.course, exam)) { fail error.not_found() }
-  Map.of_pairs(
-    @released.all().under((teacher.course, exam)).map(row => (row.key().2, row.value().grade))
-  )
+  rows = @released.all().under((teacher.course, exam)).to_list()
+  pairs = rows.map(((key, row)) => (key.2, row.grade))
+  prove every (student, grade) in pairs {
+    identical(@released.row((teacher.course, exam, student))?.grade, some(grade))
+  }
+
+  prove every student: Text {
+    if @released.row((teacher.course, exam, student)) is not none {
+      any (id, _) in pairs { id == student }
+    }
+  }
+
+  by_student = Map.of_pairs(pairs)
+  prove every student, grade in by_student {
+    identical(@released.row((teacher.course, exam, student))?.grade, some(grade))
+  }
+
+  prove every student: Text {
+    if @released.row((teacher.course, exam, student)) is not none { by_student.has(student) }
+  }
+
+  by_student
 }
 
 // Returns each release and the revision that it committed, oldest first.

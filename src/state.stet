@@ -87,7 +87,17 @@ pub fn State.paper(self, teacher: Teacher, exam: Str, student: Str) -> Paper {
 
 // Returns each student's id and paper, in the order of the ids.
 pub fn State.papers(self, teacher: Teacher, exam: Str) -> List<(Text, Paper)> {
-  @papers.all().under((teacher.course, exam)).map(row => (row.key().2, row.value()))
+  claim every (student, paper) in result {
+    identical(@papers.row((teacher.course, exam, student)), some(paper))
+  }
+
+  claim every student: Text {
+    if @papers.row((teacher.course, exam, student)) is not none {
+      any (id, _) in result { id == student }
+    }
+  }
+
+  @papers.all().under((teacher.course, exam)).to_list().map(((key, paper)) => (key.2, paper))
 }
 
 // Replaces the answers that are given and keeps the others, so that an exam can be uploaded a few
