@@ -107,6 +107,18 @@ pub fn State.release(
     }
   }
 
+  // The head approved everyone whose grade fell, and nobody else.
+  claim if succeeds { (old self).approves_exactly(approved, draft) }
+
+  // A release that meets those conditions is made, if it changes a grade.
+  claim if (old @exams).row((draft.course, draft.exam))?.revision == some(previewed)
+      and draft.revision == previewed
+      and (every _, grade in draft.grades { grades.is_fully_marked(grade) })
+      and (old self).approves_exactly(approved, draft)
+      and changes_a_grade(old @released, draft) {
+    succeeds
+  }
+
   Draft { course, exam, revision, .. } = draft
   if previewed != revision or @exam(head.teacher, exam).revision != revision {
     fail error.conflict("the exam has changed since that preview", code: "stale_preview")
@@ -133,6 +145,22 @@ pub fn State.release(
   release
 }
 
+spec fn State.approves_exactly(self, approved: Set<Text>, draft: Draft) -> Bool {
+  every student: Text { approved.has(student) == lowers(@released, draft, student) }
+}
+
+spec fn lowers(released: GradeTable, draft: Draft, student: Text) -> Bool {
+  released.row((draft.course, draft.exam, student)) is some(was)
+    and draft.grades.get(student) is some(now)
+    and grades.is_worse(now.score, was.grade.score)
+}
+
+spec fn changes_a_grade(released: GradeTable, draft: Draft) -> Bool {
+  any student, grade in draft.grades {
+    released.row((draft.course, draft.exam, student))?.grade != some(grade)
+  }
+}
+
 fn replace_grades(
   edit released: GradeTable,
   draft: Draft,
@@ -142,6 +170,21 @@ fn replace_grades(
   claim if succeeds {
     every student, grade in draft.grades {
       released.row((draft.course, draft.exam, student))?.grade == some(grade)
+    }
+  }
+
+  claim succeeds == every student: Text {
+    if lowers(old released, draft, student) { approved.has(student) }
+  }
+
+  claim if succeeds {
+    result.is_empty() == not changes_a_grade(old released, draft)
+  }
+
+  claim if succeeds {
+    every student: Text {
+      lowers(old released, draft, student)
+        == any change in result { change.student == student and change.is_lower() }
     }
   }
 
