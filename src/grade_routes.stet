@@ -35,11 +35,7 @@ data GradeView { student: Text, score: Score, marks: Map<Label, Mark> }
 data GradeList is Json { grades: List<GradeView> }
 
 fn preview(caller: SignedIn<Text>, request: Request, course: Str, exam: Str) -> Preview {
-  database.read(request, state => {
-    teacher = access.teacher(state, caller, course)
-    (draft, released) = (state.draft(teacher, exam), state.released_grades(teacher, exam))
-    Preview(draft.revision, before: released, after: draft.grades, released)
-  })
+  database.read(request, state => state.preview(access.teacher(state, caller, course), exam))
 }
 
 fn release(

@@ -60,7 +60,7 @@ pub spec fn lists_the_changes(listed: [Change], before: Grades, after: Grades) -
   misses_none and every change in listed { is_shown_truly(change, before, after) }
 }
 
-spec fn is_shown_truly(change: Change, before: Grades, after: Grades) -> Bool {
+pub spec fn is_shown_truly(change: Change, before: Grades, after: Grades) -> Bool {
   after.get(change.student) is some(grade)
     and before.get(change.student) != some(grade)
     and change.before == before.get(change.student)?.score

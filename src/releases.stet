@@ -77,6 +77,12 @@ pub fn State.released_grades(self, teacher: Teacher, exam: Str) -> Grades {
   by_student
 }
 
+// What releasing the exam's draft would change.
+pub fn State.preview(self, teacher: Teacher, exam: Str) -> Preview {
+  (draft, released) = (@draft(teacher, exam), @released_grades(teacher, exam))
+  Preview(draft.revision, before: released, after: draft.grades, released)
+}
+
 // Returns each release and the revision that it committed, oldest first.
 pub fn State.history(self, teacher: Teacher, exam: Str) -> List<(Int, Release)> {
   if not @exams.has((teacher.course, exam)) { fail error.not_found() }
@@ -106,6 +112,8 @@ pub fn State.release(
         and every _, mark in grade.marks { mark.points is not none }
     }
   }
+
+  claim touches_only_draft(old @released, @released, draft)
 
   // The head approved everyone whose grade fell, and nobody else.
   claim if succeeds { (old self).approves_exactly(approved, draft) }
@@ -145,6 +153,46 @@ pub fn State.release(
   release
 }
 
+// A release changes the grades that its preview listed, as it showed them, and no others. This is
+// only here to be proved.
+pub fn a_release_is_as_previewed(
+  edit state: State,
+  head: Head,
+  exam: Str,
+  approved: Set<Text>,
+  now: Moment,
+) -> ProofOnly<Bool> {
+  claim if succeeds { result }
+
+  shown = state.preview(head.teacher, exam)
+  before = state.released_grades(head.teacher, exam)
+  draft = state.draft(head.teacher, exam)
+  _ = state.release(head, draft, shown.revision, approved, now)
+  after = state.released_grades(head.teacher, exam)
+  prove previews.lists_the_changes(shown.changes, before, draft.grades)
+  prove every student: Text {
+    after.get(student)
+      == if draft.grades.has(student) { draft.grades.get(student) } else { before.get(student) }
+  }
+
+  prove shown.waiting == 0
+  prove every student: Text {
+    approved.has(student) == previews.falls(student, before, draft.grades)
+  }
+
+  prove every student: Text { approved.has(student) == shown.needs_approval.has(student) }
+  prove every student, grade in after {
+    before.get(student) == some(grade) or any change in shown.changes { change.student == student }
+  }
+
+  prove every change in shown.changes { previews.is_shown_truly(change, before, after) }
+  proof_only(
+    previews.lists_the_changes(shown.changes, before, after)
+      and shown.waiting == 0
+      and every student: Text { approved.has(student) == shown.needs_approval.has(student) }
+  )
+}
+
 spec fn State.approves_exactly(self, approved: Set<Text>, draft: Draft) -> Bool {
   every student: Text { approved.has(student) == lowers(@released, draft, student) }
 }
@@ -153,6 +201,13 @@ spec fn lowers(released: GradeTable, draft: Draft, student: Text) -> Bool {
   released.row((draft.course, draft.exam, student)) is some(was)
     and draft.grades.get(student) is some(now)
     and grades.is_worse(now.score, was.grade.score)
+}
+
+spec fn touches_only_draft(before: GradeTable, after: GradeTable, draft: Draft) -> Bool {
+  every key: (Text, Text, Text) {
+    identical(after.row(key), before.row(key))
+      or (key.0 == draft.course and key.1 == draft.exam and draft.grades.has(key.2))
+  }
 }
 
 spec fn changes_a_grade(released: GradeTable, draft: Draft) -> Bool {
@@ -167,6 +222,7 @@ fn replace_grades(
   approved: Set<Text>,
 ) -> List<ScoreChange> {
   claim only_lowers_approved(old released, released, draft, approved)
+  claim touches_only_draft(old released, released, draft)
   claim if succeeds {
     every student, grade in draft.grades {
       released.row((draft.course, draft.exam, student))?.grade == some(grade)

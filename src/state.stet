@@ -6,6 +6,7 @@ import server/store
 import ./access { Head, Teacher }
 import ./exams { Exam, Label, max_students, Paper, Title, unknown_question }
 import ./grades { Grade, Grades, Score }
+import ./previews { Preview }
 
 part releases
 
