@@ -19,6 +19,7 @@ pub type Grades = Map<Text, Grade>
 pub fn of_exam(exam: Exam, papers: [(Text, Paper)]) -> Grades {
   claim every _, grade in result { follows_key(exam, grade.marks) and adds_up(exam, grade) }
   claim every _, grade in result { grade.score.points <= grade.score.out_of }
+  claim are_even_handed(result)
 
   // Everyone who has a paper gets a grade, which is for their own answers, and nobody else does.
   claim every (student, _) in papers { result.has(student) }
@@ -69,6 +70,21 @@ pub spec fn follows_key(exam: Exam, marks: Map<Label, Mark>) -> Bool {
     exam.questions.get(id) is some(question)
       and mark.points == marking.verdict_for(question, exam.language, mark.answer).points
       and (mark.points else 0) <= question.points
+  }
+}
+
+pub spec fn are_even_handed(grades: Grades) -> Bool {
+  every _, first in grades {
+    every _, second in grades { agree(first, second) }
+  }
+}
+
+// Wherever the two have the same answer to a question, they have the same points for it.
+pub spec fn agree(first: Grade, second: Grade) -> Bool {
+  every id, mark in first.marks {
+    if second.marks.get(id) is some(other) and other.answer == mark.answer {
+      other.points == mark.points
+    }
   }
 }
 

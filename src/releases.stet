@@ -17,6 +17,7 @@ pub data Release { by: Text, at: Moment, approved: Set<Text>, changes: List<Scor
 // The grades that one revision of an exam gives. Marking can take too long to hold up other
 // writers, so this is made in a read, and its revision is checked again when it's released.
 pub type Draft { course: Text, exam: Text, pub readonly revision: Int, pub readonly grades: Grades }
+  claim grades.are_even_handed(@grades)
 
 pub fn State.draft(self, teacher: Teacher, exam: Str) -> Draft {
   claim succeeds == (@exams.row((teacher.course, exam)) is not none)
@@ -114,6 +115,8 @@ pub fn State.release(
   }
 
   claim touches_only_draft(old @released, @released, draft)
+  claim if succeeds { has_just_draft(@released, draft) }
+  claim if succeeds and is_even_handed(old @released) { is_even_handed(@released) }
 
   // The head approved everyone whose grade fell, and nobody else.
   claim if succeeds { (old self).approves_exactly(approved, draft) }
@@ -136,7 +139,14 @@ pub fn State.release(
     fail error.conflict("some answers still need a ruling", code: "rulings_needed")
   }
 
+  // A grade that was left behind could differ from an identical answer's. The draft comes from an
+  // earlier read, so a proof can't tell that it still has everyone.
+  if not @released.keys_in(:under((course, exam))).all(key => draft.grades.has(key.2)) {
+    panic("a draft has every paper, and a paper with a released grade is never removed")
+  }
+
   changes = replace_grades(edit @released, draft, approved)
+  proof a_whole_draft_is_even_handed(old @released, @released, draft)
   if changes.is_empty() {
     fail error.conflict("no grade would change", code: "nothing_to_release")
   }
@@ -191,6 +201,45 @@ pub fn a_release_is_as_previewed(
       and shown.waiting == 0
       and every student: Text { approved.has(student) == shown.needs_approval.has(student) }
   )
+}
+
+// Among an exam's released grades, identical answers to a question have identical points.
+spec fn is_even_handed(released: GradeTable) -> Bool {
+  opaque
+
+  every a: (Text, Text, Text) {
+    every b: (Text, Text, Text) {
+      if a.0 == b.0
+          and a.1 == b.1
+          and released.row(a) is some(first)
+          and released.row(b) is some(second) {
+        grades.agree(first.grade, second.grade)
+      }
+    }
+  }
+}
+
+// `State.rules` has the proof that every change keeps this true.
+pub proof fn a_new_state_is_even_handed() { claim is_even_handed(State {}.released) }
+
+proof fn a_whole_draft_is_even_handed(before: GradeTable, after: GradeTable, draft: Draft) {
+  require touches_only_draft(before, after, draft) and has_just_draft(after, draft)
+  claim if is_even_handed(before) { is_even_handed(after) }
+
+  prove every a: Text {
+    every b: Text {
+      if after.row((draft.course, draft.exam, a)) is some(first)
+          and after.row((draft.course, draft.exam, b)) is some(second) {
+        grades.agree(first.grade, second.grade)
+      }
+    }
+  }
+}
+
+spec fn has_just_draft(released: GradeTable, draft: Draft) -> Bool {
+  every student: Text {
+    released.row((draft.course, draft.exam, student))?.grade == draft.grades.get(student)
+  }
 }
 
 spec fn State.approves_exactly(self, approved: Set<Text>, draft: Draft) -> Bool {

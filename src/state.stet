@@ -196,5 +196,9 @@ pub State is saved_state.Stored {
     graded_papers_stay =
       papers.all_changes(before.papers, (key, _, now) => now is not none or not released.has(key))
     tx.guard_rule("the answers behind a released grade are never removed", graded_papers_stay)
+
+    if not tx.skips_proof {
+      proved require if is_even_handed(before.released) { is_even_handed(released) }
+    }
   }
 }

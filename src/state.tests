@@ -1,5 +1,7 @@
 // These tests break each rule in `State.rules` on purpose. The routes never do, so nothing else
 // would notice if a rule were weakened or removed.
+import sim
+import tasks
 
 // Ann is the head of the course "c", and Bo is its instructor. It has the exam "e".
 fn with_course() -> State {
@@ -116,4 +118,15 @@ test "a grade can't change without a new release, or be taken away" {
     state.papers.remove(student_key)
     revise(edit state)
   })
+}
+
+test "a regrade that would leave a released grade behind is stopped" {
+  sim.allow_panics(1)
+  expect tasks.isolated(() => {
+    var state = with_grade()
+    state.papers.remove(student_key)
+    head = access.head(state, saved_state.fake_tx("ann", Moment.epoch()), "c")
+    draft = state.draft(head.teacher, "e")
+    state.release(head, draft, draft.revision, Set(), Moment.epoch())
+  }) fails tasks.StopReport { .. }
 }
