@@ -145,13 +145,17 @@ pub State is saved_state.Stored {
       was?.head == now?.head or tx.role >= administrator_role
     })
 
-    tx.guard_rule("only an administrator appoints a course's head", heads_are_appointed)
+    kept_heads_are_appointed =
+      tx.keeps_rule("only an administrator appoints a course's head", heads_are_appointed)
+    proved require kept_heads_are_appointed
 
     heads_choose_instructors = courses.all_changes(before.courses, (id, was, now) => {
       was is none or was?.instructors == now?.instructors or before.is_head(tx.user_id, id)
     })
 
-    tx.guard_rule("only a course's head chooses its instructors", heads_choose_instructors)
+    kept_heads_choose_instructors =
+      tx.keeps_rule("only a course's head chooses its instructors", heads_choose_instructors)
+    proved require kept_heads_choose_instructors
 
     teachers_revise_exams = exams.all_changes(before.exams, ((course, _), was, now) => {
       before.teaches(tx.user_id, course)
@@ -159,13 +163,21 @@ pub State is saved_state.Stored {
         and (was is none or was is some(earlier) and exam.revision > earlier.revision)
     })
 
-    tx.guard_rule("each change to an exam is a new revision, by its teacher", teachers_revise_exams)
+    kept_teachers_revise_exams = tx.keeps_rule(
+      "each change to an exam is a new revision, by its teacher",
+      teachers_revise_exams,
+    )
+    proved require kept_teachers_revise_exams
 
     answers_are_revisions = papers.all_changes(before.papers, ((course, id, _), _, _) => {
       exams.get((course, id))?.revision != before.exams.get((course, id))?.revision
     })
 
-    tx.guard_rule("a change to the answers is a new revision of their exam", answers_are_revisions)
+    kept_answers_are_revisions = tx.keeps_rule(
+      "a change to the answers is a new revision of their exam",
+      answers_are_revisions,
+    )
+    proved require kept_answers_are_revisions
 
     heads_release = releases.all_changes(before.releases, ((course, _, _), was, now) => {
       was is none and now?.by == some(tx.user_id) and before.is_head(tx.user_id, course)
@@ -174,6 +186,29 @@ pub State is saved_state.Stored {
     kept_heads_release =
       tx.keeps_rule("only a head makes a release, and it's never changed", heads_release)
     proved require kept_heads_release
+
+    // A preview compares with the released grades, so a release makes earlier previews stale too.
+    releases_are_revisions = releases.all_changes(
+      before.releases,
+      ((course, id, revision), _, _) => {
+        before.exams.get((course, id))?.revision == some(revision)
+          and exams.get((course, id))?.revision != some(revision)
+      },
+    )
+
+    kept_releases_are_revisions = tx.keeps_rule(
+      "a release commits its exam's latest revision, and begins a new one",
+      releases_are_revisions,
+    )
+    proved require kept_releases_are_revisions
+
+    nothing_waits = released.all_changes(
+      before.released,
+      (_, _, now) => now is none or now?.grade.waiting() == some(0),
+    )
+    kept_nothing_waits =
+      tx.keeps_rule("no grade is released while an answer waits for a ruling", nothing_waits)
+    proved require kept_nothing_waits
 
     lowering_is_approved = released.all_changes(
       before.released,
@@ -195,7 +230,9 @@ pub State is saved_state.Stored {
     // A regrade marks every paper, so this keeps it from leaving a released grade behind.
     graded_papers_stay =
       papers.all_changes(before.papers, (key, _, now) => now is not none or not released.has(key))
-    tx.guard_rule("the answers behind a released grade are never removed", graded_papers_stay)
+    kept_graded_papers_stay =
+      tx.keeps_rule("the answers behind a released grade are never removed", graded_papers_stay)
+    proved require kept_graded_papers_stay
 
     if not tx.skips_proof {
       proved require if is_even_handed(before.released) { is_even_handed(released) }

@@ -2,6 +2,7 @@
 // would notice if a rule were weakened or removed.
 import sim
 import tasks
+import ./questions
 
 // Ann is the head of the course "c", and Bo is its instructor. It has the exam "e".
 fn with_course() -> State {
@@ -18,11 +19,17 @@ fn with_course() -> State {
 }
 
 fn is_allowed(before: State, member: Str, make_edit: fn(edit State)) -> Bool {
+  broken_rule(before, member, make_edit) == ""
+}
+
+// Returns the name of the first rule that the edit breaks, or "" if there's none.
+fn broken_rule(before: State, member: Str, make_edit: fn(edit State)) -> Text {
   role = if member == "office" { administrator_role } else { 0 }
   var after = copy before, tx = saved_state.fake_tx(member, Moment.epoch(), role)
   make_edit(edit after)
   saved_state.run_rules(before, after, edit tx)
-  tx.broken_rule is none
+  broken = tx.broken_rule else return ""
+  "{broken.text()}"
 }
 
 test "only an administrator appoints a head" {
@@ -82,9 +89,11 @@ fn put_grade(edit state: State, revision: Int, points: grades.Total) {
 fn put_release(edit state: State, revision: Int, by: Str, approved: List<Text> = []) {
   release = Release { by, at: Moment.epoch(), approved: Set.of(approved), changes: [] }
   state.releases.put(("c", "e", revision), release)
+  revise(edit state)
 }
 
-// The student s1 got 8 points in release 1, which approved a lower grade for them.
+// The student s1 got 8 points in release 1, which approved a lower grade for them. The exam is at
+// revision 2.
 fn with_grade() -> State {
   var state = with_course()
   state.papers.put(student_key, Paper {})
@@ -97,8 +106,33 @@ test "only the head makes a release, and it's never changed" {
   expect is_allowed(with_grade(), "ann", state => put_release(edit state, 2, "ann"))
   expect not is_allowed(with_grade(), "bo", state => put_release(edit state, 2, each("ann", "bo")))
   expect not is_allowed(with_grade(), "ann", state => put_release(edit state, 2, "bo"))
-  expect not is_allowed(with_grade(), "ann", state => put_release(edit state, 1, "ann"))
-  expect not is_allowed(with_grade(), "ann", state => state.releases.remove(("c", "e", 1)))
+
+  // These two break the next rule as well.
+  rule = "only a head makes a release, and it's never changed"
+  expect broken_rule(with_grade(), "ann", state => put_release(edit state, 1, "ann")).contains(rule)
+  expect broken_rule(with_grade(), "ann", state => state.releases.remove(("c", "e", 1)))
+    .contains(rule)
+}
+
+test "a release is of the latest revision, and begins a new one" {
+  expect not is_allowed(with_grade(), "ann", state => put_release(edit state, each(0, 3), "ann"))
+  expect not is_allowed(with_grade(), "ann", state => {
+    put_release(edit state, 2, "ann")
+    _ = state.exams.update(("c", "e"), exam => { exam.revision = 2 })
+  })
+}
+
+test "a grade isn't released while one of its answers waits for a ruling" {
+  points: questions.Points? = each(none, some(0))
+  allowed = is_allowed(with_grade(), "ann", state => {
+    put_grade(edit state, 2, 8)
+    put_release(edit state, 2, "ann")
+    _ = state.released.update(student_key, row => {
+      row.grade.marks["q1"] = grades.Mark { answer: "eleve", points }
+    })
+  })
+
+  expect allowed == (points is not none)
 }
 
 test "a grade is only lowered by a release that approves that student" {
