@@ -7,3 +7,7 @@ limits src/main.stet
   // `including` lets an operator link a subfolder to another disk, which they name in MORE_DATA.
   may edit ($DATA or data) including $MORE_DATA
   nobody may use saved_state.Tx.skip_proof
+  // A route of a course goes through access.read or access.write, which turn outsiders away.
+  only src/access, src/courses may use saved_state.Database.read, saved_state.Database.write
+  only src/access, src/courses may use saved_state.Database.state
+  nobody may use saved_state.Database.watch, saved_state.Database.change

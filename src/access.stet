@@ -1,29 +1,72 @@
 // Who may do what. A course's exams, answers and grades can only be reached with one of the checks
 // below, and only this module can make one.
 import error
-import server/http { SignedIn }
+import server/http { Request, Response, SignedIn }
 import server/saved_state { Tx }
-import ./state { administrator_role, Course, State }
+import ./state { administrator_role, Course, database, State }
 
 // The head or an instructor of `course`.
 pub check Teacher { pub course: Text }
 
 pub check Head { pub teacher: Teacher, pub id: Text }
 
-pub fn teacher(state: State, caller: SignedIn<Text>, course: Str) -> Teacher {
-  admit_teacher(state, caller.id, course)
+// Every route of a course reads through here, so it looks at nothing until its caller is admitted.
+pub fn read<T: Copy + Owned>(
+  request: Request,
+  caller: SignedIn<Text>,
+  course: Str,
+  look: fn(State, Teacher) -> T fails error.Error,
+) -> T {
+  database.read(request, state => read_as(state, caller.id, course, look))
 }
 
-// Inside a change, use this or `head`, so that a proof of the rules knows who the change is for.
-pub fn editor(state: State, tx: Tx, course: Str) -> Teacher {
-  admit_teacher(state, tx.user_id, course)
+// The same for a change.
+pub inline fn write(
+  request: Request,
+  caller: SignedIn<Text>,
+  course: Str,
+  change: fn(edit State, edit Tx, Teacher) -> Response fails error.Error,
+) -> Response {
+  database.write(request, caller, (state, tx) => write_as(edit state, edit tx, course, change))
+}
+
+fn read_as<T: Owned>(
+  state: State,
+  member: Str,
+  course: Str,
+  look: fn(State, Teacher) -> T fails error.Error,
+) -> T {
+  claim if is_outsider(state, member, course) {
+    fails refusal and identical(refusal, error.not_found())
+  }
+
+  look(state, admit_teacher(state, member, course))
+}
+
+fn write_as(
+  edit state: State,
+  edit tx: Tx,
+  course: Str,
+  change: fn(edit State, edit Tx, Teacher) -> Response fails error.Error,
+) -> Response {
+  claim if is_outsider(old state, old tx.user_id, course) {
+    fails refusal and identical(refusal, error.not_found()) and identical(state, old state)
+  }
+
+  teacher = admit_teacher(state, tx.user_id, course)
+  change(edit state, edit tx, teacher)
+}
+
+spec fn is_outsider(state: State, member: Str, course: Str) -> Bool {
+  not (state.courses.row(course) is some(row)
+    and (row.head == member or row.instructors.has(member)))
 }
 
 pub fn head(state: State, tx: Tx, course: Str) -> Head {
   claim succeeds == (state.courses.row(course)?.head == some(tx.user_id))
   claim if succeeds { result.teacher.course == course and result.id == tx.user_id }
 
-  admitted = editor(state, tx, course)
+  admitted = admit_teacher(state, tx.user_id, course)
   if not state.is_head(tx.user_id, course) {
     fail error.forbidden("only the course head may do that", code: "head_only")
   }

@@ -53,7 +53,7 @@ fn choose_instructors(
   course: Str,
   new: NewInstructors,
 ) -> Response {
-  database.write(request, caller, (state, tx) => {
+  access.write(request, caller, course, (state, tx, _) => {
     _ = access.head(state, tx, course)
     var row = error.found(state.courses.get(course))
     chosen = Set.of(new.instructors.map(name => member_id(tx.members, name)))

@@ -7,7 +7,6 @@ import ./access
 import ./exams { Exam, Label, Percent, Title }
 import ./languages { Language }
 import ./questions { FullPoints, Question }
-import ./state { database }
 
 pub fn add_routes(edit router: http.Router<Text>) {
   router.read("GET /courses/:course/exams", list)
@@ -53,24 +52,21 @@ data ExamList is Json { exams: List<ExamSummary> }
 pub data Saved is Json { id: Text, revision: Int }
 
 fn list(caller: SignedIn<Text>, request: Request, course: Str) -> ExamList {
-  database.read(request, state => {
-    titles = state.exam_titles(access.teacher(state, caller, course))
+  access.read(request, caller, course, (state, teacher) => {
+    titles = state.exam_titles(teacher)
     ExamList { exams: titles.map(((id, title)) => ExamSummary { id, title }) }
   })
 }
 
 fn show(caller: SignedIn<Text>, request: Request, course: Str, exam: Str) -> ExamView {
-  database.read(
-    request,
-    state => view(exam, state.exam(access.teacher(state, caller, course), exam)),
-  )
+  access.read(request, caller, course, (state, teacher) => view(exam, state.exam(teacher, exam)))
 }
 
 fn create(caller: SignedIn<Text>, request: Request, course: Str, new: NewExam) -> Response {
   exam = new.to_exam()
-  database.write(request, caller, (state, tx) => {
+  access.write(request, caller, course, (state, tx, teacher) => {
     id = tx.new_id()
-    state.add_exam(access.editor(state, tx, course), id, exam)
+    state.add_exam(teacher, id, exam)
     Created(Saved { id, revision: exam.revision }).respond()
   })
 }
@@ -83,8 +79,7 @@ fn replace_key(
   new: NewExam,
 ) -> Response {
   replacement = new.to_exam()
-  database.write(request, caller, (state, tx) => {
-    teacher = access.editor(state, tx, course)
+  access.write(request, caller, course, (state, _, teacher) => {
     revision = state.revise_exam(teacher, exam, stored => stored.replace_key(replacement))
     http.json_of(200, Saved { id: exam, revision })
   })

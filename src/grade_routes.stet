@@ -35,7 +35,7 @@ data GradeView { student: Text, score: Score, marks: Map<Label, Mark> }
 data GradeList is Json { grades: List<GradeView> }
 
 fn preview(caller: SignedIn<Text>, request: Request, course: Str, exam: Str) -> Preview {
-  database.read(request, state => state.preview(access.teacher(state, caller, course), exam))
+  access.read(request, caller, course, (state, teacher) => state.preview(teacher, exam))
 }
 
 fn release(
@@ -45,8 +45,8 @@ fn release(
   exam: Str,
   new: NewRelease,
 ) -> Response {
-  draft = database.read(request, state => state.draft(access.teacher(state, caller, course), exam))
-  database.write(request, caller, (state, tx) => {
+  draft = access.read(request, caller, course, (state, teacher) => state.draft(teacher, exam))
+  access.write(request, caller, course, (state, tx, _) => {
     head = access.head(state, tx, course)
     made = state.release(head, draft, new.revision, Set.of(new.approve_lower), tx.now)
     Created(view(tx.members, draft.revision, made)).respond()
@@ -54,8 +54,8 @@ fn release(
 }
 
 fn list_grades(caller: SignedIn<Text>, request: Request, course: Str, exam: Str) -> GradeList {
-  database.read(request, state => {
-    released = state.released_grades(access.teacher(state, caller, course), exam)
+  access.read(request, caller, course, (state, teacher) => {
+    released = state.released_grades(teacher, exam)
     GradeList {
       grades: released.map((student, grade) => GradeView {
         student,
@@ -67,8 +67,7 @@ fn list_grades(caller: SignedIn<Text>, request: Request, course: Str, exam: Str)
 }
 
 fn list_releases(caller: SignedIn<Text>, request: Request, course: Str, exam: Str) -> ReleaseList {
-  history =
-    database.read(request, state => state.history(access.teacher(state, caller, course), exam))
+  history = access.read(request, caller, course, (state, teacher) => state.history(teacher, exam))
   people = database.members()
   ReleaseList { releases: history.map(((revision, made)) => view(people, revision, made)) }
 }

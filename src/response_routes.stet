@@ -7,7 +7,6 @@ import ./access
 import ./exam_routes { Saved }
 import ./exams { Answer, Label, Paper }
 import ./spreadsheets
-import ./state { database }
 
 pub fn add_routes(edit router: http.Router<Text>) {
   router.read("GET /courses/:course/exams/:exam/responses/:student", show)
@@ -28,8 +27,8 @@ fn show(
   exam: Str,
   student: Label,
 ) -> Answers {
-  database.read(request, state => {
-    paper = state.paper(access.teacher(state, caller, course), exam, student)
+  access.read(request, caller, course, (state, teacher) => {
+    paper = state.paper(teacher, exam, student)
     Answers { student, answers: paper.answers }
   })
 }
@@ -41,8 +40,8 @@ fn remove(
   exam: Str,
   student: Label,
 ) -> Response {
-  database.write(request, caller, (state, tx) => {
-    revision = state.remove_paper(access.editor(state, tx, course), exam, student)
+  access.write(request, caller, course, (state, _, teacher) => {
+    revision = state.remove_paper(teacher, exam, student)
     http.json_of(200, Saved { id: exam, revision })
   })
 }
@@ -85,8 +84,8 @@ fn save(
     papers[student] = paper
   }
 
-  database.write(request, caller, (state, tx) => {
-    revision = state.add_papers(access.editor(state, tx, course), exam, papers)
+  access.write(request, caller, course, (state, _, teacher) => {
+    revision = state.add_papers(teacher, exam, papers)
     http.json_of(200, Saved { id: exam, revision })
   })
 }

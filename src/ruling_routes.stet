@@ -11,7 +11,6 @@ import ./grades
 import ./groups { QuestionGroups }
 import ./previews { Preview }
 import ./questions { Points }
-import ./state { database }
 
 // For a route that marks every answer to an exam. That takes seconds for 50,000 short answers, but
 // minutes if every answer and key is as long as it may be.
@@ -32,8 +31,7 @@ data NewRuling { question: Label, differences: List<Kind>, points: Points?? }
 data NewRulings is Json { rulings: List<NewRuling> }
 
 fn show_groups(caller: SignedIn<Text>, request: Request, course: Str, exam: Str) -> ExamGroups {
-  database.read(request, state => {
-    teacher = access.teacher(state, caller, course)
+  access.read(request, caller, course, (state, teacher) => {
     stored = state.exam(teacher, exam)
     ExamGroups {
       revision: stored.revision,
@@ -50,8 +48,7 @@ fn try_out(
   exam: Str,
   new: NewRulings,
 ) -> Preview {
-  database.read(request, state => {
-    teacher = access.teacher(state, caller, course)
+  access.read(request, caller, course, (state, teacher) => {
     (stored, papers) = (state.exam(teacher, exam), state.papers(teacher, exam))
     var proposed = copy stored
     new.apply_to(edit proposed)
@@ -67,8 +64,7 @@ fn rule(
   exam: Str,
   new: NewRulings,
 ) -> Response {
-  database.write(request, caller, (state, tx) => {
-    teacher = access.editor(state, tx, course)
+  access.write(request, caller, course, (state, _, teacher) => {
     revision = state.revise_exam(teacher, exam, stored => new.apply_to(edit stored))
     http.json_of(200, Saved { id: exam, revision })
   })

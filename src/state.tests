@@ -65,7 +65,7 @@ test "each change to an exam is a new revision, by one of its teachers" {
 
 test "a course has at most 1,000 exams" {
   var state = with_course()
-  teacher = access.editor(state, saved_state.fake_tx("bo", Moment.epoch()), "c")
+  teacher = access.head(state, saved_state.fake_tx("ann", Moment.epoch()), "c").teacher
   exam = state.exam(teacher, "e")
   for id in 1..1_000 { state.add_exam(teacher, "{id}", exam) }
   expect state.add_exam(teacher, "more", exam) fails error.Error { status: 409, .. }
