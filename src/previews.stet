@@ -53,6 +53,8 @@ pub spec fn falls(student: Text, released: Grades, after: Grades) -> Bool {
 
 // No grade changes without being listed, and each one that's listed changes as it's shown.
 pub spec fn lists_the_changes(listed: [Change], before: Grades, after: Grades) -> Bool {
+  opaque
+
   misses_none = every student, grade in after {
     before.get(student) == some(grade) or any change in listed { change.student == student }
   }
@@ -60,7 +62,7 @@ pub spec fn lists_the_changes(listed: [Change], before: Grades, after: Grades) -
   misses_none and every change in listed { is_shown_truly(change, before, after) }
 }
 
-pub spec fn is_shown_truly(change: Change, before: Grades, after: Grades) -> Bool {
+spec fn is_shown_truly(change: Change, before: Grades, after: Grades) -> Bool {
   after.get(change.student) is some(grade)
     and before.get(change.student) != some(grade)
     and change.before == before.get(change.student)?.score
@@ -82,6 +84,24 @@ spec fn lists_the_marks(
   are_true and every id: Label {
     (before.get(id) != after.get(id)) == any change in listed { change.question == id }
   }
+}
+
+pub proof fn equal_grades_have_the_same_changes(
+  listed: [Change],
+  before: Grades,
+  after: Grades,
+  same: Grades,
+) {
+  require lists_the_changes(listed, before, after)
+  require every student: Text { same.get(student) == after.get(student) }
+  claim lists_the_changes(listed, before, same)
+
+  prove every student, grade in same { after.get(student) == some(grade) }
+  prove every student, grade in same {
+    before.get(student) == some(grade) or any change in listed { change.student == student }
+  }
+
+  prove every change in listed { is_shown_truly(change, before, same) }
 }
 
 fn lowered(released: Grades, after: Grades) -> List<Text> {

@@ -21,6 +21,7 @@ pub type Draft { course: Text, exam: Text, pub readonly revision: Int, pub reado
 
 pub fn State.draft(self, teacher: Teacher, exam: Str) -> Draft {
   claim succeeds == (@exams.row((teacher.course, exam)) is not none)
+  claim if fails refusal { identical(refusal, error.not_found()) }
   claim if succeeds {
     result.course == teacher.course and result.exam == exam and @is_current(result)
   }
@@ -47,6 +48,7 @@ spec fn State.is_current(self, draft: Draft) -> Bool {
 
 pub fn State.released_grades(self, teacher: Teacher, exam: Str) -> Grades {
   claim succeeds == (@exams.row((teacher.course, exam)) is not none)
+  claim if fails refusal { identical(refusal, error.not_found()) }
   claim if succeeds {
     every student: Text {
       identical(result.get(student), @released.row((teacher.course, exam, student))?.grade)
@@ -86,6 +88,14 @@ pub fn State.preview(self, teacher: Teacher, exam: Str) -> Preview {
 
 // Returns each release and the revision that it committed, oldest first.
 pub fn State.history(self, teacher: Teacher, exam: Str) -> List<(Int, Release)> {
+  claim succeeds == (@exams.row((teacher.course, exam)) is not none)
+  claim if fails refusal { identical(refusal, error.not_found()) }
+  claim if succeeds {
+    every (revision, made) in result {
+      identical(@releases.row((teacher.course, exam, revision)), some(made))
+    }
+  }
+
   if not @exams.has((teacher.course, exam)) { fail error.not_found() }
   @releases.all().under((teacher.course, exam)).map(row => (row.key().2, row.value()))
 }
@@ -179,23 +189,12 @@ pub fn a_release_is_as_previewed(
   draft = state.draft(head.teacher, exam)
   _ = state.release(head, draft, shown.revision, approved, now)
   after = state.released_grades(head.teacher, exam)
-  prove previews.lists_the_changes(shown.changes, before, draft.grades)
-  prove every student: Text {
-    after.get(student)
-      == if draft.grades.has(student) { draft.grades.get(student) } else { before.get(student) }
-  }
-
+  proof previews.equal_grades_have_the_same_changes(shown.changes, before, draft.grades, after)
   prove shown.waiting == 0
   prove every student: Text {
     approved.has(student) == previews.falls(student, before, draft.grades)
   }
 
-  prove every student: Text { approved.has(student) == shown.needs_approval.has(student) }
-  prove every student, grade in after {
-    before.get(student) == some(grade) or any change in shown.changes { change.student == student }
-  }
-
-  prove every change in shown.changes { previews.is_shown_truly(change, before, after) }
   proof_only(
     previews.lists_the_changes(shown.changes, before, after)
       and shown.waiting == 0

@@ -49,10 +49,18 @@ pub fn State.teaches(self, member: Str, course: Str) -> Bool {
 const max_exams_in_a_course = 1_000
 
 pub fn State.exam_titles(self, teacher: Teacher) -> List<(Text, Title)> {
+  claim every (id, title) in result { @exams.row((teacher.course, id))?.title == some(title) }
+
   @exams.all().under(teacher.course).map(row => (row.key().1, row.value().title))
 }
 
 pub fn State.exam(self, teacher: Teacher, id: Str) -> Exam {
+  claim if @exams.row((teacher.course, id)) is some(exam) {
+    succeeds and identical(result, exam)
+  } else {
+    fails refusal and identical(refusal, error.not_found())
+  }
+
   error.found(@exams.get((teacher.course, id)))
 }
 
@@ -83,6 +91,12 @@ pub fn State.revise_exam<E>(
 }
 
 pub fn State.paper(self, teacher: Teacher, exam: Str, student: Str) -> Paper {
+  claim if @papers.row((teacher.course, exam, student)) is some(paper) {
+    succeeds and identical(result, paper)
+  } else {
+    fails refusal and identical(refusal, error.not_found())
+  }
+
   error.found(@papers.get((teacher.course, exam, student)))
 }
 
