@@ -261,3 +261,28 @@ test "a word is a misspelling whichever of its ligatures are split or joined" (
   capitals = if pieces.has(:capital) { "capitals " } else { "" }
   expect group(key, answer, language, tests_accents) == "{accents}{capitals}spelling"
 }
+
+test "a stroke is an accent on any Latin letter" {
+  expect group("ruoŧa", "ruota", :other, true) == "accents"
+  expect group("łatwy", "ƚatwy", :other, true) == "accents"
+
+  (marked, plain) =
+    ("ⱥƀȼꞓđɇꞙǥħɨɉꝁꝃŀłƚⱡøᵽꝙɍŧⱦʉꞹꝟɏƶ".char_list(), "abccdefghijkkllllopqrttuuvyz".char_list())
+  for at, letter in marked {
+    (right, wrong) = ("x{letter}", "x{plain[at]}")
+    expect group(right, wrong, :other) == "accents" and group(wrong, right, :other) == "accents"
+    expect group(unicode.upper(right), unicode.upper(wrong), :other) == "accents"
+    expect group(right, unicode.upper(right), :other, true) == "capitals"
+  }
+}
+
+test "every mark that Unicode splits from a Latin, Greek or Cyrillic letter is an accent" {
+  for code in 0xc0..0x2000 {
+    if 0x530 <= code < 0x1e00 { continue }  // other scripts
+    letter = Char.of(u32(code)) else continue
+    [plain, _, ..] = unicode.nfd("{letter}").char_list() else continue
+    if not unicode.is_letter(letter) { continue }
+    expect group("x{letter}", "x{plain}", :other) == "accents"
+    expect group("x{plain}", "x{letter}", :other) == "accents"
+  }
+}

@@ -114,23 +114,39 @@ fn spell(letters: [Letter]) -> Text {
   spelled
 }
 
-// Unicode doesn't split a stroke from its letter, but a teacher counts it as an accent.
+// Unicode doesn't split a stroke from its letter, but a teacher counts it as an accent. A letter
+// may have several kinds of stroke, so the whole letter stands for its kind.
 fn Letter.new(c: Char) -> Letter {
-  written = without_stroke(c)
-  Letter { base: unicode.fold_char(written), written, accents: if written == c { "" } else { "/" } }
+  small = unicode.fold_char(c)
+  base = without_stroke(small) else return Letter { base: small, written: c }
+  written = if c == small { base } else { unicode.upper_char(base) }
+  Letter { base, written, accents: "{small}" }
 }
 
-fn without_stroke(c: Char) -> Char {
-  match c {
-    'ø' => 'o'
-    'Ø' => 'O'
-    'ł' => 'l'
-    'Ł' => 'L'
+fn without_stroke(small: Char) -> Char? {
+  match small {
+    'ⱥ' => 'a'
+    'ƀ' => 'b'
+    'ȼ' | 'ꞓ' => 'c'
     'đ' => 'd'
-    'Đ' => 'D'
+    'ɇ' => 'e'
+    'ꞙ' => 'f'
+    'ǥ' => 'g'
     'ħ' => 'h'
-    'Ħ' => 'H'
-    else => c
+    'ɨ' => 'i'
+    'ɉ' => 'j'
+    'ꝁ' | 'ꝃ' => 'k'
+    'ŀ' | 'ł' | 'ƚ' | 'ⱡ' => 'l'
+    'ø' => 'o'
+    'ᵽ' => 'p'
+    'ꝙ' => 'q'
+    'ɍ' => 'r'
+    'ŧ' | 'ⱦ' => 't'
+    'ʉ' | 'ꞹ' => 'u'
+    'ꝟ' => 'v'
+    'ɏ' => 'y'
+    'ƶ' => 'z'
+    else => none
   }
 }
 
