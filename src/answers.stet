@@ -8,9 +8,10 @@ pub fn tidy(written: Str) -> Text {
   var visible = ""
   for c in written.chars {
     match c {
-      '\u{ad}' | '\u{200b}' | '\u{200e}' | '\u{200f}' | '\u{2060}' | '\u{feff}' => {}
       '\u{2018}' | '\u{2019}' | '\u{2bc}' => visible.push('\'')
-      else => visible.push_char(c)
+      // These two joiners change how a word is spelled in some scripts.
+      '\u{200c}' | '\u{200d}' => visible.push_char(c)
+      else => if not unicode.is_default_ignorable(c) { visible.push_char(c) }
     }
   }
 
