@@ -42,11 +42,36 @@ pub data Exam {
 // A change to how answers are grouped can alter a preview too, so it needs a new version. Otherwise
 // a head could preview under the old program, and release other grades under the new one.
 pub Exam is store.Row {
+  version = 3
+
+  fn upgrade(take old: ExamV2) -> Exam {
+    var exam = Exam {
+      title: old.title,
+      language: old.language,
+      pass_percent: old.pass_percent,
+      questions: old.questions,
+      revision: old.revision +% 1,  // It only has to differ, and none is near the last Int.
+    }
+
+    for _, edit question in exam.questions { question.tidy_accepted() }
+    exam
+  }
+}
+
+data ExamV2 {
+  title: Title,
+  language: Language,
+  pass_percent: Percent,
+  questions: Map<Label, Question>,
+  revision: Int = 1,
+}
+
+pub ExamV2 is store.Row {
   version = 2
 
-  fn upgrade(take old: ExamV1) -> Exam {
+  fn upgrade(take old: ExamV1) -> ExamV2 {
     ExamV1 { title, language, pass_percent, questions, revision } = take old
-    Exam { title, language, pass_percent, questions, revision: revision + 1 }
+    ExamV2 { title, language, pass_percent, questions, revision: revision + 1 }
   }
 }
 

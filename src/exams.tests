@@ -4,6 +4,6 @@ test "an exam from before the grouping changed keeps its rulings, and needs a ne
   questions: Map<Label, Question> = Map.of_pairs([("q1", question)])
 
   saved = ExamV1 { title: "Quiz", language: :french, pass_percent: 60, questions, revision: 7 }
-  expect Exam.upgrade(saved)
-    == Exam { title: "Quiz", language: :french, pass_percent: 60, questions, revision: 8 }
+  expect Exam.upgrade(ExamV2.upgrade(saved))
+    == Exam { title: "Quiz", language: :french, pass_percent: 60, questions, revision: 9 }
 }

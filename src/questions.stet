@@ -1,5 +1,6 @@
 // A question, its key and the rulings on its groups.
 import server/store
+import ./answers
 import ./differences { Group, Kind }
 import ./keys
 
@@ -29,6 +30,11 @@ pub Question is store.Row
 
 pub fn Question.new(key: Str, points: FullPoints, tests_accents: Bool) -> Question {
   Question { key, accepted: keys.expand(key), points, tests_accents }
+}
+
+// For a question that was saved when answers were tidied differently.
+pub fn Question.tidy_accepted(edit self) {
+  @accepted = Set.of(@accepted.map(answer => answers.tidy(answer))).keys()
 }
 
 // A ruling means something else once a question's points or its test of accents have changed, so

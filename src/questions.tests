@@ -44,3 +44,16 @@ test "rulings outlast a change to the key, but not to the points or the test of 
   later.inherit_rulings(earlier)
   expect later.rulings.size == if points == 2 and not tests_accents { 1 } else { 0 }
 }
+
+test "a key that was saved with an invisible character accepts the same answer once it's upgraded" {
+  pasted = "\u{202a}élève\u{202c}"
+  var saved = Question {
+    key: "{pasted}|élève",
+    accepted: [pasted, "élève"],
+    points: 2,
+    tests_accents: true,
+  }
+
+  saved.tidy_accepted()
+  expect saved.accepted == ["élève"] and saved.accepted == Question(saved.key, 2, true).accepted
+}
