@@ -40,3 +40,34 @@ test "whatever a key accepts is tidy and not blank" (pieces: List<Piece>) {
   expect 1 <= accepted.size <= 100
   expect accepted.all(answer => answer != "" and answer == answers.tidy(answer))
 }
+
+type Letter = a | b | bar
+type Pattern = plain(Letter) | optional(Pattern) | either(Pattern, Pattern) | both(Pattern, Pattern)
+
+fn Pattern.key(self) -> Text {
+  match self {
+    :plain(letter) => ["a", "é", `\|`][Int(letter)]
+    :optional(inner) => "[{inner.key()}]"
+    :either(first, second) => "({first.key()}|{second.key()})"
+    :both(first, second) => first.key() + second.key()
+  }
+}
+
+// Lists an answer once for each combination that gives it.
+fn Pattern.answers(self) -> List<Text> {
+  match self {
+    :plain(letter) => [["a", "é", "|"][Int(letter)]]
+    :optional(inner) => inner.answers() + [""]
+    :either(first, second) => first.answers() + second.answers()
+    :both(first, second) => first.answers().flat_map(a => second.answers().map(b => a + b))
+  }
+}
+
+test "a key accepts just what its pattern stands for, however it's nested" (pattern: Pattern) {
+  (key, expected) = ("x{pattern.key()}", pattern.answers().map(answer => "x{answer}"))
+  if expected.size > 100 {
+    expect expand(key) fails :too_many_answers
+  } else {
+    expect Set.of(expand(key)) == Set.of(expected)
+  }
+}
