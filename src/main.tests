@@ -3,6 +3,7 @@ import tasks
 import server/access_test { Customer }
 import server/request_search
 import server/scenarios { kill, start }
+import ./differences { Kind }
 import ./scenes {
   instructors, log_in, new_course, quiz, release_body, responses, rulings, sign_up, with_server,
 }
@@ -19,9 +20,12 @@ fn set_up_course(name: Str) -> Customer {
   _ = ta.put(exam, quiz.replace("Quiz", "Quiz by {name}"))
   _ = ta.post("{exam}/responses.csv", "student,q3\n{name}-student,nous parlons\n", :text)
   _ = course.release(exam)
-  _ = ta.post("{exam}/rulings/preview", rulings(["q1 accents 0"]))
-  _ = ta.post("{exam}/rulings", rulings(["q1 accents 0"]))
-  _ = course.release(exam, ["d"])
+  rows: List<Text> =
+    ["q2 accents 1", "q2 accents+endings 0"] + Kind.all.map(kind => "q3 {kind.name} 0")
+  stricter = rulings(rows.map(row => row[..]))
+  _ = ta.post("{exam}/rulings/preview", stricter)
+  _ = ta.post("{exam}/rulings", stricter)
+  expect course.release(exam, ["a", "b"]).status() == 201
   _ = ta.post("{exam}/responses", responses(["{name}-late/élève", "{name}-absent"]))
   _ = ta.get("{exam}/responses/{name}-late")
   _ = ta.delete("{exam}/responses/{name}-absent")
