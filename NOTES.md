@@ -16,6 +16,11 @@
 - **Is "el" an article, or "él" without its accent?** If the key has `[él]` and no "el" that the word
   could stand for, it's taken for a wrong accent, even in "come el pan". The same goes for "la" and
   `[là]`. That way no wrong accent is missed, and a good answer can be added to the key.
+- **Which marks are accents?** Any that Unicode can split from its letter, and a stroke, bar or middle
+  dot on a Latin letter, as in "ŧ". A letter with a hook, such as "ɓ", or a Cyrillic one with a
+  stroke, such as "ғ", is taken for another letter, so a ruling could give "b" or "г" full points.
+- **Is trying a ruling out a preview, for rule 4?** No. `POST /rulings/preview` gives the saved
+  revision, and releasing that commits the grades without the rulings that were tried.
 - **Who makes someone a course head?** The department's administrator. Students have no accounts.
 
 ## Rules that must always hold
@@ -36,8 +41,8 @@
 
 - Answers are identical if they differ only in spare spaces (including one before `.,;:!?`), invisible
   characters, the shape of an apostrophe or how an accent is encoded. Capitals and punctuation need
-  a ruling.
-- An accent is any mark on a letter, including a tilde, a cedilla, an umlaut or a stroke.
+  a ruling. So do the zero-width joiner and non-joiner, which are spelling in some scripts.
+- A tilde, a cedilla, an umlaut and a stroke are all accents.
 - Where accents are tested, adding an accented word, or leaving out one that isn't optional, counts
   as a wrong accent. To give such an answer full points, add it to the key.
 - Where accents are tested, a word of the key that's written with its own letters and the wrong

@@ -93,8 +93,14 @@ would take minutes if every key and answer were at its limit.
 
 ## What's proved
 
-- Within one marking of an exam, identical answers to a question earn identical points. Which
-  answers are tidied into identical ones, and that a regrade marks every student, are only tested.
+**Marking**
+
+- A draft has a grade for every student with uploaded answers, and for nobody else. It has a mark
+  for each question, which is for that student's own answer, by the current key and rulings.
+- Identical answers to a question earn identical points in a draft. Which answers are tidied into
+  identical ones is only tested.
+- A total is the sum of its marks, and never more than the sum of the questions' points. A student
+  passes exactly if the total reaches `pass_percent` of that.
 - An answer that the key accepts earns full points, and none earns more. Reading the key is only
   tested.
 - On a question that tests accents, a group with `accents` earns nothing, or else less than full
@@ -106,14 +112,46 @@ would take minutes if every key and answer were at its limit.
   words from all of them, so a longer list never moves it there. Otherwise it's compared with one from
   which it has none. Telling whether two phrases have different words, picking the nearest of the
   rest, and checking an optional word's accents are only tested.
-- No route takes a released grade away, or changes one outside a new release by the course's head.
-  If it loses points or a pass, that release lists the student as approved. The store also checks
-  this on every write.
-- A release succeeds only if the revision that the head gives is still the exam's, and no answer in
-  its draft waits for a ruling. It then saves every grade in that draft.
 
-The store checks on every write that each change to a key, a ruling or an answer is a new revision
-by one of the course's teachers, and who appoints heads and instructors.
+**Previews and releases**
 
-Everything else is only tested. That includes the rest of the grouping, totals and pass results, what
-a preview shows, who can read what, and that a release survives races and crashes.
+- A grade counts as lower exactly if it has fewer points, a smaller share of the possible points,
+  or a fail in place of a pass.
+- A preview lists just the grades and marks that would change, as they are before and after, and
+  counts the passes. `needs_approval` has just the students whose released grade would be lower.
+  `waiting` is 0 only if no answer waits, but its exact count is only tested.
+- A release is made exactly if the revision that the head gives is still the exam's, no answer
+  waits for a ruling, some grade changes, and the head approves just the students whose grades
+  fall. The exam's released grades are then those of the draft, and no other exam's change.
+- If the data is the same as at the preview, a release changes just what that showed, and its
+  approvals are its `needs_approval`. That the revision guards the time between the two follows from
+  the first rule below, but that last step is only tested.
+
+**Every route,** including any that's added later. The store also checks the first four on each write.
+
+- Each change to a key, a ruling or an answer, and each release, is a new revision by one of the
+  course's teachers.
+- No route takes a released grade away, removes its student's answers, or changes it outside a new
+  release by the course's head. If it's lower, that release lists the student as approved.
+- No grade is released with an answer that waits for a ruling.
+- Only an administrator appoints a head, and only the head changes a course's instructors.
+- Identical answers have identical points among an exam's released grades. This rests on a check in
+  every release, that its draft has everyone who already has a grade. It holds from an empty store,
+  and of any exam from its next release. An upgrade that tidies more answers into identical ones
+  leaves their grades alone until then.
+
+**Privacy**
+
+- `access.read` and `access.write` give anyone who doesn't teach a course the same 404 as if it didn't
+  exist, whatever it holds, and change nothing. package.stet makes every route use those, apart from
+  the ones for accounts and in src/courses.stet.
+- The exams, answers, drafts, grades and releases that a teacher reads all come from the course that
+  they were admitted to.
+- Only tested are the routes for accounts and courses, signing in, a repeated `Idempotency-Key`, and
+  that the refusal of a teacher's write says nothing of another course. Nothing checks whether a
+  reply's timing gives something away.
+
+The proofs are about calls that return, and take the store's word for its tables. They stop short of
+HTTP: reading a request, passing its values on and writing the reply are tested, partly against a
+plain model in src/model.tests. Everything else is only tested too. That includes the rest of the
+grouping, the trial rulings of `POST /rulings/preview`, and that a release survives races and crashes.
