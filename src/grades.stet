@@ -107,14 +107,6 @@ proof fn earns_at_most_full_points(exam: Exam, marks: Map<Label, Mark>) {
   require follows_key(exam, marks) and marks.keys() == exam.questions.keys()
   claim marks.values().sum(mark => mark.points else 0)
     <= exam.questions.values().sum(question => question.points)
-
-  prove every i in 0..marks.size {
-    (marks.values()[i].points else 0) <= exam.questions.values()[i].points
-  } by {
-    spec id = marks.keys()[i]
-    prove identical(marks.get(id), some(marks.values()[i]))
-    prove identical(exam.questions.get(id), some(exam.questions.values()[i]))
-  }
 }
 
 fn mark_each_question(exam: Exam, papers: [(Text, Paper)]) -> Map<Label, Verdicts> {

@@ -62,22 +62,7 @@ pub fn State.released_grades(self, teacher: Teacher, exam: Str) -> Grades {
     identical(@released.row((teacher.course, exam, student))?.grade, some(grade))
   }
 
-  prove every student: Text {
-    if @released.row((teacher.course, exam, student)) is not none {
-      any (id, _) in pairs { id == student }
-    }
-  }
-
-  by_student = Map.of_pairs(pairs)
-  prove every student, grade in by_student {
-    identical(@released.row((teacher.course, exam, student))?.grade, some(grade))
-  }
-
-  prove every student: Text {
-    if @released.row((teacher.course, exam, student)) is not none { by_student.has(student) }
-  }
-
-  by_student
+  Map.of_pairs(pairs)
 }
 
 // What releasing the exam's draft would change.
