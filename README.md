@@ -131,8 +131,8 @@ would take minutes if every key and answer were at its limit.
 
 - Each change to a key, a ruling or an answer, and each release, is a new revision by one of the
   course's teachers.
-- No route takes a released grade away, removes its student's answers, or changes it outside a new
-  release by the course's head. If it's lower, that release lists the student as approved.
+- No route takes a released grade away, removes its student from the exam, or changes it outside a
+  new release by the course's head. If it's lower, that release lists the student as approved.
 - No grade is released with an answer that waits for a ruling.
 - Only an administrator appoints a head, and only the head changes a course's instructors.
 - Identical answers have identical points among an exam's released grades. This rests on a check in

@@ -30,6 +30,7 @@ pub inline fn write(
   database.write(request, caller, (state, tx) => write_as(edit state, edit tx, course, change))
 }
 
+// An outsider's refusal is the same whatever is stored, and whatever they asked for.
 fn read_as<T: Owned>(
   state: State,
   member: Str,

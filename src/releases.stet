@@ -109,6 +109,7 @@ pub fn State.release(
     }
   }
 
+  // The exam is left with just the draft's grades, and other exams are left alone.
   claim touches_only_draft(old @released, @released, draft)
   claim if succeeds { has_just_draft(@released, draft) }
   claim if succeeds and is_even_handed(old @released) { is_even_handed(@released) }
@@ -116,7 +117,8 @@ pub fn State.release(
   // The head approved everyone whose grade fell, and nobody else.
   claim if succeeds { (old self).approves_exactly(approved, draft) }
 
-  // A release that meets those conditions is made, if it changes a grade.
+  // A release that meets those conditions is made, unless it would change no grade.
+  claim if succeeds { changes_a_grade(old @released, draft) }
   claim if (old @exams).row((draft.course, draft.exam))?.revision == some(previewed)
       and draft.revision == previewed
       and (every _, grade in draft.grades { grades.is_fully_marked(grade) })
