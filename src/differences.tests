@@ -85,6 +85,30 @@ test "an optional word that's written needs its accents" {
     == "accents articles extra_words"
 }
 
+test "a wrong accent is found beside the same word with the right one" {
+  expect group("élève", "élève ou eleve", :french, true) == "accents extra_words"
+  expect group("il est très content", "il est très tres content", :french, true)
+    == "accents extra_words"
+  expect group("él come pan", "él come el pan", :spanish, true) == "articles"
+}
+
+test "a wrong accent is found in an optional word that has another slip too" {
+  key = "un café [très sucré]"
+  expect group(key, "un café sucres", :french, true) == "accents extra_words"
+  expect group("il (mange|a mangé)", "il manges", :french, true) == "endings"
+}
+
+test "moving two words that differ by an accent doesn't hide that it's on the wrong one" {
+  expect group("tú y tu hermano", "tú hermano y tu", :spanish, true) == "accents word_order"
+  expect group("tú y tu hermano", "tú hermanos y tu", :spanish, true)
+    == "accents word_order endings"
+  expect group("él tiene el libro", "él libro tiene el", :spanish, true) == "accents word_order"
+
+  key = "il a parlé à Marie hier"
+  answer = each("hier il a parlé à Marie", "à Marie il a parlé hier")
+  expect group(key, answer, :french, true) == "word_order"
+}
+
 test "a word that the key has both with and without an accent may be either" {
   expect group("estas bien|estás bien", "estas bien hoy", :spanish, true) == "extra_words"
   expect group("[él] come [el] pan", "Come el pan", :spanish, true) == "capitals"
