@@ -39,6 +39,7 @@ pub fn compare(
 ) -> Comparison {
   require accepted.size > 0
   claim if tests_accents and not has_accents_of_key(answer, accepted) { result.group.has(:accents) }
+  claim if tests_accents and miswrites_a_word(answer, accepted) { result.group.has(:accents) }
   claim result.group.has(:different_words)
     == every expected in accepted { has_different_words(expected, answer, language) }
   claim 0 <= result.nearest < accepted.size
@@ -67,6 +68,20 @@ pub fn compare(
   }
 
   Comparison { nearest, group: group_of(kinds) else panic("the answer isn't an accepted one") }
+}
+
+// The answer has a word of the key, with accents that the key never gives it. An article doesn't
+// count, since "el" is a word in its own right.
+pub spec fn miswrites_a_word(answer: Phrase, accepted: [Phrase]) -> Bool {
+  any word in answer.words {
+    not word.is_article
+      and (any expected in accepted {
+        any own in expected.words { own.split == word.split }
+      })
+      and every expected in accepted {
+        every own in expected.words { own.spelled != word.spelled }
+      }
+  }
 }
 
 spec fn has_different_words(expected: Phrase, answer: Phrase, language: Language) -> Bool {

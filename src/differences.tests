@@ -253,6 +253,38 @@ test "an optional word's wrong accent is found, whatever else the key and the an
   expect group(key, answer, :french, true).starts_with("accents")
 }
 
+test "a key's word with a wrong accent is found, however often it's also written rightly" (
+  word: Term,
+  parts: List<Part>,
+  before: List<Term>,
+  after: List<Term>,
+) {
+  key = "{key_of(word, parts)} {each("déjà", "[déjà]", "déjà déjà")}"
+  (right, wrong) = ("déjà ".repeat(each(0..3)), each("deja", "dèjà"))
+  words = each("{right} {sentence(after)} {wrong}", "{wrong} {sentence(after)} {right}")
+  expect group(key, "{sentence(before)} {words}", :french, true).starts_with("accents")
+}
+
+test "an optional word's wrong accent is found, whatever other slip the word has" (
+  word: Term,
+  parts: List<Part>,
+  before: List<Term>,
+  after: List<Term>,
+) {
+  key = "{key_of(word, parts)} {each("[sucré]", "[sucré et bien cuit]", "(cru|sucré et cuit)")}"
+  answer = "{sentence(before)} {each("sucres", "sucrè", "sukre", "scure")} {sentence(after)}"
+  expect group(key, answer, :french, true).starts_with("accents")
+}
+
+test "an accent that's on the wrong one of two like words is found, however the parts are moved" (
+  order: [u8; 4],
+) {
+  (key, plural) = ("hoy tú cantas con tu hermano", each("", "s"))
+  parts = ["hoy", "tu cantas", "con", "tú hermano{plural}"]
+  answer = [0, 1, 2, 3].sorted_by(at => order[at]).map(at => parts[at]).join(" ")
+  expect group(key, answer, :spanish, true).starts_with("accents")
+}
+
 // A piece of a word, as the key has it and as a student typed it.
 table Piece | wanted: Str | typed: Str {
   plain     | "f"         | "f"

@@ -40,6 +40,14 @@ pub fn verdict_for(question: Question, language: Language, answer: Str) -> Verdi
       )
   }
 
+  claim if question.tests_accents and result.points == some(question.points) {
+    question.accepted.has(answer)
+      or not differences.miswrites_a_word(
+        Phrase(answer, language),
+        accepted_phrases(question, language),
+      )
+  }
+
   judge(question, language, accepted_phrases(question, language), answer)
 }
 
