@@ -46,8 +46,11 @@
 - Where accents are tested, adding an accented word, or leaving out one that isn't optional, counts
   as a wrong accent. To give such an answer full points, add it to the key.
 - Where accents are tested, a word of the key that's written with its own letters and the wrong
-  accents puts the answer in a group with `accents`, even if it isn't in the nearest accepted answer.
-  If its letters are wrong too, and it isn't in the nearest, it's like any other extra word.
+  accents puts the answer in a group with `accents`, even if it isn't in the nearest accepted answer,
+  or the answer has it with the right accents too. Only a spare article is let off, as in "él come el
+  pan" for "él come pan". A wrong accent also counts in an optional word that has another slip.
+- Where accents are tested and the key has two words that differ by just an accent, each is known by
+  its neighbors. If the key has "tú y tu hermano", "tú hermano" has a wrong accent wherever it comes.
 - A word that differs from the key's only by oe for œ, ae for æ or ss for ß, or the other way round,
   is `spelling`, however short it is, with any wrong accents or capitals listed too. "Oe" and "OE"
   both stand for "Œ". With another slip as well, as in "oeufs" for "œuf", it may be a different word.

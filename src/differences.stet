@@ -63,7 +63,9 @@ pub fn compare(
       and (found[nearest].kinds.has(:accents)
         or not has_accents_of_key(answer, accepted)
         or not has_accents_of_nearest(answer, accepted, found, nearest)
-        or misaccents_a_key_word(answer, accepted, found)) {
+        or misaccents_a_paired_word(answer, accepted, found)
+        or misaccents_a_key_word(answer, accepted)
+        or misplaces_an_accent(answer, accepted, language)) {
     kinds.push(:accents)
   }
 
@@ -150,19 +152,67 @@ fn has_accents_of_nearest(
   false
 }
 
-// Whether one of the answer's words stands for a word of the key that has its letters, but never
-// for one that has its accents too. That word needn't be in the nearest accepted answer.
-fn misaccents_a_key_word(answer: Phrase, accepted: [Phrase], found: [Contrast]) -> Bool {
-  var has_letters = List.filled(answer.words.size, false), has_accents = copy has_letters
+// Whether one of the answer's words stands for a word of the key, but never for one that has its
+// accents. That word needn't be in the nearest accepted answer. A partner with the same letters
+// counts for more than one that's only like it.
+fn misaccents_a_paired_word(answer: Phrase, accepted: [Phrase], found: [Contrast]) -> Bool {
+  var fits = List.filled(answer.words.size, Fit.no_partner)
   for at, expected in accepted {
     for pair in found[at].pairs {
-      (wanted, given) = (expected.words[pair.expected], answer.words[pair.given])
-      if wanted.split == given.split { has_letters[pair.given] = true }
-      if wanted.spelled == given.spelled { has_accents[pair.given] = true }
+      fit = Fit.of(expected.words[pair.expected], answer.words[pair.given])
+      if Int(fit) > Int(fits[pair.given]) { fits[pair.given] = fit }
     }
   }
 
-  has_letters != has_accents
+  fits.has(:slip_and_accents) or fits.has(:other_accents)
+}
+
+// From the weakest sign of which word a student meant to the strongest.
+type Fit = no_partner | slip_and_accents | slip | other_accents | same
+
+fn Fit.of(wanted: Word, given: Word) -> Fit {
+  if wanted.spelled == given.spelled { return :same }
+  if wanted.split == given.split { return :other_accents }
+
+  var kinds = List<Kind>()
+  add_letter_differences(edit kinds, wanted.letters, given.letters)
+  if kinds.has(:accents) { :slip_and_accents } else { :slip }
+}
+
+// This finds a word that has no partner too, as when the answer has it twice.
+fn misaccents_a_key_word(answer: Phrase, accepted: [Phrase]) -> Bool {
+  claim if miswrites_a_word(answer, accepted) { result }
+
+  answer.words.any(word => {
+    not word.is_article
+      and not accepted.any(expected => expected.has_word(word))
+      and accepted.any(expected => expected.has_twin_of(word))
+  })
+}
+
+// Where a key has both "tú" and "tu", an answer in another order may have them paired either way.
+// So each is also compared with those that the key has beside the same neighbor.
+fn misplaces_an_accent(answer: Phrase, accepted: [Phrase], language: Language) -> Bool {
+  for at, word in answer.words {
+    if not accepted.any(expected => expected.has_twin_of(word)) { continue }
+    for side in [-1, 1] {
+      neighbor = answer.words.get(at + side) else continue
+      var spellings = Set<Text>()
+      for expected in accepted {
+        for position, own in expected.words {
+          if own.split == word.split
+              and expected.words.get(position + side) is some(beside)
+              and pairing.are_alike(beside, neighbor, language) {
+            spellings.add(own.spelled)
+          }
+        }
+      }
+
+      if not spellings.is_empty() and not spellings.has(word.spelled) { return true }
+    }
+  }
+
+  false
 }
 
 fn contrast(expected: Phrase, answer: Phrase, language: Language) -> Contrast {

@@ -74,6 +74,10 @@ fn in_same_order(expected: [Word], given: [Word]) -> Pairing {
   pairing
 }
 
+pub fn are_alike(a: Word, b: Word, language: Language) -> Bool {
+  Likeness.all.any(likeness => is_like(a, b, likeness, language))
+}
+
 fn is_like(a: Word, b: Word, likeness: Likeness, language: Language) -> Bool {
   match likeness {
     :same_letters => a.bare == b.bare

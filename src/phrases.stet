@@ -57,6 +57,11 @@ pub fn Phrase.letters(self) -> List<Letter> { @words.flat_map(word => word.lette
 
 pub fn Phrase.has_word(self, word: Word) -> Bool { @words.any(own => own.spelled == word.spelled) }
 
+// Whether it has a word with the same letters and other accents.
+pub fn Phrase.has_twin_of(self, word: Word) -> Bool {
+  @words.any(own => own.split == word.split and own.spelled != word.spelled)
+}
+
 fn accented_letters(letters: [Letter]) -> List<Text> {
   letters.filter(letter => letter.accents != "").map(letter => "{letter.base}{letter.accents}")
 }
