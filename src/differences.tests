@@ -342,3 +342,9 @@ test "every mark that Unicode splits from a Latin, Greek or Cyrillic letter is a
     expect group("x{plain}", "x{letter}", :other) == "accents"
   }
 }
+
+test "the wrong form of a small letter is a misspelling, and no difference in capitals" {
+  expect group("λόγος", "λόγοσ", :other) == "spelling"
+  expect group("ο λόγος", "ο λόγοσ μου", :other) == "spelling extra_words"
+  expect group("λόγος", "ΛΌΓΟΣ", :other) == "capitals"
+}
