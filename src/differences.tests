@@ -348,3 +348,13 @@ test "the wrong form of a small letter is a misspelling, and no difference in ca
   expect group("ο λόγος", "ο λόγοσ μου", :other) == "spelling extra_words"
   expect group("λόγος", "ΛΌΓΟΣ", :other) == "capitals"
 }
+
+test "an answer only differs in its capitals if it or the key has one" {
+  for code in 0..0x10000 {
+    letter = Char.of(u32(code)) else continue
+    (key, answer) = ("x{unicode.fold_char(letter)}", "x{letter}")
+    if answers.tidy(key) != answers.tidy(answer) and unicode.lower(key + answer) == key + answer {
+      expect not group(key, answer, :other).contains("capitals")
+    }
+  }
+}
