@@ -1,4 +1,5 @@
 // The kinds of difference between an answer and the key, which decide the answer's group.
+import unicode
 import ./languages { Language }
 import ./pairing { Pair, Pairing }
 import ./phrases { Letter, Phrase, split_ligatures, Word }
@@ -273,7 +274,7 @@ fn is_in_order(pairs: [Pair]) -> Bool { pairs.map(pair => pair.given).is_sorted(
 // Compares the letters that the two have in common.
 fn add_letter_differences(edit kinds: List<Kind>, a: [Letter], b: [Letter]) {
   (start, end) = pairing.common_ends(a, b)
-  var other_accents = false, other_case = false
+  var other_accents = false, other_case = false, other_form = false
   for at in 0..start + end {
     (in_a, in_b) = if at < start {
       (at, at)
@@ -282,9 +283,18 @@ fn add_letter_differences(edit kinds: List<Kind>, a: [Letter], b: [Letter]) {
     }
 
     if a[in_a].accents != b[in_b].accents { other_accents = true }
-    if a[in_a].written != b[in_b].written { other_case = true }
+    (wanted, given) = (a[in_a].written, b[in_b].written)
+    if wanted == given { continue }
+
+    // A small letter may have two forms, such as σ and ς.
+    if unicode.is_lower(wanted) and unicode.is_lower(given) {
+      other_form = true
+    } else {
+      other_case = true
+    }
   }
 
   if other_accents { kinds.push(:accents) }
   if other_case { kinds.push(:capitals) }
+  if other_form { kinds.push(:spelling) }
 }
