@@ -28,3 +28,11 @@ test "the joiners that are part of Persian or Hindi spelling are kept" {
   word = each("می\u{200c}روم", "क्\u{200d}ष")
   expect tidy(word) == word
 }
+
+test "a Greek question mark is a semicolon, with or without a space before it" {
+  expect tidy("τι{each("", " ")}{each(";", "\u{37e}")}") == "τι;"
+}
+
+test "an apostrophe is the same in any shape" {
+  expect tidy("l{each("\u{2018}", "\u{2019}", "\u{201b}", "\u{2bc}", "\u{ff07}")}eau") == "l'eau"
+}
