@@ -36,3 +36,19 @@ test "a Greek question mark is a semicolon, with or without a space before it" {
 test "an apostrophe is the same in any shape" {
   expect tidy("l{each("\u{2018}", "\u{2019}", "\u{201b}", "\u{2bc}", "\u{ff07}")}eau") == "l'eau"
 }
+
+test "texts that Unicode takes for the same are identical, whatever comes before them" {
+  before = each("", "a", "a ", "a\u{200b}")
+  for code in 0..0x10000 {
+    c = Char.of(u32(code)) else continue
+    decomposed = unicode.nfd("{c}")
+    if decomposed != "{c}" { expect tidy("{before}{c}a") == tidy("{before}{decomposed}a") }
+  }
+}
+
+test "whatever Unicode takes for a form of the apostrophe is one" {
+  for code in 0..0x10000 {
+    c = Char.of(u32(code)) else continue
+    if unicode.nfkc("{c}") == "'" { expect tidy("l{c}eau") == "l'eau" }
+  }
+}
