@@ -8,7 +8,7 @@ pub fn tidy(written: Str) -> Text {
   var visible = ""
   for c in written.chars {
     match c {
-      '\u{2018}' | '\u{2019}' | '\u{2bc}' => visible.push('\'')
+      '\u{2018}' | '\u{2019}' | '\u{201b}' | '\u{2bc}' | '\u{ff07}' => visible.push('\'')
       // These two joiners change how a word is spelled in some scripts.
       '\u{200c}' | '\u{200d}' => visible.push_char(c)
       else => if not unicode.is_default_ignorable(c) { visible.push_char(c) }
@@ -16,7 +16,7 @@ pub fn tidy(written: Str) -> Text {
   }
 
   var spaced = ""
-  for word in unicode.words(visible) {
+  for word in unicode.words(unicode.nfc(visible)) {
     if not spaced.is_empty() and word[0] is not '.' | ',' | ';' | ':' | '!' | '?' {
       spaced.push(' ')
     }
@@ -24,7 +24,7 @@ pub fn tidy(written: Str) -> Text {
     spaced.add(word)
   }
 
-  unicode.nfc(spaced)
+  spaced
 }
 
 expect tidy("  l\u{2019}e\u{301}cole\u{a0}\t est\u{200b} là ! ") == "l'école est là!"

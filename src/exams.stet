@@ -42,9 +42,9 @@ pub data Exam {
 // A change to how answers are grouped can alter a preview too, so it needs a new version. Otherwise
 // a head could preview under the old program, and release other grades under the new one.
 pub Exam is store.Row {
-  version = 3
+  version = 4
 
-  fn upgrade(take old: ExamV2) -> Exam {
+  fn upgrade(take old: ExamV3) -> Exam {
     var exam = Exam {
       title: old.title,
       language: old.language,
@@ -55,6 +55,24 @@ pub Exam is store.Row {
 
     for _, edit question in exam.questions { question.tidy_accepted() }
     exam
+  }
+}
+
+data ExamV3 {
+  title: Title,
+  language: Language,
+  pass_percent: Percent,
+  questions: Map<Label, Question>,
+  revision: Int = 1,
+}
+
+// The next upgrade tidies the accepted answers.
+pub ExamV3 is store.Row {
+  version = 3
+
+  fn upgrade(take old: ExamV2) -> ExamV3 {
+    ExamV2 { title, language, pass_percent, questions, revision } = take old
+    ExamV3 { title, language, pass_percent, questions, revision: revision +% 1 }
   }
 }
 
