@@ -127,3 +127,12 @@ test "the history shows who released what, and whose lower grades they approved"
     expect shown.json_at("releases.1.changes.0.after.points") == "1.00"
   })
 }
+
+test "trying a ruling out gives no revision to release" {
+  with_server(() => {
+    course = new_course("ann")
+    exam = course.add_marked_quiz()
+    tried = course.head.post("{exam}/rulings/preview", rulings(["q2 accents 0"]))
+    expect tried.json_at("changes.0.after.points") == "2.00" and not tried.contains("revision")
+  })
+}
