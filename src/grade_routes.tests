@@ -136,3 +136,35 @@ test "trying a ruling out gives no revision to release" {
     expect tried.json_at("changes.0.after.points") == "2.00" and not tried.contains("revision")
   })
 }
+
+type Tenths = Int where 0 <= it <= 19
+
+test "whichever preview the head takes a revision from, they release the grades that it showed" (
+  first: Tenths,
+  second: Tenths,
+) {
+  rows = ["q1 accents {first / 10}.{first % 10}", "q2 accents {second / 10}.{second % 10}"]
+  (proposed, is_trial) = (rulings(rows.map(row => row[..])), each(false, true))
+  with_server(() => {
+    course = new_course("ann")
+    exam = course.add_marked_quiz()
+    shown = if is_trial {
+      course.head.post("{exam}/rulings/preview", proposed)
+    } else {
+      _ = course.head.post("{exam}/rulings", proposed)
+      course.head.get("{exam}/preview")
+    }
+
+    if is_trial and not shown.contains("revision") { return }
+    _ = course.head.post("{exam}/releases", release_body(shown.int_at("revision")))
+    released = course.head.get("{exam}/grades")
+    scores = Map.of(
+      [0, 1, 2, 3],
+      i => (released.text_at("grades.{i}.student"), released.json_at("grades.{i}.score")),
+    )
+    for i in 0..shown.int_at("changes.size") {
+      expect scores.get(shown.text_at("changes.{i}.student"))
+        == some(shown.json_at("changes.{i}.after"))
+    }
+  })
+}
