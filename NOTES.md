@@ -19,8 +19,6 @@
 - **Which marks are accents?** Any that Unicode can split from its letter, and a stroke, bar or middle
   dot on a Latin letter, as in "ŧ". A letter with a hook, such as "ɓ", or a Cyrillic one with a
   stroke, such as "ғ", is taken for another letter, so a ruling could give "b" or "г" full points.
-- **Is trying a ruling out a preview, for rule 4?** No. `POST /rulings/preview` gives the saved
-  revision, and releasing that commits the grades without the rulings that were tried.
 - **Who makes someone a course head?** The department's administrator. Students have no accounts.
 
 ## Rules that must always hold

@@ -69,7 +69,7 @@ The rest are under `/courses/:course/exams/:exam`, for the course's head and ins
 | `POST /responses.csv` | The same from a UTF-8 file, with a `student` column and one for each question |
 | `GET`, `DELETE /responses/:student` | One student's answers |
 | `GET /groups` | Each question's groups, with their answers, students and rulings |
-| `POST /rulings/preview` | What some rulings would do to the draft grades. It saves nothing |
+| `POST /rulings/preview` | What some rulings would do to the draft grades. It saves nothing, so it has no `revision` to release |
 | `POST /rulings` | Saves rulings. `"points":null` withdraws one |
 | `GET /preview` | Every draft grade that differs from the released one, who `needs_approval`, and the `revision` |
 | `POST /releases` | Head only. `{revision, approve_lower}` commits that revision's grades |

@@ -12,9 +12,10 @@ pub data Change { student: Text, before: Score?, after: Score, marks: List<MarkC
 pub Change is Json { writes_null = true }
 
 // `waiting` counts the answers that would still need a ruling, and `needs_approval` lists the
-// students who would have a lower grade than their released one.
+// students who would have a lower grade than their released one. `revision` is the one to release
+// for these grades, so it's none if they come from rulings that haven't been saved.
 pub data Preview is Json {
-  revision: Int,
+  revision: Int?,
   students: Int,
   waiting: Int,
   passes_before: Int,
@@ -23,7 +24,7 @@ pub data Preview is Json {
   changes: List<Change>,
 }
 
-pub fn Preview.new(revision: Int, before: Grades, after: Grades, released: Grades) -> Preview {
+pub fn Preview.new(revision: Int?, before: Grades, after: Grades, released: Grades) -> Preview {
   claim result.revision == revision and result.students == after.size
   claim every student: Text {
     result.needs_approval.has(student) == falls(student, released, after)

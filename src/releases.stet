@@ -174,7 +174,8 @@ pub fn a_release_is_as_previewed(
   shown = state.preview(head.teacher, exam)
   before = state.released_grades(head.teacher, exam)
   draft = state.draft(head.teacher, exam)
-  _ = state.release(head, draft, shown.revision, approved, now)
+  revision = shown.revision else return proof_only(false)
+  _ = state.release(head, draft, revision, approved, now)
   after = state.released_grades(head.teacher, exam)
   proof previews.equal_grades_have_the_same_changes(shown.changes, before, draft.grades, after)
   prove shown.waiting == 0

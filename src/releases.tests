@@ -77,7 +77,8 @@ fn take_step(edit state: State, edit seen: Seen, head: access.Head, step: Step) 
         :chosen(a, b, c) => [0, 1, 2].filter(i => [a, b, c][i]).map(i => "s{i}")
       }
 
-      _ = state.release(head, seen.draft, seen.preview.revision, Set.of(approved), Moment.epoch())
+      revision = seen.preview.revision else panic("the preview is of saved rulings")
+      _ = state.release(head, seen.draft, revision, Set.of(approved), Moment.epoch())
       return approved
     }
   }

@@ -53,7 +53,7 @@ fn try_out(
     var proposed = copy stored
     new.apply_to(edit proposed)
     (before, after) = (grades.of_exam(stored, papers), grades.of_exam(proposed, papers))
-    Preview(stored.revision, before, after, state.released_grades(teacher, exam))
+    Preview(revision: none, before, after, state.released_grades(teacher, exam))
   })
 }
 
