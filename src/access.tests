@@ -57,6 +57,25 @@ test "an outsider is told the same as if there were no such course" {
   })
 }
 
+test "an outsider is turned away before any work is done on what they sent" {
+  with_server(() => {
+    (course, outsider) = (new_course("ann"), sign_up("cy"))
+    (exam, bad_key) = (course.add_quiz(), quiz.replace("[un]", "[un"))
+
+    // Each of these would be a 400 if it were read.
+    replies = [
+      outsider.post("{course.path}/exams", bad_key),
+      outsider.put(exam, bad_key),
+      outsider.post("{exam}/responses", responses(["a", "a"])),
+      outsider.post("{exam}/responses.csv", "student\na\na\n", :text),
+      outsider.post("{exam}/rulings", "[]"),
+      outsider.post("{exam}/rulings/preview", "[]"),
+      outsider.post("{exam}/releases", "[]"),
+    ]
+    expect replies.map(reply => reply.status()) == List.filled(replies.size, 404)
+  })
+}
+
 test "a former instructor can't get an earlier reply by repeating its request" {
   with_server(() => {
     course = new_course("ann")
