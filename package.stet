@@ -11,3 +11,5 @@ limits src/main.stet
   only src/access, src/courses may use saved_state.Database.read, saved_state.Database.write
   only src/access, src/courses may use saved_state.Database.state
   nobody may use saved_state.Database.watch, saved_state.Database.change
+  // A course's handlers take an access.Insider, so an outsider's request isn't even parsed.
+  only src/accounts, src/courses may use http.SignedIn.admit, http.Anyone.admit
