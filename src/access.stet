@@ -3,6 +3,7 @@
 import error
 import server/http { Request, Response, SignedIn }
 import server/saved_state { Tx }
+import server/verbs
 import ./state { administrator_role, Course, database, State }
 
 // The head or an instructor of `course`.
@@ -10,24 +11,41 @@ pub check Teacher { pub course: Text }
 
 pub check Head { pub teacher: Teacher, pub id: Text }
 
+// Who may call a course's routes. Anyone can make an account, so the rest are turned away before
+// their request is parsed. The course may change after that, so `read` and `write` look again.
+pub check Insider { by: SignedIn<Text>, course: Text }
+
+pub data InCourse { course: Text }
+
+pub Insider is verbs.Caller<Text> {
+  checks = ["teacher"]
+
+  fn admit(take by: SignedIn<Text>, given: InCourse, edit _tx: verbs.NoDatabase) -> Insider {
+    teacher = admit_teacher(database.state().value, by.id, given.course)
+    Insider { by, course: teacher.course }
+  }
+}
+
 // Every route of a course reads through here, so it looks at nothing until its caller is admitted.
 pub fn read<T: Copy + Owned>(
   request: Request,
-  caller: SignedIn<Text>,
-  course: Str,
+  caller: Insider,
   look: fn(State, Teacher) -> T fails error.Error,
 ) -> T {
-  database.read(request, state => read_as(state, caller.id, course, look))
+  database.read(request, state => read_as(state, caller.by.id, caller.course, look))
 }
 
 // The same for a change.
 pub inline fn write(
   request: Request,
-  caller: SignedIn<Text>,
-  course: Str,
+  caller: Insider,
   change: fn(edit State, edit Tx, Teacher) -> Response fails error.Error,
 ) -> Response {
-  database.write(request, caller, (state, tx) => write_as(edit state, edit tx, course, change))
+  database.write(
+    request,
+    caller.by,
+    (state, tx) => write_as(edit state, edit tx, caller.course, change),
+  )
 }
 
 // An outsider's refusal is the same whatever is stored, and whatever they asked for.

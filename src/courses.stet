@@ -4,7 +4,7 @@ import json { Json }
 import server/http { Created, Reply, Request, Response, SignedIn, Staff }
 import server/members { Members }
 import server/verbs { Verbs }
-import ./access
+import ./access { Insider }
 import ./exams { Title }
 import ./state { database, Course }
 
@@ -47,13 +47,9 @@ fn appoint_head(caller: Staff<Text>, request: Request, course: Str, new: NewHead
   })
 }
 
-fn choose_instructors(
-  caller: SignedIn<Text>,
-  request: Request,
-  course: Str,
-  new: NewInstructors,
-) -> Response {
-  access.write(request, caller, course, (state, tx, _) => {
+fn choose_instructors(caller: Insider, request: Request, new: NewInstructors) -> Response {
+  access.write(request, caller, (state, tx, teacher) => {
+    course = teacher.course
     _ = access.head(state, tx, course)
     var row = error.found(state.courses.get(course))
     chosen = Set.of(new.instructors.map(name => member_id(tx.members, name)))

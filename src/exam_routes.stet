@@ -1,9 +1,9 @@
 // The routes that upload and show an exam's key.
 import error
 import json { Json }
-import server/http { Created, Reply, Request, Response, SignedIn }
+import server/http { Created, Reply, Request, Response }
 import server/verbs { Verbs }
-import ./access
+import ./access { Insider }
 import ./exams { Exam, Label, Percent, Title }
 import ./languages { Language }
 import ./questions { FullPoints, Question }
@@ -51,35 +51,29 @@ data ExamSummary { id: Text, title: Text }
 data ExamList is Json { exams: List<ExamSummary> }
 pub data Saved is Json { id: Text, revision: Int }
 
-fn list(caller: SignedIn<Text>, request: Request, course: Str) -> ExamList {
-  access.read(request, caller, course, (state, teacher) => {
+fn list(caller: Insider, request: Request) -> ExamList {
+  access.read(request, caller, (state, teacher) => {
     titles = state.exam_titles(teacher)
     ExamList { exams: titles.map(((id, title)) => ExamSummary { id, title }) }
   })
 }
 
-fn show(caller: SignedIn<Text>, request: Request, course: Str, exam: Str) -> ExamView {
-  access.read(request, caller, course, (state, teacher) => view(exam, state.exam(teacher, exam)))
+fn show(caller: Insider, request: Request, exam: Str) -> ExamView {
+  access.read(request, caller, (state, teacher) => view(exam, state.exam(teacher, exam)))
 }
 
-fn create(caller: SignedIn<Text>, request: Request, course: Str, new: NewExam) -> Response {
+fn create(caller: Insider, request: Request, new: NewExam) -> Response {
   exam = new.to_exam()
-  access.write(request, caller, course, (state, tx, teacher) => {
+  access.write(request, caller, (state, tx, teacher) => {
     id = tx.new_id()
     state.add_exam(teacher, id, exam)
     Created(Saved { id, revision: exam.revision }).respond()
   })
 }
 
-fn replace_key(
-  caller: SignedIn<Text>,
-  request: Request,
-  course: Str,
-  exam: Str,
-  new: NewExam,
-) -> Response {
+fn replace_key(caller: Insider, request: Request, exam: Str, new: NewExam) -> Response {
   replacement = new.to_exam()
-  access.write(request, caller, course, (state, _, teacher) => {
+  access.write(request, caller, (state, _, teacher) => {
     revision = state.revise_exam(teacher, exam, stored => stored.replace_key(replacement))
     http.json_of(200, Saved { id: exam, revision })
   })

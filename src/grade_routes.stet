@@ -1,9 +1,9 @@
 // The routes that preview, release and show grades.
 import json { Json }
-import server/http { Created, Reply, Request, Response, SignedIn }
+import server/http { Created, Reply, Request, Response }
 import server/members { Members }
 import server/verbs { Verbs }
-import ./access
+import ./access { Insider }
 import ./courses
 import ./exams { Label }
 import ./grades { Mark, Score }
@@ -34,27 +34,21 @@ data ReleaseList is Json { releases: List<ReleaseView> }
 data GradeView { student: Text, score: Score, marks: Map<Label, Mark> }
 data GradeList is Json { grades: List<GradeView> }
 
-fn preview(caller: SignedIn<Text>, request: Request, course: Str, exam: Str) -> Preview {
-  access.read(request, caller, course, (state, teacher) => state.preview(teacher, exam))
+fn preview(caller: Insider, request: Request, exam: Str) -> Preview {
+  access.read(request, caller, (state, teacher) => state.preview(teacher, exam))
 }
 
-fn release(
-  caller: SignedIn<Text>,
-  request: Request,
-  course: Str,
-  exam: Str,
-  new: NewRelease,
-) -> Response {
-  draft = access.read(request, caller, course, (state, teacher) => state.draft(teacher, exam))
-  access.write(request, caller, course, (state, tx, _) => {
-    head = access.head(state, tx, course)
+fn release(caller: Insider, request: Request, exam: Str, new: NewRelease) -> Response {
+  draft = access.read(request, caller, (state, teacher) => state.draft(teacher, exam))
+  access.write(request, caller, (state, tx, teacher) => {
+    head = access.head(state, tx, teacher.course)
     made = state.release(head, draft, new.revision, Set.of(new.approve_lower), tx.now)
     Created(view(tx.members, draft.revision, made)).respond()
   })
 }
 
-fn list_grades(caller: SignedIn<Text>, request: Request, course: Str, exam: Str) -> GradeList {
-  access.read(request, caller, course, (state, teacher) => {
+fn list_grades(caller: Insider, request: Request, exam: Str) -> GradeList {
+  access.read(request, caller, (state, teacher) => {
     released = state.released_grades(teacher, exam)
     GradeList {
       grades: released.map((student, grade) => GradeView {
@@ -66,8 +60,8 @@ fn list_grades(caller: SignedIn<Text>, request: Request, course: Str, exam: Str)
   })
 }
 
-fn list_releases(caller: SignedIn<Text>, request: Request, course: Str, exam: Str) -> ReleaseList {
-  history = access.read(request, caller, course, (state, teacher) => state.history(teacher, exam))
+fn list_releases(caller: Insider, request: Request, exam: Str) -> ReleaseList {
+  history = access.read(request, caller, (state, teacher) => state.history(teacher, exam))
   people = database.members()
   ReleaseList { releases: history.map(((revision, made)) => view(people, revision, made)) }
 }

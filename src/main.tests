@@ -26,7 +26,8 @@ fn set_up_course(name: Str) -> Customer {
   _ = ta.post("{exam}/rulings/preview", stricter)
   _ = ta.post("{exam}/rulings", stricter)
   expect course.release(exam, ["a", "b"]).status() == 201
-  _ = ta.post("{exam}/responses", responses(["{name}-late/élève", "{name}-absent"]))
+  _ = ta.post("{exam}/responses", responses(["{name}-late/élève/le cafe", "{name}-absent"]))
+  _ = ta.post("{exam}/rulings/preview", rulings(["q2 accents 0"]))
   _ = ta.get("{exam}/responses/{name}-late")
   _ = ta.delete("{exam}/responses/{name}-absent")
 

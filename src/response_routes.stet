@@ -1,9 +1,9 @@
 // The routes that upload, show and remove students' answers.
 import error
 import json { Json }
-import server/http { Request, Response, SignedIn }
+import server/http { Request, Response }
 import server/verbs { Verbs }
-import ./access
+import ./access { Insider }
 import ./exam_routes { Saved }
 import ./exams { Answer, Label, Paper }
 import ./spreadsheets
@@ -20,60 +20,30 @@ pub fn add_routes(edit router: http.Router<Text>) {
 data Answers is Json { student: Label, answers: Map<Label, Answer> }
 data Upload is Json { responses: List<Answers> }
 
-fn show(
-  caller: SignedIn<Text>,
-  request: Request,
-  course: Str,
-  exam: Str,
-  student: Label,
-) -> Answers {
-  access.read(request, caller, course, (state, teacher) => {
+fn show(caller: Insider, request: Request, exam: Str, student: Label) -> Answers {
+  access.read(request, caller, (state, teacher) => {
     paper = state.paper(teacher, exam, student)
     Answers { student, answers: paper.answers }
   })
 }
 
-fn remove(
-  caller: SignedIn<Text>,
-  request: Request,
-  course: Str,
-  exam: Str,
-  student: Label,
-) -> Response {
-  access.write(request, caller, course, (state, _, teacher) => {
+fn remove(caller: Insider, request: Request, exam: Str, student: Label) -> Response {
+  access.write(request, caller, (state, _, teacher) => {
     revision = state.remove_paper(teacher, exam, student)
     http.json_of(200, Saved { id: exam, revision })
   })
 }
 
-fn upload_json(
-  caller: SignedIn<Text>,
-  request: Request,
-  course: Str,
-  exam: Str,
-  upload: Upload,
-) -> Response {
+fn upload_json(caller: Insider, request: Request, exam: Str, upload: Upload) -> Response {
   rows = upload.responses.map(each => (each.student, Paper { answers: each.answers }))
-  save(caller, request, course, exam, rows)
+  save(caller, request, exam, rows)
 }
 
-fn upload_csv(
-  caller: SignedIn<Text>,
-  request: Request,
-  course: Str,
-  exam: Str,
-  file: http.Body,
-) -> Response {
-  save(caller, request, course, exam, spreadsheets.read_papers(file.bytes))
+fn upload_csv(caller: Insider, request: Request, exam: Str, file: http.Body) -> Response {
+  save(caller, request, exam, spreadsheets.read_papers(file.bytes))
 }
 
-fn save(
-  caller: SignedIn<Text>,
-  request: Request,
-  course: Str,
-  exam: Str,
-  rows: [(Label, Paper)],
-) -> Response {
+fn save(caller: Insider, request: Request, exam: Str, rows: [(Label, Paper)]) -> Response {
   error.check(not rows.is_empty(), "there are no responses")
   var papers = Map<Label, Paper>()
   for (student, paper) in rows {
@@ -84,7 +54,7 @@ fn save(
     papers[student] = paper
   }
 
-  access.write(request, caller, course, (state, _, teacher) => {
+  access.write(request, caller, (state, _, teacher) => {
     revision = state.add_papers(teacher, exam, papers)
     http.json_of(200, Saved { id: exam, revision })
   })

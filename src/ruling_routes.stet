@@ -1,9 +1,9 @@
 // The routes that show an exam's groups and rule on them.
 import error
 import json { Json }
-import server/http { Request, Response, SignedIn }
+import server/http { Request, Response }
 import server/verbs { Verbs }
-import ./access
+import ./access { Insider }
 import ./differences { Group, Kind }
 import ./exam_routes { Saved }
 import ./exams { Exam, Label }
@@ -30,8 +30,8 @@ data ExamGroups is Json { revision: Int, questions: List<QuestionGroups> }
 data NewRuling { question: Label, differences: List<Kind>, points: Points?? }
 data NewRulings is Json { rulings: List<NewRuling> }
 
-fn show_groups(caller: SignedIn<Text>, request: Request, course: Str, exam: Str) -> ExamGroups {
-  access.read(request, caller, course, (state, teacher) => {
+fn show_groups(caller: Insider, request: Request, exam: Str) -> ExamGroups {
+  access.read(request, caller, (state, teacher) => {
     stored = state.exam(teacher, exam)
     ExamGroups {
       revision: stored.revision,
@@ -41,14 +41,8 @@ fn show_groups(caller: SignedIn<Text>, request: Request, course: Str, exam: Str)
 }
 
 // Shows what these rulings would do to the draft grades, without saving them.
-fn try_out(
-  caller: SignedIn<Text>,
-  request: Request,
-  course: Str,
-  exam: Str,
-  new: NewRulings,
-) -> Preview {
-  access.read(request, caller, course, (state, teacher) => {
+fn try_out(caller: Insider, request: Request, exam: Str, new: NewRulings) -> Preview {
+  access.read(request, caller, (state, teacher) => {
     (stored, papers) = (state.exam(teacher, exam), state.papers(teacher, exam))
     var proposed = copy stored
     new.apply_to(edit proposed)
@@ -57,14 +51,8 @@ fn try_out(
   })
 }
 
-fn rule(
-  caller: SignedIn<Text>,
-  request: Request,
-  course: Str,
-  exam: Str,
-  new: NewRulings,
-) -> Response {
-  access.write(request, caller, course, (state, _, teacher) => {
+fn rule(caller: Insider, request: Request, exam: Str, new: NewRulings) -> Response {
+  access.write(request, caller, (state, _, teacher) => {
     revision = state.revise_exam(teacher, exam, stored => new.apply_to(edit stored))
     http.json_of(200, Saved { id: exam, revision })
   })
