@@ -32,3 +32,8 @@ test "a file in Latin-1 is refused" {
     ..,
   }
 }
+
+test "an answer of several lines doesn't change how the file is read" {
+  answer = "je suis\ntu es; il est\nnous sommes; vous êtes\nils sont; elles sont"
+  expect read_papers("student,q1\ns1,\"{answer}\"\n")[0].1.answers.values() == [answer]
+}
