@@ -37,3 +37,19 @@ test "an answer of several lines doesn't change how the file is read" {
   answer = "je suis\ntu es; il est\nnous sommes; vous êtes\nils sont; elles sont"
   expect read_papers("student,q1\ns1,\"{answer}\"\n")[0].1.answers.values() == [answer]
 }
+
+type Piece = Int where 0 <= it <= 7
+
+test "any answers read back as they were written, whatever the separator" (
+  drawn: List<List<Piece>>,
+) {
+  pieces = ["é", "\"", ",", ";", "\t", "|", "\n", "\na;b,c\td|e"]
+  written = drawn.map(answer => answer.first_items(20).map(piece => pieces[piece]).join(""))
+  separator = each(",", ";", "\t", "|")
+  var text = "student{separator}q1\n"
+  for at, answer in written {
+    text += "s{at}{separator}\"{answer.replace("\"", "\"\"")}\"\n"
+  }
+
+  expect read_papers(text).flat_map(((_, paper)) => paper.answers.values()) == written
+}
