@@ -9,8 +9,17 @@ pub fn read_papers(bytes: [u8]) -> List<(Label, Paper)> {
   read_rows(text) catch csv.ParseError(e) { fail e.error() }
 }
 
+// The one after "student". Later ones may be part of an answer.
+fn separator_of(text: Str) -> csv.Separator {
+  for byte in text.bytes {
+    if byte is ',' | ';' | '\t' | '|' { return byte }
+  }
+
+  ','
+}
+
 fn read_rows(text: Str) -> List<(Label, Paper)> {
-  var reader = csv.named_reader(text, csv.guess_separator(text), max_cells: max_questions + 1)
+  var reader = csv.named_reader(text, separator_of(text), max_cells: max_questions + 1)
   error.check(reader.names.first() == some("student"), "the first column has to be called student")
   questions = reader.names[1..].map(name => {
     Label.of(name) else fail error.bad_request("a column's name isn't a question's id")

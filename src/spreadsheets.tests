@@ -2,6 +2,7 @@ test "a file is read as spreadsheets write it" {
   text = each(
     "student,q1,q2\ns1,\"oui, déjà\",\n",
     "\u{feff}student;q1;q2\r\ns1;oui, déjà;\r\n;;\r\n",
+    "\nstudent;q1;q2\ns1;oui, déjà;\n",
     "student\tq1\tq2\ns1\toui, déjà\t",
   )
 
