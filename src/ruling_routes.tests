@@ -107,3 +107,22 @@ test "trying a ruling out shows just the grades that it affects, and saves nothi
     expect ta.post("{exam}/rulings/preview", rulings(["q1 accents 2"])).status() == 409
   })
 }
+
+test "the groups of a large exam are tried out and ruled on together" {
+  with_server(() => {
+    course = new_course("ann")
+    (ta, questions) = (course.instructor, List.filled_by(50, i => "q{i}"))
+    keys = questions.map(id => `{"id":"` + id + `","key":"a","points":1,"tests_accents":true}`)
+    large = `{"title":"Final","language":"french","pass_percent":50,"questions":[`
+      + "{keys.join(",")}]}"
+    exam = "{course.path}/exams/{ta.post("{course.path}/exams", large).text_at("id")}"
+
+    kinds = Kind.all.map(kind => kind.name)
+    groups = kinds[..3].flat_map(first => kinds[3..].map(second => "{first}+{second}"))
+    rows = questions.flat_map(id => groups.map(group => "{id} {group} 0"))
+    body = rulings(rows.map(row => row[..]))
+    expect ta.post("{exam}/rulings/preview", body).status() == 200
+    expect ta.post("{exam}/rulings", body).status() == 200
+    expect ta.get("{exam}/groups").int_at("questions.49.groups.size") == 21
+  })
+}
