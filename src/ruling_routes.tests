@@ -113,8 +113,8 @@ test "the groups of a large exam are tried out and ruled on together" {
     course = new_course("ann")
     (ta, questions) = (course.instructor, List.filled_by(50, i => "q{i}"))
     keys = questions.map(id => `{"id":"` + id + `","key":"a","points":1,"tests_accents":true}`)
-    large = `{"title":"Final","language":"french","pass_percent":50,"questions":[`
-      + "{keys.join(",")}]}"
+    large =
+      `{"title":"Final","language":"french","pass_percent":50,"questions":[` + "{keys.join(",")}]}"
     exam = "{course.path}/exams/{ta.post("{course.path}/exams", large).text_at("id")}"
 
     kinds = Kind.all.map(kind => kind.name)

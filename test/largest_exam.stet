@@ -71,6 +71,23 @@ fn rulings_json(groups: Groups, points: Int) -> Text {
   json.object().put("rulings", rulings).finish()
 }
 
+// Gives 0 to every set of differences, on every question.
+fn every_ruling_json() -> Text {
+  kinds = "accents capitals punctuation articles word_order endings spelling missing_words "
+    + "extra_words different_words"
+  var sets: List<List<Text>> = [[]]
+  for kind in kinds.words() { sets.append(sets.map(set => set + ["{kind}"])) }
+
+  var rulings = List<Ruling>()
+  for i in 0..questions {
+    for differences in sets[1..] {
+      rulings.push(Ruling { question: "q{i}", differences, points: 0 })
+    }
+  }
+
+  json.object().put("rulings", rulings).finish()
+}
+
 fn release(api: web.Client, course: Str, exam: Str) {
   preview = api.get_json<Preview>("/courses/{course}/exams/{exam}/preview")
   if preview.passes_after != students / 2 { panic("half of the students should pass") }
@@ -94,6 +111,7 @@ fn main() {
   groups = api.get_json<Groups>("/courses/{course}/exams/{exam}/groups")
   if groups.questions.any(each => each.groups.size != 2) { panic("each question has two groups") }
 
+  _ = api.post_json<Made>("/courses/{course}/exams/{exam}/rulings", every_ruling_json())
   for points in [2, 1] {
     _ = api.post_json<Made>("/courses/{course}/exams/{exam}/rulings", rulings_json(groups, points))
     release(api, course, exam)
