@@ -87,7 +87,7 @@ articles and endings are. It's `dutch`, `english`, `french`, `german`, `italian`
 nearest if they all are like that.
 
 **Limits.** An exam has up to 50 questions and 1,000 students, and a course 1,000 exams. A key or an
-answer has up to 500 bytes, a key 100 combinations, and an upload 8 MiB. A question is worth up to
+answer has up to 500 bytes, a key 100 combinations, and an upload of answers or rulings 8 MiB. A question is worth up to
 1,000 points, in hundredths. Previewing 50,000 different ten-word answers takes about 3 seconds. It
 would take minutes if every key and answer were at its limit.
 

@@ -8,10 +8,13 @@ import ./exam_routes { Saved }
 import ./exams { Answer, Label, Paper }
 import ./spreadsheets
 
+// For a route that takes a whole exam's answers or rulings.
+pub const uploads = http.Options { max_body: 8 << 20, cpu: 5s }
+
 pub fn add_routes(edit router: http.Router<Text>) {
   router.read("GET /courses/:course/exams/:exam/responses/:student", show)
   router.write("DELETE /courses/:course/exams/:exam/responses/:student", remove)
-  router.with(http.Options { max_body: 8 << 20, cpu: 5s }, group => {
+  router.with(uploads, group => {
     group.write("POST /courses/:course/exams/:exam/responses", upload_json)
     group.write("POST /courses/:course/exams/:exam/responses.csv", upload_csv)
   })

@@ -11,14 +11,15 @@ import ./grades
 import ./groups { QuestionGroups }
 import ./previews { Preview }
 import ./questions { Points }
+import ./response_routes { uploads }
 
 // For a route that marks every answer to an exam. That takes seconds for 50,000 short answers, but
 // minutes if every answer and key is as long as it may be.
 pub const marks_whole_exam = http.Options { time_limit: 20m, memory: 1 << 30 }
 
 pub fn add_routes(edit router: http.Router<Text>) {
-  router.write("POST /courses/:course/exams/:exam/rulings", rule)
-  router.with(marks_whole_exam, group => {
+  router.with(uploads, group => group.write("POST /courses/:course/exams/:exam/rulings", rule))
+  router.with(http.Options { ..marks_whole_exam, max_body: uploads.max_body }, group => {
     group.read("GET /courses/:course/exams/:exam/groups", show_groups)
     group.read("POST /courses/:course/exams/:exam/rulings/preview", try_out)
   })
