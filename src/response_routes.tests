@@ -49,3 +49,14 @@ test "answers are uploaded from a spreadsheet" {
     expect ta.post("{path}.csv", "student,q9\ns1,a\n", :text).text_at("error") == "unknown_question"
   })
 }
+
+test "a file with far too many students is refused like one with a few too many" {
+  with_server(() => {
+    course = new_course("ann")
+    header = "student,{List.filled_by(50, i => "q{i + 1}").join(",")}\n"
+    rows = List.filled_by(140_000, i => "{i}{",".repeat(50)}\n")
+    reply =
+      course.instructor.post("{course.add_quiz()}/responses.csv", header + rows.join(""), :text)
+    expect reply.status() == 409 and reply.text_at("error") == "too_many_students"
+  })
+}
