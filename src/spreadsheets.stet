@@ -1,7 +1,7 @@
 // Reads answers from a CSV file whose header is "student" and then the questions' ids.
 import csv
 import error
-import ./exams { Answer, Label, max_questions, Paper }
+import ./exams { Answer, Label, max_questions, max_students, Paper }
 
 pub fn read_papers(bytes: [u8]) -> List<(Label, Paper)> {
   // A wrong guess at another encoding would change the students' accents.
@@ -19,6 +19,8 @@ fn separator_of(text: Str) -> csv.Separator {
 }
 
 fn read_rows(text: Str) -> List<(Label, Paper)> {
+  claim if succeeds { result.size <= max_students }
+
   var reader = csv.named_reader(text, separator_of(text), max_cells: max_questions + 1)
   error.check(reader.names.first() == some("student"), "the first column has to be called student")
   questions = reader.names[1..].map(name => {
