@@ -115,3 +115,7 @@ pub fn Exam.replace_key(edit self, take new: Exam) {
 pub fn unknown_question(id: Label) -> error.Error {
   error.with_field(error.bad_request("isn't a question of this exam", code: "unknown_question"), id)
 }
+
+pub fn too_many_students() -> error.Error {
+  error.conflict("an exam has at most {max_students} students", code: "too_many_students")
+}

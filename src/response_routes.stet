@@ -48,6 +48,7 @@ fn upload_csv(caller: Insider, request: Request, exam: Str, file: http.Body) -> 
 
 fn save(caller: Insider, request: Request, exam: Str, rows: [(Label, Paper)]) -> Response {
   error.check(not rows.is_empty(), "there are no responses")
+  if rows.size > exams.max_students { fail exams.too_many_students() }
   var papers = Map<Label, Paper>()
   for (student, paper) in rows {
     if papers.has(student) {

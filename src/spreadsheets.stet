@@ -30,6 +30,7 @@ fn read_rows(text: Str) -> List<(Label, Paper)> {
   var papers = List<(Label, Paper)>()
   while reader.next() {
     if reader.row.all(cell => cell.is_empty()) { continue }  // Spreadsheets leave these at the end.
+    if papers.size >= max_students { fail exams.too_many_students() }
     student = Label.of(reader.row[0])
       else fail error.bad_request("line {reader.line} doesn't begin with a student's id")
 

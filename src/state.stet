@@ -129,10 +129,7 @@ pub fn State.add_papers(edit self, teacher: Teacher, exam: Str, papers: Map<Labe
     @papers.put((teacher.course, exam, student), paper)
   }
 
-  if @papers.count_under((teacher.course, exam)) > max_students {
-    fail error.conflict("an exam has at most {max_students} students", code: "too_many_students")
-  }
-
+  if @papers.count_under((teacher.course, exam)) > max_students { fail exams.too_many_students() }
   @revise_exam(teacher, exam, _ => {})
 }
 
