@@ -32,6 +32,23 @@ pub fn mark_answers(question: Question, language: Language, answers: [Text]) -> 
 pub fn verdict_for(question: Question, language: Language, answer: Str) -> Verdict {
   claim if result.points is some(points) { points <= question.points }
   claim if question.accepted.has(answer) { result.points == some(question.points) }
+
+  // Any other answer earns 0 if it's blank, and otherwise what its own group was given, or waits.
+  claim if not question.accepted.has(answer) {
+    if answer.is_empty() {
+      result.points == some(0)
+    } else {
+      result.comparison is some(comparison)
+        and comparison == differences.compare(
+          Phrase(answer, language),
+          accepted_phrases(question, language),
+          language,
+          question.tests_accents,
+        )
+        and result.points == question.rulings.get(comparison.group)
+    }
+  }
+
   claim if question.tests_accents and result.points == some(question.points) {
     question.accepted.has(answer)
       or differences.has_accents_of_key(
