@@ -21,6 +21,8 @@ pub Insider is verbs.Caller<Text> {
   checks = ["teacher"]
 
   fn admit(take by: SignedIn<Text>, given: InCourse, edit _tx: verbs.NoDatabase) -> Insider {
+    claim if fails refusal { identical(refusal, error.not_found()) }
+
     teacher = admit_teacher(database.state().value, by.id, given.course)
     Insider { by, course: teacher.course }
   }
