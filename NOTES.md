@@ -16,9 +16,23 @@
 - **Is "el" an article, or "él" without its accent?** If the key has `[él]` and no "el" that the word
   could stand for, it's taken for a wrong accent, even in "come el pan". The same goes for "la" and
   `[là]`. That way no wrong accent is missed, and a good answer can be added to the key.
+- **What if a word may be right, or another of the key's without its accent?** It's taken for a wrong
+  accent, as is "esta" in "está en esta casa" for "está en casa", and "tú" in "tu hermano y tú" for
+  "tú y tu hermano". The alternative lets "élève ou eleve" or "tú hermano y tu" earn full points.
+- **Does a wrong accent have to cost something more, if the group has `accents` anyway?** No. For "il
+  va à l'école", "il va l'école" lacks an accented word, so it shares its group and its points with
+  "il va l'ecole". The alternative is a separate kind for an added or missing accented word.
+- **Is an accent tested on a word that the key doesn't have?** Only as far as the key can tell. With
+  `(está|estaba)`, "estas" is "estaba" with another ending, so a ruling could give it full points.
 - **Which marks are accents?** Any that Unicode can split from its letter, and a stroke, bar or middle
-  dot on a Latin letter, as in "ŧ". A letter with a hook, such as "ɓ", or a Cyrillic one with a
-  stroke, such as "ғ", is taken for another letter, so a ruling could give "b" or "г" full points.
+  dot that's part of a Latin letter, as in "ŧ". A letter with a hook, such as "ɓ", a Cyrillic one with
+  a stroke or a tail, such as "ғ" or "қ", and the dotless "ı" are taken for other letters. A mark
+  that's typed beside its letter, as in "a´" or "col·legi", is punctuation. So a ruling could give a
+  mistake in any of those full points. The alternative is a list of accents for each language.
+- **Does the head have to open the preview?** No. Any reply with the exam's latest `revision` will do
+  for a release, which commits what `GET /preview` shows at that revision.
+- **Should keys be shorter?** The limits allow an exam that can't be marked in the 20 minutes that a
+  request has (README.md). That takes long answers, and long keys with many combinations.
 - **Who makes someone a course head?** The department's administrator. Students have no accounts.
 
 ## Rules that must always hold
@@ -39,7 +53,9 @@
 
 - Answers are identical if they differ only in spare spaces (including one before `.,;:!?`), invisible
   characters, the shape of an apostrophe or how an accent is encoded. Capitals and punctuation need
-  a ruling. So do the zero-width joiner and non-joiner, which are spelling in some scripts.
+  a ruling. So do the zero-width joiner and non-joiner, which are spelling in some scripts, and an
+  accent or a prime that's typed for an apostrophe.
+- The wrong form of a small letter, such as σ for ς, is `spelling`.
 - A tilde, a cedilla, an umlaut and a stroke are all accents.
 - Where accents are tested, adding an accented word, or leaving out one that isn't optional, counts
   as a wrong accent. To give such an answer full points, add it to the key.

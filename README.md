@@ -87,27 +87,31 @@ articles and endings are. It's `dutch`, `english`, `french`, `german`, `italian`
 nearest if they all are like that.
 
 **Limits.** An exam has up to 50 questions and 1,000 students, and a course 1,000 exams. A key or an
-answer has up to 500 bytes, a key 100 combinations, and an upload of answers or rulings 8 MiB. A question is worth up to
-1,000 points, in hundredths. Previewing 50,000 different ten-word answers takes about 3 seconds. It
-would take minutes if every key and answer were at its limit.
+answer has up to 500 bytes, a key 100 combinations, and an upload of answers or rulings 8 MiB. A
+question is worth up to 1,000 points, in hundredths. Previewing 50,000 different ten-word answers
+takes a few seconds. Marking gives up after 20 minutes, which a large exam can reach if its keys and
+answers are near their limits. At worst, one answer takes about half a second.
 
 ## What's proved
 
 **Marking**
 
 - A draft has a grade for every student with uploaded answers, and for nobody else. It has a mark
-  for each question, which is for that student's own answer, by the current key and rulings.
+  for each question, which is from that student's own paper, by the current key and rulings. Finding
+  the answer in the paper is only tested, as is saving an upload or a ruling.
 - Identical answers to a question earn identical points in a draft. Which answers are tidied into
   identical ones is only tested.
 - A total is the sum of its marks, and never more than the sum of the questions' points. A student
   passes exactly if the total reaches `pass_percent` of that.
 - An answer that the key accepts earns full points, and none earns more. Reading the key is only
-  tested.
+  tested. Any other answer earns 0 if it's blank, and otherwise just what its group was given. It
+  waits if the group has no ruling.
 - On a question that tests accents, a group with `accents` earns nothing, or else less than full
   points and less than any ruling on the same group without `accents`. An answer only earns full
   points there if it has the same accented letters as an accepted one, each in its place if the
-  letters are otherwise the same. Recognizing letters and accents, and finding a misplaced accent
-  in an answer that has other slips too, are only tested.
+  letters are otherwise the same, and no word of the key with accents that the key never gives it,
+  apart from an article. Recognizing letters and accents is only tested. So is finding a wrong accent
+  in a word that has another slip, or that the key has both with and without it.
 - Comparing an answer with a list of accepted ones gives `different_words` exactly if it has different
   words from all of them, so a longer list never moves it there. Otherwise it's compared with one from
   which it has none. Telling whether two phrases have different words, picking the nearest of the
@@ -144,7 +148,8 @@ would take minutes if every key and answer were at its limit.
 
 - `access.read` and `access.write` give anyone who doesn't teach a course the same 404 as if it didn't
   exist, whatever it holds, and change nothing. package.stet makes every route use those, apart from
-  the ones for accounts and in src/courses.stet.
+  the ones for accounts and in src/courses.stet. It also makes them take an `access.Insider`, whose
+  only refusal is that 404. That this comes before the request is parsed is only tested.
 - The exams, answers, drafts, grades and releases that a teacher reads all come from the course that
   they were admitted to.
 - Only tested are the routes for accounts and courses, signing in, a repeated `Idempotency-Key`, and

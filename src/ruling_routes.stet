@@ -14,7 +14,7 @@ import ./questions { Points }
 import ./response_routes { uploads }
 
 // For a route that marks every answer to an exam. That takes seconds for 50,000 short answers, but
-// minutes if every answer and key is as long as it may be.
+// can pass this limit if the answers and keys are as long as they may be.
 pub const marks_whole_exam = http.Options { time_limit: 20m, memory: 1 << 30 }
 
 pub fn add_routes(edit router: http.Router<Text>) {
