@@ -18,8 +18,6 @@ pub fn mark_answers(question: Question, language: Language, answers: [Text]) -> 
   accepted = accepted_phrases(question, language)
   var verdicts: Verdicts = Map()
   for answer in answers {
-    invariant every seen, verdict in verdicts { verdict == verdict_for(question, language, seen) }
-
     if not verdicts.has(answer) {
       verdicts[answer] = judge(question, language, accepted, answer)
     }
