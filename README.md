@@ -90,7 +90,7 @@ nearest if they all are like that.
 answer has up to 500 bytes, a key 100 combinations, and an upload of answers or rulings 8 MiB. A
 question is worth up to 1,000 points, in hundredths. Previewing 50,000 different ten-word answers
 takes a few seconds. Marking gives up after 20 minutes, which a large exam can reach if its keys and
-answers are near their limits. At worst, one answer takes about half a second.
+answers are near their limits. At worst, one answer takes most of a second.
 
 ## What's proved
 

@@ -186,8 +186,8 @@ fn misaccents_a_key_word(answer: Phrase, accepted: [Phrase]) -> Bool {
 
   answer.words.any(word => {
     not word.is_article
-      and not accepted.any(expected => expected.has_word(word))
       and accepted.any(expected => expected.has_twin_of(word))
+      and not accepted.any(expected => expected.has_word(word))
   })
 }
 
