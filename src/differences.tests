@@ -148,12 +148,63 @@ test "on a question that tests accents, no other difference hides a wrong one" {
   expect group("élève", "élèves", tests_accents: true) == "endings"
   expect group("élève", "èlèvés", tests_accents: true) == "accents endings"
   expect group("élève", "èléves", tests_accents: true) == "accents endings"
-  expect group("il va à Paris", "il va Paris", tests_accents: true) == "accents missing_words"
-  expect group("été", "hiver", tests_accents: true) == "accents different_words"
   expect group("cet été", "mon été", tests_accents: true) == "different_words"
   expect group("él ve el gato", "el ve él gato", :spanish, true) == "accents"
-  expect group("él come", "come", :spanish, true) == "accents missing_words"
   expect group("łódź", "lódź", :other, true) == "accents"
+}
+
+test "a word that's added is no wrong accent" {
+  key = "el niño habló"
+  expect group(key, "el niño habló {each("también", "tambien")}", :spanish, true) == "extra_words"
+  expect group(key, "el nino habló también", :spanish, true) == "accents extra_words"
+  expect group("élève", "élève ou étudiant", :french, true) == "extra_words"
+  expect group("un café [très sucré]", "un café très chaud", :french, true) == "extra_words"
+  expect group("il est très content", "il est très très content", :french, true) == "extra_words"
+}
+
+test "a word that's left out is no wrong accent" {
+  key = "il va à l'école"
+  expect group(key, "il va l'école", :french, true) == "missing_words"
+  expect group(key, "il va l'ecole", :french, true) == "accents missing_words"
+  expect group(key, "il va a l'école", :french, true) == "accents"
+  expect group("il va à Paris", "il va Paris", :french, true) == "missing_words"
+  expect group("un café [très sucré]", "un café sucré", :french, true) == "missing_words"
+  expect group("el niño habló", "el niño", :spanish, true) == "missing_words"
+  expect group("tú y tu hermano", "y tu hermano", :spanish, true) == "missing_words"
+  expect group("él come", "come", :spanish, true) == "missing_words"
+}
+
+test "a word that's replaced is no wrong accent" {
+  answer = each("le thé noir", "le chocolat noir", "le café glacé", "je ne sais pas")
+  expect group("le café noir", answer, :french, true) == "different_words"
+  expect group("le café noir", "le cafe blanc", :french, true) == "accents different_words"
+  expect group("été", "hiver", :french, true) == "different_words"
+}
+
+test "a word with another ending or a misspelling needs the accented letters of the key's" {
+  key = "el niño habló"
+  expect group(key, each("el niño habla", "el niño hablé"), :spanish, true) == "accents endings"
+  expect group(key, "el niño habla también", :spanish, true) == "accents endings extra_words"
+  expect group(key, "el niño habla canción", :spanish, true) == "accents endings extra_words"
+  expect group("yo hablo", "yo hablé", :spanish, true) == "accents endings"
+  expect group("école", "cole", :french, true) == "accents spelling"
+  expect group("élève", "élève ou élèves", :french, true) == "extra_words"
+  expect group("élève", "élève ou {each("eleves", "èléves")}", :french, true)
+    == "accents extra_words"
+}
+
+test "a word that's too badly misspelled is another word" {
+  expect group("un éléphant", "un elefant", :french, true) == "accents spelling"
+  expect group("un éléphant", "un elefan", :french, true) == "different_words"
+}
+
+test "a space in the wrong place doesn't make a right accent wrong" {
+  key = "il va à Paris"
+  expect group(key, "il va àParis", :french, true) == "punctuation"
+  expect group(key, "va àParis", :french, true) == "spelling missing_words"
+  expect group(key, "il va aParis", :french, true) == "accents punctuation"
+  expect group("les écoles", "les é coles hier", :french, true) == "spelling extra_words"
+  expect group("les écoles", "les e coles hier", :french, true) == "accents spelling extra_words"
 }
 
 type Pick = Int where 0 <= it <= 15

@@ -48,6 +48,26 @@ test "near misses share a ruling, with or without an optional word" {
   })
 }
 
+test "an added word earns the same with or without its accent, and a word of the key doesn't" {
+  with_server(() => {
+    course = new_course("ann")
+    ta = course.instructor
+    spanish = `{"title":"Ayer","language":"spanish","pass_percent":50,"questions":[`
+      + `{"id":"q1","key":"el niño habló","points":2,"tests_accents":true}]}`
+    exam = "{course.path}/exams/{ta.post("{course.path}/exams", spanish).text_at("id")}"
+    rows = ["a/el niño habló también", "b/el niño habló tambien", "c/el nino habló también"]
+    _ = ta.post("{exam}/responses", responses(rows))
+
+    equal = rulings(["q1 extra_words 2", "q1 accents+extra_words 2"])
+    expect ta.post("{exam}/rulings", equal).text_at("error") == "accent_ignored"
+
+    _ = ta.post("{exam}/rulings", rulings(["q1 extra_words 2", "q1 accents+extra_words 1"]))
+    preview = course.head.get("{exam}/preview")
+    expect List.filled_by(3, i => preview.json_at("changes.{i}.after.points"))
+      == ["2.00", "2.00", "1.00"]
+  })
+}
+
 test "a ruling covers its group on one question, even before the group has answers" {
   with_server(() => {
     course = new_course("ann")
