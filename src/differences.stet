@@ -41,6 +41,10 @@ pub fn compare(
   require accepted.size > 0
   claim if tests_accents and not has_accents_of_key(answer, accepted) { result.group.has(:accents) }
   claim if tests_accents and miswrites_a_word(answer, accepted) { result.group.has(:accents) }
+  claim if tests_accents and only_adds_or_omits(answer, accepted, language) {
+    not result.group.has(:accents)
+  }
+
   claim result.group.has(:different_words)
     == every expected in accepted { has_different_words(expected, answer, language) }
   claim 0 <= result.nearest < accepted.size
@@ -84,6 +88,18 @@ pub spec fn miswrites_a_word(answer: Phrase, accepted: [Phrase]) -> Bool {
       and every expected in accepted {
         every own in expected.words { own.spelled != word.spelled }
       }
+  }
+}
+
+// Each of the answer's words is written just as the key's words that it's like, if there are any.
+// The answer hasn't the letters of an accepted one, in which words may be split in other places.
+spec fn only_adds_or_omits(answer: Phrase, accepted: [Phrase], language: Language) -> Bool {
+  every expected in accepted {
+    expected.bare != answer.bare and every own in expected.words {
+      every word in answer.words {
+        if pairing.are_alike(own, word, language) { own.spelled == word.spelled }
+      }
+    }
   }
 }
 

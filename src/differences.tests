@@ -327,6 +327,51 @@ test "an optional word's wrong accent is found, whatever other slip the word has
   expect group(key, answer, :french, true).starts_with("accents")
 }
 
+// Ways to write a word of the key, with its accents and without. No two rows are alike, and none is
+// like a stranger.
+table Model | right: Str | misaccented: Str | slipped: Str | slipped_and_misaccented: Str {
+  pupil     | "élève"    | "èléve"          | "élèves"     | "eleves"
+  sweet     | "sucré"    | "sucre"          | "sukré"      | "sucrons"
+  forest    | "forêt"    | "forét"          | "forêts"     | "foert"
+  sing      | "chante"   | "chanté"         | "chantons"   | "chantée"
+}
+
+type Stranger = Int where 0 <= it <= 4
+type Place = required | optional | alternative
+type Token = stranger(Stranger) | right(Model) | slipped(Model)
+
+fn Token.text(self) -> Str {
+  match self {
+    :stranger(at) => ["thé", "déjà", "être", "vite", "la"][at]
+    :right(model) => model.right
+    :slipped(model) => model.slipped
+  }
+}
+
+test "an answer has `accents` just if it miswrites a word of the key, whatever it adds or omits" (
+  places: [Place; 3],
+  tokens: List<Token>,
+  miswritten: Model,
+  position: u8,
+) {
+  parts = [0, 1, 2].map(at => match places[at] {
+    :required => "{Model.all[at].right}"
+    :optional => "[{Model.all[at].right}]"
+    :alternative => "(bien|{Model.all[at].right})"
+  })
+
+  key = "{parts.join(" ")} {Model.sing.right}"
+  mistake = each("", miswritten.misaccented, miswritten.slipped_and_misaccented)
+  var words = tokens.first_items(6).map(token => token.text())
+  words.insert(Int(position) % (words.size + 1), mistake)
+  answer = answers.tidy(words.join(" "))
+  if keys.expand(key).has(answer) { return }
+
+  others = group(key, answer).trim_prefix("accents").trim()
+  expected = if mistake == "" { "{others}" } else { "accents {others}" }
+  expect group(key, answer, :french, true) == expected.trim()
+}
+
 test "an accent that's on the wrong one of two like words is found, however the parts are moved" (
   order: [u8; 4],
 ) {
