@@ -10,18 +10,12 @@
   becomes a fail. Any one of those needs approval.
 - **May a wrong accent earn part of the points on a question that tests accents?** Yes, but it always
   has to cost something (rule 2).
-- **Is half of an optional phrase a wrong accent?** With the key `un café [très sucré]`, "un café très
-  chaud" adds an accented word to "un café", and "un café sucré" lacks one of "un café très sucré".
-  Both get `accents`, like any other added or missing accented word, though none is miswritten.
 - **Is "el" an article, or "él" without its accent?** If the key has `[él]` and no "el" that the word
   could stand for, it's taken for a wrong accent, even in "come el pan". The same goes for "la" and
   `[là]`. That way no wrong accent is missed, and a good answer can be added to the key.
 - **What if a word may be right, or another of the key's without its accent?** It's taken for a wrong
   accent, as is "esta" in "está en esta casa" for "está en casa", and "tú" in "tu hermano y tú" for
   "tú y tu hermano". The alternative lets "élève ou eleve" or "tú hermano y tu" earn full points.
-- **Does a wrong accent have to cost something more, if the group has `accents` anyway?** No. For "il
-  va à l'école", "il va l'école" lacks an accented word, so it shares its group and its points with
-  "il va l'ecole". The alternative is a separate kind for an added or missing accented word.
 - **Is an accent tested on a word that the key doesn't have?** Only as far as the key can tell. With
   `(está|estaba)`, "estas" is "estaba" with another ending, so a ruling could give it full points.
 - **Which marks are accents?** Any that Unicode can split from its letter, and a stroke, bar or middle
@@ -57,12 +51,15 @@
   accent or a prime that's typed for an apostrophe.
 - The wrong form of a small letter, such as σ for ς, is `spelling`.
 - A tilde, a cedilla, an umlaut and a stroke are all accents.
-- Where accents are tested, adding an accented word, or leaving out one that isn't optional, counts
-  as a wrong accent. To give such an answer full points, add it to the key.
+- `accents` is about how a word of the key was written. One that's left out or replaced is no wrong
+  accent, whether or not it's optional. Nor is a word that's like none of the key's.
+- Where accents are tested, a word with another ending or a misspelling needs just the accented
+  letters of the key's word, even if it's repeated, moved or optional. So "habla" for "habló" is a
+  wrong accent. A missing or spare space isn't, as in "va àParis" for "il va à Paris".
 - Where accents are tested, a word of the key that's written with its own letters and the wrong
   accents puts the answer in a group with `accents`, even if it isn't in the nearest accepted answer,
   or the answer has it with the right accents too. Only a spare article is let off, as in "él come el
-  pan" for "él come pan". A wrong accent also counts in an optional word that has another slip.
+  pan" for "él come pan".
 - Where accents are tested and the key has two words that differ by just an accent, each is known by
   its neighbors. If the key has "tú y tu hermano", "tú hermano" has a wrong accent wherever it comes.
 - A word that differs from the key's only by oe for œ, ae for æ or ss for ß, or the other way round,

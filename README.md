@@ -86,6 +86,13 @@ articles and endings are. It's `dutch`, `english`, `french`, `german`, `italian`
 `spanish` or `other`. An accepted answer from which the student's has different words is only the
 nearest if they all are like that.
 
+**Accents.** Where they're tested, `accents` is about how the key's words were written, and not about
+words that were added, left out or replaced. A word is like one of the key's if it has the same
+letters, another ending or a misspelling. A misspelling is one slip: a letter that's wrong, added or
+left out, or two that are swapped, if the longer word has at least four letters, or two in place of
+one, if it has five. A word that's misspelled any worse is simply another word, and its accents
+aren't judged. So for "éléphant", "elefant" has `accents`, and "elefan" is only `different_words`.
+
 **Limits.** An exam has up to 50 questions and 1,000 students, and a course 1,000 exams. A key or an
 answer has up to 500 bytes, a key 100 combinations, and an upload of answers or rulings 8 MiB. A
 question is worth up to 1,000 points, in hundredths. Previewing 50,000 different ten-word answers
@@ -107,15 +114,20 @@ answers are near their limits. At worst, one answer takes most of a second.
   tested. Any other answer earns 0 if it's blank, and otherwise just what its group was given. It
   waits if the group has no ruling.
 - On a question that tests accents, a group with `accents` earns nothing, or else less than full
-  points and less than any ruling on the same group without `accents`. An answer only earns full
-  points there if it has the same accented letters as an accepted one, each in its place if the
-  letters are otherwise the same, and no word of the key with accents that the key never gives it,
-  apart from an article. Recognizing letters and accents is only tested. So is finding a wrong accent
-  in a word that has another slip, or that the key has both with and without it.
+  points and less than any ruling on the same group without `accents`.
+- An answer only earns full points there if it has no word of the key with accents that the key never
+  gives it, apart from an article. If it has just the letters of an accepted one, it needs each accent
+  in its place. Otherwise, each word that's like some of the key's needs the accented letters of one
+  of those, unless it's a spare article, or its only fault is a missing or spare space.
+- An answer isn't given `accents` there if each of its words is like none of the key's, or is written
+  just as all of those that it's like, unless it has just the letters of an accepted one.
+- Recognizing letters, accents, like words, spare articles and faulty spaces is only tested. So is
+  where the accents are in a word that has another slip, and judging a word that the key has both
+  with and without an accent.
 - Comparing an answer with a list of accepted ones gives `different_words` exactly if it has different
   words from all of them, so a longer list never moves it there. Otherwise it's compared with one from
-  which it has none. Telling whether two phrases have different words, picking the nearest of the
-  rest, and checking an optional word's accents are only tested.
+  which it has none. Telling whether two phrases have different words, and picking the nearest of the
+  rest, are only tested.
 
 **Previews and releases**
 

@@ -39,7 +39,10 @@ pub fn compare(
   tests_accents: Bool,
 ) -> Comparison {
   require accepted.size > 0
-  claim if tests_accents and not has_accents_of_key(answer, accepted) { result.group.has(:accents) }
+  claim if tests_accents and not has_accents_of_key(answer, accepted, language) {
+    result.group.has(:accents)
+  }
+
   claim if tests_accents and miswrites_a_word(answer, accepted) { result.group.has(:accents) }
   claim if tests_accents and only_adds_or_omits(answer, accepted, language) {
     not result.group.has(:accents)
@@ -63,15 +66,10 @@ pub fn compare(
     copy found[nearest].kinds
   }
 
-  // The accented letters are counted too, so a wrong accent can't hide in a word with no partner.
-  if tests_accents
-      and (found[nearest].kinds.has(:accents)
-        or not has_accents_of_key(answer, accepted)
-        or not has_accents_of_nearest(answer, accepted, found, nearest)
-        or misaccents_a_paired_word(answer, accepted, found)
-        or misaccents_a_key_word(answer, accepted)
-        or misplaces_an_accent(answer, accepted, language)) {
-    kinds.push(:accents)
+  // Where accents are tested, they're judged against the whole key.
+  if tests_accents {
+    kinds.retain(kind => kind is not :accents)
+    if has_wrong_accent(answer, accepted, found, nearest, language) { kinds.push(:accents) }
   }
 
   Comparison { nearest, group: group_of(kinds) else panic("the answer isn't an accepted one") }
@@ -94,13 +92,28 @@ pub spec fn miswrites_a_word(answer: Phrase, accepted: [Phrase]) -> Bool {
 // Each of the answer's words is written just as the key's words that it's like, if there are any.
 // The answer hasn't the letters of an accepted one, in which words may be split in other places.
 spec fn only_adds_or_omits(answer: Phrase, accepted: [Phrase], language: Language) -> Bool {
-  every expected in accepted {
-    expected.bare != answer.bare and every own in expected.words {
-      every word in answer.words {
-        if pairing.are_alike(own, word, language) { own.spelled == word.spelled }
-      }
+  (every expected in accepted { expected.bare != answer.bare })
+    and every word in answer.words { not varies_a_key_word(word, accepted, language) }
+}
+
+// The word is like one of the key's, but isn't written the same.
+spec fn varies_a_key_word(word: Word, accepted: [Phrase], language: Language) -> Bool {
+  any expected in accepted {
+    any own in expected.words {
+      own.spelled != word.spelled
+        and (own.split == word.split or pairing.are_alike(own, word, language))
     }
   }
+}
+
+spec fn are_contrasts(
+  found: [Contrast],
+  answer: Phrase,
+  accepted: [Phrase],
+  language: Language,
+) -> Bool {
+  found.size == accepted.size
+    and every at, expected in accepted { found[at] == contrast(expected, answer, language) }
 }
 
 spec fn has_different_words(expected: Phrase, answer: Phrase, language: Language) -> Bool {
@@ -128,60 +141,126 @@ pub fn a_wider_key_keeps_near_misses(
   before.has(:different_words) or not after.has(:different_words)
 }
 
-// An answer with the letters of an accepted one needs each accent in its place. Any other needs the
-// same accented letters as an accepted one.
-pub fn has_accents_of_key(answer: Phrase, accepted: [Phrase]) -> Bool {
-  claim if result {
-    any expected in accepted {
-      expected.spelled == answer.spelled or expected.accented == answer.accented
-    }
+// An answer with the letters of an accepted one has each accent in its place. In any other, each
+// word that's like some of the key's has the accented letters of one of those.
+pub spec fn has_accents_of_key(answer: Phrase, accepted: [Phrase], language: Language) -> Bool {
+  if any expected in accepted { expected.bare == answer.bare } {
+    return any expected in accepted { expected.spelled == answer.spelled }
   }
 
-  claim if result and any expected in accepted { expected.bare == answer.bare } {
-    any expected in accepted { expected.spelled == answer.spelled }
+  every at in 0..answer.words.size {
+    not has_other_accented_letters(answer, at, accepted, language)
   }
-
-  if accepted.any(expected => expected.bare == answer.bare) {
-    return accepted.any(expected => expected.spelled == answer.spelled)
-  }
-
-  accepted.any(expected => expected.accented == answer.accented)
 }
 
-// Whether the answer has the accented letters of the nearest accepted one, apart from those in
-// optional words that it leaves out. Without those words, the nearest is another accepted answer,
-// which pairs up just as many.
-fn has_accents_of_nearest(
+// A spare article doesn't count, and nor does a word whose only fault is a space.
+spec fn has_other_accented_letters(
+  answer: Phrase,
+  at: Int,
+  accepted: [Phrase],
+  language: Language,
+) -> Bool {
+  word = answer.words.get(at) else return false
+  (any expected in accepted {
+    any own in expected.words { pairing.are_alike(own, word, language) }
+  })
+    and (every expected in accepted {
+      every own in expected.words {
+        if pairing.are_alike(own, word, language) {
+          own.spelled != word.spelled and own.accented != word.accented
+        }
+      }
+    })
+    and not is_respaced(answer, at, accepted)
+    and (not word.is_article or any expected in accepted {
+      any pair in contrast(expected, answer, language).pairs { pair.given == at }
+    })
+}
+
+// `found` has the answer's contrast with each accepted one.
+fn has_wrong_accent(
   answer: Phrase,
   accepted: [Phrase],
   found: [Contrast],
   nearest: Int,
+  language: Language,
 ) -> Bool {
-  if answer.accented == accepted[nearest].accented { return true }
-  for at, shorter in accepted {
-    if shorter.accented == answer.accented
-        and found[at].pairs.size == found[nearest].pairs.size
-        and shorter.words.all(word => accepted[nearest].has_word(word)) {
-      return true
-    }
+  proved require are_contrasts(found, answer, accepted, language)
+  claim if not has_accents_of_key(answer, accepted, language) { result }
+  claim if miswrites_a_word(answer, accepted) { result }
+  claim if only_adds_or_omits(answer, accepted, language) { not result }
+
+  if misaccents_a_key_word(answer, accepted) or misplaces_an_accent(answer, accepted, language) {
+    return true
+  }
+
+  // An answer with the same letters may split its words in other places, as in "dont" and "don't".
+  if accepted.any(expected => expected.bare == answer.bare) {
+    return found[nearest].kinds.has(:accents)
+      or not accepted.any(expected => expected.spelled == answer.spelled)
+  }
+
+  for at in 0..answer.words.size {
+    if is_misaccented(answer, at, accepted, found, nearest, language) { return true }
   }
 
   false
 }
 
-// Whether one of the answer's words stands for a word of the key, but never for one that has its
-// accents. That word needn't be in the nearest accepted answer. A partner with the same letters
-// counts for more than one that's only like it.
-fn misaccents_a_paired_word(answer: Phrase, accepted: [Phrase], found: [Contrast]) -> Bool {
-  var fits = List.filled(answer.words.size, Fit.no_partner)
-  for at, expected in accepted {
-    for pair in found[at].pairs {
-      fit = Fit.of(expected.words[pair.expected], answer.words[pair.given])
-      if Int(fit) > Int(fits[pair.given]) { fits[pair.given] = fit }
-    }
-  }
+// Whether the answer's word at `at` stands for a word of the key, and hasn't its accents.
+fn is_misaccented(
+  answer: Phrase,
+  at: Int,
+  accepted: [Phrase],
+  found: [Contrast],
+  nearest: Int,
+  language: Language,
+) -> Bool {
+  proved require are_contrasts(found, answer, accepted, language)
+  require 0 <= at < answer.words.size
+  claim if has_other_accented_letters(answer, at, accepted, language) { result }
+  claim if result { varies_a_key_word(answer.words[at], accepted, language) }
 
-  fits.has(:slip_and_accents) or fits.has(:other_accents)
+  word = answer.words[at]
+  may_be_wrong = accepted.any(expected => expected.words.any(own => {
+    // Most words have no accents, which is the quickest to tell.
+    (own.accented.size > 0 or word.accented.size > 0)
+      and pairing.are_alike(own, word, language)
+      and Fit.of(own, word).is_wrong()
+  }))
+
+  if not may_be_wrong or is_respaced(answer, at, accepted) { return false }
+
+  is_spare = not found.any(each => each.pairs.any(pair => pair.given == at))
+  if is_spare and word.is_article { return false }
+
+  may_be_right = accepted.any(expected => expected.words.any(own => {
+    pairing.are_alike(own, word, language) and not Fit.of(own, word).is_wrong()
+  }))
+
+  if not may_be_right { return true }
+
+  // The key has it both ways, so it's judged by its partner in the nearest accepted answer, and by
+  // its closest partner in any.
+  fits = List.filled_by(accepted.size, i => fit_in(accepted[i], found[i], word, at))
+  fits[nearest].is_wrong() or fits.max_by(fit => Int(fit)) is some(best) and best.is_wrong()
+}
+
+fn fit_in(expected: Phrase, found: Contrast, word: Word, at: Int) -> Fit {
+  pair = found.pairs.first_where(each => each.given == at) else return :no_partner
+  Fit.of(expected.words[pair.expected], word)
+}
+
+// Whether the word is two of the key's run together, or half of one, with all their accents. It may
+// then look like a misspelling, as "àParis" does of "Paris".
+fn is_respaced(answer: Phrase, at: Int, accepted: [Phrase]) -> Bool {
+  word = answer.words[at]
+  accepted.any(
+    expected => expected.has_halves_of(word) or expected.words.any(own => {
+      (answer.words.get(at - 1) is some(before) and own.joins(before, word))
+        or (answer.words.get(at + 1) is some(after) and own.joins(word, after))
+    })
+  )
 }
 
 // From the weakest sign of which word a student meant to the strongest.
@@ -190,13 +269,16 @@ type Fit = no_partner | slip_and_accents | slip | other_accents | same
 fn Fit.of(wanted: Word, given: Word) -> Fit {
   if wanted.spelled == given.spelled { return :same }
   if wanted.split == given.split { return :other_accents }
+  if wanted.accented != given.accented { return :slip_and_accents }
 
   var kinds = List<Kind>()
   add_letter_differences(edit kinds, wanted.letters, given.letters)
   if kinds.has(:accents) { :slip_and_accents } else { :slip }
 }
 
-// This finds a word that has no partner too, as when the answer has it twice.
+fn Fit.is_wrong(self) -> Bool { self is :slip_and_accents | :other_accents }
+
+// This finds a word even if it's paired with another, which it's only like.
 fn misaccents_a_key_word(answer: Phrase, accepted: [Phrase]) -> Bool {
   claim if miswrites_a_word(answer, accepted) { result }
 
@@ -210,6 +292,10 @@ fn misaccents_a_key_word(answer: Phrase, accepted: [Phrase]) -> Bool {
 // Where a key has both "tú" and "tu", an answer in another order may have them paired either way.
 // So each is also compared with those that the key has beside the same neighbor.
 fn misplaces_an_accent(answer: Phrase, accepted: [Phrase], language: Language) -> Bool {
+  claim if result {
+    any word in answer.words { varies_a_key_word(word, accepted, language) }
+  }
+
   for at, word in answer.words {
     if not accepted.any(expected => expected.has_twin_of(word)) { continue }
     for side in [-1, 1] {

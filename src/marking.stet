@@ -52,6 +52,7 @@ pub fn verdict_for(question: Question, language: Language, answer: Str) -> Verdi
       or differences.has_accents_of_key(
         Phrase(answer, language),
         accepted_phrases(question, language),
+        language,
       )
   }
 

@@ -9,19 +9,19 @@ pub data Letter { base: Char, written: Char, accents: Text = "" }
 // A word ends at a space or at any punctuation, so "l'école" has two.
 pub data Word {
   letters: List<Letter>,
-  bare: Text,     // its base letters
-  split: Text,    // the same, with two letters for each ligature
-  spelled: Text,  // `split`, with its accents
+  bare: Text,            // its base letters
+  split: Text,           // the same, with two letters for each ligature
+  spelled: Text,         // `split`, with its accents
+  accented: List<Text>,  // just the letters that have accents, sorted
   is_article: Bool,
 }
 
 pub data Phrase {
   words: List<Word>,
-  bare: Text,            // every word's base letters, run together
-  spelled: Text,         // the same, with their accents
-  accented: List<Text>,  // just the letters that have accents, sorted
-  layout: Text,          // the text with an x for each letter
-  punctuation: Text,     // without spaces, or an article's own apostrophe
+  bare: Text,         // every word's base letters, run together
+  spelled: Text,      // the same, with their accents
+  layout: Text,       // the text with an x for each letter
+  punctuation: Text,  // without spaces, or an article's own apostrophe
 }
 
 pub fn Phrase.new(text: Str, language: Language) -> Phrase {
@@ -46,7 +46,6 @@ pub fn Phrase.new(text: Str, language: Language) -> Phrase {
   Phrase {
     bare: words.map(word => word.bare).join(""),
     spelled: words.map(word => spell(word.letters)).join(""),
-    accented: words.flat_map(word => accented_letters(word.letters)).sorted(),
     words,
     layout,
     punctuation,
@@ -62,6 +61,19 @@ pub fn Phrase.has_twin_of(self, word: Word) -> Bool {
   @words.any(own => own.split == word.split and own.spelled != word.spelled)
 }
 
+// Whether `word` is two of its words, run together.
+pub fn Phrase.has_halves_of(self, word: Word) -> Bool {
+  for at in 1..@words.size {
+    if word.joins(@words[at - 1], @words[at]) { return true }
+  }
+
+  false
+}
+
+pub fn Word.joins(self, first: Word, second: Word) -> Bool {
+  @spelled.strip_prefix(first.spelled) is some(rest) and rest == second.spelled
+}
+
 fn accented_letters(letters: [Letter]) -> List<Text> {
   letters.filter(letter => letter.accents != "").map(letter => "{letter.base}{letter.accents}")
 }
@@ -71,7 +83,8 @@ fn Word.of(take letters: List<Letter>, language: Language) -> Word? {
   split = split_ligatures(letters)
   spelled = spell(split)
   is_article = language.is_article(spelled)
-  Word { bare: bases(letters), split: bases(split), spelled, is_article, letters }
+  accented = accented_letters(letters).sorted()
+  Word { bare: bases(letters), split: bases(split), spelled, accented, is_article, letters }
 }
 
 table Ligature | joined: Char | first: Char | second: Char {

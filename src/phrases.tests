@@ -3,7 +3,7 @@ test "a phrase is taken apart into words, accents and punctuation" {
   expect phrase.words.map(word => word.bare) == ["l", "eleve", "c", "est", "moi"]
   expect phrase.words.map(word => word.is_article) == [true, false, false, false, false]
   expect phrase.bare == "lelevecestmoi"
-  expect phrase.accented == ["e\u{300}", "e\u{301}"]
+  expect phrase.words[1].accented == ["e\u{300}", "e\u{301}"]
   expect phrase.layout == "x'xxxxx, x'xxx xxx!"
   expect phrase.punctuation == ",'!"
 }
@@ -14,7 +14,7 @@ test "a word that only looks like an article without its accent isn't one" {
 
 test "tildes, cedillas, umlauts and strokes are accents" {
   phrase = Phrase("ñçüŁø", :other)
-  expect phrase.bare == "nculo" and phrase.accented.size == 5
+  expect phrase.bare == "nculo" and phrase.words[0].accented.size == 5
 }
 
 test "an accent with no letter is punctuation" {
