@@ -42,10 +42,27 @@ pub data Exam {
 // A change to how answers are grouped can alter a preview too, so it needs a new version. Otherwise
 // a head could preview under the old program, and release other grades under the new one.
 pub Exam is store.Row {
+  version = 5
+
+  fn upgrade(take old: ExamV4) -> Exam {
+    ExamV4 { title, language, pass_percent, questions, revision } = take old
+    Exam { title, language, pass_percent, questions, revision: revision +% 1 }
+  }
+}
+
+data ExamV4 {
+  title: Title,
+  language: Language,
+  pass_percent: Percent,
+  questions: Map<Label, Question>,
+  revision: Int = 1,
+}
+
+pub ExamV4 is store.Row {
   version = 4
 
-  fn upgrade(take old: ExamV3) -> Exam {
-    var exam = Exam {
+  fn upgrade(take old: ExamV3) -> ExamV4 {
+    var exam = ExamV4 {
       title: old.title,
       language: old.language,
       pass_percent: old.pass_percent,

@@ -1,16 +1,43 @@
+import ./grades { Grade, Mark, Score }
+import ./previews { Preview }
+
 test "an exam from before the grouping changed keeps its rulings, and needs a new preview" {
   var question = Question("chat [noir]", 2, true)
   question.rule([([:different_words], 0), ([:extra_words], 1.5)])
   questions: Map<Label, Question> = Map.of_pairs([("q1", question)])
 
   saved = ExamV1 { title: "Quiz", language: :french, pass_percent: 60, questions, revision: 7 }
-  expect Exam.upgrade(ExamV3.upgrade(ExamV2.upgrade(saved)))
-    == Exam { title: "Quiz", language: :french, pass_percent: 60, questions, revision: 10 }
+  expect Exam.upgrade(ExamV4.upgrade(ExamV3.upgrade(ExamV2.upgrade(saved))))
+    == Exam { title: "Quiz", language: :french, pass_percent: 60, questions, revision: 11 }
 }
 
-test "an exam from before the last change to the grouping needs a new preview too" {
+test "an exam from before each later change to the grouping needs a new preview too" {
   questions: Map<Label, Question> = Map.of_pairs([("q1", Question("l'eau", 2, true))])
   saved = ExamV3 { title: "Quiz", language: :french, pass_percent: 60, questions, revision: 7 }
-  expect Exam.upgrade(saved)
-    == Exam { title: "Quiz", language: :french, pass_percent: 60, questions, revision: 8 }
+  upgraded = ExamV4.upgrade(saved)
+  expect upgraded
+    == ExamV4 { title: "Quiz", language: :french, pass_percent: 60, questions, revision: 8 }
+  expect Exam.upgrade(upgraded)
+    == Exam { title: "Quiz", language: :french, pass_percent: 60, questions, revision: 9 }
+}
+
+test "an answer that an upgrade moves takes its new group's ruling, in a new preview" {
+  var question = Question("el niño habló", 2, true)
+  question.rule([([:extra_words], 1.5), ([:accents, :extra_words], 1), ([:accents], 1)])
+  questions: Map<Label, Question> = Map.of_pairs([("q1", question)])
+  saved = ExamV4 { title: "Ayer", language: :spanish, pass_percent: 50, questions, revision: 4 }
+
+  // Version 4 put both answers in groups with `accents`.
+  written: List<(Text, Answer)> = [("s1", "el niño habló también"), ("s2", "el nino habló")]
+  papers = written.map(((id, answer)) => (id, Paper { answers: Map.of_pairs([("q1", answer)]) }))
+  score = Score { points: 1, out_of: 2, passed: true }
+  released: grades.Grades = Map.of(written, ((id, answer)) => {
+    (id, Grade { marks: Map.of_pairs([("q1", Mark { answer, points: 1 })]), score })
+  })
+
+  exam = Exam.upgrade(saved)
+  shown = Preview(exam.revision, before: released, after: grades.of_exam(exam, papers), released)
+  expect shown.revision == 5 and shown.waiting == 0 and shown.needs_approval.is_empty()
+  expect shown.changes.map(change => (change.student, change.before?.points, change.after.points))
+    == [("s1", 1, 1.5)]
 }
