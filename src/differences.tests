@@ -174,6 +174,32 @@ test "a word that's left out is no wrong accent" {
   expect group("él come", "come", :spanish, true) == "missing_words"
 }
 
+test "a word isn't taken for a like one that was left out" {
+  expect group("tú y tu hermano", "tu hermano", :spanish, true) == "missing_words"
+  expect group("tú y tu hermano", "tu hermanos", :spanish, true) == "endings missing_words"
+  expect group("él come el pan", "el pan", :spanish, true) == "articles missing_words"
+  other = each("il téléphone à Marie", "elle a vu Paul", "nous avons téléphoné à Paul")
+  expect group("il a parlé à Marie", other, :french, true) == "different_words"
+  expect group("él habló y ella habla", "ella hablas", :spanish, true)
+    == "word_order endings missing_words"
+  expect group("él come|el niño come mucho pan", "el niño come", :spanish, true) == "extra_words"
+
+  answer = each("où le chat ou le chien", "où le chat ou le")
+  expect group("où est le chat ou le chien", answer, :french, true) == "missing_words"
+}
+
+test "leaving words out doesn't hide an accent that may be on the wrong one of two like words" {
+  answer = each("tú hermano", "tu y hermano", "tu y tu", "tu")
+  expect group("tú y tu hermano", answer, :spanish, true) == "accents missing_words"
+  expect group("tú y tu hermano", "tu hermano y tú", :spanish, true) == "accents word_order"
+  expect group("hoy tú cantas con tu hermano", "hoy tú hermano", :spanish, true)
+    == "accents missing_words"
+  other = each("elle à vu Marie", "nous avons téléphoné a Paul")
+  expect group("il a parlé à Marie", other, :french, true) == "accents different_words"
+  expect group("où est le chat ou le chien", "où le chien", :french, true).starts_with("accents")
+  expect group("está bien|esta", "bien esta", :spanish, true) == "accents word_order"
+}
+
 test "a word that's replaced is no wrong accent" {
   answer = each("le thé noir", "le chocolat noir", "le café glacé", "je ne sais pas")
   expect group("le café noir", answer, :french, true) == "different_words"
