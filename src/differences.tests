@@ -407,6 +407,41 @@ test "an accent that's on the wrong one of two like words is found, however the 
   expect group(key, answer, :spanish, true).starts_with("accents")
 }
 
+// Each has one of two like words, between neighbors that tell which.
+table Clause | right: Str         | wrong: Str {
+  you        | "hoy tú cantas"    | "hoy tu cantas"
+  your       | "con tu hermano"   | "con tú hermano"
+  he         | "pero él come"     | "pero el come"
+  the        | "todo el pan"      | "todo él pan"
+  spoke      | "ayer habló mucho" | "ayer hablo mucho"
+  speaks     | "ahora habla poco" | "ahora hablé poco"
+}
+
+type Fate = kept | cut_short | left_out | replaced | followed
+
+test "whichever clauses are left out or replaced, just a wrong accent in the rest is found" (
+  order: [u8; 6],
+  fates: [Fate; 6],
+  mistake: Clause,
+) {
+  miswritten: Clause? = each(none, some(mistake))
+  clauses = Clause.all.sorted_by(clause => order[Int(clause)])
+  written = clauses.map(clause => {
+    text = if miswritten == some(clause) { clause.wrong } else { clause.right }
+    match fates[Int(clause)] {
+      :cut_short => text.words().list()[1..].join(" ")
+      :left_out if miswritten != some(clause) => ""
+      :replaced if miswritten != some(clause) => "quizá"
+      :followed => "{text} también"
+      else => "{text}"
+    }
+  })
+
+  (key, answer) = (clauses.map(clause => clause.right).join(" "), answers.tidy(written.join(" ")))
+  if answer == key { return }
+  expect group(key, answer, :spanish, true).starts_with("accents") == (miswritten is not none)
+}
+
 // A piece of a word, as the key has it and as a student typed it.
 table Piece | wanted: Str | typed: Str {
   plain     | "f"         | "f"
