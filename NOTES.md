@@ -61,7 +61,9 @@
   or the answer has it with the right accents too. Only a spare article is let off, as in "él come el
   pan" for "él come pan".
 - Where accents are tested and the key has two words that differ by just an accent, each is known by
-  its neighbors. If the key has "tú y tu hermano", "tú hermano" has a wrong accent wherever it comes.
+  its neighbors. If the key has "tú y tu hermano", "tú hermano" has a wrong accent wherever it comes,
+  and "tu hermano" alone has none. A word with none of their neighbors stands for the one that's
+  closest to its position, if the answer keeps the key's order.
 - A word that differs from the key's only by oe for œ, ae for æ or ss for ß, or the other way round,
   is `spelling`, however short it is, with any wrong accents or capitals listed too. "Oe" and "OE"
   both stand for "Œ". With another slip as well, as in "oeufs" for "œuf", it may be a different word.

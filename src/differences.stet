@@ -1,7 +1,7 @@
 // The kinds of difference between an answer and the key, which decide the answer's group.
 import unicode
 import ./languages { Language }
-import ./pairing { Pair, Pairing }
+import ./pairing { Pair, Pairing, Places }
 import ./phrases { Letter, Phrase, split_ligatures, Word }
 
 // `distance` is how far one such difference takes an answer from an accepted one.
@@ -190,9 +190,7 @@ fn has_wrong_accent(
   claim if miswrites_a_word(answer, accepted) { result }
   claim if only_adds_or_omits(answer, accepted, language) { not result }
 
-  if misaccents_a_key_word(answer, accepted) or misplaces_an_accent(answer, accepted, language) {
-    return true
-  }
+  if misaccents_a_key_word(answer, accepted) { return true }
 
   // An answer with the same letters may split its words in other places, as in "dont" and "don't".
   if accepted.any(expected => expected.bare == answer.bare) {
@@ -200,26 +198,43 @@ fn has_wrong_accent(
       or not accepted.any(expected => expected.spelled == answer.spelled)
   }
 
+  var unclear = List<Int>()
   for at in 0..answer.words.size {
-    if is_misaccented(answer, at, accepted, found, nearest, language) { return true }
+    match judge_word(answer, at, accepted, found, language) {
+      :right => {}
+      :wrong => return true
+      :unclear => unclear.push(at)
+    }
   }
 
-  false
+  if unclear.is_empty() { return false }
+
+  places = accepted.map(expected => pairing.places_in_order(expected.words, answer.words, language))
+  unclear.any(at => {
+    readings = List.filled_by(accepted.size, i => {
+      read_word(answer, at, accepted[i], found[i].pairs, places[i], language)
+    })
+
+    is_read_as_wrong(readings, nearest)
+      or misplaces_an_accent(answer, at, accepted, places, language)
+  })
 }
 
-// Whether the answer's word at `at` stands for a word of the key, and hasn't its accents.
-fn is_misaccented(
+// A word is unclear if it depends on which of the key's it stands for.
+type Accents = right | wrong | unclear
+
+// Compares the answer's word at `at` with each of the key's that it's like.
+fn judge_word(
   answer: Phrase,
   at: Int,
   accepted: [Phrase],
   found: [Contrast],
-  nearest: Int,
   language: Language,
-) -> Bool {
+) -> Accents {
   proved require are_contrasts(found, answer, accepted, language)
   require 0 <= at < answer.words.size
-  claim if has_other_accented_letters(answer, at, accepted, language) { result }
-  claim if result { varies_a_key_word(answer.words[at], accepted, language) }
+  claim if has_other_accented_letters(answer, at, accepted, language) { result is :wrong }
+  claim result is :right or varies_a_key_word(answer.words[at], accepted, language)
 
   word = answer.words[at]
   may_be_wrong = accepted.any(expected => expected.words.any(own => {
@@ -229,26 +244,78 @@ fn is_misaccented(
       and Fit.of(own, word).is_wrong()
   }))
 
-  if not may_be_wrong or is_respaced(answer, at, accepted) { return false }
+  if not may_be_wrong or is_respaced(answer, at, accepted) { return :right }
 
   is_spare = not found.any(each => each.pairs.any(pair => pair.given == at))
-  if is_spare and word.is_article { return false }
+  if is_spare and word.is_article { return :unclear }
 
   may_be_right = accepted.any(expected => expected.words.any(own => {
     pairing.are_alike(own, word, language) and not Fit.of(own, word).is_wrong()
   }))
 
-  if not may_be_right { return true }
-
-  // The key has it both ways, so it's judged by its partner in the nearest accepted answer, and by
-  // its closest partner in any.
-  fits = List.filled_by(accepted.size, i => fit_in(accepted[i], found[i], word, at))
-  fits[nearest].is_wrong() or fits.max_by(fit => Int(fit)) is some(best) and best.is_wrong()
+  if may_be_right { :unclear } else { :wrong }
 }
 
-fn fit_in(expected: Phrase, found: Contrast, word: Word, at: Int) -> Fit {
-  pair = found.pairs.first_where(each => each.given == at) else return :no_partner
-  Fit.of(expected.words[pair.expected], word)
+// How a word fits its partner in one accepted answer, and how many neighbors the two share.
+data Reading { fit: Fit = :no_partner, neighbors: Int = 0, is_in_order: Bool = false }
+
+// Of several partners that are as like the word and keep the order, this takes the one with its
+// neighbors, or else the closest to its position.
+fn read_word(
+  answer: Phrase,
+  at: Int,
+  expected: Phrase,
+  pairs: [Pair],
+  places: Places?,
+  language: Language,
+) -> Reading {
+  word = answer.words[at]
+  pair = pairs.first_where(each => each.given == at) else return Reading {}
+
+  var partner = pair.expected
+  if places is some(in_order) {
+    partner = in_order[at]
+        .filter(place => pairing.is_like(expected.words[place], word, pair.likeness, language))
+        .min_by(
+          place => (-shared_neighbors(answer, at, expected, place, language), (place - at).abs())
+        )
+      else partner
+  }
+
+  Reading {
+    fit: Fit.of(expected.words[partner], word),
+    neighbors: shared_neighbors(answer, at, expected, partner, language),
+    is_in_order: places is not none,
+  }
+}
+
+// A word is judged by its best fit in any accepted answer. It's also judged by the nearest, unless
+// it's right in another, in which it keeps the order and has more of its neighbors.
+fn is_read_as_wrong(readings: [Reading], nearest: Int) -> Bool {
+  if readings.max_by(each => Int(each.fit)) is some(best) and best.fit.is_wrong() { return true }
+  if not readings[nearest].fit.is_wrong() { return false }
+
+  not readings.any(other => {
+    other.is_in_order and other.neighbors > readings[nearest].neighbors and not other.fit.is_wrong()
+  })
+}
+
+const sides = [-1, 1]
+
+fn shared_neighbors(
+  answer: Phrase,
+  at: Int,
+  expected: Phrase,
+  place: Int,
+  language: Language,
+) -> Int {
+  sides.count(side => are_alike_at(answer, at + side, expected, place + side, language))
+}
+
+fn are_alike_at(answer: Phrase, at: Int, expected: Phrase, place: Int, language: Language) -> Bool {
+  answer.words.get(at) is some(word)
+    and expected.words.get(place) is some(own)
+    and pairing.are_alike(own, word, language)
 }
 
 // Whether the word is two of the key's run together, or half of one, with all their accents. It may
@@ -290,29 +357,29 @@ fn misaccents_a_key_word(answer: Phrase, accepted: [Phrase]) -> Bool {
 }
 
 // Where a key has both "tú" and "tu", an answer in another order may have them paired either way.
-// So each is also compared with those that the key has beside the same neighbor.
-fn misplaces_an_accent(answer: Phrase, accepted: [Phrase], language: Language) -> Bool {
-  claim if result {
-    any word in answer.words { varies_a_key_word(word, accepted, language) }
-  }
-
-  for at, word in answer.words {
-    if not accepted.any(expected => expected.has_twin_of(word)) { continue }
-    for side in [-1, 1] {
-      neighbor = answer.words.get(at + side) else continue
-      var spellings = Set<Text>()
-      for expected in accepted {
-        for position, own in expected.words {
-          if own.split == word.split
-              and expected.words.get(position + side) is some(beside)
-              and pairing.are_alike(beside, neighbor, language) {
-            spellings.add(own.spelled)
-          }
+// So each is also compared with those that the key has beside the same neighbor, apart from any
+// that the order of the words rules out.
+fn misplaces_an_accent(
+  answer: Phrase,
+  at: Int,
+  accepted: [Phrase],
+  places: [Places?],
+  language: Language,
+) -> Bool {
+  word = answer.words[at]
+  for side in sides {
+    var spellings = Set<Text>()
+    for i, expected in accepted {
+      for place, own in expected.words {
+        if own.split == word.split
+            and are_alike_at(answer, at + side, expected, place + side, language)
+            and not (places[i] is some(in_order) and not in_order[at].has(place)) {
+          spellings.add(own.spelled)
         }
       }
-
-      if not spellings.is_empty() and not spellings.has(word.spelled) { return true }
     }
+
+    if not spellings.is_empty() and not spellings.has(word.spelled) { return true }
   }
 
   false

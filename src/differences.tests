@@ -198,6 +198,8 @@ test "leaving words out doesn't hide an accent that may be on the wrong one of t
   expect group("il a parlé à Marie", other, :french, true) == "accents different_words"
   expect group("où est le chat ou le chien", "où le chien", :french, true).starts_with("accents")
   expect group("está bien|esta", "bien esta", :spanish, true) == "accents word_order"
+  expect group("il (mange|a mangé) une pomme", "pomme a il mange une", :french, true)
+    == "accents word_order"
 }
 
 test "a word that's replaced is no wrong accent" {

@@ -74,11 +74,37 @@ fn in_same_order(expected: [Word], given: [Word]) -> Pairing {
   pairing
 }
 
+// For each given word, the positions of the expected words that it may stand for.
+pub type Places = List<List<Int>>
+
+// `pair_words` takes any one of several like words. This has all that keep the words in order,
+// passing over any that's like none. It's none if some word was moved or repeated.
+pub fn places_in_order(expected: [Word], given: [Word], language: Language) -> Places? {
+  var places: Places = List.filled(given.size, []), earliest = 0
+  for at, word in given {
+    for position, own in expected {
+      if are_alike(own, word, language) { places[at].push(position) }
+    }
+
+    if places[at].is_empty() { continue }
+    places[at].retain(position => position >= earliest)
+    earliest = (try places[at].first()) + 1
+  }
+
+  var end = expected.size
+  for at in reverse 0..given.size {
+    places[at].retain(position => position < end)
+    if places[at].last() is some(latest) { end = latest }
+  }
+
+  places
+}
+
 pub fn are_alike(a: Word, b: Word, language: Language) -> Bool {
   Likeness.all.any(likeness => is_like(a, b, likeness, language))
 }
 
-fn is_like(a: Word, b: Word, likeness: Likeness, language: Language) -> Bool {
+pub fn is_like(a: Word, b: Word, likeness: Likeness, language: Language) -> Bool {
   match likeness {
     :same_letters => a.bare == b.bare
     :other_ligatures => a.split == b.split

@@ -27,6 +27,17 @@ test "a repeated word is paired so that the order is kept" {
   expect pairing.pairs.map(pair => pair.given) == [1, 2, 3] and pairing.extra == [0]
 }
 
+fn places(expected: Str, given: Str) -> Places? {
+  places_in_order(Phrase(expected, :french).words, Phrase(given, :french).words, :french)
+}
+
+test "a word may stand for each like one that keeps the order" {
+  expect places("il a parlé à Marie", "a vu Marie") == [[1, 3], [], [4]]
+  expect places("il a parlé à Marie", "a parler") == [[1], [2]]
+  expect places("il a parlé à Marie", "parlé a") == [[2], [3]]
+  expect places("il a parlé à Marie", each("Marie a", "il il")) is none
+}
+
 type Pick = Int where 0 <= it <= 5
 
 fn sentence(picks: [Pick]) -> Text {
