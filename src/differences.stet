@@ -322,6 +322,9 @@ fn are_alike_at(answer: Phrase, at: Int, expected: Phrase, place: Int, language:
 // then look like a misspelling, as "àParis" does of "Paris".
 fn is_respaced(answer: Phrase, at: Int, accepted: [Phrase]) -> Bool {
   word = answer.words[at]
+
+  // "la" may be "l'a", but it may also be "là".
+  if accepted.any(expected => expected.has_twin_of(word)) { return false }
   accepted.any(
     expected => expected.has_halves_of(word) or expected.words.any(own => {
       (answer.words.get(at - 1) is some(before) and own.joins(before, word))

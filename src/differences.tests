@@ -233,6 +233,7 @@ test "a space in the wrong place doesn't make a right accent wrong" {
   expect group(key, "il va aParis", :french, true) == "accents punctuation"
   expect group("les écoles", "les é coles hier", :french, true) == "spelling extra_words"
   expect group("les écoles", "les e coles hier", :french, true) == "accents spelling extra_words"
+  expect group("il l'a mis là", "il l'a mis la hier", :french, true) == "accents extra_words"
 }
 
 type Pick = Int where 0 <= it <= 15
