@@ -4,6 +4,8 @@ import ./languages { Language }
 import ./pairing { Pair, Pairing, Places }
 import ./phrases { Letter, Phrase, split_ligatures, Word }
 
+part accents
+
 // `distance` is how far one such difference takes an answer from an accepted one.
 pub table Kind    | distance: Int {
   accents         | 2
@@ -75,47 +77,6 @@ pub fn compare(
   Comparison { nearest, group: group_of(kinds) else panic("the answer isn't an accepted one") }
 }
 
-// The answer has a word of the key, with accents that the key never gives it. An article doesn't
-// count, since "el" is a word in its own right.
-pub spec fn miswrites_a_word(answer: Phrase, accepted: [Phrase]) -> Bool {
-  any word in answer.words {
-    not word.is_article
-      and (any expected in accepted {
-        any own in expected.words { own.split == word.split }
-      })
-      and every expected in accepted {
-        every own in expected.words { own.spelled != word.spelled }
-      }
-  }
-}
-
-// Each of the answer's words is written just as the key's words that it's like, if there are any.
-// The answer hasn't the letters of an accepted one, in which words may be split in other places.
-spec fn only_adds_or_omits(answer: Phrase, accepted: [Phrase], language: Language) -> Bool {
-  (every expected in accepted { expected.bare != answer.bare })
-    and every word in answer.words { not varies_a_key_word(word, accepted, language) }
-}
-
-// The word is like one of the key's, but isn't written the same.
-spec fn varies_a_key_word(word: Word, accepted: [Phrase], language: Language) -> Bool {
-  any expected in accepted {
-    any own in expected.words {
-      own.spelled != word.spelled
-        and (own.split == word.split or pairing.are_alike(own, word, language))
-    }
-  }
-}
-
-spec fn are_contrasts(
-  found: [Contrast],
-  answer: Phrase,
-  accepted: [Phrase],
-  language: Language,
-) -> Bool {
-  found.size == accepted.size
-    and every at, expected in accepted { found[at] == contrast(expected, answer, language) }
-}
-
 spec fn has_different_words(expected: Phrase, answer: Phrase, language: Language) -> Bool {
   contrast(expected, answer, language).kinds.has(:different_words)
 }
@@ -139,253 +100,6 @@ pub fn a_wider_key_keeps_near_misses(
   before = compare(answer, narrow, language, tests_accents).group
   after = compare(answer, wide, language, tests_accents).group
   before.has(:different_words) or not after.has(:different_words)
-}
-
-// An answer with the letters of an accepted one has each accent in its place. In any other, each
-// word that's like some of the key's has the accented letters of one of those.
-pub spec fn has_accents_of_key(answer: Phrase, accepted: [Phrase], language: Language) -> Bool {
-  if any expected in accepted { expected.bare == answer.bare } {
-    return any expected in accepted { expected.spelled == answer.spelled }
-  }
-
-  every at in 0..answer.words.size {
-    not has_other_accented_letters(answer, at, accepted, language)
-  }
-}
-
-// A spare article doesn't count, and nor does a word whose only fault is a space.
-spec fn has_other_accented_letters(
-  answer: Phrase,
-  at: Int,
-  accepted: [Phrase],
-  language: Language,
-) -> Bool {
-  word = answer.words.get(at) else return false
-  (any expected in accepted {
-    any own in expected.words { pairing.are_alike(own, word, language) }
-  })
-    and (every expected in accepted {
-      every own in expected.words {
-        if pairing.are_alike(own, word, language) {
-          own.spelled != word.spelled and own.accented != word.accented
-        }
-      }
-    })
-    and not is_respaced(answer, at, accepted)
-    and (not word.is_article or any expected in accepted {
-      any pair in contrast(expected, answer, language).pairs { pair.given == at }
-    })
-}
-
-// `found` has the answer's contrast with each accepted one.
-fn has_wrong_accent(
-  answer: Phrase,
-  accepted: [Phrase],
-  found: [Contrast],
-  nearest: Int,
-  language: Language,
-) -> Bool {
-  proved require are_contrasts(found, answer, accepted, language)
-  claim if not has_accents_of_key(answer, accepted, language) { result }
-  claim if miswrites_a_word(answer, accepted) { result }
-  claim if only_adds_or_omits(answer, accepted, language) { not result }
-
-  if misaccents_a_key_word(answer, accepted) { return true }
-
-  // An answer with the same letters may split its words in other places, as in "dont" and "don't".
-  if accepted.any(expected => expected.bare == answer.bare) {
-    return found[nearest].kinds.has(:accents)
-      or not accepted.any(expected => expected.spelled == answer.spelled)
-  }
-
-  var unclear = List<Int>()
-  for at in 0..answer.words.size {
-    match judge_word(answer, at, accepted, found, language) {
-      :right => {}
-      :wrong => return true
-      :unclear => unclear.push(at)
-    }
-  }
-
-  if unclear.is_empty() { return false }
-
-  places = accepted.map(expected => pairing.places_in_order(expected.words, answer.words, language))
-  unclear.any(at => {
-    readings = List.filled_by(accepted.size, i => {
-      read_word(answer, at, accepted[i], found[i].pairs, places[i], language)
-    })
-
-    is_read_as_wrong(readings, nearest)
-      or misplaces_an_accent(answer, at, accepted, places, language)
-  })
-}
-
-// A word is unclear if it depends on which of the key's it stands for.
-type Accents = right | wrong | unclear
-
-// Compares the answer's word at `at` with each of the key's that it's like.
-fn judge_word(
-  answer: Phrase,
-  at: Int,
-  accepted: [Phrase],
-  found: [Contrast],
-  language: Language,
-) -> Accents {
-  proved require are_contrasts(found, answer, accepted, language)
-  require 0 <= at < answer.words.size
-  claim if has_other_accented_letters(answer, at, accepted, language) { result is :wrong }
-  claim result is :right or varies_a_key_word(answer.words[at], accepted, language)
-
-  word = answer.words[at]
-  may_be_wrong = accepted.any(expected => expected.words.any(own => {
-    // Most words have no accents, which is the quickest to tell.
-    (own.accented.size > 0 or word.accented.size > 0)
-      and pairing.are_alike(own, word, language)
-      and Fit.of(own, word).is_wrong()
-  }))
-
-  if not may_be_wrong or is_respaced(answer, at, accepted) { return :right }
-
-  is_spare = not found.any(each => each.pairs.any(pair => pair.given == at))
-  if is_spare and word.is_article { return :unclear }
-
-  may_be_right = accepted.any(expected => expected.words.any(own => {
-    pairing.are_alike(own, word, language) and not Fit.of(own, word).is_wrong()
-  }))
-
-  if may_be_right { :unclear } else { :wrong }
-}
-
-// How a word fits its partner in one accepted answer, and how many neighbors the two share.
-data Reading { fit: Fit = :no_partner, neighbors: Int = 0, is_in_order: Bool = false }
-
-// Of several partners that are as like the word and keep the order, this takes the one with its
-// neighbors, or else the closest to its position.
-fn read_word(
-  answer: Phrase,
-  at: Int,
-  expected: Phrase,
-  pairs: [Pair],
-  places: Places?,
-  language: Language,
-) -> Reading {
-  word = answer.words[at]
-  pair = pairs.first_where(each => each.given == at) else return Reading {}
-
-  var partner = pair.expected
-  if places is some(in_order) {
-    partner = in_order[at]
-        .filter(place => pairing.is_like(expected.words[place], word, pair.likeness, language))
-        .min_by(
-          place => (-shared_neighbors(answer, at, expected, place, language), (place - at).abs())
-        )
-      else partner
-  }
-
-  Reading {
-    fit: Fit.of(expected.words[partner], word),
-    neighbors: shared_neighbors(answer, at, expected, partner, language),
-    is_in_order: places is not none,
-  }
-}
-
-// A word is judged by its best fit in any accepted answer. It's also judged by the nearest, unless
-// it's right in another, in which it keeps the order and has more of its neighbors.
-fn is_read_as_wrong(readings: [Reading], nearest: Int) -> Bool {
-  if readings.max_by(each => Int(each.fit)) is some(best) and best.fit.is_wrong() { return true }
-  if not readings[nearest].fit.is_wrong() { return false }
-
-  not readings.any(other => {
-    other.is_in_order and other.neighbors > readings[nearest].neighbors and not other.fit.is_wrong()
-  })
-}
-
-const sides = [-1, 1]
-
-fn shared_neighbors(
-  answer: Phrase,
-  at: Int,
-  expected: Phrase,
-  place: Int,
-  language: Language,
-) -> Int {
-  sides.count(side => are_alike_at(answer, at + side, expected, place + side, language))
-}
-
-fn are_alike_at(answer: Phrase, at: Int, expected: Phrase, place: Int, language: Language) -> Bool {
-  answer.words.get(at) is some(word)
-    and expected.words.get(place) is some(own)
-    and pairing.are_alike(own, word, language)
-}
-
-// Whether the word is two of the key's run together, or half of one, with all their accents. It may
-// then look like a misspelling, as "àParis" does of "Paris".
-fn is_respaced(answer: Phrase, at: Int, accepted: [Phrase]) -> Bool {
-  word = answer.words[at]
-
-  // "la" may be "l'a", but it may also be "là".
-  if accepted.any(expected => expected.has_twin_of(word)) { return false }
-  accepted.any(
-    expected => expected.has_halves_of(word) or expected.words.any(own => {
-      (answer.words.get(at - 1) is some(before) and own.joins(before, word))
-        or (answer.words.get(at + 1) is some(after) and own.joins(word, after))
-    })
-  )
-}
-
-// From the weakest sign of which word a student meant to the strongest.
-type Fit = no_partner | slip_and_accents | slip | other_accents | same
-
-fn Fit.of(wanted: Word, given: Word) -> Fit {
-  if wanted.spelled == given.spelled { return :same }
-  if wanted.split == given.split { return :other_accents }
-  if wanted.accented != given.accented { return :slip_and_accents }
-
-  var kinds = List<Kind>()
-  add_letter_differences(edit kinds, wanted.letters, given.letters)
-  if kinds.has(:accents) { :slip_and_accents } else { :slip }
-}
-
-fn Fit.is_wrong(self) -> Bool { self is :slip_and_accents | :other_accents }
-
-// This finds a word even if it's paired with another, which it's only like.
-fn misaccents_a_key_word(answer: Phrase, accepted: [Phrase]) -> Bool {
-  claim if miswrites_a_word(answer, accepted) { result }
-
-  answer.words.any(word => {
-    not word.is_article
-      and accepted.any(expected => expected.has_twin_of(word))
-      and not accepted.any(expected => expected.has_word(word))
-  })
-}
-
-// Where a key has both "tú" and "tu", an answer in another order may have them paired either way.
-// So each is also compared with those that the key has beside the same neighbor, apart from any
-// that the order of the words rules out.
-fn misplaces_an_accent(
-  answer: Phrase,
-  at: Int,
-  accepted: [Phrase],
-  places: [Places?],
-  language: Language,
-) -> Bool {
-  word = answer.words[at]
-  for side in sides {
-    var spellings = Set<Text>()
-    for i, expected in accepted {
-      for place, own in expected.words {
-        if own.split == word.split
-            and are_alike_at(answer, at + side, expected, place + side, language)
-            and not (places[i] is some(in_order) and not in_order[at].has(place)) {
-          spellings.add(own.spelled)
-        }
-      }
-    }
-
-    if not spellings.is_empty() and not spellings.has(word.spelled) { return true }
-  }
-
-  false
 }
 
 fn contrast(expected: Phrase, answer: Phrase, language: Language) -> Contrast {
