@@ -2,32 +2,12 @@
 
 ## Open questions about the spec
 
-- **What if the head won't approve one student's lower grade?** Lowering only the others would give
-  identical answers different points. So the whole regrade is refused, until the head approves that
-  student or the ruling is changed.
-- **When is a grade released?** When the head commits it. There is no separate step.
-- **What is a lower grade?** Fewer points, a smaller share of the possible points, or a pass that
-  becomes a fail. Any one of those needs approval.
-- **May a wrong accent earn part of the points on a question that tests accents?** Yes, but it always
-  has to cost something (rule 2).
-- **Is "el" an article, or "él" without its accent?** If the key has `[él]` and no "el" that the word
-  could stand for, it's taken for a wrong accent, even in "come el pan". The same goes for "la" and
-  `[là]`. That way no wrong accent is missed, and a good answer can be added to the key.
-- **What if a word may be right, or another of the key's without its accent?** It's taken for a wrong
-  accent, as is "esta" in "está en esta casa" for "está en casa", and "tú" in "tu hermano y tú" for
-  "tú y tu hermano". The alternative lets "élève ou eleve" or "tú hermano y tu" earn full points.
-- **Is an accent tested on a word that the key doesn't have?** Only as far as the key can tell. With
-  `(está|estaba)`, "estas" is "estaba" with another ending, so a ruling could give it full points.
-- **Which marks are accents?** Any that Unicode can split from its letter, and a stroke, bar or middle
-  dot that's part of a Latin letter, as in "ŧ". A letter with a hook, such as "ɓ", a Cyrillic one with
-  a stroke or a tail, such as "ғ" or "қ", and the dotless "ı" are taken for other letters. A mark
-  that's typed beside its letter, as in "a´" or "col·legi", is punctuation. So a ruling could give a
-  mistake in any of those full points. The alternative is a list of accents for each language.
-- **Does the head have to open the preview?** No. Any reply with the exam's latest `revision` will do
-  for a release, which commits what `GET /preview` shows at that revision.
-- **Should keys be shorter?** The limits allow an exam that can't be marked in the 20 minutes that a
-  request has (README.md). That takes long answers, and long keys with many combinations.
-- **Who makes someone a course head?** The department's administrator. Students have no accounts.
+- **What if rules 8 and 9 both fit?** For "il a parlé à Marie", "il à Marie" may only leave words out,
+  or may also have "à" for "a". Unless its neighbors or its position show that a word is right, it's
+  taken for a wrong accent (rule 2). So is "tu gran hermano" for "tú y tu hermano".
+- **Should an added word be charged if it only happens to be like one of the key's?** It is, since
+  "élève ou eleves" has to be. But "et" is like "été" with another ending, so "en été et en hiver"
+  for "en été" has `accents` too. The remedy is to add such an answer to the key.
 
 ## Rules that must always hold
 
@@ -42,6 +22,11 @@
 6. Only a course's head and instructors see or change its exams, and only its head commits grades.
 7. Adding an optional word or an alternative to a key never moves my answer into a `different_words`
    group.
+8. Where accents are tested, if I write a word of the key with its own letters and the wrong accents,
+   my group has `accents`, whatever else I added or left out. Only a spare article is let off.
+9. A word that I left out, or one of mine that's like none of the key's, never puts me in a group
+   with `accents`.
+10. No released grade changes until the head releases a regrade.
 
 ## Other rules
 
@@ -50,16 +35,21 @@
   a ruling. So do the zero-width joiner and non-joiner, which are spelling in some scripts, and an
   accent or a prime that's typed for an apostrophe.
 - The wrong form of a small letter, such as σ for ς, is `spelling`.
-- A tilde, a cedilla, an umlaut and a stroke are all accents.
-- `accents` is about how a word of the key was written. One that's left out or replaced is no wrong
-  accent, whether or not it's optional. Nor is a word that's like none of the key's.
+- An accent is any mark that Unicode can split from its letter, such as a tilde, a cedilla or an
+  umlaut, or a stroke, bar or middle dot that's part of a Latin letter, as in "ŧ". Languages have no
+  lists of accents. So "ɓ", "ғ", "қ" and the dotless "ı" are other letters, and a mark that's typed
+  beside its letter, as in "a´" or "col·legi", is punctuation. A ruling can give those full points.
+- A wrong accent may earn part of the points on a question that tests accents (rule 2).
 - Where accents are tested, a word with another ending or a misspelling needs just the accented
   letters of the key's word, even if it's repeated, moved or optional. So "habla" for "habló" is a
   wrong accent. A missing or spare space isn't, as in "va àParis" for "il va à Paris".
-- Where accents are tested, a word of the key that's written with its own letters and the wrong
-  accents puts the answer in a group with `accents`, even if it isn't in the nearest accepted answer,
-  or the answer has it with the right accents too. Only a spare article is let off, as in "él come el
-  pan" for "él come pan".
+- Rule 8 holds even if the word isn't in the nearest accepted answer, or the answer has it with the
+  right accents too. A spare article is one like "el" in "él come el pan" for "él come pan".
+- Where accents are tested, a word that may be one of the key's without its accent is a wrong accent,
+  as is "esta" in "está en esta casa" for "está en casa", and "tú" in "tu hermano y tú" for "tú y tu
+  hermano". So is "el" in "come el pan", if the key has `[él]` and no "el" that it could stand for.
+- An accent is only tested as far as the key can tell. With `(está|estaba)`, "estas" is "estaba" with
+  another ending, so a ruling can give it full points.
 - Where accents are tested and the key has two words that differ by just an accent, each is known by
   its neighbors. If the key has "tú y tu hermano", "tú hermano" has a wrong accent wherever it comes,
   and "tu hermano" alone has none. A word with none of their neighbors stands for the one that's
@@ -80,10 +70,17 @@
   it is refused, none is saved. Students' ids are case-sensitive.
 - A student passes with at least `pass_percent` of the possible points. Nothing is rounded.
 - A student's answers can be removed only until they have a released grade.
-- An approval is for one regrade, and one for a student whose grade doesn't fall is refused.
+- A grade is released when the head commits it. The head needn't open the preview: any reply with the
+  exam's latest `revision` will do, and commits what `GET /preview` shows at that revision.
+- A grade is lower if it has fewer points, a smaller share of the possible points, or a fail in place
+  of a pass.
+- An approval is for one regrade, and one for a student whose grade doesn't fall is refused. If the
+  head won't approve one student, the whole regrade is refused (rule 1).
 - An upgrade that groups answers differently is a new revision of every exam, so the head has to
   preview again (rule 4). Rulings stay with their groups, and an answer that moves takes the ruling of
   its new group, or waits for one.
 - A release that would change no grade is refused.
+- Keys may be so long that an exam can't be marked in the 20 minutes that a request has (README.md).
+- The department's administrator appoints course heads. Students have no accounts.
 - Anyone may make an account, and its name isn't verified. Accounts, courses and exams are never
   deleted. An administrator sees no exams, unless they teach the course.
