@@ -2,18 +2,14 @@
 
 ## Open questions about the spec
 
-- **What if rules 8 and 9 both fit?** For "il a parlé à Marie", "il à Marie" may only leave words out,
-  or may also have "à" for "a". Unless its neighbors or its position show that a word is right, it's
-  taken for a wrong accent (rule 2). So is "tu gran hermano" for "tú y tu hermano".
-- **Should an added word be charged if it only happens to be like one of the key's?** It is, since
-  "élève ou eleves" has to be. But "et" is like "été" with another ending, so "en été et en hiver"
-  for "en été" has `accents` too. The remedy is to add such an answer to the key.
+None.
 
 ## Rules that must always hold
 
 1. If I wrote the same answer to a question as another student, I get the same points for it.
 2. On a question that tests accents, a wrong accent never earns full points. My group earns less
-   than the group with the same differences and the right accents, unless it earns nothing.
+   than the group with the same differences and the right accents, unless it earns nothing. That
+   holds whatever mix of scheme and rulings marks the two, and even if either is still empty.
 3. My released grade is never lowered unless the course head approved that for me, by name, in that
    regrade. It is never taken away.
 4. What the head commits is exactly what the head previewed, and no grade is released while an
@@ -27,12 +23,16 @@
 9. A word that I left out, or one of mine that's like none of the key's, never puts me in a group
    with `accents`.
 10. No released grade changes until the head releases a regrade.
+11. The scheme never overrides a ruling on my group, and never decides a kind that it doesn't list.
+    Only a ruling that names that kind can.
+12. If the scheme says that a kind costs nothing, and no ruling on the question names it, my group
+    earns the same with it as without it.
 
 ## Other rules
 
 - Answers are identical if they differ only in spare spaces (including one before `.,;:!?`), invisible
-  characters, the shape of an apostrophe or how an accent is encoded. Capitals and punctuation need
-  a ruling. So do the zero-width joiner and non-joiner, which are spelling in some scripts, and an
+  characters, the shape of an apostrophe or how an accent is encoded. Capitals and punctuation are
+  differences. So are the zero-width joiner and non-joiner, which are spelling in some scripts, and an
   accent or a prime that's typed for an apostrophe.
 - The wrong form of a small letter, such as σ for ς, is `spelling`.
 - An accent is any mark that Unicode can split from its letter, such as a tilde, a cedilla or an
@@ -48,6 +48,12 @@
 - Where accents are tested, a word that may be one of the key's without its accent is a wrong accent,
   as is "esta" in "está en esta casa" for "está en casa", and "tú" in "tu hermano y tú" for "tú y tu
   hermano". So is "el" in "come el pan", if the key has `[él]` and no "el" that it could stand for.
+- Where rules 8 and 9 both fit, a word is taken for a wrong accent, unless its neighbors or its
+  position show that it's right. So "il à Marie" for "il a parlé à Marie" has `accents`, and so has
+  "tu gran hermano" for "tú y tu hermano".
+- Where accents are tested, an added word is charged even if it only happens to be like one of the
+  key's. "et" is like "été" with another ending, so "en été et en hiver" for "en été" has `accents`.
+  The remedy is to add such an answer to the key.
 - An accent is only tested as far as the key can tell. With `(está|estaba)`, "estas" is "estaba" with
   another ending, so a ruling can give it full points.
 - Where accents are tested and the key has two words that differ by just an accent, each is known by
@@ -61,11 +67,16 @@
   preview.
 - A ruling is for a whole group on one question, and can't single out an answer or a student. It
   also covers answers that join the group later, through an upload or a new key.
+- A group with no ruling of its own is marked from the rulings that fit it, or else from full points,
+  less the scheme's costs for its other kinds. README.md has the steps.
+- A scheme, a ruling or a withdrawal that would break rule 2 is refused whole, naming the first
+  question at fault. A scheme that isn't empty needs `tested_accents` above 0, whatever the questions
+  are, and that refusal names `deductions.tested_accents`.
 - An answer is in a `different_words` group only if it has different words from every accepted
   answer. Otherwise its `nearest` is the nearest of those from which it has none.
 - Answers with different words share one group, whatever else differs, apart from a tested accent.
 - Replacing the key keeps a question's rulings, unless its points or `tests_accents` change or it's
-  removed. Uploaded answers are always kept.
+  removed. Uploaded answers and the scheme are always kept.
 - An upload replaces the answers that it gives, even with a blank, and keeps the others. If any of
   it is refused, none is saved. Students' ids are case-sensitive.
 - A student passes with at least `pass_percent` of the possible points. Nothing is rounded.
@@ -77,8 +88,8 @@
 - An approval is for one regrade, and one for a student whose grade doesn't fall is refused. If the
   head won't approve one student, the whole regrade is refused (rule 1).
 - An upgrade that groups answers differently is a new revision of every exam, so the head has to
-  preview again (rule 4). Rulings stay with their groups, and an answer that moves takes the ruling of
-  its new group, or waits for one.
+  preview again (rule 4). Rulings stay with their groups, and an answer that moves earns what its new
+  group does, or waits for a ruling.
 - A release that would change no grade is refused.
 - Keys may be so long that an exam can't be marked in the 20 minutes that a request has (README.md).
 - The department's administrator appoints course heads. Students have no accounts.
