@@ -1,6 +1,6 @@
 // An exam's marking scheme, which says what each kind of difference costs on every question.
 import server/store
-import ./differences { Kind }
+import ./differences { Group, Kind }
 import ./exams { Percent }
 import ./questions { Hundredths, Points, Question }
 
@@ -56,3 +56,39 @@ fn Scheme.cost(self, question: Question, kind: Kind) -> Points? {
   // A unit is a hundredth, of a point or of a percent.
   Hundredths.units((question.points.units * percent.units).ceil_div(100 * 100))
 }
+
+// What a group earns, by its own ruling or else by the scheme. It's none while the group waits.
+pub fn Scheme.points_for(self, question: Question, group: Group) -> Points? {
+  if question.rulings.get(group) is some(points) { return points }
+
+  unlisted = group.filter(kind => @cost(question, kind) is none)
+  fitting =
+    question.rulings.filter((ruled, _) => has_all(group, ruled) and has_all(ruled, unlisted))
+  if fitting.is_empty() and unlisted.is_empty() {
+    return @deduct(question, group, question.points, covered: [])
+  }
+
+  var lowest: Points? = none
+  for ruled, start in fitting {
+    if fitting.any((other, _) => has_all(other, ruled) and other != ruled) { continue }
+    points = @deduct(question, group, start, covered: ruled)
+    lowest = min(points, lowest else points)
+  }
+
+  lowest
+}
+
+// What's left of `start` once the group has paid for each of its kinds that isn't `covered`.
+fn Scheme.deduct(self, question: Question, group: Group, start: Points, covered: [Kind]) -> Points {
+  owed = Kind.all.sum(kind => {
+    if group.has(kind) and not covered.has(kind) and @cost(question, kind) is some(cost) {
+      cost
+    } else {
+      0
+    }
+  })
+
+  max(start - owed, 0)
+}
+
+fn has_all(kinds: [Kind], wanted: [Kind]) -> Bool { wanted.all(kind => kinds.has(kind)) }
