@@ -2,8 +2,10 @@
 import error
 import server/store
 import ./answers { tidy }
+import ./differences { Group }
 import ./languages { Language }
-import ./questions { Hundredths, Question }
+import ./questions { Hundredths, Points, Question }
+import ./schemes { Scheme }
 
 pub type Title = Text where 1 <= it.char_count() <= 200
 pub type Percent = Hundredths where 0 <= it <= 100
@@ -31,13 +33,15 @@ pub data Paper { answers: Map<Label, Answer> = Map() }
 pub fn Paper.answer_to(self, question: Label) -> Text { tidy(@answers.get(question) else "") }
 
 // `revision` goes up with every change that could alter a preview.
-pub data Exam {
-  title: Title,
-  language: Language,
-  pass_percent: Percent,
-  questions: Map<Label, Question>,
-  revision: Int = 1,
+pub type Exam {
+  pub title: Title,
+  pub language: Language,
+  pub pass_percent: Percent,
+  pub readonly questions: Map<Label, Question>,
+  pub revision: Int = 1,
+  pub readonly scheme: Scheme = Scheme.empty(),
 }
+  claim every _, question in @questions { @scheme.charges_for_accents(question) }
 
 // A change to how answers are grouped can alter a preview too, so it needs a new version. Otherwise
 // a head could preview under the old program, and release other grades under the new one.
@@ -121,12 +125,60 @@ data ExamV1 {
 
 pub ExamV1 is store.Row
 
+pub fn Exam.new(
+  title: Title,
+  language: Language,
+  pass_percent: Percent,
+  take questions: Map<Label, Question>,
+) -> Exam {
+  Exam { title, language, pass_percent, questions }
+}
+
 pub fn Exam.replace_key(edit self, take new: Exam) {
-  for id, edit question in new.questions {
+  require new.questions.all((_, question) => question.rulings.is_empty())
+
+  var questions = copy new.questions
+  for id, edit question in questions {
     if @questions.get(id) is some(earlier) { question.inherit_rulings(earlier) }
   }
 
-  self = Exam { ..new, revision: @revision }
+  self = Exam { ..new, questions, revision: @revision, scheme: @scheme }
+}
+
+// Makes or withdraws rulings on one question, as `Question.rule` does, if the scheme allows them.
+pub fn Exam.rule(edit self, id: Label, changes: [(Group, Points?)]) {
+  claim if fails { identical(self, old self) }
+
+  var question = copy @questions.get(id) else fail unknown_question(id)
+  question.rule(changes) catch e {
+    match e {
+      :over_full_points => fail over_full_points(id)
+      :accent_ignored => fail accent_ignored(id)
+    }
+  }
+
+  if not @scheme.charges_for_accents(question) { fail accent_ignored(id) }
+  @questions[id] = question
+}
+
+pub fn Exam.replace_scheme(edit self, scheme: Scheme) {
+  claim identical(self, if fails { old self } else { Exam { ..old self, scheme } })
+
+  for id, question in @questions {
+    if not scheme.charges_for_accents(question) { fail accent_ignored(id) }
+  }
+
+  @scheme = scheme
+}
+
+fn over_full_points(id: Label) -> error.Error {
+  error.with_field(error.conflict("is worth less than that", code: "over_full_points"), id)
+}
+
+fn accent_ignored(id: Label) -> error.Error {
+  refusal =
+    error.conflict("tests accents, so a wrong one has to cost points", code: "accent_ignored")
+  error.with_field(refusal, id)
 }
 
 pub fn unknown_question(id: Label) -> error.Error {

@@ -41,3 +41,35 @@ test "an answer that an upgrade moves takes its new group's ruling, in a new pre
   expect shown.changes.map(change => (change.student, change.before?.points, change.after.points))
     == [("s1", 1, 1.5)]
 }
+
+fn quiz(tests_accents: Bool = true) -> Exam {
+  Exam("Quiz", :french, 50, Map.of_pairs([("q1", Question("le café", 2, tests_accents))]))
+}
+
+fn articles_cost(percent: Percent) -> Scheme {
+  Scheme(Map.of_pairs([(:tested_accents, 25), (:kind(:articles), percent)]))
+}
+
+test "neither a ruling nor a scheme may make a tested accent free" {
+  var exam = quiz()
+  exam.replace_scheme(articles_cost(25))
+  exam.rule("q1", [([:accents, :articles], 1.49)])
+
+  before = copy exam
+  expect exam.rule("q1", [([:accents, :articles], 1.5)]) fails error.Error { status: 409, .. }
+  expect exam.replace_scheme(articles_cost(25.01)) fails error.Error { status: 409, .. }
+  expect exam == before
+
+  // There's nothing left to lose.
+  exam.rule("q1", [([:accents, :articles], 0)])
+  exam.replace_scheme(articles_cost(100))
+}
+
+test "an accent may be free where it isn't tested, until a new key tests it" {
+  var exam = quiz(tests_accents: false)
+  exam.replace_scheme(articles_cost(25))
+  exam.rule("q1", [([:accents, :articles], 2)])
+
+  exam.replace_key(quiz())
+  expect exam.scheme == articles_cost(25) and exam.questions == quiz().questions
+}

@@ -21,12 +21,7 @@ test "a grade is lower if its points, its share or its pass is lost" {
 test "accepted, ruled, waiting and blank answers add up" {
   var question = Question("le café", 2, false)
   question.rule([([:accents], 1.5)])
-  exam = Exam {
-    title: "Quiz",
-    language: :french,
-    pass_percent: 75,
-    questions: Map.of_pairs([("q1", question), ("q2", question)]),
-  }
+  exam = Exam("Quiz", :french, 75, Map.of_pairs([("q1", question), ("q2", question)]))
 
   graded = of_exam(exam, [
     ("a", paper(["le café", "le cafe"])),

@@ -77,16 +77,5 @@ fn NewRulings.apply_to(self, edit exam: Exam) {
     changes.push((group, points))
   }
 
-  for id, changes in by_question {
-    edit question = exam.questions.get(id) else fail exams.unknown_question(id)
-    question.rule(changes) catch e {
-      refusal = match e {
-        :over_full_points => error.conflict("is worth less than that", code: "over_full_points")
-        :accent_ignored =>
-          error.conflict("tests accents, so a wrong one has to cost points", code: "accent_ignored")
-      }
-
-      fail error.with_field(refusal, id)
-    }
-  }
+  for id, changes in by_question { exam.rule(id, changes) }
 }

@@ -91,4 +91,17 @@ fn Scheme.deduct(self, question: Question, group: Group, start: Points, covered:
   max(start - owed, 0)
 }
 
+// Whether each ruling on a tested accent gives nothing, or else less than the same group earns with
+// the right accents. With no scheme, `Question.rule` has seen to that.
+pub fn Scheme.charges_for_accents(self, question: Question) -> Bool {
+  if @deductions.is_empty() or not question.tests_accents { return true }
+
+  question.rulings.all((group, points) => {
+    if not group.has(:accents) or points == 0 { return true }
+    with_right_accents = Group.of(group.filter(kind => kind is not :accents)) else return true
+    its_points = @points_for(question, with_right_accents) else return true
+    points < its_points
+  })
+}
+
 fn has_all(kinds: [Kind], wanted: [Kind]) -> Bool { wanted.all(kind => kinds.has(kind)) }
