@@ -68,7 +68,8 @@ pub spec fn adds_up(exam: Exam, grade: Grade) -> Bool {
 pub spec fn follows_key(exam: Exam, marks: Map<Label, Mark>) -> Bool {
   every id, mark in marks {
     exam.questions.get(id) is some(question)
-      and mark.points == marking.verdict_for(question, exam.language, mark.answer).points
+      and mark.points
+        == marking.verdict_for(question, exam.scheme, exam.language, mark.answer).points
       and (mark.points else 0) <= question.points
   }
 }
@@ -116,7 +117,7 @@ fn mark_each_question(exam: Exam, papers: [(Text, Paper)]) -> Map<Label, Verdict
   var by_question = Map<Label, Verdicts>()
   for id, question in exam.questions {
     answers = papers.map(((_, paper)) => paper.answer_to(id))
-    by_question[id] = marking.mark_answers(question, exam.language, answers)
+    by_question[id] = marking.mark_answers(question, exam.scheme, exam.language, answers)
   }
 
   by_question
@@ -124,7 +125,7 @@ fn mark_each_question(exam: Exam, papers: [(Text, Paper)]) -> Map<Label, Verdict
 
 spec fn is_judged(exam: Exam, id: Label, verdicts: Verdicts) -> Bool {
   exam.questions.get(id) is some(question) and every answer, verdict in verdicts {
-    verdict == marking.verdict_for(question, exam.language, answer)
+    verdict == marking.verdict_for(question, exam.scheme, exam.language, answer)
       and (verdict.points else 0) <= question.points
   }
 }

@@ -1,4 +1,5 @@
 import ./questions { Question }
+import ./schemes { Scheme }
 
 fn score(points: Total, out_of: Total, passed: Bool = true) -> Score {
   Score { points, out_of, passed }
@@ -31,6 +32,17 @@ test "accepted, ruled, waiting and blank answers add up" {
   expect graded.values().map(grade => grade.score)
     == [score(3.5, 4), score(1.5, 4, false), score(0, 4, false)]
   expect graded.values().map(grade => grade.waiting()) == [0, 1, 0]
+}
+
+test "the scheme's points count like a ruling's" {
+  var exam = Exam("Quiz", :french, 75, Map.of_pairs([("q1", Question("le café", 2, true))]))
+  exam.replace_scheme(Scheme(Map.of_pairs([(:tested_accents, 25), (:kind(:missing_words), 0)])))
+  exam.rule("q1", [([:articles], 1)])
+
+  written = ["le café", "le cafe", "la cafe", "le cafés", ""]
+  graded = of_exam(exam, written.map(answer => ("{answer}", paper([answer])))).values()
+  expect graded.map(grade => grade.score.points) == [2, 1.5, 0.5, 0, 0]
+  expect graded.map(grade => grade.waiting()) == [0, 0, 0, 1, 0]
 }
 
 fn paper(answers: [Str]) -> Paper {

@@ -7,10 +7,14 @@ import ./questions { FullPoints, Points }
 
 pub data AnswerView { answer: Text, nearest: Text, students: List<Text> = [] }
 
-// `points` is none until there's a ruling.
+// A ruling on another group only reaches this one through the scheme, so that counts as `scheme`.
+pub type Source = ruling | scheme
+
+// `points` and `source` are none while the group waits for a ruling.
 pub data GroupView {
   differences: Group,
   points: Points?,
+  source: Source?,
   students: Int = 0,
   answers: List<AnswerView> = [],
 }
@@ -30,7 +34,7 @@ pub data QuestionGroups is Json {
 pub fn of_exam(exam: Exam, papers: [(Text, Paper)]) -> List<QuestionGroups> {
   exam.questions.map((id, question) => {
     written = papers.map(((_, paper)) => paper.answer_to(id))
-    verdicts = marking.mark_answers(question, exam.language, written)
+    verdicts = marking.mark_answers(question, exam.scheme, exam.language, written)
 
     // A group with a ruling is listed even if it's empty, since a later upload would fall under it.
     var members = Map<Group, Map<Text, AnswerView>>()
@@ -43,11 +47,16 @@ pub fn of_exam(exam: Exam, papers: [(Text, Paper)]) -> List<QuestionGroups> {
       group.get_or_insert(answer, first).students.push(papers[at].0)
     }
 
-    groups = members.map((group, views) => GroupView {
-      differences: group,
-      points: question.rulings.get(group),
-      students: views.values().sum(view => view.students.size),
-      answers: views.values().sorted_by(view => -view.students.size),
+    groups = members.map((group, views) => {
+      points = exam.scheme.points_for(question, group)
+      source: Source = if question.rulings.has(group) { :ruling } else { :scheme }
+      GroupView {
+        differences: group,
+        points,
+        source: if points is none { none } else { source },
+        students: views.values().sum(view => view.students.size),
+        answers: views.values().sorted_by(view => -view.students.size),
+      }
     })
 
     QuestionGroups {

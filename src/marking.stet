@@ -3,6 +3,7 @@ import ./differences { Comparison }
 import ./languages { Language }
 import ./phrases { Phrase }
 import ./questions { Points, Question }
+import ./schemes { Scheme }
 
 // `points` is none while the answer's group waits for a ruling, and `comparison` is none if the
 // answer is blank or the key accepts it.
@@ -11,15 +12,23 @@ pub data Verdict { points: Points?, comparison: Comparison? = none }
 // By tidied answer, so that identical answers share one.
 pub type Verdicts = Map<Text, Verdict>
 
-pub fn mark_answers(question: Question, language: Language, answers: [Text]) -> Verdicts {
-  claim every answer, verdict in result { verdict == verdict_for(question, language, answer) }
+pub fn mark_answers(
+  question: Question,
+  scheme: Scheme,
+  language: Language,
+  answers: [Text],
+) -> Verdicts {
+  claim every answer, verdict in result {
+    verdict == verdict_for(question, scheme, language, answer)
+  }
+
   claim every _, verdict in result { (verdict.points else 0) <= question.points }
 
   accepted = accepted_phrases(question, language)
   var verdicts: Verdicts = Map()
   for answer in answers {
     if not verdicts.has(answer) {
-      verdicts[answer] = judge(question, language, accepted, answer)
+      verdicts[answer] = judge(question, scheme, language, accepted, answer)
     }
   }
 
@@ -27,11 +36,11 @@ pub fn mark_answers(question: Question, language: Language, answers: [Text]) -> 
 }
 
 // What a tidied answer earns, which has nothing to do with who wrote it or what others wrote.
-pub fn verdict_for(question: Question, language: Language, answer: Str) -> Verdict {
+pub fn verdict_for(question: Question, scheme: Scheme, language: Language, answer: Str) -> Verdict {
   claim if result.points is some(points) { points <= question.points }
   claim if question.accepted.has(answer) { result.points == some(question.points) }
 
-  // Any other answer earns 0 if it's blank, and otherwise what its own group was given, or waits.
+  // Any other answer earns 0 if it's blank, and otherwise what its group does, or waits.
   claim if not question.accepted.has(answer) {
     if answer.is_empty() {
       result.points == some(0)
@@ -43,7 +52,7 @@ pub fn verdict_for(question: Question, language: Language, answer: Str) -> Verdi
           language,
           question.tests_accents,
         )
-        and result.points == question.rulings.get(comparison.group)
+        and result.points == scheme.points_for(question, comparison.group)
     }
   }
 
@@ -64,18 +73,24 @@ pub fn verdict_for(question: Question, language: Language, answer: Str) -> Verdi
       )
   }
 
-  judge(question, language, accepted_phrases(question, language), answer)
+  judge(question, scheme, language, accepted_phrases(question, language), answer)
 }
 
 fn accepted_phrases(question: Question, language: Language) -> List<Phrase> {
   question.accepted.map(text => Phrase(text, language))
 }
 
-fn judge(question: Question, language: Language, accepted: [Phrase], answer: Str) -> Verdict {
+fn judge(
+  question: Question,
+  scheme: Scheme,
+  language: Language,
+  accepted: [Phrase],
+  answer: Str,
+) -> Verdict {
   if question.accepted.has(answer) { return Verdict { points: question.points } }
   if answer.is_empty() { return Verdict { points: 0 } }
 
   comparison =
     differences.compare(Phrase(answer, language), accepted, language, question.tests_accents)
-  Verdict { points: question.rulings.get(comparison.group), comparison }
+  Verdict { points: scheme.points_for(question, comparison.group), comparison }
 }

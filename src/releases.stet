@@ -31,7 +31,7 @@ pub fn State.draft(self, teacher: Teacher, exam: Str) -> Draft {
   Draft { course: teacher.course, exam, revision: stored.revision, grades: graded }
 }
 
-// The draft has a grade for just the students who have a paper, by today's key and rulings.
+// The draft has a grade for just the students who have a paper, by today's key, scheme and rulings.
 spec fn State.is_current(self, draft: Draft) -> Bool {
   @exams.row((draft.course, draft.exam)) is some(exam)
     and draft.revision == exam.revision

@@ -14,7 +14,7 @@ test "unmatched answers are grouped, with the largest group first" {
     expect shown.int_at("questions.0.accepted") == 1 and shown.int_at("questions.0.blank") == 2
     expect shown.int_at("questions.0.groups.size") == 2
     expect shown.json_at("questions.0.groups.0")
-      == `{"differences":["accents"],"points":null,`
+      == `{"differences":["accents"],"points":null,"source":null,`
         + `"students":3,"answers":[{"answer":"elève","nearest":"élève","students":["c","d"]},`
         + `{"answer":"un eleve","nearest":"un élève","students":["b"]}]}`
     expect shown.json_at("questions.0.groups.1.differences") == `["endings"]`
