@@ -72,6 +72,7 @@ None.
 - A scheme, a ruling or a withdrawal that would break rule 2 is refused whole, naming the first
   question at fault. A scheme that isn't empty needs `tested_accents` above 0, whatever the questions
   are, and that refusal names `deductions.tested_accents`.
+- A deduction, like points or `pass_percent`, may be sent in quotes. It comes back with two decimals.
 - An answer is in a `different_words` group only if it has different words from every accepted
   answer. Otherwise its `nearest` is the nearest of those from which it has none.
 - Answers with different words share one group, whatever else differs, apart from a tested accent.

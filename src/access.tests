@@ -2,7 +2,8 @@
 import server/scenarios { anonymous, TestClient }
 import server/two_worlds
 import ./scenes {
-  instructors, log_in, new_course, quiz, release_body, responses, rulings, sign_up, with_server,
+  instructors, log_in, new_course, quiz, release_body, responses, rulings, sign_up, usual_scheme,
+  with_server,
 }
 
 with scenarios
@@ -20,6 +21,9 @@ fn try_every_route(client: TestClient, course: Str, exam: Str) -> List<Text> {
     client.get("{exam}/releases"),
     client.post("{exam}/rulings/preview", rulings(["q1 accents 2"])),
     client.post("{exam}/rulings", rulings(["q9 accents 0"])),
+    client.get("{exam}/scheme"),
+    client.post("{exam}/scheme/preview", usual_scheme),
+    client.put("{exam}/scheme", usual_scheme),
     client.post("{exam}/releases", release_body(1)),
     client.post("{exam}/releases", release_body(4)),
     client.post("{exam}/responses", responses(["a/élève"])),
@@ -70,6 +74,8 @@ test "an outsider is turned away before any work is done on what they sent" {
       outsider.post("{exam}/responses.csv", "student\na\na\n", :text),
       outsider.post("{exam}/rulings", "[]"),
       outsider.post("{exam}/rulings/preview", "[]"),
+      outsider.put("{exam}/scheme", "[]"),
+      outsider.post("{exam}/scheme/preview", "[]"),
       outsider.post("{exam}/releases", "[]"),
     ]
     expect replies.map(reply => reply.status()) == List.filled(replies.size, 404)

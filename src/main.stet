@@ -14,6 +14,7 @@ import ./exam_routes
 import ./grade_routes
 import ./response_routes
 import ./ruling_routes
+import ./scheme_routes
 import ./state { administrator_role, database }
 
 fn add_routes(edit router: http.Router<Text>) {
@@ -22,6 +23,7 @@ fn add_routes(edit router: http.Router<Text>) {
   exam_routes.add_routes(edit router)
   response_routes.add_routes(edit router)
   ruling_routes.add_routes(edit router)
+  scheme_routes.add_routes(edit router)
   grade_routes.add_routes(edit router)
   router.health("/healthz", () => true)
 }

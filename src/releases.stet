@@ -71,6 +71,15 @@ pub fn State.preview(self, teacher: Teacher, exam: Str) -> Preview {
   Preview(draft.revision, before: released, after: draft.grades, released)
 }
 
+// What a change to the exam would do to its draft grades.
+pub fn State.trial<E>(self, teacher: Teacher, exam: Str, change: fn(edit Exam) fails E) -> Preview {
+  (stored, papers) = (@exam(teacher, exam), @papers(teacher, exam))
+  var proposed = copy stored
+  change(edit proposed)
+  (before, after) = (grades.of_exam(stored, papers), grades.of_exam(proposed, papers))
+  Preview(revision: none, before, after, @released_grades(teacher, exam))
+}
+
 // Returns each release and the revision that it committed, oldest first.
 pub fn State.history(self, teacher: Teacher, exam: Str) -> List<(Int, Release)> {
   claim succeeds == (@exams.row((teacher.course, exam)) is not none)

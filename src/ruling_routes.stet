@@ -7,7 +7,6 @@ import ./access { Insider }
 import ./differences { Group, Kind }
 import ./exam_routes { Saved }
 import ./exams { Exam, Label }
-import ./grades
 import ./groups { QuestionGroups }
 import ./previews { Preview }
 import ./questions { Points }
@@ -44,11 +43,7 @@ fn show_groups(caller: Insider, request: Request, exam: Str) -> ExamGroups {
 // Shows what these rulings would do to the draft grades, without saving them.
 fn try_out(caller: Insider, request: Request, exam: Str, new: NewRulings) -> Preview {
   access.read(request, caller, (state, teacher) => {
-    (stored, papers) = (state.exam(teacher, exam), state.papers(teacher, exam))
-    var proposed = copy stored
-    new.apply_to(edit proposed)
-    (before, after) = (grades.of_exam(stored, papers), grades.of_exam(proposed, papers))
-    Preview(revision: none, before, after, state.released_grades(teacher, exam))
+    state.trial(teacher, exam, proposed => new.apply_to(edit proposed))
   })
 }
 

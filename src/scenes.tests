@@ -63,6 +63,9 @@ pub fn rulings(rows: [Str]) -> Text {
   `{"rulings":[` + objects.join(",") + "]}"
 }
 
+pub const usual_scheme = `{"deductions":{"capitals":0,"punctuation":0,"accents":0,`
+  + `"tested_accents":25,"articles":25,"endings":50}}`
+
 pub fn release_body(revision: Int, approved: List<Text> = []) -> Text {
   json.object().put("revision", revision).put("approve_lower", approved).finish()
 }
