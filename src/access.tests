@@ -117,10 +117,13 @@ test "one course's exams make no difference to what another's teachers are told"
     expect own.release(exam).status() == 201
 
     paths = ["/courses", "{own.path}/exams", exam]
-      + ["groups", "preview", "grades", "releases", "responses/a"].map(name => "{exam}/{name}")
+      + ["groups", "scheme", "preview", "grades", "releases", "responses/a"].map(
+        name => "{exam}/{name}"
+      )
     before = paths.map(path => own.head.get(path).body)
     hidden = other.add_marked_quiz()
     _ = other.head.post("{hidden}/responses", responses(["a/eleve", "z/élève"]))
+    expect other.head.put("{hidden}/scheme", usual_scheme).status() == 200
     expect other.release(hidden).status() == 201
     expect paths.map(path => own.head.get(path).body) == before
   })
@@ -142,6 +145,7 @@ test "no route tells an administrator that a course has an exam" {
       exam = "{course}/exams/{created.text_at("id")}"
       _ = office.post("{exam}/responses", `{"responses":[{"student":"a","answers":{"a":"a"}}]}`)
       _ = office.post("{exam}/responses.csv", "student,a\na,a", :text)
+      _ = office.put("{exam}/scheme", `{"deductions":{}}`)
       _ = office.post("{exam}/releases", `{"revision":1}`)
     },
     except: ["POST /join", "POST /login", "POST /logout"],

@@ -83,6 +83,24 @@ test "a release that races with a ruling has the previewed grades, or is refused
   })
 }
 
+test "of a scheme and a ruling that race, and would make an accent free, just one is saved" {
+  with_server(() => {
+    course = new_course("ann")
+    exam = course.add_quiz()
+    statuses = simulate(only: [], () => tasks.map_index(2, i => {
+      if i == 0 {
+        return course.head.put("{exam}/scheme", usual_scheme).status()
+      }
+
+      course.instructor.post("{exam}/rulings", rulings(["q1 accents+articles 1.5"])).status()
+    }))
+
+    expect statuses.sorted() == [200, 409]
+    expect course.head.get("{exam}/scheme").contains("articles") == (statuses[0] == 200)
+    expect course.head.get("{exam}/groups").contains("articles") == (statuses[1] == 200)
+  })
+}
+
 test "whatever fails, a regrade is saved whole or not at all, and a retry saves it once" {
   with_server(() => {
     course = new_course("ann")
