@@ -1,6 +1,6 @@
 // Runs generated requests on the real server and on a plain model of NOTES.md, and compares every
-// preview, refusal and released grade. The model uses none of the server's code, and its points are
-// whole numbers.
+// preview, refusal and released grade. The model uses none of the server's code, and its questions
+// and rulings have whole points.
 import json { Json }
 import server/scenarios { kill, start }
 import ./scenes { Course, new_course, release_body, rulings, with_server }
@@ -27,10 +27,23 @@ data Key { q2_points: Points, q2_tests_accents: Bool, accepts_plural: Bool, is_s
 // The points for `accents`, `endings` and both.
 type Ruling = (Points, Points, Points)
 
+type Group = accents | endings | both
+
+// A deduction is this many quarters of a question's points.
+type Quarters = Int where 0 <= it <= 4
+
+data Scheme {
+  accents: Quarters? = none,
+  tested_accents: Quarters? = none,
+  endings: Quarters? = none,
+}
+
 type Action =
   | upload(Student, QuestionId, Written)
   | remove(Student)
   | rule(QuestionId, Ruling)
+  | withdraw(QuestionId, Group)
+  | replace_scheme(Scheme)
   | replace_key(Key)
   | release_as_previewed
   | release_approving(List<Student>)
@@ -48,7 +61,8 @@ data Preview is Json { waiting: Int, needs_approval: List<Text>, changes: List<C
 
 data Model {
   key: Key,
-  rulings: Map<QuestionId, Ruling> = Map(),
+  scheme: Scheme = Scheme {},
+  rulings: Map<(QuestionId, Group), Points> = Map(),
   papers: Map<Student, Map<QuestionId, Written>> = Map(),
   released: List<Grade> = [],
 }
@@ -83,16 +97,61 @@ fn Key.body(self) -> Text {
     .finish()
 }
 
-fn Model.earned(self, id: QuestionId, answer: Written) -> Int? {
-  match answer {
-    :right | :spaced => @key.full_points(id)
-    :plural if @key.accepts_plural => @key.full_points(id)
-    :blank => 0
-    :unaccented => @rulings.get(id)?.0
-    :both if @key.accepts_plural => @rulings.get(id)?.0
-    :plural => @rulings.get(id)?.1
-    :both => @rulings.get(id)?.2
+fn Scheme.body(self) -> Text {
+  var deductions = json.object()
+  for (name, quarters) in [
+    ("accents", @accents),
+    ("tested_accents", @tested_accents),
+    ("endings", @endings),
+  ] {
+    if quarters is some(n) { deductions = deductions.put(name, 25 * n) }
   }
+
+  json.object().object("deductions", deductions).finish()
+}
+
+fn Model.earned(self, id: QuestionId, answer: Written) -> Hundredths? {
+  match answer {
+    :right | :spaced => decimal(@key.full_points(id))
+    :plural if @key.accepts_plural => decimal(@key.full_points(id))
+    :blank => decimal(0)
+    :unaccented => @group_earns(id, :accents)
+    :both if @key.accepts_plural => @group_earns(id, :accents)
+    :plural => @group_earns(id, :endings)
+    :both => @group_earns(id, :both)
+  }
+}
+
+fn Model.group_earns(self, id: QuestionId, group: Group) -> Hundredths? {
+  if @rulings.get((id, group)) is some(points) { return decimal(points) }
+
+  full = @key.full_points(id)
+  accents = if @key.tests_accents(id) { @scheme.tested_accents } else { @scheme.accents }
+  match group {
+    :accents => less(full, accents, full)
+    :endings => less(full, @scheme.endings, full)
+    :both => {
+      from_rulings = [
+        less(@rulings.get((id, :accents)), @scheme.endings, full),
+        less(@rulings.get((id, :endings)), accents, full),
+      ]
+      from_rulings.filter_map(points => points).min()
+        else less(full, (try accents) + (try @scheme.endings), full)
+    }
+  }
+}
+
+fn less(points: Int?, quarters: Int?, full: Int) -> Hundredths? {
+  Hundredths.units(max(100 * (try points) - 25 * (try quarters) * full, 0))
+}
+
+fn Model.ignores_an_accent(self) -> Bool {
+  @key.questions().any(id => {
+    (full, endings) = (decimal(@key.full_points(id)), @group_earns(id, :endings))
+    @key.tests_accents(id)
+      and (@group_earns(id, :accents) == some(full)
+        or (@group_earns(id, :both) is some(both) and both > 0 and both >= (endings else full)))
+  })
 }
 
 fn decimal(points: Int) -> Hundredths { Hundredths.units(points * 100) }
@@ -100,17 +159,17 @@ fn decimal(points: Int) -> Hundredths { Hundredths.units(points * 100) }
 fn Model.draft(self) -> List<Grade> {
   Student.all.filter_map(student => {
     paper = try @papers.get(student)
-    var marks = Map<Text, Mark>(), points = 0, out_of = 0
+    var marks = Map<Text, Mark>(), points = decimal(0), out_of = 0
     for id in @key.questions() {
       answer = paper.get(id) else :blank
       earned = @earned(id, answer)
-      marks[id.name] = Mark { answer: answer.tidied, points: earned.map(n => decimal(n)) }
+      marks[id.name] = Mark { answer: answer.tidied, points: earned }
       points += earned else 0
       out_of += @key.full_points(id)
     }
 
-    passed = 100 * points >= @key.pass_percent() * out_of
-    score = Score { points: decimal(points), out_of: decimal(out_of), passed }
+    passed = points.units >= @key.pass_percent() * out_of
+    score = Score { points, out_of: decimal(out_of), passed }
     Grade { student: student.name, score, marks }
   })
 }
@@ -153,15 +212,28 @@ fn Model.apply(edit self, action: Action) -> Str {
       full = @key.full_points(id)
       if not @key.questions().has(id) { return "unknown_question" }
       if max(accents, max(endings, both)) > full { return "over_full_points" }
-      if @key.tests_accents(id) and (accents == full or (both > 0 and both >= endings)) {
-        return "accent_ignored"
-      }
-
-      @rulings[id] = ruling
+      var next = copy self
+      next.rulings[(id, :accents)] = accents
+      next.rulings[(id, :endings)] = endings
+      next.rulings[(id, :both)] = both
+      if next.ignores_an_accent() { return "accent_ignored" }
+      self = next
+    }
+    :withdraw(id, group) => {
+      if not @key.questions().has(id) { return "unknown_question" }
+      var next = copy self
+      _ = next.rulings.swap_remove((id, group))
+      if next.ignores_an_accent() { return "accent_ignored" }
+      self = next
+    }
+    :replace_scheme(scheme) => {
+      if scheme != (Scheme {}) and (scheme.tested_accents else 0) == 0 { return "accent_ignored" }
+      if (Model { ..self, scheme }).ignores_an_accent() { return "accent_ignored" }
+      @scheme = scheme
     }
     :replace_key(key) => {
       if key.q2_points != @key.q2_points or key.q2_tests_accents != @key.q2_tests_accents {
-        _ = @rulings.swap_remove(:q2)
+        @rulings.retain(((id, _), _) => id is :q1)
       }
 
       @key = key
@@ -200,6 +272,11 @@ fn send(course: Course, exam: Str, action: Action, approved: List<Text>) -> Text
       "{id.name} endings {endings}",
       "{id.name} accents+endings {both}",
     ]))
+    :withdraw(id, group) => {
+      kinds = if group is :both { "accents+endings" } else { group.name }
+      ta.post("{exam}/rulings", rulings(["{id.name} {kinds} null"]))
+    }
+    :replace_scheme(scheme) => ta.put("{exam}/scheme", scheme.body())
     :replace_key(key) => ta.put(exam, key.body())
     :release_as_previewed | :release_approving(_) => course.release(exam, approved)
     :crash => {
@@ -212,8 +289,7 @@ fn send(course: Course, exam: Str, action: Action, approved: List<Text>) -> Text
   if reply.status() < 300 { "" } else { reply.text_at("error") }
 }
 
-test "the server agrees with a plain model" (actions: Actions) {
-  set_time_limit(10m)
+fn compare_with_model(actions: List<Action>) {
   with_server(() => {
     course = new_course("ann")
     var model = Model {
@@ -239,4 +315,20 @@ test "the server agrees with a plain model" (actions: Actions) {
       expect json.decode<Released>(course.head.get("{exam}/grades").body).grades == model.released
     }
   })
+}
+
+test "the server agrees with a plain model" (actions: Actions) {
+  set_time_limit(10m)
+  compare_with_model(actions)
+}
+
+test "the server agrees with the model once a scheme has replaced some rulings" (actions: Actions) {
+  set_time_limit(10m)
+  by_scheme: List<Action> = [
+    :replace_scheme(Scheme { accents: 0, tested_accents: 1, endings: 2 }),
+    :withdraw(:q1, :both),
+    :withdraw(:q1, :accents),
+    :withdraw(:q2, :accents),
+  ]
+  compare_with_model(by_scheme + actions)
 }
