@@ -1,6 +1,6 @@
 // Takes an exam of 50 questions and 1,000 students through the built server, from its key to a
-// regrade, and kills the server on the way. The server's path is in PROGRAM, and its address in
-// URL.
+// regrade by rulings and one by a scheme, and kills the server on the way. The server's path is in
+// PROGRAM, and its address in URL.
 import exec
 import json { Json }
 import settings
@@ -17,7 +17,9 @@ data Question is Json { id: Text, key: Text, points: Int = 2, tests_accents: Boo
 data Group { differences: List<Text> }
 data QuestionGroups { question: Text, groups: List<Group> }
 data Groups is Json { questions: List<QuestionGroups> }
-data Ruling is Json { question: Text, differences: List<Text>, points: Int }
+data Ruling { question: Text, differences: List<Text>, points: Int? }
+Ruling is Json { writes_null = true }
+data Trial is Json { waiting: Int }
 data Preview is Json { revision: Int, passes_after: Int, needs_approval: List<Text> }
 data Release is Json { approved_lower: List<Text> }
 data History is Json { releases: List<Release> }
@@ -71,8 +73,8 @@ fn rulings_json(groups: Groups, points: Int) -> Text {
   json.object().put("rulings", rulings).finish()
 }
 
-// Gives 0 to every set of differences, on every question.
-fn every_ruling_json() -> Text {
+// Gives `points` to every set of differences, on every question, or withdraws them all.
+fn every_ruling_json(points: Int?) -> Text {
   kinds = "accents capitals punctuation articles word_order endings spelling missing_words "
     + "extra_words different_words"
   var sets: List<List<Text>> = [[]]
@@ -81,7 +83,7 @@ fn every_ruling_json() -> Text {
   var rulings = List<Ruling>()
   for i in 0..questions {
     for differences in sets[1..] {
-      rulings.push(Ruling { question: "q{i}", differences, points: 0 })
+      rulings.push(Ruling { question: "q{i}", differences, points })
     }
   }
 
@@ -111,7 +113,7 @@ fn main() {
   groups = api.get_json<Groups>("/courses/{course}/exams/{exam}/groups")
   if groups.questions.any(each => each.groups.size != 2) { panic("each question has two groups") }
 
-  _ = api.post_json<Made>("/courses/{course}/exams/{exam}/rulings", every_ruling_json())
+  _ = api.post_json<Made>("/courses/{course}/exams/{exam}/rulings", every_ruling_json(0))
   for points in [2, 1] {
     _ = api.post_json<Made>("/courses/{course}/exams/{exam}/rulings", rulings_json(groups, points))
     release(api, course, exam)
@@ -119,8 +121,17 @@ fn main() {
     server = start()
   }
 
+  scheme = `{"deductions":{"tested_accents":25,"extra_words":50}}`
+  saving = web.Request { method: "PUT", body: :json(scheme) }
+  _ = api.request("/courses/{course}/exams/{exam}/scheme", saving)
+  _ = api.post_json<Made>("/courses/{course}/exams/{exam}/rulings", every_ruling_json(none))
+  removal =
+    api.post_json<Trial>("/courses/{course}/exams/{exam}/scheme/preview", `{"deductions":{}}`)
+  if removal.waiting != students * questions { panic("only the scheme should mark the answers") }
+  release(api, course, exam)
+
   history = api.get_json<History>("/courses/{course}/exams/{exam}/releases")
-  if history.releases.map(each => each.approved_lower.size) != [0, students / 2] {
+  if history.releases.map(each => each.approved_lower.size) != [0, students / 2, 0] {
     panic("the releases weren't kept")
   }
 
