@@ -91,7 +91,7 @@ fn NewExam.to_exam(self) -> Exam {
     }
   }
 
-  Exam(@title, @language, @pass_percent, by_id)
+  Exam { title: @title, language: @language, pass_percent: @pass_percent, questions: by_id }
 }
 
 fn view(id: Str, exam: Exam) -> ExamView {

@@ -33,15 +33,14 @@ pub data Paper { answers: Map<Label, Answer> = Map() }
 pub fn Paper.answer_to(self, question: Label) -> Text { tidy(@answers.get(question) else "") }
 
 // `revision` goes up with every change that could alter a preview.
-pub type Exam {
-  pub title: Title,
-  pub language: Language,
-  pub pass_percent: Percent,
-  pub readonly questions: Map<Label, Question>,
-  pub revision: Int = 1,
-  pub readonly scheme: Scheme = Scheme.empty(),
+pub data Exam {
+  title: Title,
+  language: Language,
+  pass_percent: Percent,
+  questions: Map<Label, Question>,
+  revision: Int = 1,
+  scheme: Scheme = Scheme.empty(),
 }
-  claim every _, question in @questions { @scheme.charges_for_accents(question) }
 
 // A change to how answers are grouped can alter a preview too, so it needs a new version. Otherwise
 // a head could preview under the old program, and release other grades under the new one.
@@ -125,24 +124,12 @@ data ExamV1 {
 
 pub ExamV1 is store.Row
 
-pub fn Exam.new(
-  title: Title,
-  language: Language,
-  pass_percent: Percent,
-  take questions: Map<Label, Question>,
-) -> Exam {
-  Exam { title, language, pass_percent, questions }
-}
-
 pub fn Exam.replace_key(edit self, take new: Exam) {
-  require new.questions.all((_, question) => question.rulings.is_empty())
-
-  var questions = copy new.questions
-  for id, edit question in questions {
+  for id, edit question in new.questions {
     if @questions.get(id) is some(earlier) { question.inherit_rulings(earlier) }
   }
 
-  self = Exam { ..new, questions, revision: @revision, scheme: @scheme }
+  self = Exam { ..new, revision: @revision, scheme: @scheme }
 }
 
 // Makes or withdraws rulings on one question, as `Question.rule` does, if the scheme allows them.

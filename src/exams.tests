@@ -43,7 +43,12 @@ test "an answer that an upgrade moves takes its new group's ruling, in a new pre
 }
 
 fn quiz(tests_accents: Bool = true) -> Exam {
-  Exam("Quiz", :french, 50, Map.of_pairs([("q1", Question("le café", 2, tests_accents))]))
+  Exam {
+    title: "Quiz",
+    language: :french,
+    pass_percent: 50,
+    questions: Map.of_pairs([("q1", Question("le café", 2, tests_accents))]),
+  }
 }
 
 fn articles_cost(percent: Percent) -> Scheme {

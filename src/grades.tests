@@ -22,7 +22,12 @@ test "a grade is lower if its points, its share or its pass is lost" {
 test "accepted, ruled, waiting and blank answers add up" {
   var question = Question("le café", 2, false)
   question.rule([([:accents], 1.5)])
-  exam = Exam("Quiz", :french, 75, Map.of_pairs([("q1", question), ("q2", question)]))
+  exam = Exam {
+    title: "Quiz",
+    language: :french,
+    pass_percent: 75,
+    questions: Map.of_pairs([("q1", question), ("q2", question)]),
+  }
 
   graded = of_exam(exam, [
     ("a", paper(["le café", "le cafe"])),
@@ -35,7 +40,13 @@ test "accepted, ruled, waiting and blank answers add up" {
 }
 
 test "the scheme's points count like a ruling's" {
-  var exam = Exam("Quiz", :french, 75, Map.of_pairs([("q1", Question("le café", 2, true))]))
+  var exam = Exam {
+    title: "Quiz",
+    language: :french,
+    pass_percent: 75,
+    questions: Map.of_pairs([("q1", Question("le café", 2, true))]),
+  }
+
   exam.replace_scheme(Scheme(Map.of_pairs([(:tested_accents, 25), (:kind(:missing_words), 0)])))
   exam.rule("q1", [([:articles], 1)])
 

@@ -31,7 +31,12 @@ fn exam_with(key: Pick, points: Pick, pass_percent: Pick, last_question: Pick) -
     ("q2", Question("élèves", 2.5, true)),
   ]
 
-  Exam("Quiz", :french, Hundredths.units(pass_percent * 5_000), Map.of_pairs(all[..=last_question]))
+  Exam {
+    title: "Quiz",
+    language: :french,
+    pass_percent: Hundredths.units(pass_percent * 5_000),
+    questions: Map.of_pairs(all[..=last_question]),
+  }
 }
 
 // What the head saw, and a draft from that time. A release that was slow to get its turn has one.
@@ -51,12 +56,13 @@ fn take_step(edit state: State, edit seen: Seen, head: access.Head, step: Step) 
     }
     :remove(student) => _ = state.remove_paper(teacher, "e", "s{student}")
     :rule(id, group, points) => _ = state.revise_exam(teacher, "e", exam => {
-      exam.rule("q{id}", [(groups[group], Hundredths.units(points * 100))])
+      edit question = exam.questions.get("q{id}") else fail unknown_question("q{id}")
+      question.rule([(groups[group], Hundredths.units(points * 100))])
     })
     :rule_every_group(points) => _ = state.revise_exam(teacher, "e", exam => {
       (less, more) = (Hundredths.units(points * 50), Hundredths.units(points * 100))
-      for id in exam.questions.keys() {
-        exam.rule(id, [(groups[0], less), (groups[1], more), (groups[2], less)])
+      for _, edit question in exam.questions {
+        question.rule([(groups[0], less), (groups[1], more), (groups[2], less)])
       }
     })
     :replace_key(key, points, percent, last_question) => {

@@ -93,7 +93,13 @@ fn take_step(edit exam: Exam, step: Step) -> Bool {
 
 fn compare_with_model(tests_accents: Bool, steps: [Step]) {
   asked = Question("le café", Hundredths.units(full), tests_accents)
-  var exam = Exam("Quiz", :french, 50, Map.of_pairs([("q1", asked)]))
+  var exam = Exam {
+    title: "Quiz",
+    language: :french,
+    pass_percent: 50,
+    questions: Map.of_pairs([("q1", asked)]),
+  }
+
   var model = Model { tests_accents }
   for step in steps {
     var next = copy model

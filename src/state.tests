@@ -8,7 +8,13 @@ import ./questions
 fn with_course() -> State {
   var state = State {}
   state.courses.put("c", Course { name: "French", head: "ann", instructors: ["bo"] })
-  state.exams.put(("c", "e"), Exam("Quiz", :french, 50, Map()))
+  state.exams.put(("c", "e"), Exam {
+    title: "Quiz",
+    language: :french,
+    pass_percent: 50,
+    questions: Map(),
+  })
+
   state
 }
 
