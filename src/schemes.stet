@@ -4,6 +4,8 @@ import ./differences { Group, Kind }
 import ./exams { Percent }
 import ./questions { Hundredths, Points, Question }
 
+part scheme_rules
+
 // What a deduction is for. `:kind(:accents)` only covers the questions that don't test accents.
 pub type Fault = kind(Kind) | tested_accents
 
@@ -45,6 +47,12 @@ pub fn Scheme.empty() -> Scheme { Scheme { deductions: Map() } }
 
 // Returns none if the scheme doesn't list the kind, for such a question.
 fn Scheme.cost(self, question: Question, kind: Kind) -> Points? {
+  claim match (result, @deduction(question, kind)) {
+    (some(cost), some(percent)) => is_rounded_up(cost, percent, question.points)
+    (none, none) => true
+    else => false
+  }
+
   fault: Fault = if kind is :accents and question.tests_accents {
     :tested_accents
   } else {
@@ -59,20 +67,52 @@ fn Scheme.cost(self, question: Question, kind: Kind) -> Points? {
 
 // What a group earns, by its own ruling or else by the scheme. It's none while the group waits.
 pub fn Scheme.points_for(self, question: Question, group: Group) -> Points? {
+  claim @earns(question, group, result)
+  claim if result is some(points) { points <= question.points }
+  claim if question.tests_accents and group.has(:accents) { result != some(question.points) }
+
   if question.rulings.get(group) is some(points) { return points }
 
   unlisted = group.filter(kind => @cost(question, kind) is none)
   fitting =
     question.rulings.filter((ruled, _) => has_all(group, ruled) and has_all(ruled, unlisted))
+  prove every ruled: Group {
+    fitting.get(ruled)
+      == if @fits(question, group, ruled) { question.rulings.get(ruled) } else { none }
+  }
+
+  prove fitting.is_empty() == @no_ruling_fits(question, group)
+  prove unlisted.is_empty() == @fits(question, group, [])
+
   if fitting.is_empty() and unlisted.is_empty() {
     return @deduct(question, group, question.points, covered: [])
   }
 
   var lowest: Points? = none
   for ruled, start in fitting {
-    if fitting.any((other, _) => has_all(other, ruled) and other != ruled) { continue }
+    invariant if lowest is some(found) {
+      any done, its_start in question.rulings {
+        @starts_from(question, group, done)
+          and found == max(its_start - @owed(question, group, done), 0)
+      }
+    }
+
+    invariant every done, its_start in question.rulings {
+      if @starts_from(question, group, done) and not _rest.has(done) {
+        lowest is some(found) and found <= max(its_start - @owed(question, group, done), 0)
+      }
+    }
+
+    if fitting.any((other, _) => has_all(other, ruled) and not has_all(ruled, other)) { continue }
+    prove question.rulings.get(ruled) == some(start) and @starts_from(question, group, ruled)
     points = @deduct(question, group, start, covered: ruled)
     lowest = min(points, lowest else points)
+  }
+
+  prove every ruled, _ in question.rulings {
+    if @fits(question, group, ruled) {
+      question.rulings.has(@widened(question, group, ruled)) and lowest is not none
+    }
   }
 
   lowest
@@ -80,6 +120,8 @@ pub fn Scheme.points_for(self, question: Question, group: Group) -> Points? {
 
 // What's left of `start` once the group has paid for each of its kinds that isn't `covered`.
 fn Scheme.deduct(self, question: Question, group: Group, start: Points, covered: [Kind]) -> Points {
+  claim result == max(start - @owed(question, group, covered), 0)
+
   owed = Kind.all.sum(kind => {
     if group.has(kind) and not covered.has(kind) and @cost(question, kind) is some(cost) {
       cost
@@ -104,4 +146,8 @@ pub fn Scheme.charges_for_accents(self, question: Question) -> Bool {
   })
 }
 
-fn has_all(kinds: [Kind], wanted: [Kind]) -> Bool { wanted.all(kind => kinds.has(kind)) }
+fn has_all(kinds: [Kind], wanted: [Kind]) -> Bool {
+  claim result == is_within(wanted, kinds)
+
+  wanted.all(kind => kinds.has(kind))
+}
