@@ -24,7 +24,18 @@ pub table Kind    | distance: Int {
 // their groups, so the kinds have to stay in that order.
 pub type Group = List<Kind> where it.size > 0
 
-pub fn group_of(kinds: [Kind]) -> Group? { Group.of(Kind.all.filter(kind => kinds.has(kind))) }
+pub fn group_of(kinds: [Kind]) -> Group? {
+  claim if result is some(group) { is_canonical(group) }
+
+  Group.of(Kind.all.filter(kind => kinds.has(kind)))
+}
+
+// It has each of its kinds once, in order. A saved type can't be narrowed, or `Group` would say so.
+pub spec fn is_canonical(group: Group) -> Bool {
+  opaque
+
+  group == Kind.all.filter(kind => group.has(kind))
+}
 
 // `nearest` is a position among the accepted answers.
 pub data Comparison { nearest: Int, group: Group }

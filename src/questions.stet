@@ -32,6 +32,10 @@ pub fn Question.new(key: Str, points: FullPoints, tests_accents: Bool) -> Questi
   Question { key, accepted: keys.expand(key), points, tests_accents }
 }
 
+pub spec fn Question.has_canonical_rulings(self) -> Bool {
+  every group, _ in @rulings { differences.is_canonical(group) }
+}
+
 // For a question that was saved when answers were tidied differently.
 pub fn Question.tidy_accepted(edit self) {
   @accepted = Set.of(@accepted.map(answer => answers.tidy(answer))).keys()

@@ -19,11 +19,19 @@ spec fn Scheme.owed(self, question: Question, group: [Kind], ruled: [Kind]) -> H
     result >= (@cost(question, :accents) else 0)
   }
 
-  Kind.all.sum(kind => if group.has(kind) and not ruled.has(kind) {
-    @cost(question, kind) else 0
-  } else {
-    0
-  })
+  Kind.all.sum(kind => @owed_for(question, group, ruled, kind))
+}
+
+spec fn Scheme.owed_for(
+  self,
+  question: Question,
+  group: [Kind],
+  ruled: [Kind],
+  kind: Kind,
+) -> Hundredths {
+  opaque
+
+  if group.has(kind) and not ruled.has(kind) { @cost(question, kind) else 0 } else { 0 }
 }
 
 spec fn is_within(part: [Kind], whole: [Kind]) -> Bool {

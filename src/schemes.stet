@@ -1,10 +1,10 @@
 // An exam's marking scheme, which says what each kind of difference costs on every question.
 import server/store
-import ./differences { Group, Kind }
+import ./differences { Group, is_canonical, Kind }
 import ./exams { Percent }
 import ./questions { Hundredths, Points, Question }
 
-part scheme_rules
+part scheme_promises, scheme_rules
 
 // What a deduction is for. `:kind(:accents)` only covers the questions that don't test accents.
 pub type Fault = kind(Kind) | tested_accents
