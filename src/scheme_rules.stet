@@ -15,6 +15,7 @@ spec fn Scheme.owed(self, question: Question, group: [Kind], ruled: [Kind]) -> H
   opaque
 
   claim result >= 0
+  claim if is_within(group, ruled) { result == 0 }
   claim if group.has(:accents) and not ruled.has(:accents) {
     result >= (@cost(question, :accents) else 0)
   }

@@ -4,7 +4,7 @@ import ./differences { Group, is_canonical, Kind }
 import ./exams { Percent }
 import ./questions { Hundredths, Points, Question }
 
-part scheme_promises, scheme_rules
+part scheme_accents, scheme_promises, scheme_rules
 
 // What a deduction is for. `:kind(:accents)` only covers the questions that don't test accents.
 pub type Fault = kind(Kind) | tested_accents
@@ -134,16 +134,23 @@ fn Scheme.deduct(self, question: Question, group: Group, start: Points, covered:
 }
 
 // Whether each ruling on a tested accent gives nothing, or else less than the same group earns with
-// the right accents. With no scheme, `Question.rule` has seen to that.
+// the right accents. With no scheme, `Question.rule` has seen to that. The groups that have no
+// ruling need no check, as scheme_accents.stet proves.
 pub fn Scheme.charges_for_accents(self, question: Question) -> Bool {
+  claim result == @allows_rulings(question)
+
   if @deductions.is_empty() or not question.tests_accents { return true }
 
-  question.rulings.all((group, points) => {
-    if not group.has(:accents) or points == 0 { return true }
-    with_right_accents = Group.of(group.filter(kind => kind is not :accents)) else return true
-    its_points = @points_for(question, with_right_accents) else return true
-    points < its_points
-  })
+  question.rulings.all((group, points) => @charges_in_ruling(question, group, points))
+}
+
+fn Scheme.charges_in_ruling(self, question: Question, group: Group, points: Points) -> Bool {
+  claim result == @allows_ruling(question, group, points)
+
+  if not group.has(:accents) or points == 0 { return true }
+  with_right_accents = Group.of(group.filter(kind => kind is not :accents)) else return true
+  its_points = @points_for(question, with_right_accents) else return true
+  points < its_points
 }
 
 fn has_all(kinds: [Kind], wanted: [Kind]) -> Bool {

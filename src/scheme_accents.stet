@@ -1,0 +1,251 @@
+// The proof that a tested accent costs points in every group, if it does in those with a ruling.
+part of schemes
+
+// What `charges_for_accents` checks.
+pub spec fn Scheme.allows_rulings(self, question: Question) -> Bool {
+  @deductions.is_empty()
+    or not question.tests_accents
+    or every group, points in question.rulings { @allows_ruling(question, group, points) }
+}
+
+spec fn Scheme.allows_ruling(self, question: Question, group: Group, points: Points) -> Bool {
+  opaque
+
+  if not group.has(:accents) or points == 0 { return true }
+  right = without_accents(group) else return true
+  @waits_or_earns_more(question, right, points)
+}
+
+spec fn without_accents(group: Group) -> Group? {
+  opaque
+
+  claim if group.has(:accents) {
+    if result is some(rest) { adds(group, :accents, rest) } else { adds(group, :accents, []) }
+  }
+
+  Group.of(group.filter(kind => kind is not :accents))
+}
+
+spec fn Scheme.waits_or_earns_more(self, question: Question, group: Group, points: Points) -> Bool {
+  if question.rulings.get(group) is some(own) { return points < own }
+  if @no_ruling_fits(question, group) {
+    return not @fits(question, group, []) or points < question.points - @owed(question, group, [])
+  }
+
+  every ruled, start in question.rulings {
+    if @starts_from(question, group, ruled) { points < start - @owed(question, group, ruled) }
+  }
+}
+
+// `State.rules` has the proof that each saved exam's scheme suits all of its questions.
+pub spec fn Scheme.suits(self, question: Question) -> Bool {
+  opaque
+
+  question.has_canonical_rulings() and @allows_rulings(question)
+}
+
+pub proof fn a_wrong_accent_costs_points(scheme: Scheme, question: Question, wrong: Group) {
+  require scheme.suits(question) and question.tests_accents
+  require is_canonical(wrong) and wrong.has(:accents)
+  claim if scheme.points_for(question, wrong) is some(points) and points > 0 {
+    points < question.points
+  }
+
+  claim if scheme.points_for(question, wrong) is some(points)
+      and without_accents(wrong) is some(right)
+      and scheme.points_for(question, right) is some(its_points) {
+    points == 0 or points < its_points
+  }
+
+  if scheme.points_for(question, wrong) is some(points)
+      and without_accents(wrong) is some(right)
+      and scheme.points_for(question, right) is some(its_points) {
+    right_accents_earn_more(scheme, question, wrong, points, right, its_points)
+  }
+}
+
+proof fn right_accents_earn_more(
+  scheme: Scheme,
+  question: Question,
+  wrong: Group,
+  points: Points,
+  right: Group,
+  its_points: Points,
+) {
+  require scheme.suits(question) and question.tests_accents
+  require is_canonical(wrong) and wrong.has(:accents) and without_accents(wrong) == some(right)
+  require scheme.earns(question, wrong, points) and scheme.earns(question, right, its_points)
+  claim points == 0 or points < its_points
+
+  if points == 0 { return }
+  if scheme.deductions.is_empty() {
+    dropping_accents_keeps_the_order(wrong, right)
+    no_scheme_earns_by_rulings(scheme, question, wrong, points)
+    no_scheme_earns_by_rulings(scheme, question, right, its_points)
+    return
+  }
+
+  if question.rulings.has(wrong) {
+    prove question.rulings.get(wrong) == some(points)
+    prove scheme.allows_ruling(question, wrong, points)
+    prove scheme.waits_or_earns_more(question, right, points)
+    return
+  }
+
+  if question.rulings.get(right) is some(own) {
+    prove scheme.owed(question, right, right) == 0
+    is_below_a_ruling(scheme, question, wrong, points, right, right, own)
+  } else if scheme.no_ruling_fits(question, right) {
+    is_below_full_points(scheme, question, wrong, points, right)
+  } else {
+    prove every ruled, start in question.rulings {
+      if scheme.starts_from(question, right, ruled) {
+        points < start - scheme.owed(question, right, ruled)
+      }
+    } by {
+      is_below_a_ruling(scheme, question, wrong, points, right, ruled, start)
+    }
+  }
+}
+
+proof fn dropping_accents_keeps_the_order(wrong: Group, right: Group) {
+  require is_canonical(wrong) and right == wrong.filter(kind => kind is not :accents)
+  claim is_canonical(right)
+
+  prove right == Kind.all.filter(kind => wrong.has(kind)).filter(kind => kind is not :accents)
+
+  two_filters_are_one(Kind.all, wrong)
+
+  filter_same(Kind.all, kind => wrong.has(kind) and kind is not :accents, kind => right.has(kind))
+}
+
+proof fn two_filters_are_one(kinds: [Kind], wrong: Group) {
+  claim kinds.filter(kind => wrong.has(kind)).filter(kind => kind is not :accents)
+    == kinds.filter(kind => wrong.has(kind) and kind is not :accents)
+}
+
+// The scheme gives some `points` to `wrong`, which is `right` with a tested accent.
+spec fn Scheme.marks_an_accent(
+  self,
+  question: Question,
+  wrong: Group,
+  points: Points,
+  right: Group,
+) -> Bool {
+  @suits(question)
+    and question.tests_accents
+    and not @deductions.is_empty()
+    and adds(wrong, :accents, right)
+    and not question.rulings.has(wrong)
+    and @earns(question, wrong, points)
+    and points > 0
+}
+
+// `wrong` either starts from the same ruling and pays for the accent, or from a wider one that
+// names `accents`. That one was checked against this ruling, and the rest cost the same in both.
+proof fn is_below_a_ruling(
+  scheme: Scheme,
+  question: Question,
+  wrong: Group,
+  points: Points,
+  right: Group,
+  ruled: Group,
+  start: Points,
+) {
+  require scheme.marks_an_accent(question, wrong, points, right)
+  require question.rulings.get(ruled) == some(start) and scheme.starts_from(question, right, ruled)
+  claim points < start - scheme.owed(question, right, ruled)
+
+  prove scheme.cost(question, :accents) is some(cost) and cost > 0
+
+  one_more_kind_is_paid_once(scheme, question, wrong, :accents, right, ruled)
+  wider = scheme.widened(question, wrong, ruled)
+  given = question.rulings.get(wider) else 0
+  prove points <= given - scheme.owed(question, wrong, wider)
+  if not wider.has(:accents) {
+    prove scheme.fits(question, right, wider)
+    same_kinds_are_one_group(wider, ruled)
+    prove wider == ruled
+    return
+  }
+
+  prove ruled.has(ruled[0])
+  prove without_accents(wider) is not none
+  if without_accents(wider) is some(between) {
+    prove scheme.allows_ruling(question, wider, given)
+    prove scheme.waits_or_earns_more(question, between, given)
+    prove scheme.fits(question, right, between) and scheme.fits(question, between, ruled)
+    prove every other, _ in question.rulings {
+      if scheme.fits(question, between, other) { scheme.fits(question, right, other) }
+    }
+
+    prove scheme.starts_from(question, between, ruled)
+    same_kinds_are_one_group(between, ruled)
+    prove if question.rulings.has(between) { between == ruled }
+    prove scheme.owed(question, ruled, ruled) == 0
+    prove given < start - scheme.owed(question, between, ruled)
+    costs_add_up(scheme, question, wrong, right, wider, between, ruled)
+  }
+}
+
+// The same, where `right` starts from full points.
+proof fn is_below_full_points(
+  scheme: Scheme,
+  question: Question,
+  wrong: Group,
+  points: Points,
+  right: Group,
+) {
+  require scheme.marks_an_accent(question, wrong, points, right)
+  require scheme.no_ruling_fits(question, right) and scheme.fits(question, right, [])
+  claim points < question.points - scheme.owed(question, right, [])
+
+  prove scheme.cost(question, :accents) is some(cost) and cost > 0
+
+  one_more_kind_is_paid_once(scheme, question, wrong, :accents, right, [])
+  prove every wider, given in question.rulings {
+    if scheme.fits(question, wrong, wider) and given > 0 {
+      given - scheme.owed(question, wrong, wider)
+        < question.points - scheme.owed(question, right, [])
+    }
+  } by {
+    prove not scheme.fits(question, right, wider)
+    prove wider.has(:accents)
+    if without_accents(wider) is some(between) {
+      prove scheme.allows_ruling(question, wider, given)
+      prove scheme.waits_or_earns_more(question, between, given)
+      prove scheme.fits(question, right, between) and scheme.fits(question, between, [])
+      prove every other, _ in question.rulings {
+        if scheme.fits(question, between, other) { scheme.fits(question, right, other) }
+      }
+
+      prove given < question.points - scheme.owed(question, between, [])
+      costs_add_up(scheme, question, wrong, right, wider, between, [])
+    } else {
+      prove given < question.points
+      prove scheme.owed(question, [], []) == 0
+      costs_add_up(scheme, question, wrong, right, wider, [], [])
+    }
+  }
+}
+
+proof fn costs_add_up(
+  scheme: Scheme,
+  question: Question,
+  wrong: Group,
+  right: Group,
+  wider: Group,
+  between: [Kind],
+  ruled: [Kind],
+) {
+  require adds(wrong, :accents, right) and adds(wider, :accents, between)
+  require is_within(ruled, between) and is_within(between, right)
+  claim scheme.owed(question, right, ruled)
+    == scheme.owed(question, between, ruled) + scheme.owed(question, wrong, wider)
+
+  prove every kind: Kind {
+    scheme.owed_for(question, right, ruled, kind)
+      == scheme.owed_for(question, between, ruled, kind)
+        + scheme.owed_for(question, wrong, wider, kind)
+  }
+}
