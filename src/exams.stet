@@ -124,9 +124,26 @@ data ExamV1 {
 
 pub ExamV1 is store.Row
 
+pub spec fn Exam.has_suitable_scheme(self) -> Bool {
+  every _, question in @questions { @scheme.suits(question) }
+}
+
+pub fn Exam.has_rulings(self) -> Bool {
+  @questions.any((_, question) => not question.rulings.is_empty())
+}
+
 pub fn Exam.replace_key(edit self, take new: Exam) {
+  require not new.has_rulings()
+  claim identical(@scheme, old @scheme)
+  claim if (old self).has_suitable_scheme() { @has_suitable_scheme() }
+
   for id, edit question in new.questions {
-    if @questions.get(id) is some(earlier) { question.inherit_rulings(earlier) }
+    if @questions.get(id) is some(earlier) {
+      question.inherit_rulings(earlier)
+      proof schemes.the_key_makes_no_difference(@scheme, earlier, question)
+    }
+
+    prove if @has_suitable_scheme() { @scheme.suits(question) }
   }
 
   self = Exam { ..new, revision: @revision, scheme: @scheme }
@@ -135,6 +152,9 @@ pub fn Exam.replace_key(edit self, take new: Exam) {
 // Makes or withdraws rulings on one question, as `Question.rule` does, if the scheme allows them.
 pub fn Exam.rule(edit self, id: Label, changes: [(Group, Points?)]) {
   claim if fails { identical(self, old self) }
+  claim if (old self).has_suitable_scheme() and questions.are_canonical(changes) {
+    @has_suitable_scheme()
+  }
 
   var question = copy @questions.get(id) else fail unknown_question(id)
   question.rule(changes) catch e {
@@ -150,6 +170,7 @@ pub fn Exam.rule(edit self, id: Label, changes: [(Group, Points?)]) {
 
 pub fn Exam.replace_scheme(edit self, scheme: Scheme) {
   claim identical(self, if fails { old self } else { Exam { ..old self, scheme } })
+  claim if (old self).has_suitable_scheme() { @has_suitable_scheme() }
 
   for id, question in @questions {
     if not scheme.charges_for_accents(question) { fail accent_ignored(id) }

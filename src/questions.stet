@@ -51,10 +51,17 @@ pub fn Question.inherit_rulings(edit self, earlier: Question) {
 
 pub type RulingError = over_full_points | accent_ignored
 
+pub spec fn are_canonical(changes: [(Group, Points?)]) -> Bool {
+  every (group, _) in changes { differences.is_canonical(group) }
+}
+
 // Gives each group its points, or withdraws its ruling if those are none. The rulings are judged
 // together, since one may only be fair beside another.
 pub fn Question.rule(edit self, changes: [(Group, Points?)]) {
   claim if fails { identical(self, old self) }
+  claim if (old self).has_canonical_rulings() and are_canonical(changes) {
+    @has_canonical_rulings()
+  }
 
   var rulings = @rulings
   for (group, earned) in changes {

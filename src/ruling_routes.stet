@@ -55,9 +55,13 @@ fn rule(caller: Insider, request: Request, exam: Str, new: NewRulings) -> Respon
 }
 
 fn NewRulings.apply_to(self, edit exam: Exam) {
+  claim if (old exam).has_suitable_scheme() { exam.has_suitable_scheme() }
+
   error.check(not @rulings.is_empty(), "there are no rulings")
   var by_question = Map<Label, List<(Group, Points?)>>()
   for at, ruling in @rulings {
+    invariant every _, listed in by_question { questions.are_canonical(listed) }
+
     group = error.check_field(
       "rulings[{at}].differences",
       differences.group_of(ruling.differences),

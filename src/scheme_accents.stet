@@ -44,6 +44,51 @@ pub spec fn Scheme.suits(self, question: Question) -> Bool {
   question.has_canonical_rulings() and @allows_rulings(question)
 }
 
+pub proof fn the_key_makes_no_difference(scheme: Scheme, a: Question, b: Question) {
+  claim if a.points == b.points
+      and a.tests_accents == b.tests_accents
+      and identical(a.rulings, b.rulings)
+      and scheme.suits(a) {
+    scheme.suits(b)
+  }
+
+  if a.points != b.points
+      or a.tests_accents != b.tests_accents
+      or not identical(a.rulings, b.rulings) {
+    return
+  }
+
+  prove every group, points in a.rulings {
+    scheme.allows_ruling(a, group, points) == scheme.allows_ruling(b, group, points)
+  } by {
+    if without_accents(group) is some(right) {
+      costs_ignore_the_key(scheme, a, b, right, [])
+      prove every ruled, _ in a.rulings {
+        scheme.fits(a, right, ruled) == scheme.fits(b, right, ruled)
+          and scheme.owed(a, right, ruled) == scheme.owed(b, right, ruled)
+      } by {
+        costs_ignore_the_key(scheme, a, b, right, ruled)
+      }
+    }
+  }
+}
+
+proof fn costs_ignore_the_key(
+  scheme: Scheme,
+  a: Question,
+  b: Question,
+  group: Group,
+  ruled: [Kind],
+) {
+  require a.points == b.points and a.tests_accents == b.tests_accents
+  claim scheme.fits(a, group, ruled) == scheme.fits(b, group, ruled)
+  claim scheme.owed(a, group, ruled) == scheme.owed(b, group, ruled)
+
+  prove every kind: Kind {
+    scheme.owed_for(a, group, ruled, kind) == scheme.owed_for(b, group, ruled, kind)
+  }
+}
+
 pub proof fn a_wrong_accent_costs_points(scheme: Scheme, question: Question, wrong: Group) {
   require scheme.suits(question) and question.tests_accents
   require is_canonical(wrong) and wrong.has(:accents)

@@ -65,6 +65,8 @@ pub fn State.exam(self, teacher: Teacher, id: Str) -> Exam {
 }
 
 pub fn State.add_exam(edit self, teacher: Teacher, id: Str, take exam: Exam) {
+  require not exam.has_rulings()
+
   if @exams.count_under(teacher.course) >= max_exams_in_a_course {
     fail error.conflict(
       "a course has at most {max_exams_in_a_course} exams",
@@ -144,6 +146,15 @@ pub fn State.remove_paper(edit self, teacher: Teacher, exam: Str, student: Str) 
   @papers.remove(key)
   @revise_exam(teacher, exam, _ => {})
 }
+
+// This is what scheme_accents.stet and scheme_promises.stet need of an exam, for their promises.
+spec fn State.has_suitable_schemes(self) -> Bool {
+  every key: (Text, Text) {
+    if @exams.row(key) is some(exam) { exam.has_suitable_scheme() }
+  }
+}
+
+pub proof fn a_new_state_has_suitable_schemes() { claim State {}.has_suitable_schemes() }
 
 pub State is saved_state.Stored {
   keeps_members = true
@@ -247,6 +258,7 @@ pub State is saved_state.Stored {
 
     if not tx.skips_proof {
       proved require if is_even_handed(before.released) { is_even_handed(released) }
+      proved require if before.has_suitable_schemes() { after.has_suitable_schemes() }
     }
   }
 }
