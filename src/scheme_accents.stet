@@ -83,10 +83,6 @@ proof fn costs_ignore_the_key(
   require a.points == b.points and a.tests_accents == b.tests_accents
   claim scheme.fits(a, group, ruled) == scheme.fits(b, group, ruled)
   claim scheme.owed(a, group, ruled) == scheme.owed(b, group, ruled)
-
-  prove every kind: Kind {
-    scheme.owed_for(a, group, ruled, kind) == scheme.owed_for(b, group, ruled, kind)
-  }
 }
 
 pub proof fn a_wrong_accent_costs_points(scheme: Scheme, question: Question, wrong: Group) {
@@ -131,14 +127,11 @@ proof fn right_accents_earn_more(
   }
 
   if question.rulings.has(wrong) {
-    prove question.rulings.get(wrong) == some(points)
     prove scheme.allows_ruling(question, wrong, points)
-    prove scheme.waits_or_earns_more(question, right, points)
     return
   }
 
   if question.rulings.get(right) is some(own) {
-    prove scheme.owed(question, right, right) == 0
     is_below_a_ruling(scheme, question, wrong, points, right, right, own)
   } else if scheme.no_ruling_fits(question, right) {
     is_below_full_points(scheme, question, wrong, points, right)
@@ -156,8 +149,6 @@ proof fn right_accents_earn_more(
 proof fn dropping_accents_keeps_the_order(wrong: Group, right: Group) {
   require is_canonical(wrong) and right == wrong.filter(kind => kind is not :accents)
   claim is_canonical(right)
-
-  prove right == Kind.all.filter(kind => wrong.has(kind)).filter(kind => kind is not :accents)
 
   two_filters_are_one(Kind.all, wrong)
 
@@ -210,7 +201,6 @@ proof fn is_below_a_ruling(
   if not wider.has(:accents) {
     prove scheme.fits(question, right, wider)
     same_kinds_are_one_group(wider, ruled)
-    prove wider == ruled
     return
   }
 
@@ -224,10 +214,9 @@ proof fn is_below_a_ruling(
       if scheme.fits(question, between, other) { scheme.fits(question, right, other) }
     }
 
-    prove scheme.starts_from(question, between, ruled)
     same_kinds_are_one_group(between, ruled)
-    prove if question.rulings.has(between) { between == ruled }
-    prove scheme.owed(question, ruled, ruled) == 0
+
+    // `between` starts from `ruled` too, so this is what the check of `wider` ensured.
     prove given < start - scheme.owed(question, between, ruled)
     costs_add_up(scheme, question, wrong, right, wider, between, ruled)
   }
@@ -245,8 +234,6 @@ proof fn is_below_full_points(
   require scheme.no_ruling_fits(question, right) and scheme.fits(question, right, [])
   claim points < question.points - scheme.owed(question, right, [])
 
-  prove scheme.cost(question, :accents) is some(cost) and cost > 0
-
   one_more_kind_is_paid_once(scheme, question, wrong, :accents, right, [])
   prove every wider, given in question.rulings {
     if scheme.fits(question, wrong, wider) and given > 0 {
@@ -254,21 +241,12 @@ proof fn is_below_full_points(
         < question.points - scheme.owed(question, right, [])
     }
   } by {
-    prove not scheme.fits(question, right, wider)
     prove wider.has(:accents)
     if without_accents(wider) is some(between) {
-      prove scheme.allows_ruling(question, wider, given)
       prove scheme.waits_or_earns_more(question, between, given)
-      prove scheme.fits(question, right, between) and scheme.fits(question, between, [])
-      prove every other, _ in question.rulings {
-        if scheme.fits(question, between, other) { scheme.fits(question, right, other) }
-      }
 
-      prove given < question.points - scheme.owed(question, between, [])
       costs_add_up(scheme, question, wrong, right, wider, between, [])
     } else {
-      prove given < question.points
-      prove scheme.owed(question, [], []) == 0
       costs_add_up(scheme, question, wrong, right, wider, [], [])
     }
   }

@@ -83,8 +83,6 @@ pub proof fn a_free_kind_changes_nothing(
   require question.has_canonical_rulings()
   claim scheme.points_for(question, group) == scheme.points_for(question, rest)
 
-  prove scheme.cost(question, kind) == some(0)
-
   one_more_kind_is_paid_once(scheme, question, group, kind, rest, [])
   prove every ruled, _ in question.rulings {
     scheme.fits(question, group, ruled) == scheme.fits(question, rest, ruled)
@@ -97,11 +95,7 @@ pub proof fn a_free_kind_changes_nothing(
     scheme.starts_from(question, group, ruled) == scheme.starts_from(question, rest, ruled)
   }
 
-  prove scheme.no_ruling_fits(question, group) == scheme.no_ruling_fits(question, rest)
-  prove not question.rulings.has(group)
-
   if question.rulings.has(rest) {
-    prove scheme.fits(question, rest, rest) and scheme.owed(question, rest, rest) == 0
     prove every ruled, _ in question.rulings {
       if scheme.starts_from(question, group, ruled) { ruled == rest }
     } by {
