@@ -87,7 +87,7 @@ proof fn costs_ignore_the_key(
 
 pub proof fn a_wrong_accent_costs_points(scheme: Scheme, question: Question, wrong: Group) {
   require scheme.suits(question) and question.tests_accents
-  require is_canonical(wrong) and wrong.has(:accents)
+  require wrong.has(:accents)
   claim if scheme.points_for(question, wrong) is some(points) and points > 0 {
     points < question.points
   }
@@ -114,18 +114,11 @@ proof fn right_accents_earn_more(
   its_points: Points,
 ) {
   require scheme.suits(question) and question.tests_accents
-  require is_canonical(wrong) and wrong.has(:accents) and without_accents(wrong) == some(right)
+  require wrong.has(:accents) and without_accents(wrong) == some(right)
   require scheme.earns(question, wrong, points) and scheme.earns(question, right, its_points)
   claim points == 0 or points < its_points
 
-  if points == 0 { return }
-  if scheme.deductions.is_empty() {
-    dropping_accents_keeps_the_order(wrong, right)
-    no_scheme_earns_by_rulings(scheme, question, wrong, points)
-    no_scheme_earns_by_rulings(scheme, question, right, its_points)
-    return
-  }
-
+  if points == 0 or scheme.deductions.is_empty() { return }
   if question.rulings.has(wrong) {
     prove scheme.allows_ruling(question, wrong, points)
     return
@@ -144,20 +137,6 @@ proof fn right_accents_earn_more(
       is_below_a_ruling(scheme, question, wrong, points, right, ruled, start)
     }
   }
-}
-
-proof fn dropping_accents_keeps_the_order(wrong: Group, right: Group) {
-  require is_canonical(wrong) and right == wrong.filter(kind => kind is not :accents)
-  claim is_canonical(right)
-
-  two_filters_are_one(Kind.all, wrong)
-
-  filter_same(Kind.all, kind => wrong.has(kind) and kind is not :accents, kind => right.has(kind))
-}
-
-proof fn two_filters_are_one(kinds: [Kind], wrong: Group) {
-  claim kinds.filter(kind => wrong.has(kind)).filter(kind => kind is not :accents)
-    == kinds.filter(kind => wrong.has(kind) and kind is not :accents)
 }
 
 // The scheme gives some `points` to `wrong`, which is `right` with a tested accent.

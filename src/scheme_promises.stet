@@ -22,30 +22,8 @@ pub proof fn only_a_ruling_decides_an_unlisted_kind(
 }
 
 pub proof fn no_scheme_leaves_just_the_rulings(scheme: Scheme, question: Question, group: Group) {
-  require scheme.deductions.is_empty() and question.has_canonical_rulings() and is_canonical(group)
+  require scheme.deductions.is_empty()
   claim scheme.points_for(question, group) == question.rulings.get(group)
-
-  if scheme.points_for(question, group) is some(points) {
-    no_scheme_earns_by_rulings(scheme, question, group, points)
-  }
-}
-
-proof fn no_scheme_earns_by_rulings(
-  scheme: Scheme,
-  question: Question,
-  group: Group,
-  points: Points,
-) {
-  require scheme.deductions.is_empty() and question.has_canonical_rulings() and is_canonical(group)
-  require scheme.earns(question, group, points)
-  claim question.rulings.get(group) == some(points)
-
-  prove group.has(group[0])
-  prove every ruled, _ in question.rulings {
-    if scheme.fits(question, group, ruled) { ruled == group }
-  } by {
-    same_kinds_are_one_group(ruled, group)
-  }
 }
 
 // `group` has the kinds of `rest`, and `kind` too.

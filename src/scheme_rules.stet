@@ -77,6 +77,7 @@ pub spec fn Scheme.earns(self, question: Question, group: Group, earned: Points?
   opaque
 
   if question.rulings.has(group) { return earned == question.rulings.get(group) }
+  if @deductions.is_empty() { return earned is none }
   if @no_ruling_fits(question, group) {
     if not @fits(question, group, []) { return earned is none }
     return earned is some(points) and points == max(question.points - @owed(question, group, []), 0)

@@ -72,6 +72,7 @@ pub fn Scheme.points_for(self, question: Question, group: Group) -> Points? {
   claim if question.tests_accents and group.has(:accents) { result != some(question.points) }
 
   if question.rulings.get(group) is some(points) { return points }
+  if @deductions.is_empty() { return none }
 
   unlisted = group.filter(kind => @cost(question, kind) is none)
   fitting =
@@ -145,6 +146,7 @@ pub fn Scheme.charges_for_accents(self, question: Question) -> Bool {
 }
 
 fn Scheme.charges_in_ruling(self, question: Question, group: Group, points: Points) -> Bool {
+  require not @deductions.is_empty()
   claim result == @allows_ruling(question, group, points)
 
   if not group.has(:accents) or points == 0 { return true }
