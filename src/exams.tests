@@ -1,3 +1,5 @@
+import bytes
+import codec
 import ./grades { Grade, Mark, Score }
 import ./previews { Preview }
 
@@ -77,4 +79,13 @@ test "an accent may be free where it isn't tested, until a new key tests it" {
 
   exam.replace_key(quiz())
   expect exam.scheme == articles_cost(25) and exam.questions == quiz().questions
+}
+
+test "an exam that was saved before schemes has none, and keeps its rulings and its revision" {
+  // The last build without schemes wrote this row.
+  row = "8600006c2d553594811cb78eb905445175697a6242713185b11f802a79a053db5cec0161486c6520"
+    + "636166c3a9486c6520636166c3a918c86461c0d966189662c044ecc0d9661864c0332019881307"
+  var exam = Exam { ..quiz(), revision: 7, scheme: Scheme.empty() }
+  exam.rule("q1", [([:articles], 1.5), ([:accents, :articles], 1)])
+  expect bytes.read_row<Exam>(codec.from_hex(row) else panic("that's hex")) == some(exam)
 }
