@@ -2,8 +2,8 @@
 
 An HTTP service for marking short written answers. An instructor uploads a key and the students'
 answers. Those that the key doesn't accept are grouped by how they differ from it, and each group
-gets one ruling. The course head previews the scores and pass results, and then releases the marks
-or a later regrade. NOTES.md has the rules and the open questions.
+is marked by one ruling, or by the exam's scheme. The course head previews the scores and pass
+results, and then releases the marks or a later regrade. NOTES.md has the rules.
 
 ## Running it
 
@@ -44,6 +44,15 @@ api $exam/rulings --json "$stricter"
 api $exam/releases --json '{"revision":5}'   # refused: approval_needed
 api $exam/releases --json '{"revision":5,"approve_lower":["s2","s4"]}'
 api $exam/grades
+
+# A scheme marks two late papers, with no new ruling.
+api $exam/responses.csv -H 'Content-Type: text/csv' --data-binary 'student,q1
+s5,La café
+s6,le cafés'
+scheme='{"deductions":{"capitals":0,"endings":50,"tested_accents":25}}'
+api $exam/scheme/preview --json "$scheme"
+api $exam/scheme -X PUT --json "$scheme"
+api $exam/preview   # s5 has 1.5, from the ruling on articles, and s6 has 1
 ```
 
 ## Routes
@@ -68,9 +77,11 @@ The rest are under `/courses/:course/exams/:exam`, for the course's head and ins
 | `POST /responses` | `{"responses":[{"student":"s1","answers":{"q1":"…"}}]}` |
 | `POST /responses.csv` | The same from a UTF-8 file, with a `student` column and one for each question |
 | `GET`, `DELETE /responses/:student` | One student's answers |
-| `GET /groups` | Each question's groups, with their answers, students and rulings |
+| `GET /groups` | Each question's groups, with their answers, students and `points`. Their `source` is `"ruling"` for the group's own, `"scheme"` for any other points, or null while it waits. An empty group is only listed if it has its own ruling |
 | `POST /rulings/preview` | What some rulings would do to the draft grades. It saves nothing, so it has no `revision` to release |
 | `POST /rulings` | Saves rulings. `"points":null` withdraws one |
+| `GET`, `PUT /scheme` | `{deductions}` is the whole marking scheme. Empty `deductions` remove it |
+| `POST /scheme/preview` | What a scheme would do to the draft grades. It saves nothing, and refuses what `PUT` would |
 | `GET /preview` | Every draft grade that differs from the released one, who `needs_approval`, and the `revision` |
 | `POST /releases` | Head only. `{revision, approve_lower}` commits that revision's grades |
 | `GET /releases` | Who released what and when, and whose lower grades they approved |
@@ -85,6 +96,21 @@ accepted answer: `accents`, `capitals`, `punctuation`, `articles`, `word_order`,
 articles and endings are. It's `dutch`, `english`, `french`, `german`, `italian`, `portuguese`,
 `spanish` or `other`. An accepted answer from which the student's has different words is only the
 nearest if they all are like that.
+
+**The scheme.** A deduction is a percent of a question's full points, from 0 to 100, with up to two
+decimals. Any kind of difference may have one. `accents` is for the questions that don't test accents,
+and `tested_accents` for those that do. A kind's cost is its deduction, rounded up to a hundredth of a
+point, and an answer pays it once. A group with its own ruling earns that. For any other:
+
+1. Find the question's rulings that fit it. One fits if the group has all of its kinds, and the scheme
+   lists all the group's other kinds.
+2. Drop any whose kinds are all in another that fits.
+3. From each that's left, subtract the costs of the group's other kinds. The group earns the lowest.
+4. If no ruling fits, but the scheme lists all the group's kinds, subtract their costs from full points.
+5. Otherwise it waits for a ruling, and holds up a release.
+
+Nothing earns less than 0. A scheme, a ruling or a withdrawal that would make a tested accent free is
+refused with `accent_ignored`. So is a scheme that isn't empty and has no `tested_accents` above 0.
 
 **Accents.** Where they're tested, `accents` is about how the key's words were written, and not about
 words that were added, left out or replaced. A word is like one of the key's if it has the same
@@ -104,17 +130,24 @@ answers are near their limits. At worst, one answer takes most of a second.
 **Marking**
 
 - A draft has a grade for every student with uploaded answers, and for nobody else. It has a mark
-  for each question, which is from that student's own paper, by the current key and rulings. Finding
-  the answer in the paper is only tested, as is saving an upload or a ruling.
+  for each question, which is from that student's own paper, by the current key, scheme and rulings.
+  Finding the answer in the paper is only tested, as is saving an upload, a scheme or a ruling.
 - Identical answers to a question earn identical points in a draft. Which answers are tidied into
   identical ones is only tested.
 - A total is the sum of its marks, and never more than the sum of the questions' points. A student
   passes exactly if the total reaches `pass_percent` of that.
 - An answer that the key accepts earns full points, and none earns more. Reading the key is only
-  tested. Any other answer earns 0 if it's blank, and otherwise just what its group was given. It
-  waits if the group has no ruling.
+  tested. Any other answer earns 0 if it's blank, and otherwise just what its group does.
+- A group earns its own ruling, or else earns or waits just as the scheme's five steps say. With no
+  scheme, it waits unless it has its own ruling. With a kind that the scheme doesn't list, it waits
+  unless a ruling names that kind.
+- If a kind costs nothing, and no ruling on the question names it, a group earns the same with it as
+  without it. Alone, it earns full points.
 - On a question that tests accents, a group with `accents` earns nothing, or else less than full
-  points and less than any ruling on the same group without `accents`.
+  points and less than whatever the same group without `accents` earns, by a ruling or by the scheme.
+  This rule and the last need rulings that the scheme allows, each saved with its kinds in order. Every
+  route is proved to keep them so, from an empty store. That builds from before schemes saved the kinds
+  in order was only tested.
 - An answer only earns full points there if it has no word of the key with accents that the key never
   gives it, apart from an article. If it has just the letters of an accepted one, it needs each accent
   in its place. Otherwise, each word that's like some of the key's needs the accented letters of one
@@ -145,8 +178,8 @@ answers are near their limits. At worst, one answer takes most of a second.
 
 **Every route,** including any that's added later. The store also checks the first four on each write.
 
-- Each change to a key, a ruling or an answer, and each release, is a new revision by one of the
-  course's teachers.
+- Each change to a key, a scheme, a ruling or an answer, and each release, is a new revision by one
+  of the course's teachers.
 - No route takes a released grade away, removes its student from the exam, or changes it outside a
   new release by the course's head. If it's lower, that release lists the student as approved.
 - No grade is released with an answer that waits for a ruling.
@@ -171,4 +204,5 @@ answers are near their limits. At worst, one answer takes most of a second.
 The proofs are about calls that return, and take the store's word for its tables. They stop short of
 HTTP: reading a request, passing its values on and writing the reply are tested, partly against a
 plain model in src/model.tests. Everything else is only tested too. That includes the rest of the
-grouping, the trial rulings of `POST /rulings/preview`, and that a release survives races and crashes.
+grouping, what `GET /groups` shows, trials of rulings and schemes, that no fair ruling or scheme is
+refused, and that a release survives races and crashes.
