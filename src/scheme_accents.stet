@@ -119,10 +119,7 @@ proof fn right_accents_earn_more(
   claim points == 0 or points < its_points
 
   if points == 0 or scheme.deductions.is_empty() { return }
-  if question.rulings.has(wrong) {
-    prove scheme.allows_ruling(question, wrong, points)
-    return
-  }
+  if question.rulings.has(wrong) { return }
 
   if question.rulings.get(right) is some(own) {
     is_below_a_ruling(scheme, question, wrong, points, right, right, own)
