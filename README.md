@@ -145,9 +145,8 @@ answers are near their limits. At worst, one answer takes most of a second.
   without it. Alone, it earns full points.
 - On a question that tests accents, a group with `accents` earns nothing, or else less than full
   points and less than whatever the same group without `accents` earns, by a ruling or by the scheme.
-  This rule and the last need rulings that the scheme allows, each saved with its kinds in order. Every
-  route is proved to keep them so, from an empty store. That builds from before schemes saved the kinds
-  in order was only tested.
+- Those last two need rulings that the scheme allows, each saved with its kinds in order. Every route
+  is proved to keep them so. For rulings that an earlier build saved, the order was only tested.
 - An answer only earns full points there if it has no word of the key with accents that the key never
   gives it, apart from an article. If it has just the letters of an accepted one, it needs each accent
   in its place. Otherwise, each word that's like some of the key's needs the accented letters of one
