@@ -2,14 +2,19 @@
 
 ## Open questions about the spec
 
-None.
+- Should one student's appeal reach others who wrote the same answer? The ticket only names that
+  student, but the spec says that identical answers always earn identical points. So for now it does.
+- Where accents are tested, should an appeal for a wrong accent also stay below what the same group
+  earns with the right accents? For now it only has to stay below full points. Rule 2 compares
+  groups, and with `different_words` at 0, the stricter reading would refuse any points at all.
 
 ## Rules that must always hold
 
 1. If I wrote the same answer to a question as another student, I get the same points for it.
-2. On a question that tests accents, a wrong accent never earns full points. My group earns less
-   than the group with the same differences and the right accents, unless it earns nothing. That
-   holds whatever mix of scheme and rulings marks the two, and even if either is still empty.
+2. On a question that tests accents, a wrong accent never earns full points, even by an appeal. My
+   group earns less than the group with the same differences and the right accents, unless it earns
+   nothing. That holds whatever mix of scheme and rulings marks the two, and even if either is still
+   empty.
 3. My released grade is never lowered unless the course head approved that for me, by name, in that
    regrade. It is never taken away.
 4. What the head commits is exactly what the head previewed, and no grade is released while an
@@ -27,6 +32,8 @@ None.
     Only a ruling that names that kind can.
 12. If the scheme says that a kind costs nothing, and no ruling on the question names it, my group
     earns the same with it as without it.
+13. While my appeal is in force, no ruling or scheme changes what my answer earns.
+14. Once my appeal is withdrawn, I earn what I would have without it.
 
 ## Other rules
 
@@ -73,11 +80,27 @@ None.
   question at fault. A scheme that isn't empty needs `tested_accents` above 0, whatever the questions
   are, and that refusal names `deductions.tested_accents`.
 - A deduction, like points or `pass_percent`, may be sent in quotes. It comes back with two decimals.
+- An appeal gives an answer its points in place of its group's, and it then waits for no ruling. The
+  answer stays in its group, whose own points don't change.
+- An appeal's points go to everyone with an identical answer to that question, including one that's
+  uploaded later (rule 1). The appeal still belongs to the student that it names. Only they are
+  listed, and `"points":null` for anyone else leaves it alone.
+- If several students have appeals for identical answers, the latest sets the points, and each is
+  listed with those. When it ends, the latest that's left does (rule 14).
+- An appeal ends for good when an upload gives its student an answer that isn't identical, or their
+  answers are removed.
+- An appeal of full points for a wrong accent is refused with `accent_ignored`, where accents are
+  tested (rule 2).
+- An appeal that's kept through a new key isn't in force, or listed, while that key accepts the answer,
+  or while it would give full points to a wrong accent that's tested. It can still be withdrawn, and
+  otherwise comes back into force if a later key lets it.
+- Withdrawing an appeal that isn't there is still a new revision. The question and the student have to
+  exist.
 - An answer is in a `different_words` group only if it has different words from every accepted
   answer. Otherwise its `nearest` is the nearest of those from which it has none.
 - Answers with different words share one group, whatever else differs, apart from a tested accent.
-- Replacing the key keeps a question's rulings, unless its points or `tests_accents` change or it's
-  removed. Uploaded answers and the scheme are always kept.
+- Replacing the key keeps a question's rulings and appeals, unless its points or `tests_accents`
+  change or it's removed. Uploaded answers and the scheme are always kept.
 - An upload replaces the answers that it gives, even with a blank, and keeps the others. If any of
   it is refused, none is saved. Students' ids are case-sensitive.
 - A student passes with at least `pass_percent` of the possible points. Nothing is rounded.
