@@ -89,3 +89,14 @@ test "an exam that was saved before schemes has none, and keeps its rulings and 
   exam.rule("q1", [([:articles], 1.5), ([:accents, :articles], 1)])
   expect bytes.read_row<Exam>(codec.from_hex(row) else panic("that's hex")) == some(exam)
 }
+
+test "an exam that was saved before appeals has none, and keeps its scheme, rulings and revision" {
+  // The last build without appeals wrote this row.
+  row = "8700006c2d5535ff5f94811cb78eb905445175697a6242713185b11f802a79a053db5cec0161486c6520"
+    + "636166c3a9486c6520636166c3a918c86261c050cc18328125cf644e7465737465645f616363656e7473"
+    + "19c4094861727469636c657319c409c0332019881307"
+  var exam = Exam { ..quiz(), revision: 7, scheme: articles_cost(25) }
+  exam.rule("q1", [([:different_words], 0.5)])
+  expect exam.questions.all((_, question) => question.appeals.is_empty())
+  expect bytes.read_row<Exam>(codec.from_hex(row) else panic("that's hex")) == some(exam)
+}

@@ -4,7 +4,7 @@ import ./exams { Exam, Label, Paper, Percent }
 import ./marking { Verdicts }
 import ./questions { Hundredths, Points }
 
-// `points` is none while the answer's group waits for a ruling.
+// `points` is none while the answer waits for a ruling.
 pub data Mark { answer: Text, points: Points? }
 pub Mark is Json { writes_null = true }
 

@@ -1,4 +1,4 @@
-import ./questions { Question }
+import ./questions { Appeal, Question }
 import ./schemes { Scheme }
 
 fn score(points: Total, out_of: Total, passed: Bool = true) -> Score {
@@ -54,6 +54,26 @@ test "the scheme's points count like a ruling's" {
   graded = of_exam(exam, written.map(answer => ("{answer}", paper([answer])))).values()
   expect graded.map(grade => grade.score.points) == [2, 1.5, 0.5, 0, 0]
   expect graded.map(grade => grade.waiting()) == [0, 0, 0, 1, 0]
+}
+
+test "an appeal's points go to each identical answer, and to no other in its group" {
+  var question = Question("le café", 2, false)
+  question.settle(Appeal { student: "a", answer: "le moka", points: 1.5 }, [:different_words])
+  exam = Exam {
+    title: "Quiz",
+    language: :french,
+    pass_percent: 75,
+    questions: Map.of_pairs([("q1", question)]),
+  }
+
+  graded = of_exam(exam, [
+    ("a", paper(["le moka"])),
+    ("b", paper([" le  moka"])),
+    ("c", paper(["le vélo"])),
+  ])
+  expect graded.values().map(grade => grade.score)
+    == [score(1.5, 2), score(1.5, 2), score(0, 2, false)]
+  expect graded.values().map(grade => grade.waiting()) == [0, 0, 1]
 }
 
 fn paper(answers: [Str]) -> Paper {

@@ -5,7 +5,7 @@ import ./phrases { Phrase }
 import ./questions { Points, Question }
 import ./schemes { Scheme }
 
-// `points` is none while the answer's group waits for a ruling, and `comparison` is none if the
+// `points` is none while the answer waits for a ruling, and `comparison` is none if the
 // answer is blank or the key accepts it.
 pub data Verdict { points: Points?, comparison: Comparison? = none }
 
@@ -35,12 +35,13 @@ pub fn mark_answers(
   verdicts
 }
 
-// What a tidied answer earns, which has nothing to do with who wrote it or what others wrote.
+// What a tidied answer earns, which has nothing to do with who wrote it.
 pub fn verdict_for(question: Question, scheme: Scheme, language: Language, answer: Str) -> Verdict {
   claim if result.points is some(points) { points <= question.points }
   claim if question.accepted.has(answer) { result.points == some(question.points) }
 
-  // Any other answer earns 0 if it's blank, and otherwise what its group does, or waits.
+  // Any other answer earns 0 if it's blank, and otherwise what an appeal or its group gives, or
+  // waits.
   claim if not question.accepted.has(answer) {
     if answer.is_empty() {
       result.points == some(0)
@@ -52,7 +53,9 @@ pub fn verdict_for(question: Question, scheme: Scheme, language: Language, answe
           language,
           question.tests_accents,
         )
-        and result.points == scheme.points_for(question, comparison.group)
+        and result.points
+          == (question.appealed_points(answer, comparison.group)
+            else scheme.points_for(question, comparison.group))
     }
   }
 
@@ -92,5 +95,6 @@ fn judge(
 
   comparison =
     differences.compare(Phrase(answer, language), accepted, language, question.tests_accents)
-  Verdict { points: scheme.points_for(question, comparison.group), comparison }
+  appealed = question.appealed_points(answer, comparison.group)
+  Verdict { points: appealed else scheme.points_for(question, comparison.group), comparison }
 }

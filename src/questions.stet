@@ -1,4 +1,4 @@
-// A question, its key and the rulings on its groups.
+// A question, its key, the rulings on its groups and the appeals for its answers.
 import server/store
 import ./answers
 import ./differences { Group, Kind }
@@ -8,14 +8,19 @@ pub type Hundredths = Decimal(2)
 pub type Points = Hundredths where 0 <= it <= 1_000
 pub type FullPoints = Hundredths where 0 < it <= 1_000
 
+// `answer` is tidied, so a change to how answers are tidied needs an upgrade that tidies it again.
+pub data Appeal { student: Text, answer: Text, points: Points }
+
 pub type Question {
   pub readonly key: Text,
   pub readonly accepted: List<Text>,
   pub readonly points: FullPoints,
   pub readonly tests_accents: Bool,
   pub readonly rulings: Map<Group, Points> = Map(),
+  pub readonly appeals: List<Appeal> = [],  // oldest first
 }
   claim every _, earned in @rulings { earned <= @points }
+  claim every appeal in @appeals { appeal.points <= @points }
   // A wrong accent costs something, unless there's nothing left to lose.
   // allow(slow-guard): ten kinds make at most 1,023 groups.
   claim every group, earned in @rulings {
@@ -90,4 +95,31 @@ fn ignores_accents(
   }
 
   earned >= full
+}
+
+// Replaces any earlier appeal of that student's. `group` is the one that their answer is in.
+pub fn Question.settle(edit self, take appeal: Appeal, group: Group) {
+  claim if fails { identical(self, old self) }
+
+  if appeal.points > @points { fail RulingError.over_full_points }
+  if @frees_an_accent(appeal, group) { fail RulingError.accent_ignored }
+  @withdraw_appeal(appeal.student)
+  @appeals.push(appeal)
+}
+
+pub fn Question.withdraw_appeal(edit self, student: Str) {
+  @appeals.retain(appeal => appeal.student != student)
+}
+
+// What a tidied answer in `group` earns by an appeal, if any. It doesn't matter whose the appeal
+// is, since identical answers have to earn identical points. A new key can find a wrong accent in
+// an answer that had none when it was settled, so that's looked at again here.
+pub fn Question.appealed_points(self, answer: Str, group: Group) -> Points? {
+  @appeals.last_where(
+    appeal => appeal.answer == answer and not @frees_an_accent(appeal, group)
+  )?.points
+}
+
+fn Question.frees_an_accent(self, appeal: Appeal, group: Group) -> Bool {
+  @tests_accents and group.has(:accents) and appeal.points == @points
 }

@@ -57,3 +57,42 @@ test "a key that was saved with an invisible character accepts the same answer o
   saved.tidy_accepted()
   expect saved.accepted == ["élève"] and saved.accepted == Question(saved.key, 2, true).accepted
 }
+
+fn appeal(student: Str, points: Points, answer: Str = "étudiant") -> Appeal {
+  Appeal { student, answer, points }
+}
+
+const other_words: Group = [:different_words]
+
+test "an appeal is settled, replaced and withdrawn, for just its answer" {
+  var either = question(each(false, true))
+  either.settle(appeal("s1", 2), other_words)
+  either.settle(appeal("s1", 0.5), other_words)
+  expect either.appeals == [appeal("s1", 0.5)]
+  expect either.appealed_points("étudiant", other_words) == 0.5
+  expect either.appealed_points("Étudiant", other_words) is none
+
+  either.withdraw_appeal("s1")
+  expect either.appealed_points("étudiant", other_words) is none
+}
+
+test "of the appeals for one answer, the latest that's left sets its points" {
+  var easy = question(false)
+  for settled in [appeal("s1", 1.5), appeal("s2", 1), appeal("s1", 0.5)] {
+    easy.settle(settled, other_words)
+    expect easy.appealed_points("étudiant", other_words) == settled.points
+  }
+
+  easy.withdraw_appeal("s1")
+  expect easy.appealed_points("étudiant", other_words) == 1
+}
+
+test "an appeal gives no more than full points, and less for a wrong accent that's tested" {
+  var strict = question(true), easy = question(false)
+  strict.settle(appeal("s1", 1.99, "eleve"), [:accents])
+  expect strict.settle(appeal("s1", 2, "eleve"), [:accents]) fails :accent_ignored
+  expect strict.appeals == [appeal("s1", 1.99, "eleve")]
+
+  easy.settle(appeal("s1", 2, "eleve"), [:accents])
+  expect easy.settle(appeal("s1", 2.01, "eleve"), [:accents]) fails :over_full_points
+}
