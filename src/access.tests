@@ -2,8 +2,8 @@
 import server/scenarios { anonymous, TestClient }
 import server/two_worlds
 import ./scenes {
-  instructors, log_in, new_course, quiz, release_body, responses, rulings, sign_up, usual_scheme,
-  with_server,
+  appeal, instructors, log_in, new_course, quiz, release_body, responses, rulings, sign_up,
+  usual_scheme, with_server,
 }
 
 with scenarios
@@ -24,6 +24,9 @@ fn try_every_route(client: TestClient, course: Str, exam: Str) -> List<Text> {
     client.get("{exam}/scheme"),
     client.post("{exam}/scheme/preview", usual_scheme),
     client.put("{exam}/scheme", usual_scheme),
+    client.get("{exam}/appeals"),
+    client.post("{exam}/appeals", appeal("d q1 1.5")),
+    client.post("{exam}/appeals", appeal("nobody q9 1")),
     client.post("{exam}/releases", release_body(1)),
     client.post("{exam}/releases", release_body(4)),
     client.post("{exam}/responses", responses(["a/élève"])),
@@ -76,6 +79,7 @@ test "an outsider is turned away before any work is done on what they sent" {
       outsider.post("{exam}/rulings/preview", "[]"),
       outsider.put("{exam}/scheme", "[]"),
       outsider.post("{exam}/scheme/preview", "[]"),
+      outsider.post("{exam}/appeals", "[]"),
       outsider.post("{exam}/releases", "[]"),
     ]
     expect replies.map(reply => reply.status()) == List.filled(replies.size, 404)
@@ -117,13 +121,14 @@ test "one course's exams make no difference to what another's teachers are told"
     expect own.release(exam).status() == 201
 
     paths = ["/courses", "{own.path}/exams", exam]
-      + ["groups", "scheme", "preview", "grades", "releases", "responses/a"].map(
+      + ["groups", "scheme", "appeals", "preview", "grades", "releases", "responses/a"].map(
         name => "{exam}/{name}"
       )
     before = paths.map(path => own.head.get(path).body)
     hidden = other.add_marked_quiz()
     _ = other.head.post("{hidden}/responses", responses(["a/eleve", "z/élève"]))
     expect other.head.put("{hidden}/scheme", usual_scheme).status() == 200
+    expect other.head.post("{hidden}/appeals", appeal("a q1 0.5")).status() == 200
     expect other.release(hidden).status() == 201
     expect paths.map(path => own.head.get(path).body) == before
   })
@@ -146,6 +151,7 @@ test "no route tells an administrator that a course has an exam" {
       _ = office.post("{exam}/responses", `{"responses":[{"student":"a","answers":{"a":"a"}}]}`)
       _ = office.post("{exam}/responses.csv", "student,a\na,a", :text)
       _ = office.put("{exam}/scheme", `{"deductions":{}}`)
+      _ = office.post("{exam}/appeals", appeal("a a 1"))
       _ = office.post("{exam}/releases", `{"revision":1}`)
     },
     except: ["POST /join", "POST /login", "POST /logout"],

@@ -4,7 +4,8 @@ import server/store
 import ./answers { tidy }
 import ./differences { Group }
 import ./languages { Language }
-import ./questions { Hundredths, Points, Question }
+import ./marking
+import ./questions { Appeal, Hundredths, Points, Question, RulingError }
 import ./schemes { Scheme }
 
 pub type Title = Text where 1 <= it.char_count() <= 200
@@ -157,13 +158,7 @@ pub fn Exam.rule(edit self, id: Label, changes: [(Group, Points?)]) {
   }
 
   var question = copy @questions.get(id) else fail unknown_question(id)
-  question.rule(changes) catch e {
-    match e {
-      :over_full_points => fail over_full_points(id)
-      :accent_ignored => fail accent_ignored(id)
-    }
-  }
-
+  question.rule(changes) catch e { fail refusal_for(e, id) }
   if not @scheme.charges_for_accents(question) { fail accent_ignored(id) }
   @questions[id] = question
 }
@@ -177,6 +172,37 @@ pub fn Exam.replace_scheme(edit self, scheme: Scheme) {
   }
 
   @scheme = scheme
+}
+
+// Settles the student's appeal for their tidied `answer`, or withdraws it if `points` is none.
+pub fn Exam.settle(edit self, id: Label, student: Str, answer: Str, points: Points?) {
+  claim if fails { identical(self, old self) }
+  claim if (old self).has_suitable_scheme() { @has_suitable_scheme() }
+
+  var question = copy @questions.get(id) else fail unknown_question(id)
+  if points is some(given) {
+    verdict = marking.verdict_for(question, @scheme, @language, answer)
+    comparison = verdict.comparison else fail nothing_to_appeal(id)
+    question.settle(Appeal { student, answer, points: given }, comparison.group) catch e {
+      fail refusal_for(e, id)
+    }
+  } else {
+    question.withdraw_appeal(student)
+  }
+
+  @questions[id] = question
+}
+
+fn refusal_for(reason: RulingError, id: Label) -> error.Error {
+  match reason {
+    :over_full_points => over_full_points(id)
+    :accent_ignored => accent_ignored(id)
+  }
+}
+
+fn nothing_to_appeal(id: Label) -> error.Error {
+  refusal = error.conflict("has an answer that's blank or accepted", code: "nothing_to_appeal")
+  error.with_field(refusal, id)
 }
 
 fn over_full_points(id: Label) -> error.Error {

@@ -9,6 +9,7 @@ import server/http
 import server/members
 import server/saved_state
 import ./accounts
+import ./appeal_routes
 import ./courses
 import ./exam_routes
 import ./grade_routes
@@ -24,6 +25,7 @@ fn add_routes(edit router: http.Router<Text>) {
   response_routes.add_routes(edit router)
   ruling_routes.add_routes(edit router)
   scheme_routes.add_routes(edit router)
+  appeal_routes.add_routes(edit router)
   grade_routes.add_routes(edit router)
   router.health("/healthz", () => true)
 }

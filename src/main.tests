@@ -5,8 +5,8 @@ import server/request_search
 import server/scenarios { kill, start }
 import ./differences { Kind }
 import ./scenes {
-  instructors, log_in, new_course, quiz, release_body, responses, rulings, sign_up, usual_scheme,
-  with_server,
+  appeal, instructors, log_in, new_course, quiz, release_body, responses, rulings, sign_up,
+  usual_scheme, with_server,
 }
 
 with scenarios
@@ -31,6 +31,7 @@ fn set_up_course(name: Str) -> Customer {
   _ = ta.post("{exam}/rulings/preview", rulings(["q2 accents 0"]))
   _ = ta.post("{exam}/scheme/preview", usual_scheme)
   expect ta.put("{exam}/scheme", usual_scheme).status() == 200
+  expect ta.post("{exam}/appeals", appeal("{name}-late q2 1.5")).status() == 200
   _ = ta.get("{exam}/responses/{name}-late")
   _ = ta.delete("{exam}/responses/{name}-absent")
 

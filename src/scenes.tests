@@ -63,6 +63,12 @@ pub fn rulings(rows: [Str]) -> Text {
   `{"rulings":[` + objects.join(",") + "]}"
 }
 
+// The row is a student, a question and the points, as in "s1 q1 1.5".
+pub fn appeal(row: Str) -> Text {
+  [student, question, points] = row.words().list() else panic("an appeal has three parts")
+  `{"student":"` + student + `","question":"` + question + `","points":` + points + "}"
+}
+
 pub const usual_scheme = `{"deductions":{"capitals":0,"punctuation":0,"accents":0,`
   + `"tested_accents":25,"articles":25,"endings":50}}`
 

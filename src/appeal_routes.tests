@@ -1,0 +1,232 @@
+import server/scenarios { kill, Reply, start }
+import ./scenes {
+  appeal, Course, new_course, release_body, responses, rulings, sign_up, with_server,
+}
+
+with scenarios
+
+const car = `{"title":"Voiture","language":"french","pass_percent":50,"questions":[`
+  + `{"id":"q1","key":"la voiture rouge","points":2,"tests_accents":false}]}`
+
+const papers: List<Str> = [
+  "s1/l'auto rouge",
+  "s2/le vélo rouge",
+  "s3/une voiture rouge",
+  "s4/le voiture rouge",
+  "s5/la voiture rouge",
+  "s6/",
+]
+
+const no_appeals = `{"appeals":[]}`
+
+// The ticket's exam, in a course of its own.
+data Sitting { course: Course, exam: Text }
+
+fn new_sitting(key: Str = car) -> Sitting {
+  course = new_course("ann")
+  id = course.instructor.post("{course.path}/exams", key).text_at("id")
+  sitting = Sitting { course, exam: "{course.path}/exams/{id}" }
+  sitting.save("responses", responses(papers))
+  sitting.save("rulings", rulings(["q1 different_words 0", "q1 articles 1"]))
+  sitting
+}
+
+fn Sitting.get(self, route: Str) -> Reply { @course.instructor.get("{@exam}/{route}") }
+
+fn Sitting.post(self, route: Str, body: Str) -> Reply {
+  @course.instructor.post("{@exam}/{route}", body)
+}
+
+fn Sitting.save(self, route: Str, body: Str) { expect @post(route, body).status() == 200 }
+
+fn Sitting.settle(self, row: Str) { @save("appeals", appeal(row)) }
+
+// Each student's draft points for q1, before any release.
+fn Sitting.earned(self) -> Text {
+  shown = @get("preview")
+  List
+    .filled_by(shown.int_at("students"), i => shown.json_at("changes.{i}.marks.0.after.points"))
+    .join(" ")
+}
+
+// The appeals that are listed, each as `appeal` takes it.
+fn Sitting.listed(self) -> List<Text> {
+  shown = @get("appeals")
+  List.filled_by(shown.int_at("appeals.size"), i => {
+    (student, id) = (shown.text_at("appeals.{i}.student"), shown.text_at("appeals.{i}.question"))
+    "{student} {id} {shown.json_at("appeals.{i}.points")}"
+  })
+}
+
+test "an appeal lifts one answer, leaves its group alone, and outlasts a restart" {
+  with_server(() => {
+    sitting = new_sitting()
+    groups = sitting.get("groups").json_at("questions")
+    expect sitting.get("appeals").body == no_appeals
+
+    saved = sitting.post("appeals", appeal("s1 q1 1.5"))
+    expect saved.int_at("revision") == 4 and sitting.exam.ends_with(saved.text_at("id"))
+    expect sitting.earned() == "1.50 0.00 1.00 1.00 2.00 0.00"
+    expect sitting.get("preview").int_at("passes_after") == 4
+    expect sitting.get("groups").json_at("questions") == groups
+
+    listed = `{"appeals":[{"student":"s1","question":"q1","answer":"l'auto rouge","points":1.50}]}`
+    expect sitting.get("appeals").body == listed
+    kill()
+    start([])
+    expect sitting.get("appeals").body == listed
+  })
+}
+
+test "an appeal is released like any regrade, and withdrawing it needs approval" {
+  with_server(() => {
+    sitting = new_sitting()
+    Sitting { course, exam } = sitting
+    expect course.release(exam).status() == 201
+    (released, revision) = (sitting.get("grades").body, sitting.get("preview").int_at("revision"))
+
+    sitting.settle("s1 q1 1.5")
+    expect sitting.get("grades").body == released
+    expect course.head.post("{exam}/releases", release_body(revision)).text_at("error")
+      == "stale_preview"
+    shown = sitting.get("preview")
+    expect shown.int_at("changes.size") == 1 and shown.text_at("changes.0.student") == "s1"
+    expect shown.json_at("changes.0.before") == `{"points":0.00,"out_of":2.00,"passed":false}`
+    expect shown.json_at("changes.0.after") == `{"points":1.50,"out_of":2.00,"passed":true}`
+    expect course.release(exam).status() == 201
+
+    sitting.settle("s1 q1 null")
+    expect sitting.get("preview").json_at("needs_approval") == `["s1"]`
+    expect course.release(exam).text_at("error") == "approval_needed"
+  })
+}
+
+test "no ruling or scheme moves an appeal's points, until it's withdrawn" {
+  with_server(() => {
+    sitting = new_sitting()
+    sitting.settle("s3 q1 1.75")
+    tried = sitting.post("rulings/preview", rulings(["q1 articles 0.5"]))
+    expect tried.int_at("changes.size") == 1 and tried.text_at("changes.0.student") == "s4"
+    sitting.save("rulings", rulings(["q1 articles 0.5"]))
+    expect sitting.earned() == "0.00 0.00 1.75 0.50 2.00 0.00"
+
+    sitting.save("rulings", rulings(["q1 articles null"]))
+    scheme = `{"deductions":{"articles":25,"tested_accents":25}}`
+    expect sitting.course.instructor.put("{sitting.exam}/scheme", scheme).status() == 200
+    expect sitting.earned() == "0.00 0.00 1.75 1.50 2.00 0.00"
+
+    sitting.settle("s3 q1 0.25")
+    expect sitting.earned() == "0.00 0.00 0.25 1.50 2.00 0.00"
+    expect sitting.listed() == ["s3 q1 0.25"]
+
+    sitting.settle("s3 q1 null")
+    expect sitting.earned() == "0.00 0.00 1.50 1.50 2.00 0.00"
+    expect sitting.get("appeals").body == no_appeals
+  })
+}
+
+test "an answer with an appeal waits for no ruling" {
+  with_server(() => {
+    sitting = new_sitting()
+    sitting.save("rulings", rulings(["q1 different_words null"]))
+    expect sitting.get("preview").int_at("waiting") == 2
+
+    sitting.settle("s1 q1 1.5")
+    expect sitting.get("preview").int_at("waiting") == 1
+    expect sitting.course.release(sitting.exam).text_at("error") == "rulings_needed"
+
+    sitting.settle("s2 q1 0")
+    expect sitting.get("preview").int_at("waiting") == 0
+    expect sitting.course.release(sitting.exam).status() == 201
+  })
+}
+
+test "an appeal that's refused saves nothing" {
+  with_server(() => {
+    sitting = new_sitting()
+    sitting.save("responses", responses(["s7"]))
+    sitting.settle("s1 q1 1.5")
+    before = sitting.get("preview").body
+    for (row, status, code) in [
+      ("s1 q1 2.01", 409, "over_full_points"),
+      ("s1 q9 1", 400, "unknown_question"),
+      ("s1 q9 null", 400, "unknown_question"),
+      ("s9 q1 1", 404, "not_found"),
+      ("s9 q1 null", 404, "not_found"),
+      ("s5 q1 1", 409, "nothing_to_appeal"),
+      ("s6 q1 1", 409, "nothing_to_appeal"),
+      ("s7 q1 0", 409, "nothing_to_appeal"),
+    ] {
+      refusal = sitting.post("appeals", appeal(row))
+      expect refusal.status() == status and refusal.text_at("error") == code
+    }
+
+    for bad in [appeal("s1 q1 -1"), appeal("s1 q1 1.234"), `{"student":"s1","question":"q1"}`] {
+      expect sitting.post("appeals", bad).status() == 400
+    }
+
+    expect sitting.get("preview").body == before
+  })
+}
+
+test "nobody outside a course finds its appeals" {
+  with_server(() => {
+    (path, outsider) = ("{new_sitting().exam}/appeals", sign_up("cy"))
+    expect outsider.get(path).status() == 404
+    expect outsider.post(path, appeal("s1 q1 1.5")).status() == 404
+  })
+}
+
+test "withdrawing an appeal that isn't there is a new revision, and changes no points" {
+  with_server(() => {
+    sitting = new_sitting()
+    for at, student in ["s1", "s5", "s6"] {
+      expect sitting.post("appeals", appeal("{student} q1 null")).int_at("revision") == 4 + at
+    }
+
+    expect sitting.earned() == "0.00 0.00 1.00 1.00 2.00 0.00"
+  })
+}
+
+test "appeals are listed in the order of the questions, and then by student" {
+  with_server(() => {
+    first = `[{"id":"q2","key":"oui","points":1,"tests_accents":false},`
+    sitting = new_sitting(car.replace("[", first))
+    sitting.save("responses", responses(["s3/une voiture rouge/non"]))
+    for row in ["s2 q1 2", "s1 q1 \"1.5\"", "s3 q2 1"] { sitting.settle(row) }
+    expect sitting.listed() == ["s3 q2 1.00", "s1 q1 1.50", "s2 q1 2.00"]
+  })
+}
+
+test "identical answers share an appeal's points, though the appeal is one student's" {
+  with_server(() => {
+    sitting = new_sitting()
+    sitting.settle("s1 q1 1.5")
+    sitting.save("responses", responses(["s7/ l\u{2019}auto  rouge"]))
+    sitting.settle("s7 q1 null")
+    expect sitting.earned() == "1.50 0.00 1.00 1.00 2.00 0.00 1.50"
+    expect sitting.listed() == ["s1 q1 1.50"]
+
+    sitting.settle("s7 q1 1")
+    expect sitting.earned() == "1.00 0.00 1.00 1.00 2.00 0.00 1.00"
+    expect sitting.listed() == ["s1 q1 1.00", "s7 q1 1.00"]
+
+    sitting.settle("s7 q1 null")
+    expect sitting.earned() == "1.50 0.00 1.00 1.00 2.00 0.00 1.50"
+    sitting.settle("s1 q1 null")
+    expect sitting.earned() == "0.00 0.00 1.00 1.00 2.00 0.00 0.00"
+  })
+}
+
+test "an appeal can't give full points to a wrong accent that's tested" {
+  with_server(() => {
+    sitting = new_sitting(car.replace("false", "true"))
+    sitting.save("responses", responses(["s2/la voiture rougé"]))
+    refusal = sitting.post("appeals", appeal("s2 q1 2"))
+    expect refusal.status() == 409 and refusal.text_at("error") == "accent_ignored"
+
+    sitting.settle("s1 q1 2")
+    sitting.settle("s2 q1 1.99")
+    expect sitting.earned() == "2.00 1.99 1.00 1.00 2.00 0.00"
+  })
+}
