@@ -41,6 +41,8 @@ fn Sitting.save(self, route: Str, body: Str) { expect @post(route, body).status(
 
 fn Sitting.settle(self, row: Str) { @save("appeals", appeal(row)) }
 
+fn Sitting.replace_key(self, key: Str) { expect @course.instructor.put(@exam, key).status() == 200 }
+
 // Each student's draft points for q1, before any release.
 fn Sitting.earned(self) -> Text {
   shown = @get("preview")
@@ -228,5 +230,78 @@ test "an appeal can't give full points to a wrong accent that's tested" {
     sitting.settle("s1 q1 2")
     sitting.settle("s2 q1 1.99")
     expect sitting.earned() == "2.00 1.99 1.00 1.00 2.00 0.00"
+  })
+}
+
+test "an appeal lasts until an upload gives the student a different answer" {
+  with_server(() => {
+    sitting = new_sitting()
+    sitting.settle("s1 q1 1.5")
+    for rows in [papers, ["s1/l\u{2019}auto rouge "], ["s1", "s2/un vélo rouge"]] {
+      sitting.save("responses", responses(rows))
+      expect sitting.earned() == "1.50 0.00 1.00 1.00 2.00 0.00"
+    }
+
+    sitting.save("responses", responses(["s1/la rouge voiture"]))
+    expect sitting.earned() == "null 0.00 1.00 1.00 2.00 0.00"
+    expect sitting.get("appeals").body == no_appeals
+    sitting.save("rulings", rulings(["q1 word_order 0.5"]))
+    expect sitting.earned() == "0.50 0.00 1.00 1.00 2.00 0.00"
+
+    sitting.save("responses", responses(papers))
+    expect sitting.earned() == "0.00 0.00 1.00 1.00 2.00 0.00"
+  })
+}
+
+test "an appeal ends when its student's answers are removed" {
+  with_server(() => {
+    sitting = new_sitting()
+    for row in ["s1 q1 1.5", "s2 q1 0.5"] { sitting.settle(row) }
+    expect sitting.course.instructor.delete("{sitting.exam}/responses/s1").status() == 200
+    expect sitting.listed() == ["s2 q1 0.50"]
+
+    sitting.save("responses", responses(papers))
+    expect sitting.earned() == "0.00 0.50 1.00 1.00 2.00 0.00"
+  })
+}
+
+test "a new key keeps an appeal, which stands aside while the key accepts the answer" {
+  with_server(() => {
+    sitting = new_sitting()
+    sitting.settle("s1 q1 1.5")
+    sitting.replace_key(car.replace("la voiture", "la [belle] voiture"))
+    expect sitting.earned().starts_with("1.50 ")
+
+    sitting.replace_key(car.replace("la voiture", "(la voiture|l'auto)"))
+    expect sitting.earned().starts_with("2.00 ") and sitting.get("appeals").body == no_appeals
+
+    sitting.replace_key(car)
+    expect sitting.earned().starts_with("1.50 ") and sitting.listed() == ["s1 q1 1.50"]
+  })
+}
+
+test "a new key drops a question's appeals when it drops its rulings" {
+  key = each(car.replace(":2", ":3"), car.replace("false", "true"), car.replace("q1", "q2"))
+  with_server(() => {
+    sitting = new_sitting()
+    sitting.settle("s1 q1 1.5")
+    sitting.replace_key(key)
+    expect sitting.get("appeals").body == no_appeals
+    if key.contains("q1") { expect sitting.earned().starts_with("null ") }
+
+    sitting.replace_key(car)
+    expect sitting.get("appeals").body == no_appeals and sitting.earned().starts_with("null ")
+  })
+}
+
+test "an appeal of full points stands aside if a new key finds a wrong accent in its answer" {
+  with_server(() => {
+    strict = car.replace("false", "true")
+    sitting = new_sitting(strict)
+    sitting.save("responses", responses(["s1/le velo rouge", "s2/le vèlo rouge"]))
+    for row in ["s1 q1 2", "s2 q1 1.5"] { sitting.settle(row) }
+
+    sitting.replace_key(strict.replace("la voiture", "(la voiture|le vélo)"))
+    expect sitting.earned().starts_with("null 1.50 ") and sitting.listed() == ["s2 q1 1.50"]
   })
 }

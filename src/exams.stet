@@ -140,7 +140,7 @@ pub fn Exam.replace_key(edit self, take new: Exam) {
 
   for id, edit question in new.questions {
     if @questions.get(id) is some(earlier) {
-      question.inherit_rulings(earlier)
+      question.inherit_decisions(earlier)
       proof schemes.the_key_makes_no_difference(@scheme, earlier, question)
     }
 
@@ -191,6 +191,24 @@ pub fn Exam.settle(edit self, id: Label, student: Str, answer: Str, points: Poin
   }
 
   @questions[id] = question
+}
+
+// An appeal is for one answer, so it ends if the upload gives its student a different one.
+pub fn Exam.end_replaced_appeals(edit self, uploaded: Map<Label, Paper>) {
+  claim if (old self).has_suitable_scheme() { @has_suitable_scheme() }
+
+  for id, edit question in @questions {
+    question.end_appeals(appeal => {
+      uploaded.get(appeal.student)?.answers.get(id) is some(answer)
+        and tidy(answer) != appeal.answer
+    })
+  }
+}
+
+pub fn Exam.end_appeals_of(edit self, student: Str) {
+  claim if (old self).has_suitable_scheme() { @has_suitable_scheme() }
+
+  for _, edit question in @questions { question.withdraw_appeal(student) }
 }
 
 fn refusal_for(reason: RulingError, id: Label) -> error.Error {

@@ -46,11 +46,12 @@ pub fn Question.tidy_accepted(edit self) {
   @accepted = Set.of(@accepted.map(answer => answers.tidy(answer))).keys()
 }
 
-// A ruling means something else once a question's points or its test of accents have changed, so
-// rulings only carry over to a question that has the same ones.
-pub fn Question.inherit_rulings(edit self, earlier: Question) {
+// A ruling or an appeal means something else once a question's points or its test of accents have
+// changed, so they only carry over to a question that has the same ones.
+pub fn Question.inherit_decisions(edit self, earlier: Question) {
   if @points == earlier.points and @tests_accents == earlier.tests_accents {
     @rulings = earlier.rulings
+    @appeals = earlier.appeals
   }
 }
 
@@ -108,7 +109,11 @@ pub fn Question.settle(edit self, take appeal: Appeal, group: Group) {
 }
 
 pub fn Question.withdraw_appeal(edit self, student: Str) {
-  @appeals.retain(appeal => appeal.student != student)
+  @end_appeals(appeal => appeal.student == student)
+}
+
+pub fn Question.end_appeals(edit self, is_over: fn(Appeal) -> Bool) {
+  @appeals.retain(appeal => not is_over(appeal))
 }
 
 // What a tidied answer in `group` earns by an appeal, if any. It doesn't matter whose the appeal

@@ -41,7 +41,7 @@ test "rulings outlast a change to the key, but not to the points or the test of 
 
   (points, tests_accents): (FullPoints, Bool) = (each(2, 4), each(false, true))
   var later = Question("élève|étudiant", points, tests_accents)
-  later.inherit_rulings(earlier)
+  later.inherit_decisions(earlier)
   expect later.rulings.size == if points == 2 and not tests_accents { 1 } else { 0 }
 }
 

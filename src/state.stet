@@ -132,7 +132,7 @@ pub fn State.add_papers(edit self, teacher: Teacher, exam: Str, papers: Map<Labe
   }
 
   if @papers.count_under((teacher.course, exam)) > max_students { fail exams.too_many_students() }
-  @revise_exam(teacher, exam, _ => {})
+  @revise_exam(teacher, exam, stored => stored.end_replaced_appeals(papers))
 }
 
 // Returns the exam's new revision.
@@ -144,7 +144,7 @@ pub fn State.remove_paper(edit self, teacher: Teacher, exam: Str, student: Str) 
   }
 
   @papers.remove(key)
-  @revise_exam(teacher, exam, _ => {})
+  @revise_exam(teacher, exam, stored => stored.end_appeals_of(student))
 }
 
 // This is what scheme_accents.stet and scheme_promises.stet need of an exam, for their promises.
