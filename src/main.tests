@@ -102,6 +102,26 @@ test "of a scheme and a ruling that race, and would make an accent free, just on
   })
 }
 
+test "of appeals that race with an upload, none is left for an answer that's gone" {
+  with_server(() => {
+    course = new_course("ann")
+    (ta, exam) = (course.instructor, course.add_marked_quiz())
+
+    // a and b wrote the same for q2, until the upload gives a the key's own answer.
+    statuses = simulate(only: [], () => tasks.map_index(3, i => match i {
+      0 => ta.post("{exam}/appeals", appeal("a q2 0.5")).status()
+      1 => course.head.post("{exam}/appeals", appeal("d q1 1.5")).status()
+      else => ta.post("{exam}/responses", responses(["a/élève/le café"])).status()
+    }))
+
+    expect statuses == [200, 200, 200] or statuses == [409, 200, 200]
+    (listed, shown) = (ta.get("{exam}/appeals"), ta.get("{exam}/preview"))
+    expect listed.int_at("appeals.size") == 1 and listed.text_at("appeals.0.student") == "d"
+    expect List.filled_by(4, i => shown.json_at("changes.{i}.after.points"))
+      == ["4.00", "4.00", "5.00", "2.50"]
+  })
+}
+
 test "whatever fails, a regrade is saved whole or not at all, and a retry saves it once" {
   with_server(() => {
     course = new_course("ann")

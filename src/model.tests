@@ -1,9 +1,9 @@
 // Runs generated requests on the real server and on a plain model of NOTES.md, and compares every
-// preview, refusal and released grade. The model uses none of the server's code, and its questions
-// and rulings have whole points.
+// preview, refusal, list of appeals and released grade. The model uses none of the server's code,
+// and its questions, rulings and appeals have whole points.
 import json { Json }
 import server/scenarios { kill, start }
-import ./scenes { Course, new_course, release_body, rulings, with_server }
+import ./scenes { appeal, Course, new_course, release_body, rulings, with_server }
 
 with scenarios
 
@@ -43,6 +43,7 @@ type Action =
   | remove(Student)
   | rule(QuestionId, Ruling)
   | withdraw(QuestionId, Group)
+  | settle(Student, QuestionId, Points?)
   | replace_scheme(Scheme)
   | replace_key(Key)
   | release_as_previewed
@@ -58,12 +59,17 @@ data Grade { student: Text, score: Score, marks: Map<Text, Mark> }
 data Released is Json { grades: List<Grade> }
 data Change { student: Text, before: Score?, after: Score }
 data Preview is Json { waiting: Int, needs_approval: List<Text>, changes: List<Change> }
+data Listed { student: Text, question: Text, answer: Text, points: Hundredths }
+data Appeals is Json { appeals: List<Listed> }
+
+data Appeal { student: Student, question: QuestionId, points: Points }
 
 data Model {
   key: Key,
   scheme: Scheme = Scheme {},
   rulings: Map<(QuestionId, Group), Points> = Map(),
   papers: Map<Student, Map<QuestionId, Written>> = Map(),
+  appeals: List<Appeal> = [],  // newest first
   released: List<Grade> = [],
 }
 
@@ -110,7 +116,36 @@ fn Scheme.body(self) -> Text {
   json.object().object("deductions", deductions).finish()
 }
 
+fn Model.answer(self, student: Student, id: QuestionId) -> Written {
+  @papers.get(student)?.get(id) else :blank
+}
+
+fn Key.can_appeal(self, answer: Written) -> Bool {
+  answer is :unaccented | :both or (answer is :plural and not @accepts_plural)
+}
+
+fn Model.appealed(self, id: QuestionId, answer: Written) -> Hundredths? {
+  if not @key.can_appeal(answer) { return none }
+  latest = try @appeals.first_where(it => it.question == id and @answer(it.student, id) == answer)
+  decimal(latest.points)
+}
+
+fn Model.listed(self) -> List<Listed> {
+  @key.questions().flat_map(id => Student.all.filter_map(student => {
+    if not @appeals.any(it => it.student == student and it.question == id) { return none }
+    answer = @answer(student, id)
+    points = try @appealed(id, answer)
+    Listed { student: student.name, question: id.name, answer: answer.tidied, points }
+  }))
+}
+
+fn Model.withdraw_appeal(edit self, student: Student, id: QuestionId) {
+  @appeals.retain(it => it.student != student or it.question != id)
+}
+
 fn Model.earned(self, id: QuestionId, answer: Written) -> Hundredths? {
+  if @appealed(id, answer) is some(points) { return points }
+
   match answer {
     :right | :spaced => decimal(@key.full_points(id))
     :plural if @key.accepts_plural => decimal(@key.full_points(id))
@@ -200,12 +235,14 @@ fn Model.apply(edit self, action: Action) -> Str {
   match action {
     :upload(student, id, answer) => {
       if not @key.questions().has(id) { return "unknown_question" }
+      if answer.tidied != @answer(student, id).tidied { @withdraw_appeal(student, id) }
       edit paper = @papers.get_or_insert(student, Map())
       paper[id] = answer
     }
     :remove(student) => {
       if @released.any(grade => grade.student == student.name) { return "grade_released" }
       if @papers.swap_remove(student) is none { return "not_found" }
+      @appeals.retain(it => it.student != student)
     }
     :rule(id, ruling) => {
       (accents, endings, both) = ruling
@@ -226,6 +263,21 @@ fn Model.apply(edit self, action: Action) -> Str {
       if next.ignores_an_accent() { return "accent_ignored" }
       self = next
     }
+    :settle(student, id, given) => {
+      (answer, full) = (@answer(student, id), @key.full_points(id))
+      if not @papers.has(student) { return "not_found" }
+      if not @key.questions().has(id) { return "unknown_question" }
+      if given is some(points) {
+        if not @key.can_appeal(answer) { return "nothing_to_appeal" }
+        if points > full { return "over_full_points" }
+        if points == full and @key.tests_accents(id) and answer is not :plural {
+          return "accent_ignored"
+        }
+      }
+
+      @withdraw_appeal(student, id)
+      if given is some(points) { @appeals.insert(0, Appeal { student, question: id, points }) }
+    }
     :replace_scheme(scheme) => {
       if scheme != (Scheme {}) and (scheme.tested_accents else 0) == 0 { return "accent_ignored" }
       if (Model { ..self, scheme }).ignores_an_accent() { return "accent_ignored" }
@@ -234,6 +286,7 @@ fn Model.apply(edit self, action: Action) -> Str {
     :replace_key(key) => {
       if key.q2_points != @key.q2_points or key.q2_tests_accents != @key.q2_tests_accents {
         @rulings.retain(((id, _), _) => id is :q1)
+        @appeals.retain(it => it.question is :q1)
       }
 
       @key = key
@@ -276,6 +329,8 @@ fn send(course: Course, exam: Str, action: Action, approved: List<Text>) -> Text
       kinds = if group is :both { "accents+endings" } else { group.name }
       ta.post("{exam}/rulings", rulings(["{id.name} {kinds} null"]))
     }
+    :settle(student, id, points) =>
+      ta.post("{exam}/appeals", appeal("{student.name} {id.name} {json.encode(points)}"))
     :replace_scheme(scheme) => ta.put("{exam}/scheme", scheme.body())
     :replace_key(key) => ta.put(exam, key.body())
     :release_as_previewed | :release_approving(_) => course.release(exam, approved)
@@ -312,6 +367,7 @@ fn compare_with_model(actions: List<Action>) {
     for action in first + actions + [:release_as_previewed] {
       expect send(course, exam, action, model.approved_by(action)) == model.apply(action)
       expect json.decode<Preview>(course.head.get("{exam}/preview").body) == model.preview()
+      expect json.decode<Appeals>(course.head.get("{exam}/appeals").body).appeals == model.listed()
       expect json.decode<Released>(course.head.get("{exam}/grades").body).grades == model.released
     }
   })
@@ -331,4 +387,16 @@ test "the server agrees with the model once a scheme has replaced some rulings" 
     :withdraw(:q2, :accents),
   ]
   compare_with_model(by_scheme + actions)
+}
+
+test "the server agrees with the model once some answers have appeals" (actions: Actions) {
+  set_time_limit(10m)
+  by_appeal: List<Action> = [
+    :upload(:c, :q1, :plural),
+    :settle(:c, :q1, 3),
+    :settle(:b, :q1, 2),
+    :settle(:a, :q2, 0),
+    :settle(:b, :q2, 1),
+  ]
+  compare_with_model(by_appeal + actions)
 }
