@@ -190,25 +190,29 @@ pub fn Exam.settle(edit self, id: Label, student: Str, answer: Str, points: Poin
     question.withdraw_appeal(student)
   }
 
+  proof schemes.the_key_makes_no_difference(@scheme, @questions.get(id) else question, question)
   @questions[id] = question
 }
 
 // An appeal is for one answer, so it ends if the upload gives its student a different one.
 pub fn Exam.end_replaced_appeals(edit self, uploaded: Map<Label, Paper>) {
-  claim if (old self).has_suitable_scheme() { @has_suitable_scheme() }
-
-  for id, edit question in @questions {
-    question.end_appeals(appeal => {
-      uploaded.get(appeal.student)?.answers.get(id) is some(answer)
-        and tidy(answer) != appeal.answer
-    })
-  }
+  @end_appeals((id, appeal) => {
+    uploaded.get(appeal.student)?.answers.get(id) is some(answer) and tidy(answer) != appeal.answer
+  })
 }
 
 pub fn Exam.end_appeals_of(edit self, student: Str) {
+  @end_appeals((_, appeal) => appeal.student == student)
+}
+
+fn Exam.end_appeals(edit self, is_over: fn(Label, Appeal) -> Bool) {
   claim if (old self).has_suitable_scheme() { @has_suitable_scheme() }
 
-  for _, edit question in @questions { question.withdraw_appeal(student) }
+  for id, edit question in @questions {
+    spec earlier = question
+    question.end_appeals(appeal => is_over(id, appeal))
+    proof schemes.the_key_makes_no_difference(@scheme, earlier, question)
+  }
 }
 
 fn refusal_for(reason: RulingError, id: Label) -> error.Error {

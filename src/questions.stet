@@ -109,6 +109,8 @@ pub fn Question.settle(edit self, take appeal: Appeal, group: Group) {
 }
 
 pub fn Question.withdraw_appeal(edit self, student: Str) {
+  claim identical(@appeals, (old @appeals).filter(appeal => appeal.student != student))
+
   @end_appeals(appeal => appeal.student == student)
 }
 
@@ -120,6 +122,20 @@ pub fn Question.end_appeals(edit self, is_over: fn(Appeal) -> Bool) {
 // is, since identical answers have to earn identical points. A new key can find a wrong accent in
 // an answer that had none when it was settled, so that's looked at again here.
 pub fn Question.appealed_points(self, answer: Str, group: Group) -> Points? {
+  // Points only come from an appeal for this very answer, and never free a tested accent.
+  claim if result is some(points) {
+    any appeal in @appeals { appeal.answer == answer and appeal.points == points }
+  }
+
+  claim if @tests_accents and group.has(:accents) { result != some(@points) }
+
+  // That's the only reason for an appeal to be passed over.
+  claim every appeal in @appeals {
+    if appeal.answer == answer and result is none {
+      @tests_accents and group.has(:accents) and appeal.points == @points
+    }
+  }
+
   @appeals.last_where(
     appeal => appeal.answer == answer and not @frees_an_accent(appeal, group)
   )?.points
