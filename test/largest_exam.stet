@@ -1,6 +1,6 @@
 // Takes an exam of 50 questions and 1,000 students through the built server, from its key to a
-// regrade by rulings and one by a scheme, and kills the server on the way. The server's path is in
-// PROGRAM, and its address in URL.
+// regrade by rulings, one by a scheme and one by appeals, and kills the server on the way. The
+// server's path is in PROGRAM, and its address in URL.
 import exec
 import json { Json }
 import settings
@@ -19,6 +19,9 @@ data QuestionGroups { question: Text, groups: List<Group> }
 data Groups is Json { questions: List<QuestionGroups> }
 data Ruling { question: Text, differences: List<Text>, points: Int? }
 Ruling is Json { writes_null = true }
+type Points = Decimal(2)
+data Appeal is Json { student: Text, question: Text, points: Points }
+data Appeals is Json { appeals: List<Appeal> }
 data Trial is Json { waiting: Int }
 data Preview is Json { revision: Int, passes_after: Int, needs_approval: List<Text> }
 data Release is Json { approved_lower: List<Text> }
@@ -130,8 +133,21 @@ fn main() {
   if removal.waiting != students * questions { panic("only the scheme should mark the answers") }
   release(api, course, exam)
 
+  // Everyone appeals one answer. Only those with the right accents may have full points for it.
+  appeals = List.filled_by(students, i => {
+    Appeal { student: "s{i}", question: "q0", points: if i % 2 == 0 { 2 } else { 1.99 } }
+  })
+
+  for appeal in appeals {
+    _ = api.post_json<Made>("/courses/{course}/exams/{exam}/appeals", json.encode(appeal))
+  }
+
+  listed = api.get_json<Appeals>("/courses/{course}/exams/{exam}/appeals").appeals
+  if listed != appeals.sorted_by(appeal => appeal.student) { panic("each appeal should be listed") }
+  release(api, course, exam)
+
   history = api.get_json<History>("/courses/{course}/exams/{exam}/releases")
-  if history.releases.map(each => each.approved_lower.size) != [0, students / 2, 0] {
+  if history.releases.map(each => each.approved_lower.size) != [0, students / 2, 0, 0] {
     panic("the releases weren't kept")
   }
 
