@@ -2,8 +2,9 @@
 
 An HTTP service for marking short written answers. An instructor uploads a key and the students'
 answers. Those that the key doesn't accept are grouped by how they differ from it, and each group
-is marked by one ruling, or by the exam's scheme. The course head previews the scores and pass
-results, and then releases the marks or a later regrade. NOTES.md has the rules.
+is marked by one ruling, or by the exam's scheme. An appeal gives one answer its own points. The
+course head previews the scores and pass results, and then releases the marks or a later regrade.
+NOTES.md has the rules.
 
 ## Running it
 
@@ -53,6 +54,11 @@ scheme='{"deductions":{"capitals":0,"endings":50,"tested_accents":25}}'
 api $exam/scheme/preview --json "$scheme"
 api $exam/scheme -X PUT --json "$scheme"
 api $exam/preview   # s5 has 1.5, from the ruling on articles, and s6 has 1
+
+# s6 appeals, and gets 1.75 in place of the group's 1.
+api $exam/appeals --json '{"student":"s6","question":"q1","points":1.75}'
+api $exam/appeals
+api $exam/releases --json '{"revision":9}'
 ```
 
 ## Routes
@@ -77,11 +83,13 @@ The rest are under `/courses/:course/exams/:exam`, for the course's head and ins
 | `POST /responses` | `{"responses":[{"student":"s1","answers":{"q1":"…"}}]}` |
 | `POST /responses.csv` | The same from a UTF-8 file, with a `student` column and one for each question |
 | `GET`, `DELETE /responses/:student` | One student's answers |
-| `GET /groups` | Each question's groups, with their answers, students and `points`. Their `source` is `"ruling"` for the group's own, `"scheme"` for any other points, or null while it waits. An empty group is only listed if it has its own ruling |
+| `GET /groups` | Each question's groups, with their answers, students and `points`. Their `source` is `"ruling"` for the group's own, `"scheme"` for any other points, or null while it waits. An empty group is only listed if it has its own ruling. Appeals make no difference here |
 | `POST /rulings/preview` | What some rulings would do to the draft grades. It saves nothing, so it has no `revision` to release |
 | `POST /rulings` | Saves rulings. `"points":null` withdraws one |
 | `GET`, `PUT /scheme` | `{deductions}` is the whole marking scheme. Empty `deductions` remove it |
 | `POST /scheme/preview` | What a scheme would do to the draft grades. It saves nothing, and refuses what `PUT` would |
+| `POST /appeals` | `{student, question, points}` settles an appeal, or replaces one. `"points":null` withdraws it |
+| `GET /appeals` | The appeals in force, by question and then student, each with its tidied `answer` and the `points` that it earns |
 | `GET /preview` | Every draft grade that differs from the released one, who `needs_approval`, and the `revision` |
 | `POST /releases` | Head only. `{revision, approve_lower}` commits that revision's grades |
 | `GET /releases` | Who released what and when, and whose lower grades they approved |
@@ -112,6 +120,13 @@ point, and an answer pays it once. A group with its own ruling earns that. For a
 Nothing earns less than 0. A scheme, a ruling or a withdrawal that would make a tested accent free is
 refused with `accent_ignored`. So is a scheme that isn't empty and has no `tested_accents` above 0.
 
+**Appeals.** An answer with an appeal earns its points, whatever its group earns, and waits for no
+ruling. So does any other student's identical answer, since those always earn the same. An appeal is
+refused with `over_full_points`, with `nothing_to_appeal` if the answer is blank, missing or accepted,
+and with `accent_ignored` if it gives full points to a wrong accent that's tested. It ends if an
+upload gives the student a different answer. A new key keeps or drops it as it does the question's
+rulings, but an answer that the key accepts earns full points.
+
 **Accents.** Where they're tested, `accents` is about how the key's words were written, and not about
 words that were added, left out or replaced. A word is like one of the key's if it has the same
 letters, another ending or a misspelling. A misspelling is one slip: a letter that's wrong, added or
@@ -123,21 +138,24 @@ aren't judged. So for "éléphant", "elefant" has `accents`, and "elefan" is onl
 answer has up to 500 bytes, a key 100 combinations, and an upload of answers or rulings 8 MiB. A
 question is worth up to 1,000 points, in hundredths. Previewing 50,000 different ten-word answers
 takes a few seconds. Marking gives up after 20 minutes, which a large exam can reach if its keys and
-answers are near their limits. At worst, one answer takes most of a second.
+answers are near their limits. At worst, one answer takes most of a second. Appeals are saved with
+their exam, so each one writes the earlier ones again, which takes much disk if there are thousands.
 
 ## What's proved
 
 **Marking**
 
 - A draft has a grade for every student with uploaded answers, and for nobody else. It has a mark
-  for each question, which is from that student's own paper, by the current key, scheme and rulings.
-  Finding the answer in the paper is only tested, as is saving an upload, a scheme or a ruling.
+  for each question, which is from that student's own paper, by the current key, scheme, rulings and
+  appeals. Finding the answer in the paper is only tested, as is saving an upload, a scheme, a ruling
+  or an appeal.
 - Identical answers to a question earn identical points in a draft. Which answers are tidied into
   identical ones is only tested.
 - A total is the sum of its marks, and never more than the sum of the questions' points. A student
   passes exactly if the total reaches `pass_percent` of that.
 - An answer that the key accepts earns full points, and none earns more. Reading the key is only
-  tested. Any other answer earns 0 if it's blank, and otherwise just what its group does.
+  tested. Any other answer earns 0 if it's blank, and otherwise just what an appeal gives it, or else
+  what its group does.
 - A group earns its own ruling, or else earns or waits just as the scheme's five steps say. With no
   scheme, it waits unless it has its own ruling. With a kind that the scheme doesn't list, it waits
   unless a ruling names that kind.
@@ -161,6 +179,16 @@ answers are near their limits. At worst, one answer takes most of a second.
   which it has none. Telling whether two phrases have different words, and picking the nearest of the
   rest, are only tested.
 
+**Appeals**
+
+- Once an appeal is settled for an answer, that answer earns its points, and no ruling or scheme
+  changes that. An answer only gets points from an appeal for an identical one.
+- Withdrawing an appeal leaves its question just as if that student had none.
+- What's said above of full points and of identical answers holds with appeals too. What's said of
+  a group's points doesn't cover an answer that has an appeal.
+- Only tested are finding the student's answer, what an upload, a removal or a new key does to
+  appeals, what `GET /appeals` lists, and that no fair appeal is refused.
+
 **Previews and releases**
 
 - A grade counts as lower exactly if it has fewer points, a smaller share of the possible points,
@@ -177,8 +205,8 @@ answers are near their limits. At worst, one answer takes most of a second.
 
 **Every route,** including any that's added later. The store also checks the first four on each write.
 
-- Each change to a key, a scheme, a ruling or an answer, and each release, is a new revision by one
-  of the course's teachers.
+- Each change to a key, a scheme, a ruling, an appeal or an answer, and each release, is a new
+  revision by one of the course's teachers.
 - No route takes a released grade away, removes its student from the exam, or changes it outside a
   new release by the course's head. If it's lower, that release lists the student as approved.
 - No grade is released with an answer that waits for a ruling.
