@@ -161,33 +161,40 @@ their exam, so each one writes the earlier ones again, which takes much disk if 
   unless a ruling names that kind.
 - If a kind costs nothing, and no ruling on the question names it, a group earns the same with it as
   without it. Alone, it earns full points.
-- On a question that tests accents, a group with `accents` earns nothing, or else less than full
-  points and less than whatever the same group without `accents` earns, by a ruling or by the scheme.
-- Those last two need rulings that the scheme allows, each saved with its kinds in order. Every route
-  is proved to keep them so. For rulings that an earlier build saved, the order was only tested.
-- An answer only earns full points there if it has no word of the key with accents that the key never
-  gives it, apart from an article. If it has just the letters of an accepted one, it needs each accent
-  in its place. Otherwise, each word that's like some of the key's needs the accented letters of one
-  of those, unless it's a spare article, or its only fault is a missing or spare space.
-- An answer isn't given `accents` there if each of its words is like none of the key's, or is written
-  just as all of those that it's like, unless it has just the letters of an accepted one.
-- Recognizing letters, accents, like words, spare articles and faulty spaces is only tested. So is
-  where the accents are in a word that has another slip, and judging a word that the key has both
-  with and without an accent.
-- Comparing an answer with a list of accepted ones gives `different_words` exactly if it has different
-  words from all of them, so a longer list never moves it there. Otherwise it's compared with one from
-  which it has none. Telling whether two phrases have different words, and picking the nearest of the
-  rest, are only tested.
+- An answer is in a `different_words` group exactly if it has different words from every accepted
+  answer, so accepting more answers never moves it there. Otherwise it's compared with one from which
+  it has none. Telling whether two phrases have different words, and picking the nearest of the rest,
+  are only tested.
+
+**Accents,** on a question that tests them. Where they aren't tested, nothing is proved about which
+answers have `accents`.
+
+- A group with `accents` earns nothing, or else less than full points and less than the same group
+  without `accents`, whether rulings or the scheme mark the two. For this rule and the one on a kind
+  that costs nothing, it's only tested that an earlier build saved its rulings in the form they need.
+- A wrong accent that's found never earns full points, even by an appeal. These are always found:
+  - a word of the key with accents that the key never gives it, unless that makes it an article
+  - a wrong, missing or misplaced accent in an answer that has just the letters of an accepted one
+  - in any other answer, a word that's like some of the key's, but has the accented letters of none of
+    them, unless it's a spare article, or its only fault is a missing or spare space
+- An answer has no `accents` if each of its words is either like none of the key's, or written just as
+  all of those that it's like. That doesn't cover an answer with just the letters of an accepted one.
+- That every wrong accent is found, and no right one is charged, isn't proved, and REVIEWS.md has
+  answers that are misjudged each way. Recognizing letters, accents, like words, spare articles and
+  faulty spaces is only tested. So is judging words that are run together, a misplaced accent in a
+  word with another slip, and a word that the key or the answer has both with and without an accent.
 
 **Appeals**
 
-- Once an appeal is settled for an answer, that answer earns its points, and no ruling or scheme
-  changes that. An answer only gets points from an appeal for an identical one.
-- Withdrawing an appeal leaves its question just as if that student had none.
-- What's said above of full points and of identical answers holds with appeals too. What's said of
-  a group's points doesn't cover an answer that has an appeal.
+- When an appeal is settled, its answer earns its points, and no ruling or scheme changes that. A later
+  appeal for an identical answer does, even if it's another student's.
+- An appeal's points only go to answers that are identical to the one that it's for.
+- A withdrawn appeal leaves no trace on its question.
+- The rules above on full points and on identical answers hold with appeals too. Those on a group's
+  points don't, so an appeal can give a wrong accent more than the right one earns.
 - Only tested are finding the student's answer, what an upload, a removal or a new key does to
-  appeals, what `GET /appeals` lists, and that no fair appeal is refused.
+  appeals, and what `GET /appeals` lists. So is that no fair appeal is refused, and that settling or
+  withdrawing one leaves the rulings and the other questions alone.
 
 **Previews and releases**
 
