@@ -84,3 +84,78 @@ These follow README.md or NOTES.md, but could hurt someone. I saw each of them.
 One more, which neither file mentions: **a number's comma or sign is only `punctuation`.** For
 `3,5 euros`, a scheme in which punctuation is free gives "35 euros" full points, and "-3,5 euros" is in
 the same group.
+
+## 2027-01-08, a second review, of the program at 8e3f43e
+
+The code is the same as in the review above, so its four bugs are still open.
+
+### What I tried
+
+I drove the built server over HTTP, where the review above hadn't. These showed no fault:
+
+- Data saved by six earlier builds. Each opened with its rulings and released grades, and refused an
+  old revision if the grouping had changed.
+- A kill in the middle of a release, a data file that's cut short or has a flipped bit, and a second
+  server on the same data. Also an upload, and a change of head, while a release was being marked.
+- 600 releases of 1,000 grades, 51,150 rulings under a scheme, and courses full of long keys.
+- Keys of 96 combinations with wrong answers of about 30 words. A preview took 13 s for 300 students
+  and 20 questions, and 91 s for 1,000 and 50. Eight of the smaller at once held up no other caller.
+
+I also made 9,000 answers from keys in six languages, by moving, adding or leaving out words, and
+compared each with itself less one accent. Bugs 1 and 2 came from those.
+
+### Bugs, worst first
+
+Each exam has one question, which is worth 2 points and tests accents, and a pass at 50 percent.
+
+**1. A wrong accent can earn more than the right one, if its word is optional and moved.** The Spanish
+key is `[él] trabaja en Madrid`. The scheme is `articles` 10, `word_order` 60 and `tested_accents` 25.
+s1 writes "trabaja él en Madrid", and s2 "trabaja el en Madrid".
+
+- Right: s2 earns less than s1, since the accent is all that differs. The scheme's ticket (528b6c6)
+  says that a tested accent costs points under any scheme. With the key `él trabaja en Madrid`, they
+  earn 0.8 and 0.3.
+- Seen: s1 is in `word_order`, and is released with 0.8 and a fail. s2 is in `accents, articles`, and
+  is released with 1.3 and a pass. So s2's "el" counts both as "él" and as a spare article, and its
+  place costs nothing. The same goes for "il habite depuis un an là" and "il habite depuis un an la",
+  with the French key `il habite [là] depuis un an`.
+
+**2. Moving a phrase is charged as a wrong accent, if the key has a word both with and without one.**
+The French key is `il a mangé à la cantine`. The scheme is `word_order` 0 and `tested_accents` 75. s1
+writes "à la cantine il a mangé", and s2 "a la cantine il à mange".
+
+- Right: s1 is in `word_order` alone, and earns 2. Every accent is right. NOTES.md says that two such
+  words are known by their neighbors, and "à" still comes before "la", and "a" between "il" and "mangé".
+  For `il a mangé à midi`, "à midi il a mangé" does earn 2.
+- Seen: both are in `accents, word_order`, and are released with 0.5 and a fail, though s2 has three
+  wrong accents. A ruling of 2 and an appeal of 2 for s1 are both refused with `accent_ignored`. So
+  too "às oito as aulas começam" has `accents` for the Portuguese `as aulas começam às oito`, and "con
+  él el niño habló" for the Spanish `el niño habló con él`. s1 also has `accents` where they aren't
+  tested. Unlike in bug 2 above, no word is added.
+
+**3. An optional word can't be left out if it comes just after "¿" or an apostrophe.** The Spanish key
+is `¿[tú] hablas español?`. The scheme is `punctuation` 25 and `tested_accents` 25. s1 writes "¿hablas
+español?", and s2 "¿ hablas español?".
+
+- Right: s1 earns 2, having only left out a word that the key calls optional. The key is written as
+  README.md's `(le|un) [petit] café` is, and the space that's left over is dropped there, and before "?".
+- Seen: the key accepts s2's answer and not s1's. s1 is in `punctuation`, and is released with 1.5,
+  while s2 has 2. Likewise, the French `l'[ancienne] école` accepts "l' école" and not "l'école".
+
+### For the owner to decide
+
+I saw each of these. None breaks a rule in NOTES.md, but each could hurt someone.
+
+- **Another word can pass as `punctuation`.** If that's free, "its cold" earns full points for
+  `it's cold`. "were here" for `we're here`, and "il ma vu" for `il m'a vu`, are in that group too.
+- **A pronoun that looks like an article is marked as one.** For `je le lui donne`, "je lui le donne"
+  and "je lui donne" are only `articles`. If those are free, both earn full points, whatever
+  `word_order` and `missing_words` cost.
+- **The language `other` suits Chinese and Turkish badly.** For `我是学生` (I'm a student), "我不是学生"
+  (I'm not a student) is only `spelling`, and "我是狗" (I'm a dog) only `endings`. For `iyi günler`, the
+  right capital in "İyi günler" is charged as an accent, and the wrong one in "Iyi günler" isn't.
+- **Changing a question's id blanks its answers.** With `q1` renamed `Q1` in a new key, the preview
+  gives a right answer 0, and nothing waits. Before the first release, that needs no approval either.
+- **A spreadsheet's repeated header becomes a student.** Two files joined into one add a student called
+  `student`, who can't be removed once released. In a file with tabs, an answer that begins with `"`
+  and a later one that ends with it become one answer, and the later student is left out unannounced.
