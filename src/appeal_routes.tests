@@ -1,6 +1,6 @@
 import server/scenarios { kill, Reply, start }
 import ./scenes {
-  appeal, Course, new_course, release_body, responses, rulings, sign_up, with_server,
+  appeal, Course, new_course, one_question, release_body, responses, rulings, sign_up, with_server,
 }
 
 with scenarios
@@ -230,6 +230,20 @@ test "an appeal can't give full points to a wrong accent that's tested" {
     sitting.settle("s1 q1 2")
     sitting.settle("s2 q1 1.99")
     expect sitting.earned() == "2.00 1.99 1.00 1.00 2.00 0.00"
+  })
+}
+
+test "neither a ruling nor an appeal frees a wrong accent in a word that's run into the next" {
+  with_server(() => {
+    sitting = new_sitting(one_question("french", "il est allé jusqu'à Paris"))
+    rows: List<Str> = ["s1/il est allée jusqua Paris", "s2/il est allée jusquà Paris"]
+    sitting.save("responses", responses(rows))
+    sitting.save("rulings", rulings(["q1 punctuation+endings+missing_words 2"]))
+    expect sitting.earned().starts_with("null 2.00 ")
+
+    ruling = rulings(["q1 accents+punctuation+endings+missing_words 2"])
+    expect sitting.post("rulings", ruling).text_at("error") == "accent_ignored"
+    expect sitting.post("appeals", appeal("s1 q1 2")).text_at("error") == "accent_ignored"
   })
 }
 

@@ -236,6 +236,30 @@ test "a space in the wrong place doesn't make a right accent wrong" {
   expect group("il l'a mis là", "il l'a mis la hier", :french, true) == "accents extra_words"
 }
 
+test "a space in the wrong place doesn't hide a wrong accent, in an answer with another slip" {
+  key = "il est allé jusqu'à Paris"
+  others = "punctuation endings missing_words"
+  expect group(key, "il est allée jusqua Paris", :french, true) == "accents {others}"
+  expect group(key, "il est allée jusquà Paris", :french, true) == others
+
+  for right in ["il vas àParis", "va àParis", "ilvaàParis hier", "Paris vaà il"] {
+    expect not group("il va à Paris", right, :french, true).contains("accents")
+    expect group("il va à Paris", right.replace("à", "a"), :french, true).starts_with("accents")
+  }
+
+  expect group("ma sœur à Paris", "ma soeura Paris", :french, true).starts_with("accents")
+  expect group("il va à la gare", "il va agare", :french, true).starts_with("accents")
+  expect group("dámelo ahora", "da melo ya", :spanish, true) == "accents different_words"
+  expect group("dámelo ahora", "dá melo ya", :spanish, true) == "different_words"
+}
+
+test "a word that only happens to have the letters of two of the key's is no wrong accent" {
+  expect group("él la ve hoy", "ella la ve hoy", :spanish, true) == "different_words"
+  other = each("ella come una manzana", "ellos beben")
+  expect group("él come (la|los) manzana", other, :spanish, true) == "different_words"
+  expect group("il est là", "il l'a vu", :french, true) == "different_words"
+}
+
 type Pick = Int where 0 <= it <= 15
 
 fn text_of(picks: [Pick]) -> Text {

@@ -97,3 +97,17 @@ pub fn Course.add_marked_quiz(self) -> Text {
     == 200
   exam
 }
+
+// An exam whose one question, q1, is worth 2 points and has its pass at 1.
+pub fn one_question(language: Str, key: Str, tests_accents: Bool = true) -> Text {
+  question = json.object()
+    .put("id", "q1")
+    .put("key", key)
+    .put("points", 2)
+    .put("tests_accents", tests_accents)
+  `{"title":"Quiz","language":"`
+    + language
+    + `","pass_percent":50,"questions":[`
+    + question.finish()
+    + "]}"
+}
