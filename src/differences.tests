@@ -298,6 +298,49 @@ test "a wrong accent is found among any other slips" (wrong: Position, slips: Li
   expect group("zoé préfère déjà noël", words.join(" "), :french, true).starts_with("accents")
 }
 
+type Other = none_at_all | moved | ending | left_out | added
+type Space = missing_before | missing_after | spare(Position)
+
+test "a word with a misplaced space has `accents` just if they're wrong, whatever else slips" (
+  at: Position,
+  space: Space,
+  other: Other,
+  other_at: Position,
+) {
+  is_wrong = each(false, true)
+  var words: List<Text> = ["chloé", "préfère", "déjà", "noël"]
+  if is_wrong { words[at] = ["chloe", "prèfére", "dèjà", "noel"][at] }
+  judged = copy words[at]
+  if other_at == at and other is :ending | :left_out { return }
+  match other {
+    :none_at_all => {}
+    :moved => {
+      moved = words.remove(other_at)
+      words.push(moved)
+    }
+    :ending => words[other_at].add("s")
+    :left_out => _ = words.remove(other_at)
+    :added => words.insert(other_at, "vite")
+  }
+
+  place = words.find(judged) else panic("that word is kept")
+  if space is :spare(letters) {
+    var chars = judged.char_list()
+    chars.insert(min(letters + 1, chars.size - 1), ' ')
+    words[place] = chars.map(c => "{c}").join("")
+  } else {
+    // If it's run into a word that isn't the key's, the two are simply another word.
+    first = if space is :missing_before { place - 1 } else { place }
+    if words.get(first) is none or words.get(first + 1) is none { return }
+    if words[first..first + 2].any(word => word == "vite" or word.ends_with("s")) { return }
+    second = words.remove(first + 1)
+    words[first].add(second)
+  }
+
+  kinds = group("chloé préfère déjà noël", words.join(" "), :french, true)
+  expect kinds.starts_with("accents") == is_wrong
+}
+
 type Term = Int where 0 <= it <= 7
 type Part = required(Term) | optional(Term) | optional_pair(Term, Term) | either(Term, Term)
 
