@@ -24,9 +24,10 @@
 7. Adding an optional word or an alternative to a key never moves my answer into a `different_words`
    group.
 8. Where accents are tested, if I write a word of the key with its own letters and the wrong accents,
-   my group has `accents`, whatever else I added or left out. Only a spare article is let off.
+   my group has `accents`, whatever else I added or left out, and even if it's optional, moved or
+   run into another of the key's. Only a spare article is let off.
 9. A word that I left out, or one of mine that's like none of the key's, never puts me in a group
-   with `accents`.
+   with `accents`. The key's own words with a missing or spare space are still the key's.
 10. No released grade changes until the head releases a regrade.
 11. The scheme never overrides a ruling on my group, and never decides a kind that it doesn't list.
     Only a ruling that names that kind can.

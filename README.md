@@ -134,6 +134,11 @@ left out, or two that are swapped, if the longer word has at least four letters,
 one, if it has five. A word that's misspelled any worse is simply another word, and its accents
 aren't judged. So for "éléphant", "elefant" has `accents`, and "elefan" is only `different_words`.
 
+Words of the key that are run together or split are judged as if they had the key's spaces, so for
+`il va à Paris`, "il vas aParis" has `accents`. They need just the key's letters, so "aPariss" is
+another word, and so is "ella" for `él la ve` if the answer has "la" as well. Since short words meet
+by chance, a split word needs four letters, and so does one of two that aren't neighbors in the key.
+
 **Limits.** An exam has up to 50 questions and 1,000 students, and a course 1,000 exams. A key or an
 answer has up to 500 bytes, a key 100 combinations, and an upload of answers or rulings 8 MiB. A
 question is worth up to 1,000 points, in hundredths. Previewing 50,000 different ten-word answers

@@ -44,6 +44,12 @@ fn has_wrong_accent(
   })
 }
 
+fn spaces_hide_a_wrong_accent(answer: Phrase, accepted: [Phrase], language: Language) -> Bool {
+  spaced = spacing.mend(answer, accepted, language) else return false
+  found = accepted.map(expected => contrast(expected, spaced, language))
+  has_wrong_accent(spaced, accepted, found, find_nearest(found), language)
+}
+
 // A word is unclear if it depends on which of the key's it stands for.
 type Accents = right | wrong | unclear
 

@@ -3,6 +3,7 @@ import unicode
 import ./languages { Language }
 import ./pairing { Pair, Pairing, Places }
 import ./phrases { Letter, Phrase, split_ligatures, Word }
+import ./spacing
 
 part accents
 
@@ -57,7 +58,15 @@ pub fn compare(
   }
 
   claim if tests_accents and miswrites_a_word(answer, accepted) { result.group.has(:accents) }
-  claim if tests_accents and only_adds_or_omits(answer, accepted, language) {
+  claim if tests_accents and spacing.mend(answer, accepted, language) is some(spaced) {
+    if miswrites_a_word(spaced, accepted) or not has_accents_of_key(spaced, accepted, language) {
+      result.group.has(:accents)
+    }
+  }
+
+  claim if tests_accents
+      and only_adds_or_omits(answer, accepted, language)
+      and spacing.mend(answer, accepted, language) is none {
     not result.group.has(:accents)
   }
 
@@ -68,9 +77,7 @@ pub fn compare(
     == has_different_words(accepted[result.nearest], answer, language)
 
   found = accepted.map(expected => contrast(expected, answer, language))
-  nearest = found.find_min_by(
-    each => (each.kinds.has(:different_words), each.kinds.sum(kind => kind.distance))
-  ) else panic("a key accepts some answer")
+  nearest = find_nearest(found)
 
   // Wrong answers share one group, whatever their capitals or commas.
   var kinds: List<Kind> = if found[nearest].kinds.has(:different_words) {
@@ -82,10 +89,19 @@ pub fn compare(
   // Where accents are tested, they're judged against the whole key.
   if tests_accents {
     kinds.retain(kind => kind is not :accents)
-    if has_wrong_accent(answer, accepted, found, nearest, language) { kinds.push(:accents) }
+    if has_wrong_accent(answer, accepted, found, nearest, language)
+        or spaces_hide_a_wrong_accent(answer, accepted, language) {
+      kinds.push(:accents)
+    }
   }
 
   Comparison { nearest, group: group_of(kinds) else panic("the answer isn't an accepted one") }
+}
+
+fn find_nearest(found: [Contrast]) -> Int {
+  found.find_min_by(
+    each => (each.kinds.has(:different_words), each.kinds.sum(kind => kind.distance))
+  ) else panic("a key accepts some answer")
 }
 
 spec fn has_different_words(expected: Phrase, answer: Phrase, language: Language) -> Bool {

@@ -78,7 +78,7 @@ fn accented_letters(letters: [Letter]) -> List<Text> {
   letters.filter(letter => letter.accents != "").map(letter => "{letter.base}{letter.accents}")
 }
 
-fn Word.of(take letters: List<Letter>, language: Language) -> Word? {
+pub fn Word.of(take letters: List<Letter>, language: Language) -> Word? {
   if letters.is_empty() { return none }
   split = split_ligatures(letters)
   spelled = spell(split)
