@@ -78,11 +78,12 @@ test "an optional word that's left out is no wrong accent" {
 test "an optional word that's written needs its accents" {
   key = "un café [très sucré]"
   expect group(key, "un café tres chaud", :french, true) == "accents extra_words"
-  expect group(key, "un café tres", :french, true) == "accents extra_words"
+  expect group(key, "un café tres", :french, true) == "accents missing_words"
   expect group(key, "un café tres chaud", :french, false) == "extra_words"
   expect group("chat [forêt]", "chat foert", :french, true) == "accents spelling"
+  expect group("[él mismo] come el pan", "él solo come el pan", :spanish, true) == "extra_words"
   expect group("[él mismo] come el pan", "el solo come el pan", :spanish, true)
-    == "accents articles extra_words"
+    == "accents extra_words"
 }
 
 test "a wrong accent is found beside the same word with the right one" {

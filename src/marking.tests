@@ -1,0 +1,35 @@
+import json
+import ./schemes { Deductions }
+
+// Marks answers to a question that's worth 2 points, with no rulings.
+data Marker { language: Language, key: Text, deductions: Text, tests_accents: Bool = true }
+
+// Returns the answer's differences and then its points.
+fn Marker.mark(self, answer: Str) -> Text {
+  question = Question(@key, 2, @tests_accents)
+  scheme = Scheme(json.decode<Deductions>(@deductions))
+  verdict = verdict_for(question, scheme, @language, answer)
+  kinds = verdict.comparison?.group.map(kind => kind.name).join(" ") else "accepted"
+  "{kinds} {json.encode(verdict.points)}"
+}
+
+test "a wrong accent in an optional word that's moved earns less than the right one" {
+  deductions = `{"articles":10,"word_order":60,"tested_accents":25}`
+  key = each("[él] trabaja en Madrid", "él trabaja en Madrid")
+  spanish = Marker { language: :spanish, key, deductions }
+  expect spanish.mark("trabaja él en Madrid") == "word_order 0.80"
+  expect spanish.mark("trabaja el en Madrid") == "accents word_order 0.30"
+  expect spanish.mark("el trabaja en Madrid") == "accents 1.50"
+  if key.starts_with("[") { expect spanish.mark("trabaja en Madrid") == "accepted 2.00" }
+
+  french = Marker { language: :french, key: "il habite [là] depuis un an", deductions }
+  expect french.mark("il habite depuis un an là") == "word_order 0.80"
+  expect french.mark("il habite depuis un an la") == "accents word_order 0.30"
+}
+
+test "a wrong accent doesn't make half of an optional phrase cheaper" {
+  deductions = `{"extra_words":10,"missing_words":60,"tested_accents":25}`
+  french = Marker { language: :french, key: "un café [très sucré]", deductions }
+  expect french.mark("un café très") == "missing_words 0.80"
+  expect french.mark("un café tres") == "accents missing_words 0.30"
+}
