@@ -424,6 +424,32 @@ test "an optional word's wrong accent is found, whatever other slip the word has
   expect group(key, answer, :french, true).starts_with("accents")
 }
 
+test "a wrong accent adds `accents` to an answer's group, and changes nothing else" (
+  word: Term,
+  parts: List<Part>,
+  words: List<Term>,
+  position: u8,
+) {
+  (right, wrong) = each(("là", "la"), ("dû", "du"), ("déjà", "deja"), ("une", "uné"))
+  part = each("{right}", "[{right}]", "[{right} cuit]", "(cru|{right})", "(cru|{right} bien cuit)")
+  key = "{part} {key_of(word, parts)}"
+  accepted = keys.expand(key)
+
+  // The answer's other words are any at all, or those of an accepted one.
+  others = each(sentence(words), accepted[Int(position) % accepted.size].replace(right, ""))
+  var template = others.words().list()
+  template.insert(Int(position) % (template.size + 1), "_")
+  (good, bad) = (template.join(" ").replace("_", right), template.join(" ").replace("_", wrong))
+  expected = if accepted.has(good) { "" } else { group(key, good, :french, true) }
+
+  // Accepting more answers may not move one into `different_words` (rule 7), so that kind is
+  // told from the answer as it was written.
+  is_different = accepted.all(one => group(one, bad) == "different_words")
+  if is_different != (expected == "different_words") { return }
+
+  expect group(key, bad, :french, true) == "accents {expected}".trim()
+}
+
 // Ways to write a word of the key, with its accents and without. No two rows are alike, and none is
 // like a stranger.
 table Model | right: Str | misaccented: Str | slipped: Str | slipped_and_misaccented: Str {
