@@ -48,6 +48,9 @@
   lists of accents. So "ɓ", "ғ", "қ" and the dotless "ı" are other letters, and a mark that's typed
   beside its letter, as in "a´" or "col·legi", is punctuation. A ruling can give those full points.
 - A wrong accent may earn part of the points on a question that tests accents (rule 2).
+- Where accents are tested, an answer with a wrong one has the other differences that it would have
+  with the right one. So for `[él] trabaja`, "trabaja el" has `word_order`, and not `articles`. Only
+  `different_words` is told from the answer as it was written (rule 7).
 - Where accents are tested, a word with another ending or a misspelling needs just the accented
   letters of the key's word, even if it's repeated, moved or optional. So "habla" for "habló" is a
   wrong accent. A missing or spare space isn't, as in "va àParis" for "il va à Paris".

@@ -74,38 +74,109 @@ pub fn compare(
     == every expected in accepted { has_different_words(expected, answer, language) }
   claim 0 <= result.nearest < accepted.size
   claim result.group.has(:different_words)
-    == has_different_words(accepted[result.nearest], answer, language)
+      == has_different_words(accepted[result.nearest], answer, language)
+    or (tests_accents
+      and result.group.has(:accents)
+      and not result.group.has(:different_words)
+      and is_near_as_meant(accepted[result.nearest], answer, accepted, language))
 
   found = accepted.map(expected => contrast(expected, answer, language))
-  nearest = find_nearest(found)
-
-  // Wrong answers share one group, whatever their capitals or commas.
-  var kinds: List<Kind> = if found[nearest].kinds.has(:different_words) {
-    [:different_words]
-  } else {
-    copy found[nearest].kinds
-  }
+  var nearest = find_nearest(found)
 
   // Where accents are tested, they're judged against the whole key.
-  if tests_accents {
-    kinds.retain(kind => kind is not :accents)
-    if has_wrong_accent(answer, accepted, found, nearest, language)
-        or spaces_hide_a_wrong_accent(answer, accepted, language) {
-      kinds.push(:accents)
+  is_misaccented = tests_accents
+    and (has_wrong_accent(answer, accepted, found, nearest, language)
+      or spaces_hide_a_wrong_accent(answer, accepted, language))
+
+  var kinds = copy found[nearest].kinds
+  if kinds.has(:different_words) {
+    kinds = [:different_words]  // Wrong answers share one group, whatever their capitals or commas.
+  } else if is_misaccented {
+    // A key that accepts more may make "el" stand for "él", which mustn't give different words.
+    (at, others) = nearest_as_meant(answer, accepted, found, language)
+    if not others.has(:different_words) {
+      nearest = at
+      kinds = others
     }
   }
+
+  if tests_accents { kinds.retain(kind => kind is not :accents) }
+  if is_misaccented { kinds.push(:accents) }
 
   Comparison { nearest, group: group_of(kinds) else panic("the answer isn't an accepted one") }
 }
 
 fn find_nearest(found: [Contrast]) -> Int {
-  found.find_min_by(
-    each => (each.kinds.has(:different_words), each.kinds.sum(kind => kind.distance))
-  ) else panic("a key accepts some answer")
+  found.find_min_by(each => distance(each.kinds)) else panic("a key accepts some answer")
+}
+
+fn distance(kinds: [Kind]) -> (Bool, Int) {
+  (kinds.has(:different_words), kinds.sum(kind => kind.distance))
+}
+
+// The nearest that the answer would have with the right accents, and how else it differs from that.
+// A wrong accent could otherwise lead to another, from which the other differences cost less.
+fn nearest_as_meant(
+  answer: Phrase,
+  accepted: [Phrase],
+  found: [Contrast],
+  language: Language,
+) -> (Int, List<Kind>) {
+  proved require are_contrasts(found, answer, accepted, language)
+  claim 0 <= result.0 < accepted.size
+  claim result.1.has(:different_words)
+    == has_different_words(accepted[result.0], as_meant(answer, accepted, found), language)
+
+  meant = as_meant(answer, accepted, found)
+  is_unchanged = meant == answer
+  others = List.filled_by(accepted.size, at => {
+    kinds = if is_unchanged {
+      found[at].kinds
+    } else {
+      contrast(accepted[at], meant, language).kinds
+    }
+
+    kinds.filter(kind => kind is not :accents)
+  })
+
+  // Accents only choose among those that give the same group.
+  first = others.min_by(kinds => distance(kinds)) else panic("a key accepts some answer")
+  at = List
+      .filled_by(accepted.size, i => i)
+      .min_by(i => (others[i] != first, distance(found[i].kinds)))
+    else panic("a key accepts some answer")
+  (at, others[at])
+}
+
+// An accent is all that tells "él" from the article "el". So a word that only stands for the key's
+// with other accents is an article just if that is.
+fn as_meant(answer: Phrase, accepted: [Phrase], found: [Contrast]) -> Phrase {
+  var meant = copy answer, is_settled = List.filled(answer.words.size, false)
+  for at, each in found {
+    for pair in each.pairs {
+      (own, word) = (accepted[at].words[pair.expected], answer.words[pair.given])
+      if own.spelled == word.spelled or (own.split == word.split and not is_settled[pair.given]) {
+        meant.words[pair.given].is_article = own.is_article
+        is_settled[pair.given] = true
+      }
+    }
+  }
+
+  meant
 }
 
 spec fn has_different_words(expected: Phrase, answer: Phrase, language: Language) -> Bool {
   contrast(expected, answer, language).kinds.has(:different_words)
+}
+
+spec fn is_near_as_meant(
+  expected: Phrase,
+  answer: Phrase,
+  accepted: [Phrase],
+  language: Language,
+) -> Bool {
+  found = accepted.map(each => contrast(each, answer, language))
+  not has_different_words(expected, as_meant(answer, accepted, found), language)
 }
 
 // A key that accepts more never moves an answer into a group with different words. This is only

@@ -459,6 +459,14 @@ table Model | right: Str | misaccented: Str | slipped: Str | slipped_and_misacce
   sing      | "chante"   | "chanté"         | "chantons"   | "chantée"
 }
 
+// `slipped_and_misaccented`, with the key's accents on the letters that the two have in common.
+table mended(model: Model) -> Str {
+  :pupil  => "élèves"
+  :sweet  => "sucrons"
+  :forest => "foert"
+  :sing   => "chantee"
+}
+
 type Stranger = Int where 0 <= it <= 4
 type Place = required | optional | alternative
 type Token = stranger(Stranger) | right(Model) | slipped(Model)
@@ -484,13 +492,19 @@ test "an answer has `accents` just if it miswrites a word of the key, whatever i
   })
 
   key = "{parts.join(" ")} {Model.sing.right}"
-  mistake = each("", miswritten.misaccented, miswritten.slipped_and_misaccented)
+  (mistake, meant) = each(
+    ("", ""),
+    (miswritten.misaccented, miswritten.right),
+    (miswritten.slipped_and_misaccented, mended(miswritten)),
+  )
   var words = tokens.first_items(6).map(token => token.text())
-  words.insert(Int(position) % (words.size + 1), mistake)
-  answer = answers.tidy(words.join(" "))
+  words.insert(Int(position) % (words.size + 1), "_")
+  answer = answers.tidy(words.join(" ").replace("_", mistake))
   if keys.expand(key).has(answer) { return }
 
-  others = group(key, answer).trim_prefix("accents").trim()
+  right = answers.tidy(words.join(" ").replace("_", meant))
+  kinds = if keys.expand(key).has(right) { "" } else { group(key, right) }
+  others = kinds.trim_prefix("accents").trim()
   expected = if mistake == "" { "{others}" } else { "accents {others}" }
   expect group(key, answer, :french, true) == expected.trim()
 }
