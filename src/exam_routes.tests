@@ -15,6 +15,31 @@ test "an instructor uploads a key, sees what it accepts, and replaces it" {
   })
 }
 
+fn accepted(language: Language, key: Key) -> List<Text> {
+  question = NewQuestion { id: "q1", key, points: 2, tests_accents: true }
+  exam = NewExam { title: "Quiz", language, pass_percent: 50, questions: [question] }.to_exam()
+  exam.questions.values()[0].accepted
+}
+
+test "an optional word just after an opening mark or an elision is left out with its space" {
+  expect accepted(:spanish, "¿[tú] hablas español?") == ["¿tú hablas español?", "¿hablas español?"]
+  expect accepted(:spanish, "¡[muy] bien!") == ["¡muy bien!", "¡bien!"]
+  expect accepted(:spanish, "¿[tú] [no] hablas?")
+    == ["¿tú no hablas?", "¿tú hablas?", "¿no hablas?", "¿hablas?"]
+  expect accepted(:french, each("l'[ancienne] école", "l\u{2019}[ancienne]\u{a0} école"))
+    == ["l'ancienne école", "l'école"]
+  expect accepted(:french, "(l'|cette )[[très] ancienne] école").has("l'école")
+  expect accepted(:italian, "l'[antica] università") == ["l'antica università", "l'università"]
+}
+
+test "any other space after an opening mark or an apostrophe is kept" {
+  expect accepted(:italian, "un po' [di] pane") == ["un po' di pane", "un po' pane"]
+  expect accepted(:italian, "un po'[,] grazie") == ["un po', grazie", "un po' grazie"]
+  expect accepted(:english, "James'[s] book") == ["James's book", "James' book"]
+  expect accepted(:spanish, "¿ [tú] hablas?") == ["¿ tú hablas?", "¿ hablas?"]
+  expect accepted(:french, "l'\u{2063} école") == ["l' école"]
+}
+
 test "a bad exam is refused, with the field that's at fault" {
   with_server(() => {
     course = new_course("ann")

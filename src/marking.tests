@@ -33,3 +33,10 @@ test "a wrong accent doesn't make half of an optional phrase cheaper" {
   expect french.mark("un café très") == "missing_words 0.80"
   expect french.mark("un café tres") == "accents missing_words 0.30"
 }
+
+test "an answer that only leaves out an optional word earns full points" {
+  deductions = `{"punctuation":25,"tested_accents":25}`
+  spanish = Marker { language: :spanish, key: "¿[tú] hablas español?", deductions }
+  expect spanish.mark("¿hablas español?") == "accepted 2.00"
+  expect spanish.mark("¿ hablas español?") == "punctuation 1.50"
+}
