@@ -40,6 +40,40 @@ test "any other space after an opening mark or an apostrophe is kept" {
   expect accepted(:french, "l'\u{2063} école") == ["l' école"]
 }
 
+table Token | text: Str | is_optional: Bool | joins_next: Bool {
+  word      | "vino"    | false             | false
+  optional  | "muy"     | true              | false
+  phrase    | "tú no"   | true              | false
+  question  | "¿"       | false             | true
+  cry       | "¡"       | false             | true
+  elision   | "l'"      | false             | true
+}
+
+fn write(tokens: [Token], in_key: Bool) -> Text {
+  written = tokens.map(token => {
+    text = if in_key and token.is_optional { "[{token.text}]" } else { "{token.text}" }
+    if token.joins_next { text } else { "{text} " }
+  })
+
+  "{written.join("")}fin"
+}
+
+test "a key accepts its sentence as it's written with any optional words left out, and no other" (
+  drawn: List<Token>,
+  language: Language,
+) {
+  elides = language is :french | :italian
+  tokens = drawn.filter(token => elides or token is not :elision).first_items(6)
+  var sentences: List<List<Token>> = [[]]
+  for token in tokens {
+    longer = sentences.map(sentence => sentence + [token])
+    sentences = if token.is_optional { longer + sentences } else { longer }
+  }
+
+  expect Set.of(accepted(language, write(tokens, in_key: true)))
+    == Set.of(sentences.map(sentence => write(sentence, in_key: false)))
+}
+
 test "a bad exam is refused, with the field that's at fault" {
   with_server(() => {
     course = new_course("ann")
