@@ -19,7 +19,8 @@
    regrade. It is never taken away.
 4. What the head commits is exactly what the head previewed, and no grade is released while an
    answer is waiting for a ruling.
-5. An answer that the key accepts earns full points, and no answer earns more.
+5. An answer that the key accepts earns full points, and no answer earns more. If I only leave out a
+   word that the key calls optional, it accepts my answer.
 6. Only a course's head and instructors see or change its exams, and only its head commits grades.
 7. Adding an optional word or an alternative to a key never moves my answer into a `different_words`
    group.

@@ -96,7 +96,9 @@ The rest are under `/courses/:course/exams/:exam`, for the course's head and ins
 | `GET /grades` | The released grades, with each answer's points |
 
 **Keys.** `[…]` is optional, `|` separates alternatives, `(…)` encloses them, and `\` makes the next
-character an ordinary one. Brackets can be nested, or inside a word, as in `(l'|cette )ami[e]`.
+character an ordinary one. Brackets can be nested, or inside a word, as in `(l'|cette )ami[e]`. An
+optional word that comes just after "¿" or "¡", or an apostrophe in French or Italian, is left out
+with the space after it, so `l'[ancienne] école` accepts "l'école".
 
 **Groups.** A group is a question's answers that have the same set of differences from their nearest
 accepted answer: `accents`, `capitals`, `punctuation`, `articles`, `word_order`, `endings`,

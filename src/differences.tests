@@ -3,7 +3,8 @@ import ./answers
 import ./keys
 
 fn group(key: Str, answer: Str, language: Language = :french, tests_accents: Bool = false) -> Text {
-  accepted = (keys.expand(key) catch _ { panic("a bad key") }).map(text => Phrase(text, language))
+  accepted =
+    (keys.expand(key, language) catch _ { panic("a bad key") }).map(text => Phrase(text, language))
   comparison = compare(Phrase(answers.tidy(answer), language), accepted, language, tests_accents)
   comparison.group.map(kind => kind.name).join(" ")
 }
@@ -366,7 +367,7 @@ test "an answer is a near miss of a key if it's one of anything that the key acc
   words: List<Term>,
 ) {
   (key, answer) = (key_of(word, parts), sentence(words))
-  accepted = keys.expand(key)
+  accepted = keys.expand(key, :french)
   if accepted.has(answer) { return }
 
   near_misses = accepted.map(one => group(one, answer)).filter(kinds => kinds != "different_words")
@@ -384,7 +385,7 @@ test "making an accented word optional is the same as dropping it, for whoever l
 ) {
   (start, end) = (sentence(before), terms[word])
   answer = each(sentence(words), "{start} {sentence(words)}")
-  if keys.expand("{start} {end}").has(answers.tidy(answer)) { return }
+  if keys.expand("{start} {end}", :french).has(answers.tidy(answer)) { return }
 
   expect group("{start} [déjà] {end}", answer, :french, true)
     == group("{start} {end}", answer, :french, true)
@@ -433,7 +434,7 @@ test "a wrong accent adds `accents` to an answer's group, and changes nothing el
   (right, wrong) = each(("là", "la"), ("dû", "du"), ("déjà", "deja"), ("une", "uné"))
   part = each("{right}", "[{right}]", "[{right} cuit]", "(cru|{right})", "(cru|{right} bien cuit)")
   key = "{part} {key_of(word, parts)}"
-  accepted = keys.expand(key)
+  accepted = keys.expand(key, :french)
 
   // The answer's other words are any at all, or those of an accepted one.
   others = each(sentence(words), accepted[Int(position) % accepted.size].replace(right, ""))
@@ -500,10 +501,10 @@ test "an answer has `accents` just if it miswrites a word of the key, whatever i
   var words = tokens.first_items(6).map(token => token.text())
   words.insert(Int(position) % (words.size + 1), "_")
   answer = answers.tidy(words.join(" ").replace("_", mistake))
-  if keys.expand(key).has(answer) { return }
+  if keys.expand(key, :french).has(answer) { return }
 
   right = answers.tidy(words.join(" ").replace("_", meant))
-  kinds = if keys.expand(key).has(right) { "" } else { group(key, right) }
+  kinds = if keys.expand(key, :french).has(right) { "" } else { group(key, right) }
   others = kinds.trim_prefix("accents").trim()
   expected = if mistake == "" { "{others}" } else { "accents {others}" }
   expect group(key, answer, :french, true) == expected.trim()

@@ -86,7 +86,7 @@ fn NewExam.to_exam(self) -> Exam {
       fail error.with_field(error.bad_request("is used twice"), "questions[{at}].id")
     }
 
-    by_id[new.id] = Question(new.key, new.points, new.tests_accents) catch e {
+    by_id[new.id] = Question(new.key, @language, new.points, new.tests_accents) catch e {
       fail error.with_field(error.bad_request("{e.message}"), "questions[{at}].key")
     }
   }

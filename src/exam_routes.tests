@@ -35,6 +35,7 @@ test "an optional word just after an opening mark or an elision is left out with
 test "any other space after an opening mark or an apostrophe is kept" {
   expect accepted(:italian, "un po' [di] pane") == ["un po' di pane", "un po' pane"]
   expect accepted(:italian, "un po'[,] grazie") == ["un po', grazie", "un po' grazie"]
+  expect accepted(:italian, "un po'[ di] pane") == ["un po' di pane", "un po' pane"]
   expect accepted(:english, "James'[s] book") == ["James's book", "James' book"]
   expect accepted(:spanish, "¿ [tú] hablas?") == ["¿ tú hablas?", "¿ hablas?"]
   expect accepted(:french, "l'\u{2063} école") == ["l' école"]

@@ -4,7 +4,7 @@ import ./grades { Grade, Mark, Score }
 import ./previews { Preview }
 
 test "an exam from before the grouping changed keeps its rulings, and needs a new preview" {
-  var question = Question("chat [noir]", 2, true)
+  var question = Question("chat [noir]", :french, 2, true)
   question.rule([([:different_words], 0), ([:extra_words], 1.5)])
   questions: Map<Label, Question> = Map.of_pairs([("q1", question)])
 
@@ -14,7 +14,7 @@ test "an exam from before the grouping changed keeps its rulings, and needs a ne
 }
 
 test "an exam from before each later change to the grouping needs a new preview too" {
-  questions: Map<Label, Question> = Map.of_pairs([("q1", Question("l'eau", 2, true))])
+  questions: Map<Label, Question> = Map.of_pairs([("q1", Question("l'eau", :french, 2, true))])
   saved = ExamV3 { title: "Quiz", language: :french, pass_percent: 60, questions, revision: 7 }
   upgraded = ExamV4.upgrade(saved)
   expect upgraded
@@ -24,7 +24,7 @@ test "an exam from before each later change to the grouping needs a new preview 
 }
 
 test "an answer that an upgrade moves takes its new group's ruling, in a new preview" {
-  var question = Question("el niño habló", 2, true)
+  var question = Question("el niño habló", :spanish, 2, true)
   question.rule([([:extra_words], 1.5), ([:accents, :extra_words], 1), ([:accents], 1)])
   questions: Map<Label, Question> = Map.of_pairs([("q1", question)])
   saved = ExamV4 { title: "Ayer", language: :spanish, pass_percent: 50, questions, revision: 4 }
@@ -49,7 +49,7 @@ fn quiz(tests_accents: Bool = true) -> Exam {
     title: "Quiz",
     language: :french,
     pass_percent: 50,
-    questions: Map.of_pairs([("q1", Question("le café", 2, tests_accents))]),
+    questions: Map.of_pairs([("q1", Question("le café", :french, 2, tests_accents))]),
   }
 }
 

@@ -20,7 +20,7 @@ test "a grade is lower if its points, its share or its pass is lost" {
 }
 
 test "accepted, ruled, waiting and blank answers add up" {
-  var question = Question("le café", 2, false)
+  var question = Question("le café", :french, 2, false)
   question.rule([([:accents], 1.5)])
   exam = Exam {
     title: "Quiz",
@@ -44,7 +44,7 @@ test "the scheme's points count like a ruling's" {
     title: "Quiz",
     language: :french,
     pass_percent: 75,
-    questions: Map.of_pairs([("q1", Question("le café", 2, true))]),
+    questions: Map.of_pairs([("q1", Question("le café", :french, 2, true))]),
   }
 
   exam.replace_scheme(Scheme(Map.of_pairs([(:tested_accents, 25), (:kind(:missing_words), 0)])))
@@ -57,7 +57,7 @@ test "the scheme's points count like a ruling's" {
 }
 
 test "an appeal's points go to each identical answer, and to no other in its group" {
-  var question = Question("le café", 2, false)
+  var question = Question("le café", :french, 2, false)
   question.settle(Appeal { student: "a", answer: "le moka", points: 1.5 }, [:different_words])
   exam = Exam {
     title: "Quiz",

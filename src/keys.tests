@@ -1,42 +1,43 @@
 test "a key has optional words and alternatives" {
-  expect expand("(le|un) [petit] chat") == ["le petit chat", "le chat", "un petit chat", "un chat"]
-  expect expand("oui | si") == ["oui", "si"]
-  expect expand("[le|un] chat [noir].").has("chat.")
+  expect expand("(le|un) [petit] chat", :french)
+    == ["le petit chat", "le chat", "un petit chat", "un chat"]
+  expect expand("oui | si", :french) == ["oui", "si"]
+  expect expand("[le|un] chat [noir].", :french).has("chat.")
 }
 
 test "brackets may be inside a word, or inside each other" {
-  expect expand("ami[e]") == ["amie", "ami"]
-  expect expand("(l'|cette )école") == ["l'école", "cette école"]
-  expect expand("[[très] bon] vin") == ["très bon vin", "bon vin", "vin"]
+  expect expand("ami[e]", :french) == ["amie", "ami"]
+  expect expand("(l'|cette )école", :french) == ["l'école", "cette école"]
+  expect expand("[[très] bon] vin", :french) == ["très bon vin", "bon vin", "vin"]
 }
 
 test "a backslash makes a character ordinary" {
-  expect expand(`a \(b\|c\) \\`) == [`a (b|c) \`]
-  expect expand(`a\`) fails :final_backslash
+  expect expand(`a \(b\|c\) \\`, :french) == [`a (b|c) \`]
+  expect expand(`a\`, :french) fails :final_backslash
 }
 
-test "an answer that a key gives twice is listed once" { expect expand("a|a| a") == ["a"] }
+test "an answer that a key gives twice is listed once" { expect expand("a|a| a", :french) == ["a"] }
 
 test "a key with unbalanced brackets is refused" {
-  expect expand(each("(a", "a)", "[a", "a]", "(a]", "[(a])")) fails :unbalanced_brackets
+  expect expand(each("(a", "a)", "[a", "a]", "(a]", "[(a])"), :french) fails :unbalanced_brackets
 }
 
 test "a key can't accept a blank answer" {
-  expect expand(each("", " ", "[a]", "a|", "(a|).")) fails :accepts_a_blank_answer
+  expect expand(each("", " ", "[a]", "a|", "(a|)."), :french) fails :accepts_a_blank_answer
 }
 
 test "a key accepts at most 100 answers" {
   digit = "(0|1|2|3|4|5|6|7|8|9)"
-  expect expand(digit.repeat(2)).size == 100
-  expect expand("{digit.repeat(2)}|x") fails :too_many_answers
-  expect expand("[a]".repeat(100)) fails :too_many_answers
+  expect expand(digit.repeat(2), :french).size == 100
+  expect expand("{digit.repeat(2)}|x", :french) fails :too_many_answers
+  expect expand("[a]".repeat(100), :french) fails :too_many_answers
 }
 
 type Piece = Int where 0 <= it <= 8
 
 test "whatever a key accepts is tidy and not blank" (pieces: List<Piece>) {
   key = pieces.map(piece => ["(", ")", "[", "]", "|", " ", "a", "e\u{301}", `\`][piece]).join("")
-  accepted = expand(key) catch _ { return }
+  accepted = expand(key, :french) catch _ { return }
   expect 1 <= accepted.size <= 100
   expect accepted.all(answer => answer != "" and answer == answers.tidy(answer))
 }
@@ -66,8 +67,8 @@ fn Pattern.answers(self) -> List<Text> {
 test "a key accepts just what its pattern stands for, however it's nested" (pattern: Pattern) {
   (key, expected) = ("x{pattern.key()}", pattern.answers().map(answer => "x{answer}"))
   if expected.size > 100 {
-    expect expand(key) fails :too_many_answers
+    expect expand(key, :french) fails :too_many_answers
   } else {
-    expect Set.of(expand(key)) == Set.of(expected)
+    expect Set.of(expand(key, :french)) == Set.of(expected)
   }
 }

@@ -6,7 +6,7 @@ data Marker { language: Language, key: Text, deductions: Text, tests_accents: Bo
 
 // Returns the answer's differences and then its points.
 fn Marker.mark(self, answer: Str) -> Text {
-  question = Question(@key, 2, @tests_accents)
+  question = Question(@key, @language, 2, @tests_accents)
   scheme = Scheme(json.decode<Deductions>(@deductions))
   verdict = verdict_for(question, scheme, @language, answer)
   kinds = verdict.comparison?.group.map(kind => kind.name).join(" ") else "accepted"

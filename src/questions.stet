@@ -3,6 +3,7 @@ import server/store
 import ./answers
 import ./differences { Group, Kind }
 import ./keys
+import ./languages { Language }
 
 pub type Hundredths = Decimal(2)
 pub type Points = Hundredths where 0 <= it <= 1_000
@@ -33,8 +34,13 @@ pub type Question {
 
 pub Question is store.Row
 
-pub fn Question.new(key: Str, points: FullPoints, tests_accents: Bool) -> Question {
-  Question { key, accepted: keys.expand(key), points, tests_accents }
+pub fn Question.new(
+  key: Str,
+  language: Language,
+  points: FullPoints,
+  tests_accents: Bool,
+) -> Question {
+  Question { key, accepted: keys.expand(key, language), points, tests_accents }
 }
 
 pub spec fn Question.has_canonical_rulings(self) -> Bool {

@@ -1,5 +1,5 @@
 fn question(tests_accents: Bool) -> Question {
-  Question("élève", 2, tests_accents) catch _ { panic("that's a key") }
+  Question("élève", :french, 2, tests_accents) catch _ { panic("that's a key") }
 }
 
 test "a ruling is made, changed and withdrawn" {
@@ -40,7 +40,7 @@ test "rulings outlast a change to the key, but not to the points or the test of 
   earlier.rule([([:accents], 2)])
 
   (points, tests_accents): (FullPoints, Bool) = (each(2, 4), each(false, true))
-  var later = Question("élève|étudiant", points, tests_accents)
+  var later = Question("élève|étudiant", :french, points, tests_accents)
   later.inherit_decisions(earlier)
   expect later.rulings.size == if points == 2 and not tests_accents { 1 } else { 0 }
 }
@@ -55,7 +55,8 @@ test "a key that was saved with an invisible character accepts the same answer o
   }
 
   saved.tidy_accepted()
-  expect saved.accepted == ["élève"] and saved.accepted == Question(saved.key, 2, true).accepted
+  expect saved.accepted == ["élève"]
+    and saved.accepted == Question(saved.key, :french, 2, true).accepted
 }
 
 fn appeal(student: Str, points: Points, answer: Str = "étudiant") -> Appeal {

@@ -25,10 +25,15 @@ fn exam_with(key: Pick, points: Pick, pass_percent: Pick, last_question: Pick) -
   all: List<(Label, Question)> = [
     (
       "q0",
-      Question(["élève", "élève[s]", "élèves"][key], Hundredths.units(200 + points * 100), true),
+      Question(
+        ["élève", "élève[s]", "élèves"][key],
+        :french,
+        Hundredths.units(200 + points * 100),
+        true,
+      ),
     ),
-    ("q1", Question("élève", 2, false)),
-    ("q2", Question("élèves", 2.5, true)),
+    ("q1", Question("élève", :french, 2, false)),
+    ("q2", Question("élèves", :french, 2.5, true)),
   ]
 
   Exam {

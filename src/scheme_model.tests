@@ -92,7 +92,7 @@ fn take_step(edit exam: Exam, step: Step) -> Bool {
 }
 
 fn compare_with_model(tests_accents: Bool, steps: [Step]) {
-  asked = Question("le café", Hundredths.units(full), tests_accents)
+  asked = Question("le café", :french, Hundredths.units(full), tests_accents)
   var exam = Exam {
     title: "Quiz",
     language: :french,

@@ -4,7 +4,7 @@ import ./questions { FullPoints }
 fn scheme_of(deductions: Str) -> Scheme { Scheme(json.decode<Deductions>(deductions)) }
 
 fn question(points: FullPoints = 2, tests_accents: Bool = true) -> Question {
-  Question("le café noir", points, tests_accents) catch _ { panic("that's a key") }
+  Question("le café noir", :french, points, tests_accents) catch _ { panic("that's a key") }
 }
 
 test "a scheme that isn't empty has to charge for tested accents" {
