@@ -111,6 +111,17 @@ test "moving two words that differ by an accent doesn't hide that it's on the wr
   expect group(key, answer, :french, true) == "word_order"
 }
 
+test "two words that differ by an accent may trade places, with the phrases that they're in" {
+  tested = each(true, false)
+  expect group("tú y tu hermano", "tu hermano y tú", :spanish, tested) == "word_order"
+  key = "il a mangé à la cantine"
+  expect group(key, "il à la cantine a mangé", :french, tested) == "word_order"
+  expect group(key, "à la cantine il mangé", :french, tested) == "word_order missing_words"
+  expect group("il a mangé [à midi]", "il à midi a mangé", :french, tested) == "word_order"
+  expect group("il mange et a mangé", "a mangé et il manges", :french, tested)
+    == "word_order endings"
+}
+
 test "a word that the key has both with and without an accent may be either" {
   expect group("estas bien|estás bien", "estas bien hoy", :spanish, true) == "extra_words"
   expect group("[él] come [el] pan", "Come el pan", :spanish, true) == "capitals"
@@ -193,7 +204,6 @@ test "a word isn't taken for a like one that was left out" {
 test "leaving words out doesn't hide an accent that may be on the wrong one of two like words" {
   answer = each("tú hermano", "tu y hermano", "tu y tu", "tu")
   expect group("tú y tu hermano", answer, :spanish, true) == "accents missing_words"
-  expect group("tú y tu hermano", "tu hermano y tú", :spanish, true) == "accents word_order"
   expect group("hoy tú cantas con tu hermano", "hoy tú hermano", :spanish, true)
     == "accents missing_words"
   other = each("elle à vu Marie", "nous avons téléphoné a Paul")

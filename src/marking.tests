@@ -40,3 +40,18 @@ test "an answer that only leaves out an optional word earns full points" {
   expect spanish.mark("¿hablas español?") == "accepted 2.00"
   expect spanish.mark("¿ hablas español?") == "punctuation 1.50"
 }
+
+test "moving a phrase is no wrong accent, though the key has a word with and without one" {
+  deductions = `{"word_order":0,"accents":25,"tested_accents":75}`
+  tests_accents = each(true, false)
+  french = Marker { language: :french, key: "il a mangé à la cantine", deductions, tests_accents }
+  expect french.mark("à la cantine il a mangé") == "word_order 2.00"
+  for wrong in ["a la cantine il a mangé", "a la cantine il à mangé"] {
+    expect french.mark(wrong) == "accents word_order {if tests_accents { "0.50" } else { "1.50" }}"
+  }
+
+  portuguese = Marker { ..french, language: :portuguese, key: "as aulas começam às oito" }
+  expect portuguese.mark("às oito as aulas começam") == "word_order 2.00"
+  spanish = Marker { ..french, language: :spanish, key: "el niño habló con él" }
+  expect spanish.mark("con él el niño habló") == "word_order 2.00"
+}
