@@ -564,6 +564,46 @@ test "whichever clauses are left out or replaced, just a wrong accent in the res
   expect group(key, answer, :spanish, true).starts_with("accents") == (miswritten is not none)
 }
 
+type Shape = whole | without_first_word | without_last_word
+type ClauseAt = Int where 0 <= it <= 5
+
+fn Shape.of(self, clause: Str) -> Text {
+  words = clause.words().list()
+  match self {
+    :whole => clause
+    :without_first_word => words[1..].join(" ")
+    :without_last_word => words[..2].join(" ")
+  }
+}
+
+test "wherever some clauses are moved, the answer has `accents` just if one is wrong" (
+  order: [u8; 6],
+  shapes: [Shape; 6],
+  cuts: [ClauseAt; 3],
+  mistakes: List<Clause>,
+  tests_accents: Bool,
+) {
+  // The clauses from `start` to `middle` trade places with those from there to `end`.
+  [start, middle, end] = cuts.sorted() else panic("there are three")
+  if start == middle { return }
+  clauses = Clause.all.sorted_by(clause => order[Int(clause)])
+  moved = [clauses[..start], clauses[middle..=end], clauses[start..middle], clauses[end + 1..]]
+
+  // Where accents aren't tested, "hablé" for "habla" is just another ending.
+  miswritten = mistakes.filter(it => tests_accents or it is not :speaks).first_items(each(0..3))
+  key = clauses.map(clause => shapes[Int(clause)].of(clause.right)).join(" ")
+  written = moved.flat_map(part => part.map(clause => {
+    shapes[Int(clause)].of(if miswritten.has(clause) { clause.wrong } else { clause.right })
+  }))
+
+  kinds = group(key, written.join(" "), :spanish, tests_accents)
+  if miswritten.is_empty() {
+    expect kinds == "word_order"
+  } else {
+    expect kinds.starts_with("accents")
+  }
+}
+
 // A piece of a word, as the key has it and as a student typed it.
 table Piece | wanted: Str | typed: Str {
   plain     | "f"         | "f"
