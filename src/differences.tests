@@ -122,6 +122,20 @@ test "two words that differ by an accent may trade places, with the phrases that
     == "word_order endings"
 }
 
+test "an article is only taken for the key's word if that's missing, or it has that word's place" {
+  tested = each(true, false)
+  expect group("il travaille là", "il travaille la nuit là", :french, tested)
+    == "articles extra_words"
+  expect group("là", "la maison est là", :french, tested) == "articles extra_words"
+  expect group("mets là table", "mets là la table", :french, tested) == "articles"
+  expect not group("él trabaja", "el lunes trabaja él", :spanish, tested).contains("accents")
+
+  swapped = each("él lunes el trabaja", "el trabaja él lunes")
+  expect group("él trabaja", swapped, :spanish, tested).starts_with("accents")
+  expect group("él trabaja", "él trabaja y el trabaja", :spanish, true).starts_with("accents")
+  expect group("[él] come pan", "come el pan", :spanish, true).starts_with("accents")
+}
+
 test "a word that the key has both with and without an accent may be either" {
   expect group("estas bien|estás bien", "estas bien hoy", :spanish, true) == "extra_words"
   expect group("[él] come [el] pan", "Come el pan", :spanish, true) == "capitals"

@@ -55,3 +55,18 @@ test "moving a phrase is no wrong accent, though the key has a word with and wit
   spanish = Marker { ..french, language: :spanish, key: "el niño habló con él" }
   expect spanish.mark("con él el niño habló") == "word_order 2.00"
 }
+
+test "an added article is no wrong accent, wherever it comes" {
+  deductions = `{"articles":0,"extra_words":0,"tested_accents":75}`
+  spanish = Marker { language: :spanish, key: "él trabaja", deductions }
+  for right in ["el lunes él trabaja", "él trabaja el lunes"] {
+    expect spanish.mark(right) == "articles extra_words 2.00"
+    expect spanish.mark(right.replace("él", "el")) == "accents articles extra_words 0.50"
+  }
+
+  french = Marker { language: :french, key: "là-bas", deductions }
+  expect french.mark("la maison est là-bas") == "articles extra_words 2.00"
+  expect french.mark("la maison est la-bas") == "accents articles extra_words 0.50"
+  portuguese = Marker { language: :portuguese, key: "às oito", deductions }
+  expect portuguese.mark("as aulas começam às oito") == "articles extra_words 2.00"
+}
