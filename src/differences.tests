@@ -618,6 +618,32 @@ test "wherever some clauses are moved, the answer has `accents` just if one is w
   }
 }
 
+type Article = Int where 0 <= it <= 3
+
+test "wherever articles are added, the answer has `accents` just if a word of the key lost its own" (
+  order: [u8; 6],
+  size: ClauseAt,
+  added: List<(Article, u8)>,
+  tests_accents: Bool,
+) {
+  all = ["là", "dû", "la", "il", "travaille", "ici"]
+  key = [0, 1, 2, 3, 4, 5].sorted_by(at => order[at]).first_items(size + 1).map(at => all[at])
+  (lost, noun) = (each("", "là", "dû"), each("", " nuit"))
+  if added.is_empty() or not (lost == "" or key.has(lost)) { return }
+
+  var words = key.map(word => if word == lost { Phrase(word, :french).bare } else { "{word}" })
+  for (article, position) in added.first_items(2) {
+    words.insert(Int(position) % (words.size + 1), "{["la", "du", "le", "une"][article]}{noun}")
+  }
+
+  kinds = group(key.join(" "), words.join(" "), :french, tests_accents)
+  if lost == "" {
+    expect kinds == if noun == "" { "articles" } else { "articles extra_words" }
+  } else {
+    expect kinds.starts_with("accents")
+  }
+}
+
 // A piece of a word, as the key has it and as a student typed it.
 table Piece | wanted: Str | typed: Str {
   plain     | "f"         | "f"
