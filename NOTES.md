@@ -28,7 +28,9 @@
    my group has `accents`, whatever else I added or left out, and even if it's optional, moved or
    run into another of the key's. Only a spare article is let off.
 9. A word that I left out, or one of mine that's like none of the key's, never puts me in a group
-   with `accents`. The key's own words with a missing or spare space are still the key's.
+   with `accents`. The key's own words with a missing or spare space are still the key's. Nor am I
+   charged for an accent just because I moved a phrase or added an article, within the limits that
+   README.md gives.
 10. No released grade changes until the head releases a regrade.
 11. The scheme never overrides a ruling on my group, and never decides a kind that it doesn't list.
     Only a ruling that names that kind can.
@@ -58,8 +60,8 @@
 - Rule 8 holds even if the word isn't in the nearest accepted answer, or the answer has it with the
   right accents too. A spare article is one like "el" in "él come el pan" for "él come pan".
 - Where accents are tested, a word that may be one of the key's without its accent is a wrong accent,
-  as is "esta" in "está en esta casa" for "está en casa", and "tú" in "tu hermano y tú" for "tú y tu
-  hermano". So is "el" in "come el pan", if the key has `[él]` and no "el" that it could stand for.
+  as is "esta" in "está en esta casa" for "está en casa". So is "el" in "come el pan", if the key has
+  `[él]` and no "el" that it could stand for.
 - Where rules 8 and 9 both fit, a word is taken for a wrong accent, unless its neighbors or its
   position show that it's right. So "il à Marie" for "il a parlé à Marie" has `accents`, and so has
   "tu gran hermano" for "tú y tu hermano".

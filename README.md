@@ -141,6 +141,12 @@ Words of the key that are run together or split are judged as if they had the ke
 another word, and so is "ella" for `él la ve` if the answer has "la" as well. Since short words meet
 by chance, a split word needs four letters, and so does one of two that aren't neighbors in the key.
 
+Words that differ only by an accent, such as "a" and "à", are known by their neighbors, whether or not
+accents are tested. They're paired with the key's so as to keep the most neighbors, and the next word
+counts for more than the one before. If that doesn't tell, they're taken as written. So for `tú y tu
+hermano`, "tu hermano y tú" has no `accents`. But "tú hermano y tu" has, even if the student only
+meant to move "hermano".
+
 **Limits.** An exam has up to 50 questions and 1,000 students, and a course 1,000 exams. A key or an
 answer has up to 500 bytes, a key 100 combinations, and an upload of answers or rulings 8 MiB. A
 question is worth up to 1,000 points, in hundredths. Previewing 50,000 different ten-word answers

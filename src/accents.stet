@@ -39,8 +39,10 @@ fn has_wrong_accent(
       read_word(answer, at, accepted[i], found[i].pairs, places[i], language)
     })
 
+    // In another order, a word's partner was already picked by its neighbors.
+    is_placed = readings[nearest].fit is not :no_partner and not readings[nearest].is_in_order
     is_read_as_wrong(readings, nearest)
-      or misplaces_an_accent(answer, at, accepted, places, language)
+      or (not is_placed and misplaces_an_accent(answer, at, accepted, places, language))
   })
 }
 
@@ -139,13 +141,7 @@ fn shared_neighbors(
   place: Int,
   language: Language,
 ) -> Int {
-  sides.count(side => are_alike_at(answer, at + side, expected, place + side, language))
-}
-
-fn are_alike_at(answer: Phrase, at: Int, expected: Phrase, place: Int, language: Language) -> Bool {
-  answer.words.get(at) is some(word)
-    and expected.words.get(place) is some(own)
-    and pairing.are_alike(own, word, language)
+  sides.count(side => twins.are_alike_at(expected.words, place + side, answer.words, at + side, language))
 }
 
 // Whether the word is two of the key's run together, or half of one, with all their accents. It may
@@ -189,9 +185,9 @@ fn misaccents_a_key_word(answer: Phrase, accepted: [Phrase]) -> Bool {
   })
 }
 
-// Where a key has both "tú" and "tu", an answer in another order may have them paired either way.
-// So each is also compared with those that the key has beside the same neighbor, apart from any
-// that the order of the words rules out.
+// Where a key has both "tú" and "tu", an answer that omits or repeats words may have either for
+// each. So each is also compared with those that the key has beside the same neighbor, apart from
+// any that the order of the words rules out.
 fn misplaces_an_accent(
   answer: Phrase,
   at: Int,
@@ -205,7 +201,7 @@ fn misplaces_an_accent(
     for i, expected in accepted {
       for place, own in expected.words {
         if own.split == word.split
-            and are_alike_at(answer, at + side, expected, place + side, language)
+            and twins.are_alike_at(expected.words, place + side, answer.words, at + side, language)
             and not (places[i] is some(in_order) and not in_order[at].has(place)) {
           spellings.add(own.spelled)
         }

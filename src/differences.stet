@@ -4,6 +4,7 @@ import ./languages { Language }
 import ./pairing { Pair, Pairing, Places }
 import ./phrases { Letter, Phrase, split_ligatures, Word }
 import ./spacing
+import ./twins
 
 part accents
 
@@ -203,21 +204,23 @@ pub fn a_wider_key_keeps_near_misses(
 fn contrast(expected: Phrase, answer: Phrase, language: Language) -> Contrast {
   if answer.words.is_empty() { return Contrast { kinds: [:different_words], pairs: [] } }
 
-  paired = pairing.pair_words(expected.words, answer.words, language)
+  by_letters = pairing.pair_words(expected.words, answer.words, language)
+  paired = twins.tell_apart(expected.words, answer.words, by_letters, language) else by_letters
   var kinds = List<Kind>()
   if expected.bare == answer.bare {
     // The words may be split in other places, as in "dont" and "don't".
     add_letter_differences(edit kinds, expected.letters(), answer.letters())
     if expected.layout != answer.layout { kinds.push(:punctuation) }
   } else {
-    add_word_differences(edit kinds, expected.words, answer.words, paired)
+    add_word_differences(edit kinds, expected.words, answer.words, paired, by_letters)
     if expected.punctuation != answer.punctuation { kinds.push(:punctuation) }
   }
 
   Contrast { kinds, pairs: take paired.pairs }
 }
 
-fn add_word_differences(edit kinds: List<Kind>, expected: [Word], given: [Word], paired: Pairing) {
+// What's moved or missing is told from `by_letters`, so that a wrong accent can't hide it.
+fn add_word_differences(edit kinds: List<Kind>, expected: [Word], given: [Word], paired: Pairing, by_letters: Pairing) {
   for pair in paired.pairs {
     (a, b) = (expected[pair.expected].letters, given[pair.given].letters)
     if pair.likeness is :other_ligatures {
@@ -233,14 +236,14 @@ fn add_word_differences(edit kinds: List<Kind>, expected: [Word], given: [Word],
     }
   }
 
-  main_pairs = paired.pairs.filter(pair => not expected[pair.expected].is_article)
+  main_pairs = by_letters.pairs.filter(pair => not expected[pair.expected].is_article)
   if not is_in_order(main_pairs) {
     kinds.push(:word_order)
-  } else if not is_in_order(paired.pairs) {
+  } else if not is_in_order(by_letters.pairs) {
     kinds.push(:articles)
   }
 
-  missing = paired.missing.count(at => not expected[at].is_article)
+  missing = by_letters.missing.count(at => not expected[at].is_article)
   extra = paired.extra.count(at => not given[at].is_article)
   kinds.grow_by(max(paired.missing.size - missing, paired.extra.size - extra), :articles)
 

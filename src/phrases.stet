@@ -56,9 +56,11 @@ pub fn Phrase.letters(self) -> List<Letter> { @words.flat_map(word => word.lette
 
 pub fn Phrase.has_word(self, word: Word) -> Bool { @words.any(own => own.spelled == word.spelled) }
 
-// Whether it has a word with the same letters and other accents.
-pub fn Phrase.has_twin_of(self, word: Word) -> Bool {
-  @words.any(own => own.split == word.split and own.spelled != word.spelled)
+pub fn Phrase.has_twin_of(self, word: Word) -> Bool { @words.any(own => own.is_twin_of(word)) }
+
+// Whether the two have the same letters and other accents.
+pub fn Word.is_twin_of(self, other: Word) -> Bool {
+  @split == other.split and @spelled != other.spelled
 }
 
 // Whether `word` is two of its words, run together.
