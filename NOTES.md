@@ -70,10 +70,11 @@
   The remedy is to add such an answer to the key.
 - An accent is only tested as far as the key can tell. With `(está|estaba)`, "estas" is "estaba" with
   another ending, so a ruling can give it full points.
-- Where accents are tested and the key has two words that differ by just an accent, each is known by
-  its neighbors. If the key has "tú y tu hermano", "tú hermano" has a wrong accent wherever it comes,
-  and "tu hermano" alone has none. A word with none of their neighbors stands for the one that's
-  closest to its position, if the answer keeps the key's order.
+- Where the key has two words that differ by just an accent, each is known by its neighbors
+  (README.md). Where accents are tested, a word with none of their neighbors stands for the one
+  that's closest to its position, if the answer keeps the key's order.
+- Word order and missing words are told by the letters alone, so that a wrong accent can't hide them.
+  So for `él trabaja`, "el lunes trabaja él" has no `word_order`.
 - A word that differs from the key's only by oe for œ, ae for æ or ss for ß, or the other way round,
   is `spelling`, however short it is, with any wrong accents or capitals listed too. "Oe" and "OE"
   both stand for "Œ". With another slip as well, as in "oeufs" for "œuf", it may be a different word.

@@ -39,8 +39,14 @@ fn has_wrong_accent(
       read_word(answer, at, accepted[i], found[i].pairs, places[i], language)
     })
 
-    // In another order, a word's partner was already picked by its neighbors.
-    is_placed = readings[nearest].fit is not :no_partner and not readings[nearest].is_in_order
+    // The pairing has already weighed the neighbors of a spare article, and of any word that has
+    // a partner in an answer that's out of order.
+    is_placed = if readings[nearest].fit is :no_partner {
+      answer.words[at].is_article
+    } else {
+      not readings[nearest].is_in_order
+    }
+
     is_read_as_wrong(readings, nearest)
       or (not is_placed and misplaces_an_accent(answer, at, accepted, places, language))
   })
@@ -141,7 +147,13 @@ fn shared_neighbors(
   place: Int,
   language: Language,
 ) -> Int {
-  sides.count(side => twins.are_alike_at(expected.words, place + side, answer.words, at + side, language))
+  sides.count(side => are_alike_at(answer, at + side, expected, place + side, language))
+}
+
+fn are_alike_at(answer: Phrase, at: Int, expected: Phrase, place: Int, language: Language) -> Bool {
+  answer.words.get(at) is some(word)
+    and expected.words.get(place) is some(own)
+    and pairing.are_alike(own, word, language)
 }
 
 // Whether the word is two of the key's run together, or half of one, with all their accents. It may
@@ -201,7 +213,7 @@ fn misplaces_an_accent(
     for i, expected in accepted {
       for place, own in expected.words {
         if own.split == word.split
-            and twins.are_alike_at(expected.words, place + side, answer.words, at + side, language)
+            and are_alike_at(answer, at + side, expected, place + side, language)
             and not (places[i] is some(in_order) and not in_order[at].has(place)) {
           spellings.add(own.spelled)
         }

@@ -132,7 +132,8 @@ test "an article is only taken for the key's word if that's missing, or it has t
 
   swapped = each("él lunes el trabaja", "el trabaja él lunes")
   expect group("él trabaja", swapped, :spanish, tested).starts_with("accents")
-  expect group("él trabaja", "él trabaja y el trabaja", :spanish, true).starts_with("accents")
+  expect group("às oito", "as oito crianças chegam às oito", :portuguese, tested)
+    == "articles extra_words"
   expect group("[él] come pan", "come el pan", :spanish, true).starts_with("accents")
 }
 

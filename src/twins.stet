@@ -23,13 +23,16 @@ pub fn tell_apart(
       or (links[at].given is some(place) and twinned.has(given[place].split))
   })
 
-  var ties = links.map(link => link.tie(expected, given, language))
+  spellings = Set.of(expected.map(word => word.spelled))
+  spare = Set.of(paired.extra.map(at => given[at].split))
+  sides = Sides { expected, given, spellings, spare, language }
+  var ties = links.map(link => sides.tie(link))
   loop {
     before = ties.sum()
     for done, i in open {
       for j in open[..done] {
         (a, b) = links[i].trade(links[j], expected, given) else continue
-        (tie_a, tie_b) = (a.tie(expected, given, language), b.tie(expected, given, language))
+        (tie_a, tie_b) = (sides.tie(a), sides.tie(b))
         if tie_a + tie_b > ties[i] + ties[j] {
           (links[i], links[j], ties[i], ties[j]) = (a, b, tie_a, tie_b)
           has_traded = true
@@ -71,19 +74,45 @@ fn have_same_letters(words: [Word], a: Int?, b: Int?) -> Bool {
   a is some(first) and b is some(second) and words[first].bare == words[second].bare
 }
 
+// `spellings` has the expected words, and `spare` the letters of the given ones with no partner.
+data Sides { expected: [Word], given: [Word], spellings: Set<Text>, spare: Set<Text>, language: Language }
+
 // How strongly the given word is tied to the expected one. Neighbors that they share count most,
 // and the next word for a little more than the one before. Accents only decide what those don't.
-fn Link.tie(self, expected: [Word], given: [Word], language: Language) -> Int {
-  (place, at) = (@expected else return 0, @given else return 0)
-  (if are_alike_at(expected, place + 1, given, at + 1, language) { 9 } else { 0 })
-    + (if are_alike_at(expected, place - 1, given, at - 1, language) { 6 } else { 0 })
-    + (if expected[place].spelled == given[at].spelled { 1 } else { 0 })
+fn Sides.tie(self, link: Link) -> Int {
+  (place, at) = (link.expected else return 0, link.given else return 0)
+  (own, word) = (@expected[place], @given[at])
+  has_next = @share_neighbor(place, at, side: 1)
+
+  // An article that's one too many belongs to the word after it, if that isn't the key's next.
+  if word.is_article and not own.is_article and @spare.has(word.split) {
+    if not has_next and at + 1 < @given.size { return 0 }
+  }
+
+  var tie = if has_next { 9 } else { 0 }
+  if @share_neighbor(place, at, side: -1) { tie += 6 }
+  if own.spelled == word.spelled { tie += 1 }
+  tie
 }
 
-pub fn are_alike_at(expected: [Word], place: Int, given: [Word], at: Int, language: Language) -> Bool {
-  given.get(at) is some(word)
-    and expected.get(place) is some(own)
-    and pairing.are_alike(own, word, language)
+// A sentence has no more in a row, and an answer of nothing else would take seconds to search.
+const max_articles_between = 2
+
+// Articles that were added between two words don't keep them from being neighbors. Nor does a slip,
+// unless it makes another word of the key.
+fn Sides.share_neighbor(self, place: Int, at: Int, side: Int) -> Bool {
+  neighbor = @expected.get(place + side) else return false
+  if neighbor.split == @expected[place].split { return false }  // Either could be the other.
+
+  for distance in 1..=max_articles_between + 1 {
+    word = @given.get(at + side * distance) else return false
+    if word.spelled == neighbor.spelled { return true }
+    if not word.is_article {
+      return not @spellings.has(word.spelled) and pairing.are_alike(neighbor, word, @language)
+    }
+  }
+
+  false
 }
 
 fn links_of(paired: Pairing) -> List<Link> {
