@@ -8,16 +8,19 @@ const telling_size = 4
 // Cuts each word that's some of the key's run together, and joins the parts of each that was split.
 // The letters and accents stay as they were written. It's none if there's nothing to mend.
 pub fn mend(answer: Phrase, accepted: [Phrase], language: Language) -> Phrase? {
+  if answer.words.all(word => is_in_key(word, accepted)) { return none }
+
+  lacking = accepted.map(expected => find_lacking(answer, expected))
   var words = List<Word>(), at = 0
   while at < answer.words.size {
-    parts = answer.words[at..at + (count_parts(answer, at, accepted) else 1)]
+    parts = answer.words[at..at + (count_parts(answer, at, accepted, lacking) else 1)]
     at += parts.size
     [word] = parts else {
       words.push(word_of(parts.flat_map(part => part.letters), language))
       continue
     }
 
-    pieces = find_pieces(word, answer, accepted) else {
+    pieces = find_pieces(word, accepted, lacking) else {
       words.push(word)
       continue
     }
@@ -36,11 +39,20 @@ fn word_of(take letters: List<Letter>, language: Language) -> Word {
   Word.of(letters, language) else panic("each word of a key has a letter")
 }
 
-// How many words, from the one at `start`, are together a word of the key.
-fn count_parts(answer: Phrase, start: Int, accepted: [Phrase]) -> Int? {
-  for expected in accepted {
-    for own in expected.words {
-      var rest = own.split[..], end = start
+// The letters of each word that `expected` has more often than the answer does.
+fn find_lacking(answer: Phrase, expected: Phrase) -> Set<Text> {
+  Set.of(expected.words.filter_map(own => {
+    if count_of(own, answer) < count_of(own, expected) { copy own.split } else { none }
+  }))
+}
+
+fn count_of(word: Word, phrase: Phrase) -> Int { phrase.words.count(own => own.split == word.split) }
+
+// How many words, from the one at `start`, are together a word of the key that the answer lacks.
+fn count_parts(answer: Phrase, start: Int, accepted: [Phrase], lacking: [Set<Text>]) -> Int? {
+  for wholes in lacking {
+    for whole in wholes {
+      var rest = whole[..], end = start
       while answer.words.get(end) is some(part) and rest.strip_prefix(part.split) is some(after) {
         rest = after
         end += 1
@@ -48,8 +60,7 @@ fn count_parts(answer: Phrase, start: Int, accepted: [Phrase]) -> Int? {
 
       if rest.is_empty()
           and end - start > 1
-          and own.letters.size >= telling_size
-          and lacks(answer, expected, own)
+          and whole.char_count() >= telling_size
           and not answer.words[start..end].all(part => is_in_key(part, accepted)) {
         return end - start
       }
@@ -59,25 +70,24 @@ fn count_parts(answer: Phrase, start: Int, accepted: [Phrase]) -> Int? {
   none
 }
 
-// The letters of the key's words that `word` is made of.
-fn find_pieces(word: Word, answer: Phrase, accepted: [Phrase]) -> List<Text>? {
+// The letters of the words that `word` is made of, if the answer lacks each of them.
+fn find_pieces(word: Word, accepted: [Phrase], lacking: [Set<Text>]) -> List<Text>? {
   if is_in_key(word, accepted) { return none }
 
-  for expected in accepted {
+  for at, expected in accepted {
     for start in 0..expected.words.size {
-      var rest = word.split[..], pieces = List<Text>()
-      for own in expected.words[start..] {
+      var rest = word.split[..]
+      for last in start..expected.words.size {
+        own = expected.words[last]
         rest = rest.strip_prefix(own.split) else break
-        if not lacks(answer, expected, own) { break }
-        pieces.push(own.split)
-        if rest.is_empty() { return pieces }
+        if not lacking[at].has(own.split) { break }
+        if rest.is_empty() { return expected.words[start..=last].map(piece => piece.split) }
 
-        // The answer may have moved or left out whatever the key has between the two.
-        if max(own.letters.size, rest.char_count()) >= telling_size
-            and expected.words.any(
-              other => other.split == rest and lacks(answer, expected, other)
-            ) {
-          return pieces + [rest]
+        // The answer may have moved or left out whatever the key has between two words.
+        if last == start
+            and lacking[at].has(rest)
+            and max(own.split.char_count(), rest.char_count()) >= telling_size {
+          return [own.split, rest]
         }
       }
     }
@@ -88,10 +98,4 @@ fn find_pieces(word: Word, answer: Phrase, accepted: [Phrase]) -> List<Text>? {
 
 fn is_in_key(word: Word, accepted: [Phrase]) -> Bool {
   accepted.any(expected => expected.words.any(own => own.split == word.split))
-}
-
-// Whether the answer has fewer words with the letters of `own` than `expected` has.
-fn lacks(answer: Phrase, expected: Phrase, own: Word) -> Bool {
-  answer.words.count(word => word.split == own.split)
-    < expected.words.count(word => word.split == own.split)
 }
