@@ -35,7 +35,10 @@ fn has_wrong_accent(
 
   places = accepted.map(expected => pairing.places_in_order(expected.words, answer.words, language))
   unclear.any(at => {
+    // An accepted answer can't vouch for an article by leaving out a word that another one has.
+    most = found.map(each => if each.has_partner(at) { each.pairs.size } else { 0 }).max() else 0
     readings = List.filled_by(accepted.size, i => {
+      if answer.words[at].is_article and found[i].pairs.size < most { return Reading {} }
       read_word(answer, at, accepted[i], found[i].pairs, places[i], language)
     })
 
@@ -48,7 +51,7 @@ fn has_wrong_accent(
     }
 
     is_read_as_wrong(readings, nearest)
-      or (not is_placed and misplaces_an_accent(answer, at, accepted, places, language))
+      or misplaces_an_accent(answer, at, is_placed, accepted, places, language)
   })
 }
 
@@ -84,7 +87,7 @@ fn judge_word(
 
   if not may_be_wrong or is_respaced(answer, at, accepted) { return :right }
 
-  is_spare = not found.any(each => each.pairs.any(pair => pair.given == at))
+  is_spare = not found.any(each => each.has_partner(at))
   if is_spare and word.is_article { return :unclear }
 
   may_be_right = accepted.any(expected => expected.words.any(own => {
@@ -199,10 +202,12 @@ fn misaccents_a_key_word(answer: Phrase, accepted: [Phrase]) -> Bool {
 
 // Where a key has both "tú" and "tu", an answer that omits or repeats words may have either for
 // each. So each is also compared with those that the key has beside the same neighbor, apart from
-// any that the order of the words rules out.
+// any that the order of the words rules out. One that `is_placed` is only compared with accepted
+// answers whose order the answer keeps.
 fn misplaces_an_accent(
   answer: Phrase,
   at: Int,
+  is_placed: Bool,
   accepted: [Phrase],
   places: [Places?],
   language: Language,
@@ -211,6 +216,7 @@ fn misplaces_an_accent(
   for side in sides {
     var spellings = Set<Text>()
     for i, expected in accepted {
+      if is_placed and places[i] is none { continue }
       for place, own in expected.words {
         if own.split == word.split
             and are_alike_at(answer, at + side, expected, place + side, language)

@@ -45,6 +45,8 @@ pub data Comparison { nearest: Int, group: Group }
 // How an answer differs from one accepted answer. `kinds` has a kind each time that it's found.
 data Contrast { kinds: List<Kind>, pairs: List<Pair> }
 
+fn Contrast.has_partner(self, at: Int) -> Bool { @pairs.any(pair => pair.given == at) }
+
 // Compares an answer that isn't accepted with the nearest one that is, or the first if there's a
 // tie. One from which it has different words is farther than any other.
 pub fn compare(

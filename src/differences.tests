@@ -114,6 +114,11 @@ test "moving two words that differ by an accent doesn't hide that it's on the wr
 test "two words that differ by an accent may trade places, with the phrases that they're in" {
   tested = each(true, false)
   expect group("tú y tu hermano", "tu hermano y tú", :spanish, tested) == "word_order"
+  expect group("él vio el árbol", "vio él el árbol", :spanish, tested) == "word_order"
+  expect group("[él] come el pan", "come él el pan", :spanish, tested) == "word_order"
+  expect group("[él] come el pan", "come el el pan", :spanish, true) == "accents word_order"
+  expect group("[él] come el pan", "el come pan", :spanish, true).starts_with("accents")
+
   key = "il a mangé à la cantine"
   expect group(key, "il à la cantine a mangé", :french, tested) == "word_order"
   expect group(key, "à la cantine il mangé", :french, tested) == "word_order missing_words"

@@ -107,7 +107,7 @@ fn Sides.share_neighbor(self, place: Int, at: Int, side: Int) -> Bool {
   for distance in 1..=max_articles_between + 1 {
     word = @given.get(at + side * distance) else return false
     if word.spelled == neighbor.spelled { return true }
-    if not word.is_article {
+    if not word.is_article or not @spare.has(word.split) {
       return not @spellings.has(word.spelled) and pairing.are_alike(neighbor, word, @language)
     }
   }
