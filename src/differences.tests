@@ -142,6 +142,14 @@ test "an article is only taken for the key's word if that's missing, or it has t
   expect group("[él] come pan", "come el pan", :spanish, true).starts_with("accents")
 }
 
+test "an added article isn't taken for an alternative that the student didn't choose" {
+  key = each("(él|ella) trabaja", "(ella|él) trabaja")
+  added = each("ella trabaja el lunes", "el lunes ella trabaja")
+  expect group(key, added, :spanish, true) == "articles extra_words"
+  expect group(key, "trabaja el", :spanish, true) == "accents word_order"
+  expect group(key, "el trabaja el lunes", :spanish, true) == "accents articles extra_words"
+}
+
 test "a word that the key has both with and without an accent may be either" {
   expect group("estas bien|estás bien", "estas bien hoy", :spanish, true) == "extra_words"
   expect group("[él] come [el] pan", "Come el pan", :spanish, true) == "capitals"
@@ -473,6 +481,9 @@ test "a wrong accent adds `accents` to an answer's group, and changes nothing el
   (good, bad) = (template.join(" ").replace("_", right), template.join(" ").replace("_", wrong))
   expected = if accepted.has(good) { "" } else { group(key, good, :french, true) }
 
+  // Beside the other alternative, "la" is an added article.
+  if template.has("cru") and Language.french.is_article(wrong) { return }
+
   // Accepting more answers may not move one into `different_words` (rule 7), so that kind is
   // told from the answer as it was written.
   is_different = accepted.all(one => group(one, bad) == "different_words")
@@ -642,7 +653,9 @@ test "wherever articles are added, the answer has `accents` just if a word of th
     words.insert(Int(position) % (words.size + 1), "{["la", "du", "le", "une"][article]}{noun}")
   }
 
-  kinds = group(key.join(" "), words.join(" "), :french, tests_accents)
+  // The key may also offer "là" or "dû" in place of a word that the student wrote.
+  pattern = key.join(" ").replace("ici", each("ici", "(ici|là)", "(dû|ici)"))
+  kinds = group(pattern, words.join(" "), :french, tests_accents)
   if lost == "" {
     expect kinds == if noun == "" { "articles" } else { "articles extra_words" }
   } else {
