@@ -148,9 +148,9 @@ hermano`, "tu hermano y tú" has no `accents`. But "tú hermano y tu" has, even 
 meant to move "hermano".
 
 An article with the letters of one of the key's words stands for that word, unless the answer has
-the word as well. So for `él trabaja`, "el lunes él trabaja" has no `accents`, and "el lunes trabaja"
-has, even if "él" is optional. Where the answer has both, the article is only charged if it has the
-other's place, as in "él lunes el trabaja".
+the word as well, or an alternative to it. So for `él trabaja`, "el lunes él trabaja" has no
+`accents`, and "trabaja el lunes" has, even if "él" is optional. Where the answer has both words, the
+article is only charged if it has the other's place, as in "él lunes el trabaja".
 
 **Limits.** An exam has up to 50 questions and 1,000 students, and a course 1,000 exams. A key or an
 answer has up to 500 bytes, a key 100 combinations, and an upload of answers or rulings 8 MiB. A

@@ -22,9 +22,17 @@ fn has_wrong_accent(
       or not accepted.any(expected => expected.spelled == answer.spelled)
   }
 
+  judged = List.filled_by(answer.words.size, at => judge_word(answer, at, accepted, language))
+  if judged.all(verdict => verdict is :right) { return false }
+
+  // An article may stand for an optional word, but not for an alternative to one that was written.
+  all = List.filled_by(accepted.size, i => i)
+  as_chosen = all.filter(i => found[i].has_main_words_of(found[nearest], answer))
+
   var unclear = List<Int>()
-  for at in 0..answer.words.size {
-    match judge_word(answer, at, accepted, found, language) {
+  for at, verdict in judged {
+    if answer.words[at].is_article and not as_chosen.any(i => found[i].has_partner(at)) { continue }
+    match verdict {
       :right => {}
       :wrong => return true
       :unclear => unclear.push(at)
@@ -35,24 +43,33 @@ fn has_wrong_accent(
 
   places = accepted.map(expected => pairing.places_in_order(expected.words, answer.words, language))
   unclear.any(at => {
-    // An accepted answer can't vouch for an article by leaving out a word that another one has.
-    most = found.map(each => if each.has_partner(at) { each.pairs.size } else { 0 }).max() else 0
-    readings = List.filled_by(accepted.size, i => {
-      if answer.words[at].is_article and found[i].pairs.size < most { return Reading {} }
-      read_word(answer, at, accepted[i], found[i].pairs, places[i], language)
-    })
-
-    // The pairing has already weighed the neighbors of a spare article, and of any word that has
-    // a partner in an answer that's out of order.
-    is_placed = if readings[nearest].fit is :no_partner {
-      answer.words[at].is_article
-    } else {
-      not readings[nearest].is_in_order
+    compared = if answer.words[at].is_article { fullest(as_chosen, found, at) } else { copy all }
+    var readings = List.filled(accepted.size, Reading {})
+    for i in compared {
+      readings[i] = read_word(answer, at, accepted[i], found[i].pairs, places[i], language)
     }
 
+    // Out of order, a word's partner has already been picked by its neighbors.
+    open = compared.filter(i => readings[nearest].fit is :no_partner or places[i] is not none)
     is_read_as_wrong(readings, nearest)
-      or misplaces_an_accent(answer, at, is_placed, accepted, places, language)
+      or misplaces_an_accent(answer, at, accepted, open, places, language)
   })
+}
+
+// Whether each word that has a partner in `other` has one here too, apart from articles.
+fn Contrast.has_main_words_of(self, other: Contrast, answer: Phrase) -> Bool {
+  other.pairs.all(pair => {
+    word = answer.words[pair.given]
+    word.is_article or @pairs.any(own => answer.words[own.given].split == word.split)
+  })
+}
+
+// Those of `among` that have a partner for the word at `at`, and for the most others. A shorter
+// accepted answer could vouch for one "el" just by leaving the other one over.
+fn fullest(among: [Int], found: [Contrast], at: Int) -> List<Int> {
+  partnered = among.filter(i => found[i].has_partner(at))
+  most = partnered.map(i => found[i].pairs.size).max()
+  partnered.filter(i => some(found[i].pairs.size) == most)
 }
 
 fn spaces_hide_a_wrong_accent(answer: Phrase, accepted: [Phrase], language: Language) -> Bool {
@@ -65,14 +82,7 @@ fn spaces_hide_a_wrong_accent(answer: Phrase, accepted: [Phrase], language: Lang
 type Accents = right | wrong | unclear
 
 // Compares the answer's word at `at` with each of the key's that it's like.
-fn judge_word(
-  answer: Phrase,
-  at: Int,
-  accepted: [Phrase],
-  found: [Contrast],
-  language: Language,
-) -> Accents {
-  proved require are_contrasts(found, answer, accepted, language)
+fn judge_word(answer: Phrase, at: Int, accepted: [Phrase], language: Language) -> Accents {
   require 0 <= at < answer.words.size
   claim if has_other_accented_letters(answer, at, accepted, language) { result is :wrong }
   claim result is :right or varies_a_key_word(answer.words[at], accepted, language)
@@ -86,9 +96,6 @@ fn judge_word(
   }))
 
   if not may_be_wrong or is_respaced(answer, at, accepted) { return :right }
-
-  is_spare = not found.any(each => each.has_partner(at))
-  if is_spare and word.is_article { return :unclear }
 
   may_be_right = accepted.any(expected => expected.words.any(own => {
     pairing.are_alike(own, word, language) and not Fit.of(own, word).is_wrong()
@@ -202,21 +209,21 @@ fn misaccents_a_key_word(answer: Phrase, accepted: [Phrase]) -> Bool {
 
 // Where a key has both "tú" and "tu", an answer that omits or repeats words may have either for
 // each. So each is also compared with those that the key has beside the same neighbor, apart from
-// any that the order of the words rules out. One that `is_placed` is only compared with accepted
-// answers whose order the answer keeps.
+// any that the order of the words rules out. `among` has positions in `accepted`.
 fn misplaces_an_accent(
   answer: Phrase,
   at: Int,
-  is_placed: Bool,
   accepted: [Phrase],
+  among: [Int],
   places: [Places?],
   language: Language,
 ) -> Bool {
   word = answer.words[at]
   for side in sides {
+    if answer.words.get(at + side)?.split == some(word.split) { continue }  // It's no guide.
     var spellings = Set<Text>()
-    for i, expected in accepted {
-      if is_placed and places[i] is none { continue }
+    for i in among {
+      expected = accepted[i]
       for place, own in expected.words {
         if own.split == word.split
             and are_alike_at(answer, at + side, expected, place + side, language)
@@ -241,10 +248,11 @@ pub spec fn has_accents_of_key(answer: Phrase, accepted: [Phrase], language: Lan
 
   every at in 0..answer.words.size {
     not has_other_accented_letters(answer, at, accepted, language)
+      or may_be_spare_article(answer, at, accepted, language)
   }
 }
 
-// A spare article doesn't count, and nor does a word whose only fault is a space.
+// A word whose only fault is a space doesn't count.
 spec fn has_other_accented_letters(
   answer: Phrase,
   at: Int,
@@ -263,9 +271,17 @@ spec fn has_other_accented_letters(
       }
     })
     and not is_respaced(answer, at, accepted)
-    and (not word.is_article or any expected in accepted {
-      any pair in contrast(expected, answer, language).pairs { pair.given == at }
-    })
+}
+
+// It's an article, and each accepted answer that has a partner for it leaves over some other word
+// that one of them has.
+spec fn may_be_spare_article(answer: Phrase, at: Int, accepted: [Phrase], language: Language) -> Bool {
+  answer.words.get(at)?.is_article == true and any chosen in accepted {
+    every other in accepted {
+      rival = contrast(other, answer, language)
+      not rival.has_partner(at) or not rival.has_main_words_of(contrast(chosen, answer, language), answer)
+    }
+  }
 }
 
 // The answer has a word of the key, with accents that the key never gives it. An article doesn't
