@@ -275,11 +275,17 @@ spec fn has_other_accented_letters(
 
 // It's an article, and each accepted answer that has a partner for it leaves over some other word
 // that one of them has.
-spec fn may_be_spare_article(answer: Phrase, at: Int, accepted: [Phrase], language: Language) -> Bool {
+spec fn may_be_spare_article(
+  answer: Phrase,
+  at: Int,
+  accepted: [Phrase],
+  language: Language,
+) -> Bool {
   answer.words.get(at)?.is_article == true and any chosen in accepted {
     every other in accepted {
       rival = contrast(other, answer, language)
-      not rival.has_partner(at) or not rival.has_main_words_of(contrast(chosen, answer, language), answer)
+      not rival.has_partner(at)
+        or not rival.has_main_words_of(contrast(chosen, answer, language), answer)
     }
   }
 }

@@ -222,7 +222,13 @@ fn contrast(expected: Phrase, answer: Phrase, language: Language) -> Contrast {
 }
 
 // What's moved or missing is told from `by_letters`, so that a wrong accent can't hide it.
-fn add_word_differences(edit kinds: List<Kind>, expected: [Word], given: [Word], paired: Pairing, by_letters: Pairing) {
+fn add_word_differences(
+  edit kinds: List<Kind>,
+  expected: [Word],
+  given: [Word],
+  paired: Pairing,
+  by_letters: Pairing,
+) {
   for pair in paired.pairs {
     (a, b) = (expected[pair.expected].letters, given[pair.given].letters)
     if pair.likeness is :other_ligatures {

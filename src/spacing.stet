@@ -46,7 +46,9 @@ fn find_lacking(answer: Phrase, expected: Phrase) -> Set<Text> {
   }))
 }
 
-fn count_of(word: Word, phrase: Phrase) -> Int { phrase.words.count(own => own.split == word.split) }
+fn count_of(word: Word, phrase: Phrase) -> Int {
+  phrase.words.count(own => own.split == word.split)
+}
 
 // How many words, from the one at `start`, are together a word of the key that the answer lacks.
 fn count_parts(answer: Phrase, start: Int, accepted: [Phrase], lacking: [Set<Text>]) -> Int? {
@@ -81,7 +83,9 @@ fn find_pieces(word: Word, accepted: [Phrase], lacking: [Set<Text>]) -> List<Tex
         own = expected.words[last]
         rest = rest.strip_prefix(own.split) else break
         if not lacking[at].has(own.split) { break }
-        if rest.is_empty() { return expected.words[start..=last].map(piece => piece.split) }
+        if rest.is_empty() {
+          return expected.words[start..=last].map(piece => piece.split)
+        }
 
         // The answer may have moved or left out whatever the key has between two words.
         if last == start

@@ -51,7 +51,8 @@ fn letters_of_twins(expected: [Word], given: [Word]) -> Set<Text> {
   for words in [expected, given] {
     for word in words {
       if not word.accented.is_empty()
-          and (expected.any(other => other.is_twin_of(word)) or given.any(other => other.is_twin_of(word))) {
+          and (expected.any(other => other.is_twin_of(word))
+            or given.any(other => other.is_twin_of(word))) {
         twinned.add(word.split)
       }
     }
@@ -75,7 +76,13 @@ fn have_same_letters(words: [Word], a: Int?, b: Int?) -> Bool {
 }
 
 // `spellings` has the expected words, and `spare` the letters of the given ones with no partner.
-data Sides { expected: [Word], given: [Word], spellings: Set<Text>, spare: Set<Text>, language: Language }
+data Sides {
+  expected: [Word],
+  given: [Word],
+  spellings: Set<Text>,
+  spare: Set<Text>,
+  language: Language,
+}
 
 // How strongly the given word is tied to the expected one. Neighbors that they share count most,
 // and the next word for a little more than the one before. Accents only decide what those don't.
@@ -116,7 +123,11 @@ fn Sides.share_neighbor(self, place: Int, at: Int, side: Int) -> Bool {
 }
 
 fn links_of(paired: Pairing) -> List<Link> {
-  paired.pairs.map(pair => Link { expected: pair.expected, given: pair.given, likeness: pair.likeness })
+  paired.pairs.map(pair => Link {
+    expected: pair.expected,
+    given: pair.given,
+    likeness: pair.likeness,
+  })
     + paired.missing.map(place => Link { expected: place })
     + paired.extra.map(at => Link { given: at })
 }
@@ -125,7 +136,8 @@ fn pairing_of(links: [Link]) -> Pairing {
   var paired = Pairing { pairs: [], missing: [], extra: [] }
   for link in links {
     match (link.expected, link.given) {
-      (some(expected), some(given)) => paired.pairs.push(Pair { expected, given, likeness: link.likeness })
+      (some(expected), some(given)) =>
+        paired.pairs.push(Pair { expected, given, likeness: link.likeness })
       (some(place), none) => paired.missing.push(place)
       (none, at) => paired.extra.push(at else panic("a link has a word"))
     }
