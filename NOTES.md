@@ -121,7 +121,7 @@
   head won't approve one student, the whole regrade is refused (rule 1).
 - An upgrade that groups answers differently is a new revision of every exam, so the head has to
   preview again (rule 4). Rulings stay with their groups, and an answer that moves earns what its new
-  group does, or waits for a ruling.
+  group does, or waits for a ruling. Saved keys are read again, so they accept what a new one would.
 - A release that would change no grade is refused.
 - Keys may be so long that an exam can't be marked in the 20 minutes that a request has (README.md).
 - The department's administrator appoints course heads. Students have no accounts.

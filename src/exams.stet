@@ -46,11 +46,38 @@ pub data Exam {
 // A change to how answers are grouped can alter a preview too, so it needs a new version. Otherwise
 // a head could preview under the old program, and release other grades under the new one.
 pub Exam is store.Row {
+  version = 6
+
+  fn upgrade(take old: ExamV5) -> Exam {
+    var exam = Exam {
+      title: old.title,
+      language: old.language,
+      pass_percent: old.pass_percent,
+      questions: old.questions,
+      revision: old.revision +% 1,
+      scheme: old.scheme,
+    }
+
+    for _, edit question in exam.questions { question.read_key_again(old.language) }
+    exam
+  }
+}
+
+data ExamV5 {
+  title: Title,
+  language: Language,
+  pass_percent: Percent,
+  questions: Map<Label, Question>,
+  revision: Int = 1,
+  scheme: Scheme = Scheme.empty(),
+}
+
+pub ExamV5 is store.Row {
   version = 5
 
-  fn upgrade(take old: ExamV4) -> Exam {
+  fn upgrade(take old: ExamV4) -> ExamV5 {
     ExamV4 { title, language, pass_percent, questions, revision } = take old
-    Exam { title, language, pass_percent, questions, revision: revision +% 1 }
+    ExamV5 { title, language, pass_percent, questions, revision: revision +% 1 }
   }
 }
 

@@ -52,6 +52,12 @@ pub fn Question.tidy_accepted(edit self) {
   @accepted = Set.of(@accepted.map(answer => answers.tidy(answer))).keys()
 }
 
+// For a question that was saved when keys were read differently. An early build took some keys that
+// would be refused today, and those go on accepting what they did.
+pub fn Question.read_key_again(edit self, language: Language) {
+  @accepted = keys.expand(@key, language) catch _ { return }
+}
+
 // A ruling or an appeal means something else once a question's points or its test of accents have
 // changed, so they only carry over to a question that has the same ones.
 pub fn Question.inherit_decisions(edit self, earlier: Question) {

@@ -59,6 +59,18 @@ test "a key that was saved with an invisible character accepts the same answer o
     and saved.accepted == Question(saved.key, :french, 2, true).accepted
 }
 
+test "a saved key that would be refused today goes on accepting what it did" {
+  var saved = Question {
+    key: "oui|\u{2bc}",
+    accepted: ["oui", "'"],
+    points: 2,
+    tests_accents: true,
+  }
+
+  saved.read_key_again(:french)
+  expect saved.accepted == ["oui", "'"]
+}
+
 fn appeal(student: Str, points: Points, answer: Str = "étudiant") -> Appeal {
   Appeal { student, answer, points }
 }
