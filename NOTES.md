@@ -2,11 +2,7 @@
 
 ## Open questions about the spec
 
-- Should one student's appeal reach others who wrote the same answer? The ticket only names that
-  student, but the spec says that identical answers always earn identical points. So for now it does.
-- Where accents are tested, should an appeal for a wrong accent also stay below what the same group
-  earns with the right accents? For now it only has to stay below full points. Rule 2 compares
-  groups, and with `different_words` at 0, the stricter reading would refuse any points at all.
+None.
 
 ## Rules that must always hold
 
@@ -38,6 +34,9 @@
     earns the same with it as without it.
 13. While my appeal is in force, no ruling or scheme changes what my answer earns.
 14. Once my appeal is withdrawn, I earn what I would have without it.
+15. Where accents are tested, take two uploaded answers to a question that differ only in accents, of
+    which just one is in a group with `accents`. If an appeal marks either, no release is made unless
+    that one earns less than the other, or nothing.
 
 ## Other rules
 
@@ -99,6 +98,11 @@
   answers are removed.
 - An appeal of full points for a wrong accent is refused with `accent_ignored`, where accents are
   tested (rule 2).
+- An appeal that would leave its own answer breaking rule 15 is refused with `accent_ignored`, unless
+  the other answer still waits. Any other change that breaks it is saved, including the withdrawal of
+  an appeal. Appeals keep their points, and releases are refused until it's put right.
+- A release is refused for a stale preview first, then for a waiting answer, then for rule 15, and
+  then for its approvals. A refusal for rule 15 names only the first two students at fault.
 - An appeal that's kept through a new key isn't in force, or listed, while that key accepts the answer,
   or while it would give full points to a wrong accent that's tested. It can still be withdrawn, and
   otherwise comes back into force if a later key lets it.
