@@ -22,10 +22,14 @@ const no_appeals = `{"appeals":[]}`
 // The ticket's exam, in a course of its own.
 data Sitting { course: Course, exam: Text }
 
-fn new_sitting(key: Str = car) -> Sitting {
+fn empty_sitting(key: Str) -> Sitting {
   course = new_course("ann")
   id = course.instructor.post("{course.path}/exams", key).text_at("id")
-  sitting = Sitting { course, exam: "{course.path}/exams/{id}" }
+  Sitting { course, exam: "{course.path}/exams/{id}" }
+}
+
+fn new_sitting(key: Str = car) -> Sitting {
+  sitting = empty_sitting(key)
   sitting.save("responses", responses(papers))
   sitting.save("rulings", rulings(["q1 different_words 0", "q1 articles 1"]))
   sitting
@@ -317,5 +321,60 @@ test "an appeal of full points stands aside if a new key finds a wrong accent in
 
     sitting.replace_key(strict.replace("la voiture", "(la voiture|le vélo)"))
     expect sitting.earned().starts_with("null 1.50 ") and sitting.listed() == ["s2 q1 1.50"]
+  })
+}
+
+// The ticket's exam on accents, in which s1 earns 1 and s2 earns 0.5.
+fn coffee_sitting(tests_accents: Bool = true) -> Sitting {
+  sitting = empty_sitting(one_question("french", "le café noir", tests_accents))
+  sitting.save("responses", responses(["s1/la café noir", "s2/la cafe noir"]))
+  sitting.save("rulings", rulings(["q1 articles 1", "q1 accents+articles 0.5"]))
+  sitting
+}
+
+fn Sitting.release(self, approved: List<Text> = []) -> Reply { @course.release(@exam, approved) }
+
+fn expect_clash(refusal: Reply, wrong: Str, right: Str) {
+  expect refusal.status() == 409 and refusal.text_at("error") == "accent_ignored"
+  expect refusal.text_at("field") == "q1"
+  expect refusal.text_at("message")
+    == "q1: tests accents, so {wrong} has to earn less than {right}, or nothing"
+}
+
+test "no release is made while an appeal leaves a wrong accent earning as much as the right one" {
+  with_server(() => {
+    sitting = coffee_sitting()
+    for row in ["s2 q1 0.99", "s1 q1 2", "s2 q1 1.99", "s1 q1 null"] { sitting.settle(row) }
+    expect sitting.earned() == "1.00 1.99"
+    expect_clash(sitting.release(), wrong: "s2", right: "s1")
+
+    sitting.settle("s2 q1 0.75")
+    expect sitting.release().status() == 201
+    released = sitting.get("grades").body
+
+    sitting.save("rulings", rulings(["q1 articles 0.6"]))
+    expect sitting.listed() == ["s2 q1 0.75"]
+    for approved in [["s1"], List<Text>()] { expect_clash(sitting.release(approved), "s2", "s1") }
+    expect sitting.get("grades").body == released
+  })
+}
+
+test "an appeal may lift a wrong accent above the right one where accents aren't tested" {
+  with_server(() => {
+    sitting = coffee_sitting(tests_accents: false)
+    for row in ["s2 q1 1", "s1 q1 0.5", "s1 q1 null", "s2 q1 1.99"] { sitting.settle(row) }
+    expect sitting.release().status() == 201
+    sitting.save("rulings", rulings(["q1 articles 0.6"]))
+    expect sitting.release(["s1"]).status() == 201
+  })
+}
+
+test "an appeal is only held against an answer that differs in nothing but accents" {
+  other = each("La café noir", "la café noir.", "un café noir")
+  with_server(() => {
+    sitting = coffee_sitting()
+    sitting.save("responses", responses(["s1/{other}"]))
+    for row in ["s1 q1 0.25", "s2 q1 1.5"] { sitting.settle(row) }
+    expect sitting.release().status() == 201
   })
 }

@@ -258,7 +258,7 @@ fn over_full_points(id: Label) -> error.Error {
   error.with_field(error.conflict("is worth less than that", code: "over_full_points"), id)
 }
 
-fn accent_ignored(id: Label) -> error.Error {
+pub fn accent_ignored(id: Label) -> error.Error {
   refusal =
     error.conflict("tests accents, so a wrong one has to cost points", code: "accent_ignored")
   error.with_field(refusal, id)

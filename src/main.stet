@@ -1,6 +1,8 @@
 // A service that groups students' written answers by how they differ from the key, and previews
 // the grades before a course head commits them. NOTES.md has the rules that must always hold.
 import cores
+import error
+import json { Json }
 import settings
 import system
 import server/auth
@@ -34,6 +36,21 @@ fn sign_in(request: http.SignInRequest) -> auth.SignIn<Text> {
   members.identify_caller(request, database.members())
 }
 
+data Refusal is Json { error: Text, message: Text, field: Text }
+
+// `coded_errors` leaves out a sentence, which is how `accent_ignored` names students.
+fn errors(request: http.Request, failure: error.Error) -> http.Response {
+  code = failure.client_code()
+  if code == "accent_ignored" and failure.sentence() is some((sentence, values)) {
+    var message = sentence
+    for (name, value) in values { message = message.replace("\{{name}}", value) }
+    refusal = Refusal { error: code, message, field: error.field_of(failure) }
+    return http.json(failure.status, json.encode(refusal))
+  }
+
+  http.coded_errors(request, failure)
+}
+
 pub fn main() {
   system.private_file_modes()  // so that this machine's other users can't read the grades
   host = settings.host("HOST") else "127.0.0.1"
@@ -45,15 +62,7 @@ pub fn main() {
   with saved_state.Store = database.open() {
     members.add_admin_from_env("ADMIN_NAME", "ADMIN_PASSWORD", database, role: administrator_role)
     cores.each(config.core_count(port), _ => {
-      http.serve(
-        host,
-        port,
-        http_config,
-        sign_in,
-        http.coded_errors,
-        add_routes,
-        store: database.upkeep(),
-      )
+      http.serve(host, port, http_config, sign_in, errors, add_routes, store: database.upkeep())
     })
   }
 }

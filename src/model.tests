@@ -189,6 +189,19 @@ fn Model.ignores_an_accent(self) -> Bool {
   })
 }
 
+// "eleves" and "élèves" are the only two that differ just in accents, and can both have appeals.
+fn Model.lifts_a_wrong_accent(self, id: QuestionId) -> Bool {
+  written = Student.all.map(student => @answer(student, id))
+  @key.tests_accents(id)
+    and written.has(:both)
+    and written.has(:plural)
+    and (@appealed(id, :both) is not none or @appealed(id, :plural) is not none)
+    and @earned(id, :both) is some(wrong)
+    and @earned(id, :plural) is some(right)
+    and wrong > 0
+    and wrong >= right
+}
+
 fn decimal(points: Int) -> Hundredths { Hundredths.units(points * 100) }
 
 fn Model.draft(self) -> List<Grade> {
@@ -294,6 +307,7 @@ fn Model.apply(edit self, action: Action) -> Str {
     :release_as_previewed | :release_approving(_) => {
       (shown, approved) = (@preview(), @approved_by(action))
       if shown.waiting > 0 { return "rulings_needed" }
+      if @key.questions().any(id => @lifts_a_wrong_accent(id)) { return "accent_ignored" }
       if shown.needs_approval.any(student => not approved.has(student)) { return "approval_needed" }
       if shown.changes.is_empty() { return "nothing_to_release" }
       if approved.any(student => not shown.needs_approval.has(student)) {
@@ -399,4 +413,12 @@ test "the server agrees with the model once some answers have appeals" (actions:
     :settle(:b, :q2, 1),
   ]
   compare_with_model(by_appeal + actions)
+}
+
+test "the server agrees with the model once an appeal has lifted a wrong accent" (
+  actions: Actions,
+) {
+  set_time_limit(10m)
+  lifted: List<Action> = [:settle(:b, :q1, 2), :upload(:c, :q1, :plural)]
+  compare_with_model(lifted + actions)
 }

@@ -52,6 +52,18 @@ pub fn Phrase.new(text: Str, language: Language) -> Phrase {
   }
 }
 
+// Two answers differ only in accents just if this makes them the same.
+pub fn without_accents(text: Str) -> Text {
+  var plain = "", is_after_letter = false
+  for c in unicode.nfd(text).chars {
+    if is_accent(c) and is_after_letter { continue }
+    is_after_letter = is_in_word(c)
+    plain.push_char(Letter(c).written)
+  }
+
+  plain
+}
+
 pub fn Phrase.letters(self) -> List<Letter> { @words.flat_map(word => word.letters) }
 
 pub fn Phrase.has_word(self, word: Word) -> Bool { @words.any(own => own.spelled == word.spelled) }

@@ -21,3 +21,6 @@ test "an accent with no letter is punctuation" {
   phrase = Phrase("\u{301}", :french)
   expect phrase.words.is_empty() and phrase.punctuation == "\u{301}"
 }
+
+expect without_accents("L'Élève, ça  va?") == "L'Eleve, ca  va?"
+expect without_accents("Łódź œ \u{301}") == "Lodz œ \u{301}"

@@ -16,7 +16,13 @@ pub data Release { by: Text, at: Moment, approved: Set<Text>, changes: List<Scor
 
 // The grades that one revision of an exam gives. Marking can take too long to hold up other
 // writers, so this is made in a read, and its revision is checked again when it's released.
-pub type Draft { course: Text, exam: Text, pub readonly revision: Int, pub readonly grades: Grades }
+pub type Draft {
+  course: Text,
+  exam: Text,
+  pub readonly revision: Int,
+  pub readonly grades: Grades,
+  clash: Clash?,
+}
   claim grades.are_even_handed(@grades)
 
 pub fn State.draft(self, teacher: Teacher, exam: Str) -> Draft {
@@ -26,9 +32,14 @@ pub fn State.draft(self, teacher: Teacher, exam: Str) -> Draft {
     result.course == teacher.course and result.exam == exam and @is_current(result)
   }
 
+  claim if succeeds and @exams.row((teacher.course, exam)) is some(row) {
+    (result.clash is none) == accent_order.is_kept(row, result.grades)
+  }
+
   stored = @exam(teacher, exam)
   graded = grades.of_exam(stored, @papers(teacher, exam))
-  Draft { course: teacher.course, exam, revision: stored.revision, grades: graded }
+  clash = accent_order.find_clash(stored, graded)
+  Draft { course: teacher.course, exam, revision: stored.revision, grades: graded, clash }
 }
 
 // The draft has a grade for just the students who have a paper, by today's key, scheme and rulings.
@@ -118,6 +129,8 @@ pub fn State.release(
     }
   }
 
+  claim if succeeds { draft.clash is none }
+
   // The exam is left with just the draft's grades, and other exams are left alone.
   claim touches_only_draft(old @released, @released, draft)
   claim if succeeds { has_just_draft(@released, draft) }
@@ -131,6 +144,7 @@ pub fn State.release(
   claim if (old @exams).row((draft.course, draft.exam))?.revision == some(previewed)
       and draft.revision == previewed
       and (every _, grade in draft.grades { grades.is_fully_marked(grade) })
+      and draft.clash is none
       and (old self).approves_exactly(approved, draft)
       and changes_a_grade(old @released, draft) {
     succeeds
@@ -144,6 +158,8 @@ pub fn State.release(
   if draft.grades.any((_, grade) => grade.waiting() > 0) {
     fail error.conflict("some answers still need a ruling", code: "rulings_needed")
   }
+
+  if draft.clash is some(clash) { fail clash.refusal() }
 
   // A grade that was left behind could differ from an identical answer's. The draft comes from an
   // earlier read, so a proof can't tell that it still has everyone.

@@ -1,0 +1,117 @@
+// Where accents are tested, an appeal mustn't leave a wrong accent earning as much as the right
+// one. This finds two answers for which it does. The terms that the claims use come last.
+import error
+import ./exams { Exam, Label }
+import ./grades { Grades }
+import ./marking { Verdict }
+import ./phrases { without_accents }
+import ./questions { Points, Question }
+
+// One student's answer. `plain` is that without its accents, and `points` is none while it waits.
+pub data Marked { student: Text, plain: Text, points: Points?, is_wrong: Bool, is_appealed: Bool }
+
+// `wrong` and `right` are the students who wrote the two answers.
+pub data Clash { question: Label, wrong: Text, right: Text }
+
+// Returns the first that the grades have.
+pub fn find_clash(exam: Exam, graded: Grades) -> Clash? {
+  claim (result is none) == is_kept(exam, graded)
+
+  for id, question in exam.questions {
+    if not question.tests_accents or question.appeals.is_empty() { continue }
+    written =
+      graded.filter_map((student, grade) => (copy student, copy (try grade.marks.get(id)).answer))
+    appealed = question.appeals.map(appeal => appeal.answer)
+    marked = mark_variants(exam, question, written, of: appealed)
+    for wrong in marked {
+      if marked.first_where(right => wrong.clashes_with(right)) is some(right) {
+        return Clash { question: id, wrong: wrong.student, right: right.student }
+      }
+    }
+  }
+
+  none
+}
+
+// `written` has students and their tidied answers. This marks those that differ in nothing but
+// accents from one in `of`.
+pub fn mark_variants(
+  exam: Exam,
+  question: Question,
+  written: [(Text, Text)],
+  of: [Text],
+) -> List<Marked> {
+  wanted = Set.of(of.map(answer => without_accents(answer)))
+  variants = written.filter(((_, answer)) => wanted.has(without_accents(answer)))
+  answers = variants.map(((_, answer)) => answer)
+  verdicts = marking.mark_answers(question, exam.scheme, exam.language, answers)
+  variants.map(((student, answer)) => {
+    Marked(question, student, answer, verdicts.get(answer) else panic("each answer has a verdict"))
+  })
+}
+
+pub fn Marked.new(question: Question, student: Str, answer: Str, verdict: Verdict) -> Marked {
+  group = verdict.comparison?.group
+  Marked {
+    student,
+    plain: without_accents(answer),
+    points: verdict.points,
+    is_wrong: group is some(kinds) and kinds.has(:accents),
+    is_appealed: group is some(kinds) and question.appealed_points(answer, kinds) is not none,
+  }
+}
+
+fn Marked.clashes_with(self, right: Marked) -> Bool {
+  @is_wrong
+    and not right.is_wrong
+    and (@is_appealed or right.is_appealed)
+    and @points is some(earned)
+    and right.points is some(deserved)
+    and earned > 0
+    and earned >= deserved
+    and @plain == right.plain
+}
+
+// The students' ids go in a sentence, which keeps them out of the log.
+pub fn Clash.refusal(self) -> error.Error {
+  error.with_sentence(
+    exams.accent_ignored(@question),
+    `{question}: tests accents, so {wrong} has to earn less than {right}, or nothing`,
+    [("question", @question), ("wrong", @wrong), ("right", @right)],
+  )
+}
+
+pub spec fn is_kept(exam: Exam, graded: Grades) -> Bool {
+  every id, question in exam.questions {
+    every _, first in graded {
+      every _, second in graded {
+        if first.marks.get(id) is some(wrong) and second.marks.get(id) is some(right) {
+          not is_broken_by(exam, question, wrong.answer, right.answer)
+        }
+      }
+    }
+  }
+}
+
+// NOTES.md's rule 15, for two tidied answers.
+spec fn is_broken_by(exam: Exam, question: Question, wrong: Str, right: Str) -> Bool {
+  first = marking.verdict_for(question, exam.scheme, exam.language, wrong)
+  second = marking.verdict_for(question, exam.scheme, exam.language, right)
+  question.tests_accents
+    and without_accents(wrong) == without_accents(right)
+    and has_accents(first)
+    and not has_accents(second)
+    and (is_by_appeal(question, wrong, first) or is_by_appeal(question, right, second))
+    and first.points is some(earned)
+    and second.points is some(other)
+    and not (earned < other or earned == 0)
+}
+
+spec fn has_accents(verdict: Verdict) -> Bool {
+  verdict.comparison is some(comparison) and comparison.group.has(:accents)
+}
+
+spec fn is_by_appeal(question: Question, answer: Str, verdict: Verdict) -> Bool {
+  verdict.comparison is some(comparison)
+    and question.appealed_points(answer, comparison.group) is not none
+}
