@@ -33,6 +33,13 @@ pub fn find_clash(exam: Exam, graded: Grades) -> Clash? {
   none
 }
 
+// Returns the first that one answer has with any of the others, whichever has the wrong accent.
+pub fn Marked.find_clash(self, id: Label, others: [Marked]) -> Clash? {
+  other = try others.first_where(other => @clashes_with(other) or other.clashes_with(self))
+  (wrong, right) = if @is_wrong { (@student, other.student) } else { (other.student, @student) }
+  Clash { question: id, wrong, right }
+}
+
 // `written` has students and their tidied answers. This marks those that differ in nothing but
 // accents from one in `of`.
 pub fn mark_variants(

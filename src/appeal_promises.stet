@@ -1,4 +1,5 @@
 // What a student can count on once their appeal is settled. This is only here to be proved.
+import ./accent_order { Marked }
 import ./differences { Group }
 import ./exams { Exam, Label }
 import ./marking
@@ -11,10 +12,11 @@ pub fn a_settled_appeal_is_in_force(
   student: Str,
   answer: Str,
   points: Points,
+  variants: [Marked],
 ) -> ProofOnly<Bool> {
   claim if succeeds { result }
 
-  exam.settle(id, student, answer, points)
+  exam.settle(id, student, answer, points, variants)
   is_in_force = earns_by_appeal(exam, id, answer, points)
   proof_only(is_in_force)
 }
@@ -48,13 +50,14 @@ pub fn a_withdrawn_appeal_leaves_no_trace(
   student: Str,
   answer: Str,
   points: Points,
+  variants: [Marked],
 ) -> ProofOnly<Bool> {
   claim if succeeds { result }
 
-  exam.settle(id, student, answer, none)
+  exam.settle(id, student, answer, none, variants)
   without = copy exam.questions.get(id)
-  exam.settle(id, student, answer, points)
-  exam.settle(id, student, answer, none)
+  exam.settle(id, student, answer, points, variants)
+  exam.settle(id, student, answer, none, variants)
   proof_only(identical(exam.questions.get(id), without))
 }
 

@@ -3,17 +3,20 @@ import error
 import json { Json }
 import server/http { Request, Response }
 import server/verbs { Verbs }
-import ./access { Insider }
+import ./accent_order { Marked }
+import ./access { Insider, Teacher }
 import ./exam_routes { Saved }
 import ./exams { Exam, Label }
 import ./marking
 import ./questions { Points }
 import ./response_routes { uploads }
 import ./ruling_routes { marks_whole_exam }
+import ./state { State }
 
 pub fn add_routes(edit router: http.Router<Text>) {
-  // Comparing one answer with a long key can take most of a second.
-  router.with(http.Options { cpu: uploads.cpu }, group => {
+  // Comparing one answer with a long key can take most of a second, and a whole class may have
+  // written that answer with other accents.
+  router.with(http.Options { ..marks_whole_exam, cpu: uploads.cpu }, group => {
     group.write("POST /courses/:course/exams/:exam/appeals", settle)
   })
 
@@ -30,14 +33,40 @@ data AppealList is Json { appeals: List<AppealView> }
 
 fn settle(caller: Insider, request: Request, exam: Str, new: NewAppeal) -> Response {
   points = error.check_field("points", new.points, "is needed")
+
+  // Marking can take too long to hold up other writers, so it's only done again if the exam
+  // changes.
+  seen = access.read(request, caller, (state, teacher) => new.variants(state, teacher, exam))
   access.write(request, caller, (state, _, teacher) => {
     answer = state.paper(teacher, exam, new.student).answer_to(new.question)
+    is_current = seen.revision == state.exam(teacher, exam).revision
+    variants = if is_current { copy seen } else { new.variants(state, teacher, exam) }
     revision = state.revise_exam(teacher, exam, stored => {
-      stored.settle(new.question, new.student, answer, points)
+      stored.settle(new.question, new.student, answer, points, variants.marked)
     })
 
     http.json_of(200, Saved { id: exam, revision })
   })
+}
+
+data Variants { revision: Int, marked: List<Marked> = [] }
+
+// The answers that the appeal has to be weighed against. An unknown question or student is left for
+// the write to refuse, since a repeated request has to get its first reply.
+fn NewAppeal.variants(self, state: State, teacher: Teacher, exam: Str) -> Variants {
+  stored = state.exam(teacher, exam)
+  question = stored.questions.get(@question) else return Variants { revision: stored.revision }
+  if not question.tests_accents or @points is some(none) {
+    return Variants { revision: stored.revision }
+  }
+
+  written =
+    state.papers(teacher, exam).map(((student, paper)) => (student, paper.answer_to(@question)))
+  own = written.filter(((student, _)) => student == @student).map(((_, answer)) => answer)
+  Variants {
+    revision: stored.revision,
+    marked: accent_order.mark_variants(stored, question, written, of: own),
+  }
 }
 
 fn list(caller: Insider, request: Request, exam: Str) -> AppealList {

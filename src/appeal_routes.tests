@@ -1,3 +1,4 @@
+import tasks
 import server/scenarios { kill, Reply, start }
 import ./scenes {
   appeal, Course, new_course, one_question, release_body, responses, rulings, sign_up, with_server,
@@ -376,5 +377,75 @@ test "an appeal is only held against an answer that differs in nothing but accen
     sitting.save("responses", responses(["s1/{other}"]))
     for row in ["s1 q1 0.25", "s2 q1 1.5"] { sitting.settle(row) }
     expect sitting.release().status() == 201
+  })
+}
+
+test "an appeal is refused if it would leave a wrong accent earning as much as the right one" {
+  with_server(() => {
+    sitting = coffee_sitting()
+    before = sitting.get("preview").body
+    for row in ["s2 q1 1", "s2 q1 1.99", "s2 q1 2", "s1 q1 0.5"] {
+      expect_clash(sitting.post("appeals", appeal(row)), wrong: "s2", right: "s1")
+    }
+
+    expect sitting.post("appeals", appeal("s2 q1 2.01")).text_at("error") == "over_full_points"
+    expect sitting.get("preview").body == before
+
+    // There's nothing left to lose.
+    for row in ["s2 q1 0", "s1 q1 0"] { sitting.settle(row) }
+    expect sitting.release().status() == 201
+  })
+}
+
+test "an upload may bring the right accent after an appeal, and then holds up the release" {
+  with_server(() => {
+    sitting = empty_sitting(one_question("french", "le café noir"))
+    sitting.save("rulings", rulings(["q1 different_words 0", "q1 accents+different_words 0"]))
+    sitting.save("responses", responses(["s1/le cafe sombre"]))
+    sitting.settle("s1 q1 1")
+    sitting.save("responses", responses(["s2/le café sombre"]))
+    expect sitting.earned() == "1.00 0.00"
+    expect_clash(sitting.release(), wrong: "s1", right: "s2")
+    expect_clash(sitting.post("appeals", appeal("s2 q1 1")), wrong: "s1", right: "s2")
+
+    sitting.settle("s2 q1 1.5")
+    expect sitting.release().status() == 201
+  })
+}
+
+test "an appeal is saved while the other answer waits, or beside a clash between two others" {
+  with_server(() => {
+    sitting = coffee_sitting()
+    sitting.save("rulings", rulings(["q1 articles null"]))
+    sitting.settle("s2 q1 1.5")
+    expect sitting.release().text_at("error") == "rulings_needed"
+
+    sitting.save("rulings", rulings(["q1 articles 1"]))
+    sitting.save("responses", responses(["s3/la cafè noir"]))
+    sitting.settle("s3 q1 0.75")
+    expect_clash(sitting.release(), wrong: "s2", right: "s1")
+  })
+}
+
+test "of two appeals that race, and together would free an accent, just one is saved" {
+  with_server(() => {
+    sitting = coffee_sitting()
+    statuses = simulate(only: [], () => tasks.map_index(2, i => {
+      sitting.post("appeals", appeal(["s1 q1 0.75", "s2 q1 0.75"][i])).status()
+    }))
+
+    expect statuses.sorted() == [200, 409]
+    expect sitting.earned() == if statuses[0] == 200 { "0.75 0.50" } else { "1.00 0.75" }
+  })
+}
+
+test "an appeal that's sent again gets its first reply, even once its student is gone" {
+  with_server(() => {
+    Sitting { course, exam } = coffee_sitting()
+    ta = course.instructor.with_header("idempotency-key", "appeal")
+    first = ta.post("{exam}/appeals", appeal("s2 q1 0.75"))
+    expect course.head.delete("{exam}/responses/s2").status() == 200
+    expect first.status() == 200
+      and ta.post("{exam}/appeals", appeal("s2 q1 0.75")).body == first.body
   })
 }

@@ -1,6 +1,7 @@
 // An exam, as it's being marked.
 import error
 import server/store
+import ./accent_order { Marked }
 import ./answers { tidy }
 import ./differences { Group }
 import ./languages { Language }
@@ -202,7 +203,15 @@ pub fn Exam.replace_scheme(edit self, scheme: Scheme) {
 }
 
 // Settles the student's appeal for their tidied `answer`, or withdraws it if `points` is none.
-pub fn Exam.settle(edit self, id: Label, student: Str, answer: Str, points: Points?) {
+// `variants` has the uploaded answers that differ from it only in accents, if those are tested.
+pub fn Exam.settle(
+  edit self,
+  id: Label,
+  student: Str,
+  answer: Str,
+  points: Points?,
+  variants: [Marked],
+) {
   claim if fails { identical(self, old self) }
   claim if (old self).has_suitable_scheme() { @has_suitable_scheme() }
 
@@ -210,6 +219,11 @@ pub fn Exam.settle(edit self, id: Label, student: Str, answer: Str, points: Poin
   if points is some(given) {
     verdict = marking.verdict_for(question, @scheme, @language, answer)
     comparison = verdict.comparison else fail nothing_to_appeal(id)
+    own = Marked { ..Marked(question, student, answer, verdict), points: given, is_appealed: true }
+    if given <= question.points and own.find_clash(id, variants) is some(clash) {
+      fail clash.refusal()
+    }
+
     question.settle(Appeal { student, answer, points: given }, comparison.group) catch e {
       fail refusal_for(e, id)
     }

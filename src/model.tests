@@ -288,8 +288,14 @@ fn Model.apply(edit self, action: Action) -> Str {
         }
       }
 
-      @withdraw_appeal(student, id)
-      if given is some(points) { @appeals.insert(0, Appeal { student, question: id, points }) }
+      var next = copy self
+      next.withdraw_appeal(student, id)
+      if given is some(points) {
+        next.appeals.insert(0, Appeal { student, question: id, points })
+        if answer is :both | :plural and next.lifts_a_wrong_accent(id) { return "accent_ignored" }
+      }
+
+      self = next
     }
     :replace_scheme(scheme) => {
       if scheme != (Scheme {}) and (scheme.tested_accents else 0) == 0 { return "accent_ignored" }
