@@ -81,8 +81,8 @@ fn Parser.sequence(edit self) -> List<Text> fails KeyError {
       else => [literal(c)]
     }
 
-    if found.size * endings.size > max_accepted_answers { fail KeyError.too_many_answers }
     found = found.flat_map(start => endings.map(ending => start + ending))
+    if found.size > max_accepted_answers { fail KeyError.too_many_answers }
   }
 
   found
@@ -96,7 +96,9 @@ fn Parser.bracketed(edit self, closing: Char) -> List<Text> fails KeyError {
 
 // In `po'[,]` and `po'[ di]`, no word comes just after the apostrophe, so those leave no gap.
 fn or_left_out(take optional: List<Text>) -> List<Text> {
-  is_word = optional.any(text => has_a_word(text) and not text.char_list()[0].is_space())
+  is_word = optional.any(
+    text => has_a_word(text) and text.char_list().first() is some(c) and not c.is_space()
+  )
   optional + [if is_word { gap } else { "" }]
 }
 
