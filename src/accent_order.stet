@@ -19,14 +19,41 @@ pub fn find_clash(exam: Exam, graded: Grades) -> Clash? {
 
   for id, question in exam.questions {
     if not question.tests_accents or question.appeals.is_empty() { continue }
-    written =
-      graded.filter_map((student, grade) => (copy student, copy (try grade.marks.get(id)).answer))
-    appealed = question.appeals.map(appeal => appeal.answer)
-    marked = mark_variants(exam, question, written, of: appealed)
-    for wrong in marked {
-      if marked.first_where(right => wrong.clashes_with(right)) is some(right) {
-        return Clash { question: id, wrong: wrong.student, right: right.student }
-      }
+    written = answers_to(id, graded)
+    if find_among(exam, id, question, written) is some(clash) { return clash }
+  }
+
+  none
+}
+
+fn answers_to(id: Label, graded: Grades) -> List<(Text, Text)> {
+  claim every student, grade in graded {
+    if grade.marks.get(id) is some(mark) { result.has((student, mark.answer)) }
+  }
+
+  claim every (student, answer) in result {
+    graded.get(student)?.marks.get(id) is some(mark) and mark.answer == answer
+  }
+
+  var written = List<(Text, Text)>()
+  for student, grade in graded {
+    if grade.marks.get(id) is some(mark) { written.push((student, mark.answer)) }
+  }
+
+  written
+}
+
+fn find_among(exam: Exam, id: Label, question: Question, written: [(Text, Text)]) -> Clash? {
+  require question.tests_accents
+  claim (result is none) == every (_, wrong) in written {
+    every (_, right) in written { not is_broken_by(exam, question, wrong, right) }
+  }
+
+  appealed = question.appeals.map(appeal => appeal.answer)
+  marked = mark_variants(exam, question, written, of: appealed)
+  for wrong in marked {
+    if marked.first_where(right => wrong.clashes_with(right)) is some(right) {
+      return Clash { question: id, wrong: wrong.student, right: right.student }
     }
   }
 
@@ -48,6 +75,16 @@ pub fn mark_variants(
   written: [(Text, Text)],
   of: [Text],
 ) -> List<Marked> {
+  claim every each in result {
+    any (student, answer) in written { is_marked(exam, question, student, answer, each) }
+  }
+
+  claim every (student, answer) in written {
+    if any one in of { without_accents(one) == without_accents(answer) } {
+      any each in result { is_marked(exam, question, student, answer, each) }
+    }
+  }
+
   wanted = Set.of(of.map(answer => without_accents(answer)))
   variants = written.filter(((_, answer)) => wanted.has(without_accents(answer)))
   answers = variants.map(((_, answer)) => answer)
@@ -112,6 +149,21 @@ spec fn is_broken_by(exam: Exam, question: Question, wrong: Str, right: Str) -> 
     and first.points is some(earned)
     and second.points is some(other)
     and not (earned < other or earned == 0)
+}
+
+spec fn is_marked(
+  exam: Exam,
+  question: Question,
+  student: Str,
+  answer: Str,
+  marked: Marked,
+) -> Bool {
+  verdict = marking.verdict_for(question, exam.scheme, exam.language, answer)
+  marked.student == student
+    and marked.plain == without_accents(answer)
+    and marked.points == verdict.points
+    and marked.is_wrong == has_accents(verdict)
+    and marked.is_appealed == is_by_appeal(question, answer, verdict)
 }
 
 spec fn has_accents(verdict: Verdict) -> Bool {

@@ -31,7 +31,20 @@ fn has_wrong_accent(
 
   var unclear = List<Int>()
   for at, verdict in judged {
-    if answer.words[at].is_article and not as_chosen.any(i => found[i].has_partner(at)) { continue }
+    invariant every done in 0..at {
+      judged[done] is not :wrong or may_be_spare_article(answer, done, accepted, language)
+    }
+
+    if answer.words[at].is_article and not as_chosen.any(i => found[i].has_partner(at)) {
+      prove every other in accepted {
+        not contrast(other, answer, language).has_partner(at)
+          or not contrast(other, answer, language).has_main_words_of(found[nearest], answer)
+      }
+
+      prove may_be_spare_article(answer, at, accepted, language)
+      continue
+    }
+
     match verdict {
       :right => {}
       :wrong => return true

@@ -56,7 +56,11 @@ pub fn a_withdrawn_appeal_leaves_no_trace(
 
   exam.settle(id, student, answer, none, variants)
   without = copy exam.questions.get(id)
+  prove without is some(question) and every appeal in question.appeals { appeal.student != student }
   exam.settle(id, student, answer, points, variants)
+  prove without is some(was)
+    and exam.questions.get(id) is some(now)
+    and identical(now.appeals.filter(appeal => appeal.student != student), was.appeals)
   exam.settle(id, student, answer, none, variants)
   proof_only(identical(exam.questions.get(id), without))
 }

@@ -78,8 +78,9 @@ pub fn State.released_grades(self, teacher: Teacher, exam: Str) -> Grades {
 
 // What releasing the exam's draft would change.
 pub fn State.preview(self, teacher: Teacher, exam: Str) -> Preview {
-  (draft, released) = (@draft(teacher, exam), @released_grades(teacher, exam))
-  Preview(draft.revision, before: released, after: draft.grades, released)
+  (stored, released) = (@exam(teacher, exam), @released_grades(teacher, exam))
+  graded = grades.of_exam(stored, @papers(teacher, exam))
+  Preview(stored.revision, before: released, after: graded, released)
 }
 
 // What a change to the exam would do to its draft grades.
