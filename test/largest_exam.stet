@@ -65,6 +65,18 @@ fn responses_csv() -> Text {
   text
 }
 
+// New answers to q1, which all differ in nothing but accents. The last word isn't the key's.
+fn variants_csv() -> Text {
+  var text = "student,q1\n"
+  for i in 0..students {
+    subject = if i % 2 == 0 { "élève" } else { "eleve" }
+    word = i.to_radix(2, 10).replace("0", "o").replace("1", "ô")
+    text += "s{i},un {subject} prend une pomme dans le jardin {word}\n"
+  }
+
+  text
+}
+
 // Gives `points` to each group whose accents are right, and 0 to the rest.
 fn rulings_json(groups: Groups, points: Int) -> Text {
   rulings = groups.questions.flat_map(each => each.groups.map(group => Ruling {
@@ -99,6 +111,16 @@ fn release(api: web.Client, course: Str, exam: Str) {
   body =
     json.object().put("revision", preview.revision).put("approve_lower", preview.needs_approval)
   _ = api.post_json<Release>("/courses/{course}/exams/{exam}/releases", body.finish())
+}
+
+fn is_settled(api: web.Client, course: Str, exam: Str, points: Points) -> Bool {
+  body = json.encode(Appeal { student: "s999", question: "q1", points })
+  _ = api.post_json<Made>("/courses/{course}/exams/{exam}/appeals", body) catch e {
+    if e.status == 409 { return false }
+    fail e
+  }
+
+  true
 }
 
 fn main() {
@@ -146,8 +168,17 @@ fn main() {
   if listed != appeals.sorted_by(appeal => appeal.student) { panic("each appeal should be listed") }
   release(api, course, exam)
 
+  // An appeal is weighed against the whole class, in which the right accents earn 1.
+  _ = api.post(
+    "/courses/{course}/exams/{exam}/responses.csv",
+    :bytes("text/csv", variants_csv().into_bytes()),
+  )
+  if is_settled(api, course, exam, 1) { panic("a wrong accent shouldn't earn as much") }
+  if not is_settled(api, course, exam, 0.99) { panic("a wrong accent may earn less") }
+  release(api, course, exam)
+
   history = api.get_json<History>("/courses/{course}/exams/{exam}/releases")
-  if history.releases.map(each => each.approved_lower.size) != [0, students / 2, 0, 0] {
+  if history.releases.map(each => each.approved_lower.size) != [0, students / 2, 0, 0, 0] {
     panic("the releases weren't kept")
   }
 
