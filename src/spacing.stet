@@ -8,7 +8,7 @@ const telling_size = 4
 // Cuts each word that's some of the key's run together, and joins the parts of each that was split.
 // The letters and accents stay as they were written. It's none if there's nothing to mend.
 pub fn mend(answer: Phrase, accepted: [Phrase], language: Language) -> Phrase? {
-  if answer.words.all(word => is_in_key(word, accepted)) { return none }
+  if not answer.words.any(word => may_be_misspaced(word, accepted)) { return none }
 
   lacking = accepted.map(expected => find_lacking(answer, expected))
   var words = List<Word>(), at = 0
@@ -33,6 +33,15 @@ pub fn mend(answer: Phrase, accepted: [Phrase], language: Language) -> Phrase? {
   }
 
   if words == answer.words { none } else { Phrase { ..answer, words } }
+}
+
+// A quick test, which spares most answers the search.
+fn may_be_misspaced(word: Word, accepted: [Phrase]) -> Bool {
+  not is_in_key(word, accepted) and accepted.any(expected => {
+    expected.words.any(own => own.split.contains(word.split))
+      or (expected.words.any(own => word.split.starts_with(own.split))
+        and expected.words.any(own => word.split.ends_with(own.split)))
+  })
 }
 
 fn word_of(take letters: List<Letter>, language: Language) -> Word {

@@ -46,13 +46,15 @@ pub fn tell_apart(
   if has_traded { pairing_of(links) } else { none }
 }
 
+// Leaves out a word and its twin that have only each other, since they've nothing to trade.
 fn letters_of_twins(expected: [Word], given: [Word]) -> Set<Text> {
   var twinned = Set<Text>()
-  for words in [expected, given] {
+  both = [expected, given]
+  for words in both {
     for word in words {
       if not word.accented.is_empty()
-          and (expected.any(other => other.is_twin_of(word))
-            or given.any(other => other.is_twin_of(word))) {
+          and both.any(side => side.any(other => other.is_twin_of(word)))
+          and both.any(side => side.count(other => other.split == word.split) > 1) {
         twinned.add(word.split)
       }
     }
