@@ -129,6 +129,13 @@ and with `accent_ignored` if it gives full points to a wrong accent that's teste
 upload gives the student a different answer. A new key keeps or drops it as it does the question's
 rulings, but an answer that the key accepts earns full points.
 
+Where accents are tested, two uploaded answers may differ in nothing but accents, with just one in a
+group that has `accents`. If neither waits, and an appeal marks either, that one has to earn less than
+the other, or nothing. An appeal that would leave its own answer breaking this is refused with
+`accent_ignored`. Any other change is saved, and then releases are refused until it's put right. Both
+refusals have the question as their `field`, and name a student with each answer. A preview doesn't
+warn of it.
+
 **Accents.** Where they're tested, `accents` is about how the key's words were written, and not about
 words that were added, left out or replaced. A word is like one of the key's if it has the same
 letters, another ending or a misspelling. A misspelling is one slip: a letter that's wrong, added or
@@ -158,6 +165,8 @@ question is worth up to 1,000 points, in hundredths. Previewing 50,000 different
 takes a few seconds. Marking gives up after 20 minutes, which a large exam can reach if its keys and
 answers are near their limits. At worst, one answer takes most of a second. Appeals are saved with
 their exam, so each one writes the earlier ones again, which takes much disk if there are thousands.
+An appeal also marks every answer that differs from its own only in accents. That took 22 s for
+1,000 of them, with the key and the answers near their limits.
 
 ## What's proved
 
@@ -181,7 +190,7 @@ their exam, so each one writes the earlier ones again, which takes much disk if 
   without it. Alone, it earns full points.
 - An answer is in a `different_words` group exactly if it has different words from every accepted
   answer, so accepting more answers never moves it there. Otherwise it's compared with one from which
-  it has none. Telling whether two phrases have different words, and picking the nearest of the rest,
+  it has none, or would have none with the right accents. Telling whether two phrases have different words, and picking the nearest of the rest,
   are only tested.
 
 **Accents,** on a question that tests them. Where they aren't tested, nothing is proved about which
@@ -194,13 +203,17 @@ answers have `accents`.
   - a word of the key with accents that the key never gives it, unless that makes it an article
   - a wrong, missing or misplaced accent in an answer that has just the letters of an accepted one
   - in any other answer, a word that's like some of the key's, but has the accented letters of none of
-    them, unless it's a spare article, or its only fault is a missing or spare space
+    them, unless it may be a spare article, or its only fault is a missing or spare space
+  - any of those in the answer once its spaces are mended. Mending them is only tested
 - An answer has no `accents` if each of its words is either like none of the key's, or written just as
-  all of those that it's like. That doesn't cover an answer with just the letters of an accepted one.
-- That every wrong accent is found, and no right one is charged, isn't proved, and REVIEWS.md has
-  answers that are misjudged each way. Recognizing letters, accents, like words, spare articles and
-  faulty spaces is only tested. So is judging words that are run together, a misplaced accent in a
-  word with another slip, and a word that the key or the answer has both with and without an accent.
+  all of those that it's like. That doesn't cover an answer with just the letters of an accepted one,
+  or with words of the key that are run together or split.
+- That every wrong accent is found, and no right one is charged, isn't proved, and isn't so past the
+  limits above. Recognizing letters, accents, like words, spare articles and faulty spaces is only
+  tested. So is judging a misplaced accent in a word with another slip, and a word that the key or the
+  answer has both with and without an accent, as after a move or an added article.
+- The first rule here compares groups. That a wrong accent leaves an answer's other differences as
+  they are, so that the answer itself earns less, is only tested.
 
 **Appeals**
 
@@ -209,7 +222,10 @@ answers have `accents`.
 - An appeal's points only go to answers that are identical to the one that it's for.
 - A withdrawn appeal leaves no trace on its question.
 - The rules above on full points and on identical answers hold with appeals too. Those on a group's
-  points don't, so an appeal can give a wrong accent more than the right one earns.
+  points don't.
+- Where accents are tested, no release is made while an appeal leaves an answer with `accents` earning
+  something, and as much as one without that differs from it only in accents. Telling which answers
+  differ only in accents is only tested, as are refusing such an appeal and whom a refusal names.
 - Only tested are finding the student's answer, what an upload, a removal or a new key does to
   appeals, and what `GET /appeals` lists. So is that no fair appeal is refused, and that settling or
   withdrawing one leaves the rulings and the other questions alone.
@@ -222,8 +238,8 @@ answers have `accents`.
   counts the passes. `needs_approval` has just the students whose released grade would be lower.
   `waiting` is 0 only if no answer waits, but its exact count is only tested.
 - A release is made exactly if the revision that the head gives is still the exam's, no answer
-  waits for a ruling, some grade changes, and the head approves just the students whose grades
-  fall. The exam's released grades are then those of the draft, and no other exam's change.
+  waits for a ruling, no appeal breaks the rule on accents above, some grade changes, and the head
+  approves just the students whose grades fall. The exam's released grades are then those of the draft, and no other exam's change.
 - If the data is the same as at the preview, a release changes just what that showed, and its
   approvals are its `needs_approval`. That the revision guards the time between the two follows from
   the first rule below, but that last step is only tested.
