@@ -229,6 +229,12 @@ test "a word isn't taken for a like one that was left out" {
   expect group("où est le chat ou le chien", answer, :french, true) == "missing_words"
 }
 
+test "where accents aren't tested either, a word isn't taken for a like one that was left out" {
+  expect group("tú y tu hermano", "tu hermano", :spanish) == "missing_words"
+  expect group("él come el pan", "el pan", :spanish) == "articles missing_words"
+  expect group("à Paris", "il a été à Paris", :french) == "extra_words"
+}
+
 test "leaving words out doesn't hide an accent that may be on the wrong one of two like words" {
   answer = each("tú hermano", "tu y hermano", "tu y tu", "tu")
   expect group("tú y tu hermano", answer, :spanish, true) == "accents missing_words"
