@@ -2,7 +2,9 @@
 
 ## Open questions about the spec
 
-None.
+- Should an optional word also take its space along after other opening marks? `«[très] bon»` accepts
+  "« bon»" and not "«bon»", which falls short of rule 5. The ticket says that other keys accept what
+  they did, so for now it stays. `«[très ]bon»` avoids it.
 
 ## Rules that must always hold
 

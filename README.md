@@ -239,7 +239,8 @@ answers have `accents`.
   `waiting` is 0 only if no answer waits, but its exact count is only tested.
 - A release is made exactly if the revision that the head gives is still the exam's, no answer
   waits for a ruling, no appeal breaks the rule on accents above, some grade changes, and the head
-  approves just the students whose grades fall. The exam's released grades are then those of the draft, and no other exam's change.
+  approves just the students whose grades fall. The exam's released grades are then those of the draft,
+  and no other exam's change.
 - If the data is the same as at the preview, a release changes just what that showed, and its
   approvals are its `needs_approval`. That the revision guards the time between the two follows from
   the first rule below, but that last step is only tested.
