@@ -113,14 +113,12 @@ fn release(api: web.Client, course: Str, exam: Str) {
   _ = api.post_json<Release>("/courses/{course}/exams/{exam}/releases", body.finish())
 }
 
-fn is_settled(api: web.Client, course: Str, exam: Str, points: Points) -> Bool {
-  body = json.encode(Appeal { student: "s999", question: "q1", points })
-  _ = api.post_json<Made>("/courses/{course}/exams/{exam}/appeals", body) catch e {
-    if e.status == 409 { return false }
-    fail e
-  }
-
-  true
+// Returns the status of the reply to an appeal for the last student, who has a wrong accent in q1.
+fn try_appeal(api: web.Client, course: Str, exam: Str, points: Points) -> Int {
+  body = json.encode(Appeal { student: "s{students - 1}", question: "q1", points })
+  call = web.Request { method: "POST", body: :json(body) }
+  :response(reply) = api.send("/courses/{course}/exams/{exam}/appeals", call) else panic("no reply")
+  reply.status
 }
 
 fn main() {
@@ -173,8 +171,8 @@ fn main() {
     "/courses/{course}/exams/{exam}/responses.csv",
     :bytes("text/csv", variants_csv().into_bytes()),
   )
-  if is_settled(api, course, exam, 1) { panic("a wrong accent shouldn't earn as much") }
-  if not is_settled(api, course, exam, 0.99) { panic("a wrong accent may earn less") }
+  if try_appeal(api, course, exam, 1) != 409 { panic("a wrong accent shouldn't earn as much") }
+  if try_appeal(api, course, exam, 0.99) != 200 { panic("a wrong accent may earn less") }
   release(api, course, exam)
 
   history = api.get_json<History>("/courses/{course}/exams/{exam}/releases")
