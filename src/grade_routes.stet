@@ -8,6 +8,7 @@ import ./courses
 import ./exams { Label }
 import ./grades { Mark, Score }
 import ./previews { Preview }
+import ./response_routes { uploads }
 import ./ruling_routes { marks_whole_exam }
 import ./state { database, Release, ScoreChange }
 
@@ -16,7 +17,11 @@ pub fn add_routes(edit router: http.Router<Text>) {
   router.read("GET /courses/:course/exams/:exam/releases", list_releases)
   router.with(http.Options { ..marks_whole_exam, max_body: 1 << 20 }, group => {
     group.read("GET /courses/:course/exams/:exam/preview", preview)
-    group.write("POST /courses/:course/exams/:exam/releases", release)
+
+    // Once marking has taken 10 s, this is all the time that's left for saving the grades.
+    group.with(http.Options { cpu: uploads.cpu }, saving => {
+      saving.write("POST /courses/:course/exams/:exam/releases", release)
+    })
   })
 }
 
