@@ -164,7 +164,6 @@ fn main() {
 
   listed = api.get_json<Appeals>("/courses/{course}/exams/{exam}/appeals").appeals
   if listed != appeals.sorted_by(appeal => appeal.student) { panic("each appeal should be listed") }
-  release(api, course, exam)
 
   // An appeal is weighed against the whole class, in which the right accents earn 1.
   _ = api.post(
@@ -176,7 +175,7 @@ fn main() {
   release(api, course, exam)
 
   history = api.get_json<History>("/courses/{course}/exams/{exam}/releases")
-  if history.releases.map(each => each.approved_lower.size) != [0, students / 2, 0, 0, 0] {
+  if history.releases.map(each => each.approved_lower.size) != [0, students / 2, 0, 0] {
     panic("the releases weren't kept")
   }
 
