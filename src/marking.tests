@@ -70,3 +70,41 @@ test "an added article is no wrong accent, wherever it comes" {
   portuguese = Marker { language: :portuguese, key: "às oito", deductions }
   expect portuguese.mark("as aulas começam às oito") == "articles extra_words 2.00"
 }
+
+const costly_articles = `{"articles":60,"extra_words":10,"word_order":60,"tested_accents":25}`
+
+test "a wrong accent doesn't turn an added article into an alternative of the key" {
+  key = "{each("(él|ella)", "(ella|él)", "[él|ella]")} habla español"
+  spanish = Marker { language: :spanish, key, deductions: costly_articles }
+  for subject in ["ella", "él"] {
+    expect spanish.mark("{subject} habla el español") == "articles 0.80"
+    expect spanish.mark("{subject} habla el espanol") == "accents articles 0.30"
+  }
+
+  expect spanish.mark("el habla español") == "accents 1.50"
+}
+
+test "a wrong accent doesn't turn a wrong article into an added word" {
+  (language, key, right, wrong) = each(
+    (Language.spanish, "(él|ella) abrió la puerta", "ella abrió el puerta", "ella abrio el puerta"),
+    (Language.french, "le café est (ici|là)", "la café est ici", "la cafe est ici"),
+    (Language.italian, "il caffè è (qui|là)", "la caffè è qui", "la caffe è qui"),
+  )
+  marker = Marker { language, key, deductions: costly_articles }
+  expect marker.mark(right) == "articles 0.80"
+  expect marker.mark(wrong) == "accents articles 0.30"
+}
+
+test "a wrong accent leaves a spare article alone, where the key has that article too" {
+  key = "(él|ella) comió el pan"
+  spanish = Marker { language: :spanish, key, deductions: costly_articles }
+  expect spanish.mark("ella comió el pan el lunes") == "articles extra_words 0.60"
+  expect spanish.mark("ella comio el pan el lunes") == "accents articles extra_words 0.10"
+}
+
+test "an article stands for an alternative, if the answer has none of the others" {
+  key = "{each("[él]", "(él|ella)")} trabaja en Madrid"
+  spanish = Marker { language: :spanish, key, deductions: costly_articles }
+  expect spanish.mark("trabaja él en Madrid") == "word_order 0.80"
+  expect spanish.mark("trabaja el en Madrid") == "accents word_order 0.30"
+}
