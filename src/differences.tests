@@ -498,6 +498,89 @@ test "a wrong accent adds `accents` to an answer's group, and changes nothing el
   expect group(key, bad, :french, true) == "accents {expected}".trim()
 }
 
+// Each key offers a word that's an article but for its accent. `twin` is that article.
+table Sample | language: Language | twin: Str | key: Str {
+  speaks     | :spanish           | "el"      | "(él|ella) habla español"
+  opened     | :spanish           | "el"      | "[ella|él] abrió la puerta"
+  ate        | :spanish           | "el"      | "(él|ella) comió el pan"
+  spoke      | :spanish           | "el"      | "él habló|habló él|ella habló"
+  coffee     | :french            | "la"      | "le café est (ici|là)"
+  had_to     | :french            | "du"      | "elle a (dû|pu) payer le thé"
+  espresso   | :italian           | "la"      | "il caffè è (qui|là)"
+  classes    | :portuguese        | "as"      | "as aulas começam (às|pelas) três"
+}
+
+type Change =
+  | add_twin(u8)
+  | add_article(u8, which: u8)
+  | swap_in_twin(u8)
+  | add_word(u8)
+  | leave_out(u8)
+  | move(u8, to: u8)
+  | add_ending(u8)
+
+fn Sample.changed(self, accepted: Str, changes: [Change]) -> List<Text> {
+  articles = @language.articles.words().list()
+  var words = accepted.words().map(word => "{word}")
+  for change in changes {
+    size = words.size
+    match change {
+      :add_twin(at) => words.insert(at % (size + 1), @twin)
+      :add_article(at, which) => words.insert(at % (size + 1), articles[which % articles.size])
+      :swap_in_twin(at) => words[at % size] = @twin
+      :add_word(at) => words.insert(at % (size + 1), "zzz")
+      :leave_out(at) => if size > 1 { _ = words.remove(at % size) }
+      :move(at, to) => {
+        moved = words.remove(at % size)
+        words.insert(to % size, moved)
+      }
+      :add_ending(at) => {
+        edit word = words[at % size]
+        if word.char_count() > 3 and not word.ends_with("s") { word.add("s") }
+      }
+    }
+  }
+
+  words
+}
+
+// It's empty for an answer that's accepted.
+fn Sample.group(self, answer: Str) -> Text {
+  if keys.expand(@key, @language).has(answer) { "" } else { group(@key, answer, @language, true) }
+}
+
+test "whatever articles an answer has, a wrong accent in any of its words only adds `accents`" (
+  sample: Sample,
+  chosen: u8,
+  changes: List<Change>,
+) {
+  accepted = keys.expand(sample.key, sample.language)
+  words = sample.changed(accepted[chosen % accepted.size], changes.first_items(each(1..4)))
+  expected = sample.group(words.join(" "))
+  if expected.starts_with("accents") { return }
+
+  for at, word in words {
+    if word == "zzz" or sample.language.is_article(word) { continue }
+    plain = phrases.without_accents(word)
+    var wrong = copy words
+    wrong[at] = if plain == word {
+      unicode.nfc("{word[..1]}\u{302}{word[1..]}")
+    } else {
+      copy plain
+    }
+
+    kinds = sample.group(wrong.join(" "))
+
+    // An article may be right as it stands, and `different_words` is told from what was written.
+    if plain == sample.twin {
+      if not kinds.starts_with("accents") { continue }
+      if kinds.contains("different_words") != expected.contains("different_words") { continue }
+    }
+
+    expect (wrong, kinds) == (wrong, "accents {expected}".trim())
+  }
+}
+
 // Ways to write a word of the key, with its accents and without. No two rows are alike, and none is
 // like a stranger.
 table Model | right: Str | misaccented: Str | slipped: Str | slipped_and_misaccented: Str {
