@@ -23,39 +23,64 @@ fn has_wrong_accent(
   }
 
   judged = List.filled_by(answer.words.size, at => judge_word(answer, at, accepted, language))
-  if judged.all(verdict => verdict is :right) { return false }
+  not find_misaccented(answer, judged, accepted, found, nearest, language).is_empty()
+}
+
+// Returns the positions of the words that have a wrong accent. `judged` has what's known of each
+// from the word alone.
+fn find_misaccented(
+  answer: Phrase,
+  judged: [Accents],
+  accepted: [Phrase],
+  found: [Contrast],
+  nearest: Int,
+  language: Language,
+) -> List<Int> {
+  require 0 <= nearest < found.size
+  claim if every verdict in judged { verdict is :right } { result.is_empty() }
+  claim if result.is_empty() and are_contrasts(found, answer, accepted, language) {
+    every at, verdict in judged {
+      verdict is not :wrong or may_be_spare_article(answer, at, accepted, language)
+    }
+  }
+
+  if judged.all(verdict => verdict is :right) { return [] }
 
   // An article may stand for an optional word, but not for an alternative to one that was written.
   all = List.filled_by(accepted.size, i => i)
   as_chosen = all.filter(i => found[i].has_main_words_of(found[nearest], answer))
 
-  var unclear = List<Int>()
+  spec is_current = are_contrasts(found, answer, accepted, language)
+  var wrong = List<Int>(), unclear = List<Int>()
   for at, verdict in judged {
-    invariant every done in 0..at {
-      judged[done] is not :wrong or may_be_spare_article(answer, done, accepted, language)
+    invariant if wrong.is_empty() and is_current {
+      every done in 0..at {
+        judged[done] is not :wrong or may_be_spare_article(answer, done, accepted, language)
+      }
     }
 
     if answer.words[at].is_article and not as_chosen.any(i => found[i].has_partner(at)) {
-      prove every other in accepted {
-        not contrast(other, answer, language).has_partner(at)
-          or not contrast(other, answer, language).has_main_words_of(found[nearest], answer)
+      prove if is_current { may_be_spare_article(answer, at, accepted, language) } by {
+        prove every other in accepted {
+          not contrast(other, answer, language).has_partner(at)
+            or not contrast(other, answer, language).has_main_words_of(found[nearest], answer)
+        }
       }
 
-      prove may_be_spare_article(answer, at, accepted, language)
       continue
     }
 
     match verdict {
       :right => {}
-      :wrong => return true
+      :wrong => wrong.push(at)
       :unclear => unclear.push(at)
     }
   }
 
-  if unclear.is_empty() { return false }
+  if unclear.is_empty() { return wrong }
 
   places = accepted.map(expected => pairing.places_in_order(expected.words, answer.words, language))
-  unclear.any(at => {
+  wrong + unclear.filter(at => {
     compared = if answer.words[at].is_article { fullest(as_chosen, found, at) } else { copy all }
     var readings = List.filled(accepted.size, Reading {})
     for i in compared {
@@ -213,11 +238,13 @@ fn Fit.is_wrong(self) -> Bool { self is :slip_and_accents | :other_accents }
 fn misaccents_a_key_word(answer: Phrase, accepted: [Phrase]) -> Bool {
   claim if miswrites_a_word(answer, accepted) { result }
 
-  answer.words.any(word => {
-    not word.is_article
-      and accepted.any(expected => expected.has_twin_of(word))
-      and not accepted.any(expected => expected.has_word(word))
-  })
+  answer.words.any(word => is_miswritten(word, accepted))
+}
+
+fn is_miswritten(word: Word, accepted: [Phrase]) -> Bool {
+  not word.is_article
+    and accepted.any(expected => expected.has_twin_of(word))
+    and not accepted.any(expected => expected.has_word(word))
 }
 
 // Where a key has both "tú" and "tu", an answer that omits or repeats words may have either for

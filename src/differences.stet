@@ -6,7 +6,7 @@ import ./phrases { Letter, Phrase, split_ligatures, Word }
 import ./spacing
 import ./twins
 
-part accents
+part accents, meant
 
 // `distance` is how far one such difference takes an answer from an accepted one.
 pub table Kind    | distance: Int {
@@ -96,10 +96,11 @@ pub fn compare(
     kinds = [:different_words]  // Wrong answers share one group, whatever their capitals or commas.
   } else if is_misaccented {
     // A key that accepts more may make "el" stand for "él", which mustn't give different words.
-    (at, others) = nearest_as_meant(answer, accepted, found, language)
-    if not others.has(:different_words) {
+    meant = as_meant(answer, accepted, found, language)
+    at = find_nearest(meant.found)
+    if not meant.found[at].kinds.has(:different_words) {
       nearest = at
-      kinds = others
+      kinds = copy meant.found[at].kinds
     }
   }
 
@@ -117,57 +118,6 @@ fn distance(kinds: [Kind]) -> (Bool, Int) {
   (kinds.has(:different_words), kinds.sum(kind => kind.distance))
 }
 
-// The nearest that the answer would have with the right accents, and how else it differs from that.
-// A wrong accent could otherwise lead to another, from which the other differences cost less.
-fn nearest_as_meant(
-  answer: Phrase,
-  accepted: [Phrase],
-  found: [Contrast],
-  language: Language,
-) -> (Int, List<Kind>) {
-  proved require are_contrasts(found, answer, accepted, language)
-  claim 0 <= result.0 < accepted.size
-  claim result.1.has(:different_words)
-    == has_different_words(accepted[result.0], as_meant(answer, accepted, found), language)
-
-  meant = as_meant(answer, accepted, found)
-  is_unchanged = meant == answer
-  others = List.filled_by(accepted.size, at => {
-    kinds = if is_unchanged {
-      found[at].kinds
-    } else {
-      contrast(accepted[at], meant, language).kinds
-    }
-
-    kinds.filter(kind => kind is not :accents)
-  })
-
-  // Accents only choose among those that give the same group.
-  first = others.min_by(kinds => distance(kinds)) else panic("a key accepts some answer")
-  at = List
-      .filled_by(accepted.size, i => i)
-      .min_by(i => (others[i] != first, distance(found[i].kinds)))
-    else panic("a key accepts some answer")
-  (at, others[at])
-}
-
-// An accent is all that tells "él" from the article "el". So a word that only stands for the key's
-// with other accents is an article just if that is.
-fn as_meant(answer: Phrase, accepted: [Phrase], found: [Contrast]) -> Phrase {
-  var meant = copy answer, is_settled = List.filled(answer.words.size, false)
-  for at, each in found {
-    for pair in each.pairs {
-      (own, word) = (accepted[at].words[pair.expected], answer.words[pair.given])
-      if own.spelled == word.spelled or (own.split == word.split and not is_settled[pair.given]) {
-        meant.words[pair.given].is_article = own.is_article
-        is_settled[pair.given] = true
-      }
-    }
-  }
-
-  meant
-}
-
 spec fn has_different_words(expected: Phrase, answer: Phrase, language: Language) -> Bool {
   contrast(expected, answer, language).kinds.has(:different_words)
 }
@@ -179,7 +129,7 @@ spec fn is_near_as_meant(
   language: Language,
 ) -> Bool {
   found = accepted.map(each => contrast(each, answer, language))
-  not has_different_words(expected, as_meant(answer, accepted, found), language)
+  not has_different_words(expected, as_meant(answer, accepted, found, language).answer, language)
 }
 
 // A key that accepts more never moves an answer into a group with different words. This is only

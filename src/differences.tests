@@ -150,6 +150,20 @@ test "an added article isn't taken for an alternative that the student didn't ch
   expect group(key, "el trabaja el lunes", :spanish, true) == "accents articles extra_words"
 }
 
+test "an answer has the other differences that it would have with its accents put right" {
+  for (language, key, right, wrong) in [
+    (Language.spanish, "él trabaja|trabaja él", "trabaja él el lunes", "trabaja el el lunes"),
+    (:spanish, "(él|ella) habla español", "él habla el español", "el habla el espanol"),
+    (:spanish, "(está|estaba) en esta casa", "en esta casa", "en ésta casa"),
+    (:spanish, "(Él|el) comió", "él comió", "él comio"),
+    (:italian, "è (là|qui) e basta", "la è là e basta", "la e là e basta"),
+    (:italian, "un'amica bella", "un'amica belle", "ùn'amica belle"),
+    (:portuguese, "começam (às|pelas) três", "começam pelas as três", "comecam pelas as tres"),
+  ] {
+    expect group(key, wrong, language, true) == "accents {group(key, right, language, true)}"
+  }
+}
+
 test "a word that the key has both with and without an accent may be either" {
   expect group("estas bien|estás bien", "estas bien hoy", :spanish, true) == "extra_words"
   expect group("[él] come [el] pan", "Come el pan", :spanish, true) == "capitals"

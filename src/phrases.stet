@@ -25,7 +25,7 @@ pub data Phrase {
 }
 
 pub fn Phrase.new(text: Str, language: Language) -> Phrase {
-  var words = List<Word>(), letters = List<Letter>(), layout = "", punctuation = ""
+  var words = List<Word>(), letters = List<Letter>(), layout = ""
   for c in unicode.nfd(text).chars {
     if is_accent(c) and edit letters.last() is some(letter) {
       letter.accents.push_char(c)
@@ -33,15 +33,24 @@ pub fn Phrase.new(text: Str, language: Language) -> Phrase {
       letters.push(Letter(c))
       layout.push('x')
     } else {
-      word = Word.of(replace(edit letters, []), language)
-      is_elision = c == '\'' and word?.is_article == true
-      if c != ' ' and not is_elision { punctuation.push_char(c) }
       layout.push_char(c)
-      if take word is some(ended) { words.push(ended) }
+      if Word.of(replace(edit letters, []), language) is some(ended) { words.push(ended) }
     }
   }
 
   if Word.of(letters, language) is some(last) { words.push(last) }
+  Phrase.of(words, layout)
+}
+
+// `layout` has a run of x for each of the words.
+pub fn Phrase.of(take words: List<Word>, take layout: Text) -> Phrase {
+  var punctuation = "", begun = 0, is_after_letter = false
+  for c in layout.chars {
+    if c == 'x' and not is_after_letter { begun += 1 }
+    is_elision = c == '\'' and is_after_letter and words[begun - 1].is_article
+    if c is not 'x' | ' ' and not is_elision { punctuation.push_char(c) }
+    is_after_letter = c == 'x'
+  }
 
   Phrase {
     bare: words.map(word => word.bare).join(""),
