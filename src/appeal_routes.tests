@@ -325,6 +325,22 @@ test "an appeal of full points stands aside if a new key finds a wrong accent in
   })
 }
 
+test "an appeal that stands aside isn't listed, even if another student's marks its answer" {
+  with_server(() => {
+    strict = one_question("french", "la voiture rouge")
+    sitting = empty_sitting(strict)
+    sitting.save("responses", responses(["s1/le velo rouge", "s2/le velo rouge"]))
+    for row in ["s2 q1 0.5", "s1 q1 2"] { sitting.settle(row) }
+    expect sitting.listed() == ["s1 q1 2.00", "s2 q1 2.00"]
+
+    sitting.replace_key(one_question("french", "(la voiture|le vélo) rouge"))
+    expect sitting.listed() == ["s2 q1 0.50"] and sitting.earned() == "0.50 0.50"
+
+    sitting.replace_key(strict)
+    expect sitting.listed() == ["s1 q1 2.00", "s2 q1 2.00"] and sitting.earned() == "2.00 2.00"
+  })
+}
+
 // The ticket's exam on accents, in which s1 earns 1 and s2 earns 0.5.
 fn coffee_sitting(tests_accents: Bool = true) -> Sitting {
   sitting = empty_sitting(one_question("french", "le café noir", tests_accents))
