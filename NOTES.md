@@ -39,6 +39,7 @@
 15. Where accents are tested, take two uploaded answers to a question that differ only in accents, of
     which just one is in a group with `accents`. If an appeal marks either, no release is made unless
     that one earns less than the other, or nothing.
+16. I'm only listed among the appeals while my own appeal is in force.
 
 ## Other rules
 
@@ -94,8 +95,8 @@
 - An appeal's points go to everyone with an identical answer to that question, including one that's
   uploaded later (rule 1). The appeal still belongs to the student that it names. Only they are
   listed, and `"points":null` for anyone else leaves it alone.
-- If several students have appeals for identical answers, the latest sets the points, and each is
-  listed with those. When it ends, the latest that's left does (rule 14).
+- If several students have appeals in force for identical answers, the latest sets the points, and
+  each is listed with those. When it ends, the latest that's left does (rule 14).
 - An appeal ends for good when an upload gives its student an answer that isn't identical, or their
   answers are removed.
 - An appeal of full points for a wrong accent is refused with `accent_ignored`, where accents are

@@ -85,7 +85,8 @@ fn in_force(exam: Exam) -> List<AppealView> {
     for appeal in question.appeals.sorted_by(appeal => appeal.student) {
       verdict = verdicts.get(appeal.answer) else panic("each answer has a verdict")
       comparison = verdict.comparison else continue  // A new key accepts the answer.
-      points = question.appealed_points(appeal.answer, comparison.group) else continue
+      if question.frees_an_accent(appeal, comparison.group) { continue }
+      points = verdict.points else panic("an answer with an appeal in force doesn't wait")
       views.push(AppealView {
         student: appeal.student,
         question: id,

@@ -153,6 +153,7 @@ pub fn Question.appealed_points(self, answer: Str, group: Group) -> Points? {
   )?.points
 }
 
-fn Question.frees_an_accent(self, appeal: Appeal, group: Group) -> Bool {
+// Such an appeal isn't in force. `group` is the one that its answer is in.
+pub fn Question.frees_an_accent(self, appeal: Appeal, group: Group) -> Bool {
   @tests_accents and group.has(:accents) and appeal.points == @points
 }
