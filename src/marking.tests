@@ -108,3 +108,12 @@ test "an article stands for an alternative, if the answer has none of the others
   expect spanish.mark("trabaja él en Madrid") == "word_order 0.80"
   expect spanish.mark("trabaja el en Madrid") == "accents word_order 0.30"
 }
+
+test "a missing space is no wrong accent, whatever alternatives the key has" {
+  key = "{each("(él|ella)", "él")} comió el pan"
+  spanish = Marker { language: :spanish, key, deductions: costly_articles }
+  expect spanish.mark("él comióel pan hoy") == "different_words null"
+  for wrong in ["él comioel pan hoy", "el comióel pan hoy"] {
+    expect spanish.mark(wrong) == "accents different_words null"
+  }
+}
