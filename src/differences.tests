@@ -595,6 +595,35 @@ test "whatever articles an answer has, a wrong accent in any of its words only a
   }
 }
 
+test "whatever alternatives the key has, a misplaced space neither adds `accents` nor hides them" (
+  sample: Sample,
+  chosen: u8,
+  first: u8,
+  unaccented: u8?,
+) {
+  accepted = keys.expand(sample.key, sample.language)
+  var words = sample.changed(accepted[chosen % accepted.size], [])
+  if unaccented is some(at) {
+    edit word = words[at % words.size]
+    word = phrases.without_accents(word)
+  }
+
+  // Two words are run together, or one that's long enough to tell is split.
+  var misspaced = copy words
+  at = first % (words.size - 1)
+  if each(true, false) {
+    next = misspaced.remove(at + 1)
+    misspaced[at].add(next)
+  } else if words[at].char_count() >= 4 {
+    misspaced[at].insert(1, " ")
+  }
+
+  frame = each("_ zzz", "zzz _", "_ {sample.twin} zzz", "{sample.twin} zzz _")
+  (spaced, answer) = (frame.replace("_", words.join(" ")), frame.replace("_", misspaced.join(" ")))
+  expect (answer, sample.group(answer).starts_with("accents"))
+    == (answer, sample.group(spaced).starts_with("accents"))
+}
+
 // Ways to write a word of the key, with its accents and without. No two rows are alike, and none is
 // like a stranger.
 table Model | right: Str | misaccented: Str | slipped: Str | slipped_and_misaccented: Str {
