@@ -1,12 +1,29 @@
 // Finds a wrong accent, on a question that tests them. The terms that the claims use come last.
 part of differences
 
-// `found` has the answer's contrast with each accepted one.
+// A misplaced space changes which of the key's words the answer seems to have, and so what the rest
+// stand for. `found` has the answer's contrast with each accepted one.
+fn has_wrong_accent_once_mended(
+  answer: Phrase,
+  accepted: [Phrase],
+  found: [Contrast],
+  language: Language,
+) -> Bool {
+  proved require are_contrasts(found, answer, accepted, language)
+
+  spaced = spacing.mend(answer, accepted, language)
+    else return has_wrong_accent(answer, accepted, found, language)
+
+  // Mending may join a miswritten word to the next, which doesn't let it off.
+  if misaccents_a_key_word(answer, accepted) { return true }
+  again = accepted.map(expected => contrast(expected, spaced, language))
+  has_wrong_accent(spaced, accepted, again, language)
+}
+
 fn has_wrong_accent(
   answer: Phrase,
   accepted: [Phrase],
   found: [Contrast],
-  nearest: Int,
   language: Language,
 ) -> Bool {
   proved require are_contrasts(found, answer, accepted, language)
@@ -15,6 +32,8 @@ fn has_wrong_accent(
   claim if only_adds_or_omits(answer, accepted, language) { not result }
 
   if misaccents_a_key_word(answer, accepted) { return true }
+
+  nearest = find_nearest(found)
 
   // An answer with the same letters may split its words in other places, as in "dont" and "don't".
   if accepted.any(expected => expected.bare == answer.bare) {
@@ -108,12 +127,6 @@ fn fullest(among: [Int], found: [Contrast], at: Int) -> List<Int> {
   partnered = among.filter(i => found[i].has_partner(at))
   most = partnered.map(i => found[i].pairs.size).max()
   partnered.filter(i => some(found[i].pairs.size) == most)
-}
-
-fn spaces_hide_a_wrong_accent(answer: Phrase, accepted: [Phrase], language: Language) -> Bool {
-  spaced = spacing.mend(answer, accepted, language) else return false
-  found = accepted.map(expected => contrast(expected, spaced, language))
-  has_wrong_accent(spaced, accepted, found, find_nearest(found), language)
 }
 
 // A word is unclear if it depends on which of the key's it stands for.
@@ -277,6 +290,10 @@ fn misplaces_an_accent(
   }
 
   false
+}
+
+pub spec fn mended(answer: Phrase, accepted: [Phrase], language: Language) -> Phrase {
+  spacing.mend(answer, accepted, language) else answer
 }
 
 // An answer with the letters of an accepted one has each accent in its place. In any other, each

@@ -56,15 +56,14 @@ pub fn compare(
   tests_accents: Bool,
 ) -> Comparison {
   require accepted.size > 0
-  claim if tests_accents and not has_accents_of_key(answer, accepted, language) {
+  claim if tests_accents
+      and not has_accents_of_key(mended(answer, accepted, language), accepted, language) {
     result.group.has(:accents)
   }
 
   claim if tests_accents and miswrites_a_word(answer, accepted) { result.group.has(:accents) }
-  claim if tests_accents and spacing.mend(answer, accepted, language) is some(spaced) {
-    if miswrites_a_word(spaced, accepted) or not has_accents_of_key(spaced, accepted, language) {
-      result.group.has(:accents)
-    }
+  claim if tests_accents and miswrites_a_word(mended(answer, accepted, language), accepted) {
+    result.group.has(:accents)
   }
 
   claim if tests_accents
@@ -87,9 +86,7 @@ pub fn compare(
   var nearest = find_nearest(found)
 
   // Where accents are tested, they're judged against the whole key.
-  is_misaccented = tests_accents
-    and (has_wrong_accent(answer, accepted, found, nearest, language)
-      or spaces_hide_a_wrong_accent(answer, accepted, language))
+  is_misaccented = tests_accents and has_wrong_accent_once_mended(answer, accepted, found, language)
 
   var kinds = copy found[nearest].kinds
   if kinds.has(:different_words) {

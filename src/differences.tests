@@ -313,11 +313,32 @@ test "a space in the wrong place doesn't hide a wrong accent, in an answer with 
   expect group("dámelo ahora", "dá melo ya", :spanish, true) == "different_words"
 }
 
+test "an added article doesn't keep a missing space from being mended" {
+  for (language, key, right, wrong) in [
+    (
+      Language.spanish,
+      "(él|ella) comió el pan",
+      "el lunes él comióel pan",
+      "ella comioel pan el lunes",
+    ),
+    (:french, "le café est (ici|là)", "la café estlà", "la café estla"),
+  ] {
+    expect not group(key, right, language, true).contains("accents")
+    expect group(key, wrong, language, true).starts_with("accents")
+  }
+}
+
 test "a word that only happens to have the letters of two of the key's is no wrong accent" {
   expect group("él la ve hoy", "ella la ve hoy", :spanish, true) == "different_words"
+  expect group("él las ve hoy", "ellas las ve hoy", :spanish, true) == "different_words"
   other = each("ella come una manzana", "ellos beben")
   expect group("él come (la|los) manzana", other, :spanish, true) == "different_words"
   expect group("il est là", "il l'a vu", :french, true) == "different_words"
+}
+
+test "a word of the key and an article aren't taken for another that was split" {
+  expect group("(él|ella) ve", "él la ve hoy", :spanish, true) == "articles extra_words"
+  expect group("(él|ella) ve", "el la ve hoy", :spanish, true) == "accents articles extra_words"
 }
 
 type Pick = Int where 0 <= it <= 15

@@ -62,7 +62,11 @@ pub fn verdict_for(question: Question, scheme: Scheme, language: Language, answe
   claim if question.tests_accents and result.points == some(question.points) {
     question.accepted.has(answer)
       or differences.has_accents_of_key(
-        Phrase(answer, language),
+        differences.mended(
+          Phrase(answer, language),
+          accepted_phrases(question, language),
+          language,
+        ),
         accepted_phrases(question, language),
         language,
       )

@@ -48,7 +48,8 @@ fn word_of(take letters: List<Letter>, language: Language) -> Word {
   Word.of(letters, language) else panic("each word of a key has a letter")
 }
 
-// The letters of each word that `expected` has more often than the answer does.
+// The letters of each word that `expected` has more often than the answer does. Accents count, so
+// that an added "el" doesn't make up for "él".
 fn find_lacking(answer: Phrase, expected: Phrase) -> Set<Text> {
   Set.of(expected.words.filter_map(own => {
     if count_of(own, answer) < count_of(own, expected) { copy own.split } else { none }
@@ -56,10 +57,11 @@ fn find_lacking(answer: Phrase, expected: Phrase) -> Set<Text> {
 }
 
 fn count_of(word: Word, phrase: Phrase) -> Int {
-  phrase.words.count(own => own.split == word.split)
+  phrase.words.count(own => own.spelled == word.spelled)
 }
 
 // How many words, from the one at `start`, are together a word of the key that the answer lacks.
+// Those that are all words in their own right stay apart, so "él la" isn't "ella" with an accent.
 fn count_parts(answer: Phrase, start: Int, accepted: [Phrase], lacking: [Set<Text>]) -> Int? {
   for wholes in lacking {
     for whole in wholes {
@@ -72,7 +74,7 @@ fn count_parts(answer: Phrase, start: Int, accepted: [Phrase], lacking: [Set<Tex
       if rest.is_empty()
           and end - start > 1
           and whole.char_count() >= telling_size
-          and not answer.words[start..end].all(part => is_in_key(part, accepted)) {
+          and not answer.words[start..end].all(part => part.is_article or is_in_key(part, accepted)) {
         return end - start
       }
     }
@@ -81,7 +83,8 @@ fn count_parts(answer: Phrase, start: Int, accepted: [Phrase], lacking: [Set<Tex
   none
 }
 
-// The letters of the words that `word` is made of, if the answer lacks each of them.
+// The letters of the words that `word` is made of, if the answer lacks each of them. It needn't lack
+// an article, since it may have added the same one elsewhere.
 fn find_pieces(word: Word, accepted: [Phrase], lacking: [Set<Text>]) -> List<Text>? {
   if is_in_key(word, accepted) { return none }
 
@@ -91,13 +94,18 @@ fn find_pieces(word: Word, accepted: [Phrase], lacking: [Set<Text>]) -> List<Tex
       for last in start..expected.words.size {
         own = expected.words[last]
         rest = rest.strip_prefix(own.split) else break
-        if not lacking[at].has(own.split) { break }
+        is_lacking = lacking[at].has(own.split)
+        if not is_lacking and not own.is_article { break }
         if rest.is_empty() {
-          return expected.words[start..=last].map(piece => piece.split)
+          pieces = expected.words[start..=last]
+          if pieces.all(piece => lacking[at].has(piece.split)) or is_no_accident(word, pieces) {
+            return pieces.map(piece => piece.split)
+          }
         }
 
         // The answer may have moved or left out whatever the key has between two words.
         if last == start
+            and is_lacking
             and lacking[at].has(rest)
             and max(own.split.char_count(), rest.char_count()) >= telling_size {
           return [own.split, rest]
@@ -107,6 +115,11 @@ fn find_pieces(word: Word, accepted: [Phrase], lacking: [Set<Text>]) -> List<Tex
   }
 
   none
+}
+
+fn is_no_accident(word: Word, pieces: [Word]) -> Bool {
+  pieces.any(piece => piece.split.char_count() >= telling_size)
+    or pieces.map(piece => piece.spelled).join("") == word.spelled
 }
 
 fn is_in_key(word: Word, accepted: [Phrase]) -> Bool {
