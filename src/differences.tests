@@ -155,6 +155,7 @@ test "an answer has the other differences that it would have with its accents pu
     (Language.spanish, "él trabaja|trabaja él", "trabaja él el lunes", "trabaja el el lunes"),
     (:spanish, "(él|ella) habla español", "él habla el español", "el habla el espanol"),
     (:spanish, "(está|estaba) en esta casa", "en esta casa", "en ésta casa"),
+    (:spanish, "[él mismo] comió el pan", "el élmismo comió el pan", "el élmismo comio el pan"),
     (:spanish, "(Él|el) comió", "él comió", "él comio"),
     (:italian, "è (là|qui) e basta", "la è là e basta", "la e là e basta"),
     (:italian, "un'amica bella", "un'amica belle", "ùn'amica belle"),

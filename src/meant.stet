@@ -30,6 +30,7 @@ fn as_meant(
   var meant = Meant { answer, found }
   meant.correct(plainly_wrong, accepted, language)
   var rest = meant.find_misaccented(judged, accepted, language)
+  if rest.is_empty() or is_only_misspaced(meant.answer, accepted, language) { return meant }
 
   // An article goes last, since it's known by its neighbors.
   main_words = rest.filter(at => not answer.words[at].is_article)
@@ -40,6 +41,12 @@ fn as_meant(
 
   meant.correct(rest, accepted, language)
   meant
+}
+
+fn is_only_misspaced(answer: Phrase, accepted: [Phrase], language: Language) -> Bool {
+  spaced = spacing.mend(answer, accepted, language) else return false
+  found = accepted.map(expected => contrast(expected, spaced, language))
+  not has_wrong_accent(spaced, accepted, found, language)
 }
 
 fn Meant.find_misaccented(
