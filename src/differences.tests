@@ -270,6 +270,12 @@ test "a word that's replaced is no wrong accent" {
   expect group("été", "hiver", :french, true) == "different_words"
 }
 
+test "replacing a word's neighbors doesn't make it its twin, while it keeps its position" {
+  key = "{each("él", "[él]", "(él|ella)", "(ella|él)")} comió el pan"
+  rest = each("quiere pan hoy", "comióun pan hoy", "quiere mucho pan")
+  expect group(key, "él {rest}", :spanish, true) == "different_words"
+}
+
 test "a word with another ending or a misspelling needs the accented letters of the key's" {
   key = "el niño habló"
   expect group(key, each("el niño habla", "el niño hablé"), :spanish, true) == "accents endings"
