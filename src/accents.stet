@@ -99,6 +99,10 @@ fn find_misaccented(
   if unclear.is_empty() { return wrong }
 
   places = accepted.map(expected => pairing.places_in_order(expected.words, answer.words, language))
+
+  // If the answer has different words from them all, the nearest is no likelier to be what was
+  // meant than any other that has the same ones.
+  rivals = if found[nearest].kinds.has(:different_words) { copy as_chosen } else { List<Int>() }
   wrong + unclear.filter(at => {
     compared = if answer.words[at].is_article { fullest(as_chosen, found, at) } else { copy all }
     var readings = List.filled(accepted.size, Reading {})
@@ -108,7 +112,7 @@ fn find_misaccented(
 
     // Out of order, a word's partner has already been picked by its neighbors.
     open = compared.filter(i => readings[nearest].fit is :no_partner or places[i] is not none)
-    is_read_as_wrong(readings, nearest)
+    is_read_as_wrong(readings, nearest, rivals)
       or misplaces_an_accent(answer, at, accepted, open, places, language)
   })
 }
@@ -155,8 +159,14 @@ fn judge_word(answer: Phrase, at: Int, accepted: [Phrase], language: Language) -
   if may_be_right { :unclear } else { :wrong }
 }
 
-// How a word fits its partner in one accepted answer, and how many neighbors the two share.
-data Reading { fit: Fit = :no_partner, neighbors: Int = 0, is_in_order: Bool = false }
+// How a word fits its partner in one accepted answer, how many neighbors the two share, and whether
+// they have the same position.
+data Reading {
+  fit: Fit = :no_partner,
+  neighbors: Int = 0,
+  is_in_place: Bool = false,
+  is_in_order: Bool = false,
+}
 
 // Of several partners that are as like the word and keep the order, this takes the one with its
 // neighbors, or else the closest to its position.
@@ -184,19 +194,31 @@ fn read_word(
   Reading {
     fit: Fit.of(expected.words[partner], word),
     neighbors: shared_neighbors(answer, at, expected, partner, language),
+    is_in_place: partner == at,
     is_in_order: places is not none,
   }
 }
 
 // A word is judged by its best fit in any accepted answer. It's also judged by the nearest, unless
-// it's right in another, in which it keeps the order and has more of its neighbors.
-fn is_read_as_wrong(readings: [Reading], nearest: Int) -> Bool {
+// it's right in another, in which it keeps the order and has more of its neighbors. In one of the
+// `rivals`, it's enough to have as many, if only there it's in its partner's position.
+fn is_read_as_wrong(readings: [Reading], nearest: Int, rivals: [Int]) -> Bool {
   if readings.max_by(each => Int(each.fit)) is some(best) and best.fit.is_wrong() { return true }
-  if not readings[nearest].fit.is_wrong() { return false }
+  usual = readings[nearest]
+  if not usual.fit.is_wrong() { return false }
 
-  not readings.any(other => {
-    other.is_in_order and other.neighbors > readings[nearest].neighbors and not other.fit.is_wrong()
-  })
+  for i, other in readings {
+    if not other.is_in_order or other.fit.is_wrong() { continue }
+    if other.neighbors > usual.neighbors { return false }
+    if other.neighbors == usual.neighbors
+        and other.is_in_place
+        and not usual.is_in_place
+        and rivals.has(i) {
+      return false
+    }
+  }
+
+  true
 }
 
 const sides = [-1, 1]
