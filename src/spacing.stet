@@ -74,7 +74,9 @@ fn count_parts(answer: Phrase, start: Int, accepted: [Phrase], lacking: [Set<Tex
       if rest.is_empty()
           and end - start > 1
           and whole.char_count() >= telling_size
-          and not answer.words[start..end].all(part => part.is_article or is_in_key(part, accepted)) {
+          and not answer.words[start..end].all(
+            part => part.is_article or is_in_key(part, accepted)
+          ) {
         return end - start
       }
     }
@@ -83,8 +85,8 @@ fn count_parts(answer: Phrase, start: Int, accepted: [Phrase], lacking: [Set<Tex
   none
 }
 
-// The letters of the words that `word` is made of, if the answer lacks each of them. It needn't lack
-// an article, since it may have added the same one elsewhere.
+// The letters of the words that `word` is made of, if the answer lacks each of them. It needn't
+// lack an article, since it may have added the same one elsewhere.
 fn find_pieces(word: Word, accepted: [Phrase], lacking: [Set<Text>]) -> List<Text>? {
   if is_in_key(word, accepted) { return none }
 
