@@ -47,10 +47,28 @@ pub data Exam {
 // A change to how answers are grouped can alter a preview too, so it needs a new version. Otherwise
 // a head could preview under the old program, and release other grades under the new one.
 pub Exam is store.Row {
+  version = 7
+
+  fn upgrade(take old: ExamV6) -> Exam {
+    ExamV6 { title, language, pass_percent, questions, revision, scheme } = take old
+    Exam { title, language, pass_percent, questions, revision: revision +% 1, scheme }
+  }
+}
+
+data ExamV6 {
+  title: Title,
+  language: Language,
+  pass_percent: Percent,
+  questions: Map<Label, Question>,
+  revision: Int = 1,
+  scheme: Scheme = Scheme.empty(),
+}
+
+pub ExamV6 is store.Row {
   version = 6
 
-  fn upgrade(take old: ExamV5) -> Exam {
-    var exam = Exam {
+  fn upgrade(take old: ExamV5) -> ExamV6 {
+    var exam = ExamV6 {
       title: old.title,
       language: old.language,
       pass_percent: old.pass_percent,
