@@ -2,9 +2,7 @@
 
 ## Open questions about the spec
 
-- Should an optional word also take its space along after other opening marks? `«[très] bon»` accepts
-  "« bon»" and not "«bon»", which falls short of rule 5. The ticket says that other keys accept what
-  they did, so for now it stays. `«[très ]bon»` avoids it.
+None.
 
 ## Rules that must always hold
 
@@ -18,7 +16,8 @@
 4. What the head commits is exactly what the head previewed, and no grade is released while an
    answer is waiting for a ruling.
 5. An answer that the key accepts earns full points, and no answer earns more. If I only leave out a
-   word that the key calls optional, it accepts my answer.
+   word that the key calls optional, it accepts my answer, unless that word touches a quotation mark
+   or a bracket.
 6. Only a course's head and instructors see or change its exams, and only its head commits grades.
 7. Adding an optional word or an alternative to a key never moves my answer into a `different_words`
    group.

@@ -98,7 +98,9 @@ The rest are under `/courses/:course/exams/:exam`, for the course's head and ins
 **Keys.** `[…]` is optional, `|` separates alternatives, `(…)` encloses them, and `\` makes the next
 character an ordinary one. Brackets can be nested, or inside a word, as in `(l'|cette )ami[e]`. An
 optional word that comes just after "¿" or "¡", or an apostrophe in French or Italian, is left out
-with the space after it, so `l'[ancienne] école` accepts "l'école".
+with the space after it, so `l'[ancienne] école` accepts "l'école". One that touches a quotation mark
+or a bracket of the answer's leaves its space behind, so `«[très] bon»` accepts "« bon»" and not
+"«bon»". To avoid that, put the space inside the square brackets, as in `«[très ]bon[ marché]»`.
 
 **Groups.** A group is a question's answers that have the same set of differences from their nearest
 accepted answer: `accents`, `capitals`, `punctuation`, `articles`, `word_order`, `endings`,

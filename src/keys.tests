@@ -11,6 +11,12 @@ test "brackets may be inside a word, or inside each other" {
   expect expand("[[très] bon] vin", :french) == ["très bon vin", "bon vin", "vin"]
 }
 
+test "an optional word that touches a quotation mark needs its space inside the brackets" {
+  expect expand("«[très] bon»", :french) == ["«très bon»", "« bon»"]
+  expect expand("«[très ]bon[ marché]»", :french)
+    == ["«très bon marché»", "«très bon»", "«bon marché»", "«bon»"]
+}
+
 test "a backslash makes a character ordinary" {
   expect expand(`a \(b\|c\) \\`, :french) == [`a (b|c) \`]
   expect expand(`a\`, :french) fails :final_backslash

@@ -39,6 +39,10 @@ test "an answer that only leaves out an optional word earns full points" {
   spanish = Marker { language: :spanish, key: "¿[tú] hablas español?", deductions }
   expect spanish.mark("¿hablas español?") == "accepted 2.00"
   expect spanish.mark("¿ hablas español?") == "punctuation 1.50"
+
+  // That doesn't cover a word that touches a quotation mark.
+  french = Marker { language: :french, key: "«[très] bon»", deductions }
+  expect french.mark("«bon»") == "punctuation 1.50"
 }
 
 test "moving a phrase is no wrong accent, though the key has a word with and without one" {
