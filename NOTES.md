@@ -2,7 +2,10 @@
 
 ## Open questions about the spec
 
-None.
+- For `(él|ella) ve`, is "el la ve" a split "ella", or "él" without its accent and an added article?
+  It has just the letters of "ella ve", so it's `punctuation` (rule 9), and "él la ve" is `accents,
+  punctuation`. A student who meant "él" then earns more without the accent. With any other slip in
+  the letters, the two words are read apart.
 
 ## Rules that must always hold
 
@@ -39,6 +42,9 @@ None.
     which just one is in a group with `accents`. If an appeal marks either, no release is made unless
     that one earns less than the other, or nothing.
 16. I'm only listed among the appeals while my own appeal is in force.
+17. Where accents are tested, a wrong accent in one of the key's words leaves my other differences as
+    they are, whatever alternatives the key has, and whatever articles I wrote. Only `different_words`
+    is told from my answer as I wrote it (rule 7).
 
 ## Other rules
 
@@ -52,9 +58,10 @@ None.
   lists of accents. So "ɓ", "ғ", "қ" and the dotless "ı" are other letters, and a mark that's typed
   beside its letter, as in "a´" or "col·legi", is punctuation. A ruling can give those full points.
 - A wrong accent may earn part of the points on a question that tests accents (rule 2).
-- Where accents are tested, an answer with a wrong one has the other differences that it would have
-  with the right one. So for `[él] trabaja`, "trabaja el" has `word_order`, and not `articles`. Only
-  `different_words` is told from the answer as it was written (rule 7).
+- For rule 17, just the words that are charged get the key's accents. So for `(él|ella) trabaja`,
+  "trabaja el" has `word_order`, and "ella trabajá el" has `articles`. An answer that could be put right
+  in two ways is read by its words' neighbors, or else as the nearer. So for `(él|ella) comió el pan`,
+  the spare word in "él èl comió el pan" is taken for "él".
 - Where accents are tested, a word with another ending or a misspelling needs just the accented
   letters of the key's word, even if it's repeated, moved or optional. So "habla" for "habló" is a
   wrong accent. A missing or spare space isn't, as in "va àParis" for "il va à Paris".

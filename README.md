@@ -148,7 +148,9 @@ aren't judged. So for "éléphant", "elefant" has `accents`, and "elefan" is onl
 Words of the key that are run together or split are judged as if they had the key's spaces, so for
 `il va à Paris`, "il vas aParis" has `accents`. They need just the key's letters, so "aPariss" is
 another word, and so is "ella" for `él la ve` if the answer has "la" as well. Since short words meet
-by chance, a split word needs four letters, and so does one of two that aren't neighbors in the key.
+by chance, a split word needs four letters, and a part that's neither an article nor one of the key's
+words. Four letters are also needed in one of two words that aren't neighbors in the key, or in one
+that's run into an article which the answer has as well, unless their accents are right.
 
 Words that differ only by an accent, such as "a" and "à", are known by their neighbors, whether or not
 accents are tested. They're paired with the key's so as to keep the most neighbors, and the next word
@@ -165,10 +167,10 @@ article is only charged if it has the other's place, as in "él lunes el trabaja
 answer has up to 500 bytes, a key 100 combinations, and an upload of answers or rulings 8 MiB. A
 question is worth up to 1,000 points, in hundredths. Previewing 50,000 different ten-word answers
 takes a few seconds. Marking gives up after 20 minutes, which a large exam can reach if its keys and
-answers are near their limits. At worst, one answer takes most of a second. Appeals are saved with
+answers are near their limits. At worst, one answer takes a second or two. Appeals are saved with
 their exam, so each one writes the earlier ones again, which takes much disk if there are thousands.
-An appeal also marks every answer that differs from its own only in accents. That took 22 s for
-1,000 of them, with the key and the answers near their limits.
+An appeal also marks every answer that differs from its own only in accents. That took 48 s for
+40 of the worst, which had nearly 180 words that each might have had a wrong accent.
 
 ## What's proved
 
@@ -192,8 +194,8 @@ An appeal also marks every answer that differs from its own only in accents. Tha
   without it. Alone, it earns full points.
 - An answer is in a `different_words` group exactly if it has different words from every accepted
   answer, so accepting more answers never moves it there. Otherwise it's compared with one from which
-  it has none, or would have none with the right accents. Telling whether two phrases have different words, and picking the nearest of the rest,
-  are only tested.
+  it has none, or would have none with the right accents. Telling whether two phrases have different
+  words, putting accents right and picking the nearest of the rest are only tested.
 
 **Accents,** on a question that tests them. Where they aren't tested, nothing is proved about which
 answers have `accents`.
@@ -206,7 +208,9 @@ answers have `accents`.
   - a wrong, missing or misplaced accent in an answer that has just the letters of an accepted one
   - in any other answer, a word that's like some of the key's, but has the accented letters of none of
     them, unless it may be a spare article, or its only fault is a missing or spare space
-  - any of those in the answer once its spaces are mended. Mending them is only tested
+
+  That's in the answer once its spaces are mended, and for the first, as it was written too. Mending
+  them is only tested.
 - An answer has no `accents` if each of its words is either like none of the key's, or written just as
   all of those that it's like. That doesn't cover an answer with just the letters of an accepted one,
   or with words of the key that are run together or split.
@@ -215,7 +219,8 @@ answers have `accents`.
   tested. So is judging a misplaced accent in a word with another slip, and a word that the key or the
   answer has both with and without an accent, as after a move or an added article.
 - The first rule here compares groups. That a wrong accent leaves an answer's other differences as
-  they are, so that the answer itself earns less, is only tested.
+  they are, so that the answer itself earns less, is only tested. An answer that could be put right in
+  two ways has the differences of one of them.
 
 **Appeals**
 

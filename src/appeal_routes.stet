@@ -14,7 +14,7 @@ import ./ruling_routes { marks_whole_exam }
 import ./state { State }
 
 pub fn add_routes(edit router: http.Router<Text>) {
-  // Comparing one answer with a long key can take most of a second, and a whole class may have
+  // Comparing one answer with a long key can take a second or two, and a whole class may have
   // written that answer with other accents.
   router.with(http.Options { ..marks_whole_exam, cpu: uploads.cpu }, group => {
     group.write("POST /courses/:course/exams/:exam/appeals", settle)

@@ -4,8 +4,7 @@ part of differences
 // An answer, and its contrast with each accepted one.
 data Meant { answer: Phrase, found: List<Contrast> }
 
-// Only changes the words that are charged, so a spare "el" stays an article though the key has
-// "él".
+// Only the words that are charged change, so a spare "el" stays an article if the key has "él".
 fn as_meant(
   answer: Phrase,
   accepted: [Phrase],
