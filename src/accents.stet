@@ -79,13 +79,7 @@ fn find_misaccented(
     }
 
     if answer.words[at].is_article and not as_chosen.any(i => found[i].has_partner(at)) {
-      prove if is_current { may_be_spare_article(answer, at, accepted, language) } by {
-        prove every other in accepted {
-          not contrast(other, answer, language).has_partner(at)
-            or not contrast(other, answer, language).has_main_words_of(found[nearest], answer)
-        }
-      }
-
+      prove if is_current { may_be_spare_article(answer, at, accepted, language) }
       continue
     }
 
