@@ -1,12 +1,5 @@
 # Notes
 
-## Open questions about the spec
-
-- For `(él|ella) ve`, is "el la ve" a split "ella", or "él" without its accent and an added article?
-  It has just the letters of "ella ve", so it's `punctuation` (rule 9), and "él la ve" is `accents,
-  punctuation`. A student who meant "él" then earns more without the accent. With any other slip in
-  the letters, the two words are read apart.
-
 ## Rules that must always hold
 
 1. If I wrote the same answer to a question as another student, I get the same points for it.
@@ -26,7 +19,8 @@
    group.
 8. Where accents are tested, if I write a word of the key with its own letters and the wrong accents,
    my group has `accents`, whatever else I added or left out, and even if it's optional, moved or
-   run into another of the key's. Only a spare article is let off.
+   run into another of the key's. Only a spare article is let off, and an answer with just the letters
+   of an accepted one, which may be taken for that one with a misplaced space.
 9. A word that I left out, or one of mine that's like none of the key's, never puts me in a group
    with `accents`. The key's own words with a missing or spare space are still the key's. Nor am I
    charged for an accent just because I moved a phrase or added an article, within the limits that
@@ -44,7 +38,8 @@
 16. I'm only listed among the appeals while my own appeal is in force.
 17. Where accents are tested, a wrong accent in one of the key's words leaves my other differences as
     they are, whatever alternatives the key has, and whatever articles I wrote. Only `different_words`
-    is told from my answer as I wrote it (rule 7).
+    is told from my answer as I wrote it (rule 7). That doesn't cover an answer that's taken for an
+    accepted one with a misplaced space (rule 8).
 
 ## Other rules
 

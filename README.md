@@ -152,6 +152,10 @@ by chance, a split word needs four letters, and a part that's neither an article
 words. Four letters are also needed in one of two words that aren't neighbors in the key, or in one
 that's run into an article which the answer has as well, unless their accents are right.
 
+An answer with just the letters of an accepted one may be taken for that one with a misplaced space,
+even if the student meant other words. So for `(él|ella) ve`, "el la ve" is only `punctuation`, and
+earns more than "él la ve", which has `accents` too.
+
 Words that differ only by an accent, such as "a" and "à", are known by their neighbors, whether or not
 accents are tested. They're paired with the key's so as to keep the most neighbors, and the next word
 counts for more than the one before. If that doesn't tell, they're taken as written. So for `tú y tu
