@@ -1,75 +1,58 @@
 // Finds a wrong accent, on a question that tests them. The terms that the claims use come last.
 part of differences
 
-// A misplaced space changes which of the key's words the answer seems to have, and so what the rest
-// stand for. `found` has the answer's contrast with each accepted one.
-fn has_wrong_accent_once_mended(
-  answer: Phrase,
-  accepted: [Phrase],
-  found: [Contrast],
-  language: Language,
-) -> Bool {
-  proved require are_contrasts(found, answer, accepted, language)
+fn Analysis.has_wrong_accent(self) -> Bool {
+  proved require @is_current()
 
-  spaced = spacing.mend(answer, accepted, language)
-    else return has_wrong_accent(answer, accepted, found, language)
-
-  // Mending may join a miswritten word to the next, which doesn't let it off.
-  if misaccents_a_key_word(answer, accepted) { return true }
-  again = accepted.map(expected => contrast(expected, spaced, language))
-  has_wrong_accent(spaced, accepted, again, language)
+  // Mending may join a miswritten word to the next, so that's looked for first.
+  misaccents_a_key_word(@answer, @accepted)
+    or (@has_wrong_accent_once_mended() else @has_other_wrong_accent())
 }
 
-fn has_wrong_accent(
-  answer: Phrase,
-  accepted: [Phrase],
-  found: [Contrast],
-  language: Language,
-) -> Bool {
-  proved require are_contrasts(found, answer, accepted, language)
-  claim if not has_accents_of_key(answer, accepted, language) { result }
-  claim if miswrites_a_word(answer, accepted) { result }
-  claim if only_adds_or_omits(answer, accepted, language) { not result }
+// A misplaced space changes which of the key's words the answer seems to have, and so what the rest
+// stand for. It's none if there's no space to mend.
+fn Analysis.has_wrong_accent_once_mended(self) -> Bool? {
+  spaced = try spacing.mend(@answer, @accepted, @language)
+  misaccents_a_key_word(spaced, @accepted)
+    or Analysis(spaced, @accepted, @language).has_other_wrong_accent()
+}
 
-  if misaccents_a_key_word(answer, accepted) { return true }
-
-  nearest = find_nearest(found)
+// Finds those that `misaccents_a_key_word` doesn't, taking the spaces as they are.
+fn Analysis.has_other_wrong_accent(self) -> Bool {
+  proved require @is_current()
+  claim if not has_accents_of_key(@answer, @accepted, @language) { result }
+  claim if only_adds_or_omits(@answer, @accepted, @language) { not result }
 
   // An answer with the same letters may split its words in other places, as in "dont" and "don't".
-  if accepted.any(expected => expected.bare == answer.bare) {
-    return found[nearest].kinds.has(:accents)
-      or not accepted.any(expected => expected.spelled == answer.spelled)
+  if @accepted.any(expected => expected.bare == @answer.bare) {
+    return @contrasts[@nearest()].kinds.has(:accents)
+      or not @accepted.any(expected => expected.spelled == @answer.spelled)
   }
 
-  judged = List.filled_by(answer.words.size, at => judge_word(answer, at, accepted, language))
-  not find_misaccented(answer, judged, accepted, found, nearest, language).is_empty()
+  judged = List.filled_by(@answer.words.size, at => judge_word(@answer, at, @accepted, @language))
+  not @find_misaccented(judged).is_empty()
 }
 
 // Returns the positions of the words that have a wrong accent. `judged` has what's known of each
 // from the word alone.
-fn find_misaccented(
-  answer: Phrase,
-  judged: [Accents],
-  accepted: [Phrase],
-  found: [Contrast],
-  nearest: Int,
-  language: Language,
-) -> List<Int> {
-  require 0 <= nearest < found.size
+fn Analysis.find_misaccented(self, judged: [Accents]) -> List<Int> {
   claim if every verdict in judged { verdict is :right } { result.is_empty() }
-  claim if result.is_empty() and are_contrasts(found, answer, accepted, language) {
+  claim if result.is_empty() and @is_current() {
     every at, verdict in judged {
-      verdict is not :wrong or may_be_spare_article(answer, at, accepted, language)
+      verdict is not :wrong or may_be_spare_article(@answer, at, @accepted, @language)
     }
   }
 
   if judged.all(verdict => verdict is :right) { return [] }
 
+  Analysis { answer, accepted, language, contrasts } = self
+  nearest = @nearest()
+
   // An article may stand for an optional word, but not for an alternative to one that was written.
   all = List.filled_by(accepted.size, i => i)
-  as_chosen = all.filter(i => found[i].has_main_words_of(found[nearest], answer))
+  as_chosen = all.filter(i => contrasts[i].has_main_words_of(contrasts[nearest], answer))
 
-  spec is_current = are_contrasts(found, answer, accepted, language)
+  spec is_current = @is_current()
   var wrong = List<Int>(), unclear = List<Int>()
   for at, verdict in judged {
     invariant if wrong.is_empty() and is_current {
@@ -78,7 +61,7 @@ fn find_misaccented(
       }
     }
 
-    if answer.words[at].is_article and not as_chosen.any(i => found[i].has_partner(at)) {
+    if answer.words[at].is_article and not as_chosen.any(i => contrasts[i].has_partner(at)) {
       prove if is_current { may_be_spare_article(answer, at, accepted, language) }
       continue
     }
@@ -96,12 +79,17 @@ fn find_misaccented(
 
   // If the answer has different words from them all, the nearest is no likelier to be what was
   // meant than any other that has the same ones.
-  rivals = if found[nearest].kinds.has(:different_words) { copy as_chosen } else { List<Int>() }
+  rivals = if contrasts[nearest].kinds.has(:different_words) { copy as_chosen } else { List<Int>() }
   wrong + unclear.filter(at => {
-    compared = if answer.words[at].is_article { fullest(as_chosen, found, at) } else { copy all }
+    compared = if answer.words[at].is_article {
+      fullest(as_chosen, contrasts, at)
+    } else {
+      copy all
+    }
+
     var readings = List.filled(accepted.size, Reading {})
     for i in compared {
-      readings[i] = read_word(answer, at, accepted[i], found[i].pairs, places[i], language)
+      readings[i] = read_word(answer, at, accepted[i], contrasts[i].pairs, places[i], language)
     }
 
     // Out of order, a word's partner has already been picked by its neighbors.
@@ -121,10 +109,10 @@ fn Contrast.has_main_words_of(self, other: Contrast, answer: Phrase) -> Bool {
 
 // Those of `among` that have a partner for the word at `at`, and for the most others. A shorter
 // accepted answer could vouch for one "el" just by leaving the other one over.
-fn fullest(among: [Int], found: [Contrast], at: Int) -> List<Int> {
-  partnered = among.filter(i => found[i].has_partner(at))
-  most = partnered.map(i => found[i].pairs.size).max()
-  partnered.filter(i => some(found[i].pairs.size) == most)
+fn fullest(among: [Int], contrasts: [Contrast], at: Int) -> List<Int> {
+  partnered = among.filter(i => contrasts[i].has_partner(at))
+  most = partnered.map(i => contrasts[i].pairs.size).max()
+  partnered.filter(i => some(contrasts[i].pairs.size) == most)
 }
 
 // A word is unclear if it depends on which of the key's it stands for.
@@ -265,7 +253,7 @@ fn Fit.is_wrong(self) -> Bool { self is :slip_and_accents | :other_accents }
 
 // This finds a word even if it's paired with another, which it's only like.
 fn misaccents_a_key_word(answer: Phrase, accepted: [Phrase]) -> Bool {
-  claim if miswrites_a_word(answer, accepted) { result }
+  claim result == miswrites_a_word(answer, accepted)
 
   answer.words.any(word => is_miswritten(word, accepted))
 }
@@ -392,14 +380,4 @@ spec fn varies_a_key_word(word: Word, accepted: [Phrase], language: Language) ->
         and (own.split == word.split or pairing.are_alike(own, word, language))
     }
   }
-}
-
-spec fn are_contrasts(
-  found: [Contrast],
-  answer: Phrase,
-  accepted: [Phrase],
-  language: Language,
-) -> Bool {
-  found.size == accepted.size
-    and every at, expected in accepted { found[at] == contrast(expected, answer, language) }
 }

@@ -47,10 +47,34 @@ data Contrast { kinds: List<Kind>, pairs: List<Pair> }
 
 fn Contrast.has_partner(self, at: Int) -> Bool { @pairs.any(pair => pair.given == at) }
 
+fn Contrast.has_different_words(self) -> Bool { @kinds.has(:different_words) }
+
+fn Contrast.distance(self) -> (Bool, Int) {
+  (@has_different_words(), @kinds.sum(kind => kind.distance))
+}
+
+// An answer, and its contrast with each one that the key accepts.
+data Analysis { answer: Phrase, accepted: [Phrase], language: Language, contrasts: List<Contrast> }
+
+fn Analysis.new(take answer: Phrase, accepted: [Phrase], language: Language) -> Analysis {
+  contrasts = accepted.map(expected => contrast(expected, answer, language))
+  Analysis { answer, accepted, language, contrasts }
+}
+
+fn Analysis.nearest(self) -> Int {
+  @contrasts.find_min_by(each => each.distance()) else panic("a key accepts some answer")
+}
+
+// Each contrast is that of the answer as it now stands.
+spec fn Analysis.is_current(self) -> Bool {
+  @contrasts.size == @accepted.size
+    and every at, expected in @accepted { @contrasts[at] == contrast(expected, @answer, @language) }
+}
+
 // Compares an answer that isn't accepted with the nearest one that is, or the first if there's a
 // tie. One from which it has different words is farther than any other.
 pub fn compare(
-  answer: Phrase,
+  take answer: Phrase,
   accepted: [Phrase],
   language: Language,
   tests_accents: Bool,
@@ -82,22 +106,22 @@ pub fn compare(
       and not result.group.has(:different_words)
       and is_near_as_meant(accepted[result.nearest], answer, accepted, language))
 
-  found = accepted.map(expected => contrast(expected, answer, language))
-  var nearest = find_nearest(found)
+  var analysis = Analysis(answer, accepted, language)
+  var nearest = analysis.nearest()
 
   // Where accents are tested, they're judged against the whole key.
-  is_misaccented = tests_accents and has_wrong_accent_once_mended(answer, accepted, found, language)
+  is_misaccented = tests_accents and analysis.has_wrong_accent()
 
-  var kinds = copy found[nearest].kinds
+  var kinds = copy analysis.contrasts[nearest].kinds
   if kinds.has(:different_words) {
     kinds = [:different_words]  // Wrong answers share one group, whatever their capitals or commas.
   } else if is_misaccented {
     // A key that accepts more may make "el" stand for "él", which mustn't give different words.
-    meant = as_meant(answer, accepted, found, language)
-    at = find_nearest(meant.found)
-    if not meant.found[at].kinds.has(:different_words) {
+    analysis.put_accents_right()
+    at = analysis.nearest()
+    if not analysis.contrasts[at].has_different_words() {
       nearest = at
-      kinds = copy meant.found[at].kinds
+      kinds = copy analysis.contrasts[at].kinds
     }
   }
 
@@ -105,14 +129,6 @@ pub fn compare(
   if is_misaccented { kinds.push(:accents) }
 
   Comparison { nearest, group: group_of(kinds) else panic("the answer isn't an accepted one") }
-}
-
-fn find_nearest(found: [Contrast]) -> Int {
-  found.find_min_by(each => distance(each.kinds)) else panic("a key accepts some answer")
-}
-
-fn distance(kinds: [Kind]) -> (Bool, Int) {
-  (kinds.has(:different_words), kinds.sum(kind => kind.distance))
 }
 
 spec fn has_different_words(expected: Phrase, answer: Phrase, language: Language) -> Bool {
@@ -125,8 +141,9 @@ spec fn is_near_as_meant(
   accepted: [Phrase],
   language: Language,
 ) -> Bool {
-  found = accepted.map(each => contrast(each, answer, language))
-  not has_different_words(expected, as_meant(answer, accepted, found, language).answer, language)
+  var meant = Analysis(answer, accepted, language)
+  meant.put_accents_right()
+  not has_different_words(expected, meant.answer, language)
 }
 
 // A key that accepts more never moves an answer into a group with different words. This is only

@@ -1,111 +1,84 @@
 // Puts an answer's wrong accents right, so that they have no say in its other differences.
 part of differences
 
-// An answer, and its contrast with each accepted one.
-data Meant { answer: Phrase, found: List<Contrast> }
-
 // Only the words that are charged change, so a spare "el" stays an article if the key has "él".
-fn as_meant(
-  answer: Phrase,
-  accepted: [Phrase],
-  take found: List<Contrast>,
-  language: Language,
-) -> Meant {
-  claim if are_contrasts(old found, answer, accepted, language) {
-    result.is_compared(accepted, language)
-  }
+fn Analysis.put_accents_right(edit self) {
+  claim if (old self).is_current() { @has_current_near_misses() }
 
   // Those that are wrong wherever they stand go first, since they sway how the rest are read.
-  var plainly_wrong = List<Int>(), judged = List.filled(answer.words.size, Accents.right)
-  for at, word in answer.words {
-    verdict = judge_word(answer, at, accepted, language)
-    if is_miswritten(word, accepted) or (verdict is :wrong and not word.is_article) {
+  var plainly_wrong = List<Int>(), judged = List.filled(@answer.words.size, Accents.right)
+  for at, word in @answer.words {
+    verdict = judge_word(@answer, at, @accepted, @language)
+    if is_miswritten(word, @accepted) or (verdict is :wrong and not word.is_article) {
       plainly_wrong.push(at)
     } else {
       judged[at] = verdict
     }
   }
 
-  var meant = Meant { answer, found }
-  meant.correct(plainly_wrong, accepted, language)
-  var rest = meant.find_misaccented(judged, accepted, language)
-  if rest.is_empty() or is_only_misspaced(meant.answer, accepted, language) { return meant }
+  @correct(plainly_wrong)
+  var rest = @find_misaccented(judged)
+  if rest.is_empty() or @has_wrong_accent_once_mended() == false { return }
 
   // An article goes last, since it's known by its neighbors.
-  main_words = rest.filter(at => not answer.words[at].is_article)
+  main_words = rest.filter(at => not @answer.words[at].is_article)
   if 0 < main_words.size < rest.size {
-    meant.correct(main_words, accepted, language)
-    rest = meant.find_misaccented(judged, accepted, language)
+    @correct(main_words)
+    rest = @find_misaccented(judged)
   }
 
-  meant.correct(rest, accepted, language)
-  meant
-}
-
-fn is_only_misspaced(answer: Phrase, accepted: [Phrase], language: Language) -> Bool {
-  spaced = spacing.mend(answer, accepted, language) else return false
-  found = accepted.map(expected => contrast(expected, spaced, language))
-  not has_wrong_accent(spaced, accepted, found, language)
-}
-
-fn Meant.find_misaccented(
-  self,
-  judged: [Accents],
-  accepted: [Phrase],
-  language: Language,
-) -> List<Int> {
-  find_misaccented(@answer, judged, accepted, @found, find_nearest(@found), language)
+  @correct(rest)
 }
 
 // Gives the words at `wrong` the key's accents. Those come from one accepted answer, since two
 // might each take a different "el" for their "él".
-fn Meant.correct(edit self, wrong: [Int], accepted: [Phrase], language: Language) {
-  claim if (old self).is_compared(accepted, language) { @is_compared(accepted, language) }
+fn Analysis.correct(edit self, wrong: [Int]) {
+  claim if (old self).has_current_near_misses() { @has_current_near_misses() }
 
   if wrong.is_empty() { return }
 
-  misread = List.filled_by(accepted.size, i => @found[i].pairs.filter(pair => {
-    wrong.has(pair.given) and @fit(pair, accepted[i]).is_wrong()
+  misread = List.filled_by(@accepted.size, i => @contrasts[i].pairs.filter(pair => {
+    wrong.has(pair.given) and @fit(pair, @accepted[i]).is_wrong()
   }))
 
-  source = List.filled_by(accepted.size, i => i).min_by(i => {
-    fit = misread[i].sum(pair => Int(@fit(pair, accepted[i])))
+  source = List.filled_by(@accepted.size, i => i).min_by(i => {
+    fit = misread[i].sum(pair => Int(@fit(pair, @accepted[i])))
     neighbors = misread[i].sum(
-      pair => shared_neighbors(@answer, pair.given, accepted[i], pair.expected, language)
+      pair => shared_neighbors(@answer, pair.given, @accepted[i], pair.expected, @language)
     )
-    (-fit, -@found[i].pairs.size, -neighbors, distance(@found[i].kinds))
+    (-fit, -@contrasts[i].pairs.size, -neighbors, @contrasts[i].distance())
   }) else panic("a key accepts some answer")
 
   var words = copy @answer.words
   for at in wrong {
     if misread[source].first_where(pair => pair.given == at) is some(pair) {
-      words[at] = accent_like(words[at], accepted[source].words[pair.expected], language)
-    } else if not words[at].is_article and find_twin(words[at], accepted) is some(own) {
-      words[at] = accent_like(words[at], own, language)
+      words[at] = accent_like(words[at], @accepted[source].words[pair.expected], @language)
+    } else if not words[at].is_article and find_twin(words[at], @accepted) is some(own) {
+      words[at] = accent_like(words[at], own, @language)
     }
   }
 
-  @replace_words(words, accepted, language)
+  @replace_words(words)
 }
 
 // Accents only bear on `different_words` through which words are articles, or which of "él" and
 // "el" is left over. Otherwise that kind stays, so most of a wide key needn't be compared again.
-fn Meant.replace_words(edit self, take words: List<Word>, accepted: [Phrase], language: Language) {
-  claim if (old self).is_compared(accepted, language) { @is_compared(accepted, language) }
+fn Analysis.replace_words(edit self, take words: List<Word>) {
+  claim if (old self).has_current_near_misses() { @has_current_near_misses() }
 
   bears_on_articles = words.map(word => word.is_article)
       != @answer.words.map(word => word.is_article)
     or words.any(word => word.is_article and words.any(other => other.is_twin_of(word)))
 
   @answer = Phrase.of(words, @answer.layout)
-  for i, edit each in @found {
-    if bears_on_articles or not each.kinds.has(:different_words) {
-      each = contrast(accepted[i], @answer, language)
+  for i, edit each in @contrasts {
+    if bears_on_articles or not each.has_different_words() {
+      each = contrast(@accepted[i], @answer, @language)
     }
   }
 }
 
-fn Meant.fit(self, pair: Pair, expected: Phrase) -> Fit {
+fn Analysis.fit(self, pair: Pair, expected: Phrase) -> Fit {
   Fit.of(expected.words[pair.expected], @answer.words[pair.given])
 }
 
@@ -136,8 +109,9 @@ fn accent_like(word: Word, own: Word, language: Language) -> Word {
 }
 
 // Each contrast that has no different words is that of the answer as it now stands.
-spec fn Meant.is_compared(self, accepted: [Phrase], language: Language) -> Bool {
-  @found.size == accepted.size and every at, expected in accepted {
-    @found[at].kinds.has(:different_words) or @found[at] == contrast(expected, @answer, language)
+spec fn Analysis.has_current_near_misses(self) -> Bool {
+  @contrasts.size == @accepted.size and every at, expected in @accepted {
+    @contrasts[at].kinds.has(:different_words)
+      or @contrasts[at] == contrast(expected, @answer, @language)
   }
 }
