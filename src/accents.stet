@@ -29,62 +29,101 @@ fn Analysis.has_other_wrong_accent(self) -> Bool {
       or not @accepted.any(expected => expected.spelled == @answer.spelled)
   }
 
-  judged = List.filled_by(@answer.words.size, at => judge_word(@answer, at, @accepted, @language))
-  not @find_misaccented(judged).is_empty()
+  not @find_charged(@find_suspects()).is_empty()
 }
 
-// Returns the positions of the words that have a wrong accent. `judged` has what's known of each
-// from the word alone.
-fn Analysis.find_misaccented(self, judged: [Accents]) -> List<Int> {
-  claim if every verdict in judged { verdict is :right } { result.is_empty() }
-  claim if result.is_empty() and @is_current() {
-    every at, verdict in judged {
-      verdict is not :wrong or may_be_spare_article(@answer, at, @accepted, @language)
+// The positions of the words that may have a wrong accent, going by each word alone.
+data Suspects {
+  plainly_wrong: List<Int> = [],   // charged wherever they stand
+  wrong_articles: List<Int> = [],  // charged unless they're spare
+  unclear: List<Int> = [],
+}
+
+fn Analysis.find_suspects(self) -> Suspects {
+  claim every at in 0..@answer.words.size {
+    if has_other_accented_letters(@answer, at, @accepted, @language) {
+      result.plainly_wrong.has(at) or result.wrong_articles.has(at)
     }
   }
 
-  if judged.all(verdict => verdict is :right) { return [] }
+  claim if only_adds_or_omits(@answer, @accepted, @language) { result == Suspects {} }
 
-  Analysis { answer, accepted, language, contrasts } = self
-  nearest = @nearest()
-
-  // An article may stand for an optional word, but not for an alternative to one that was written.
-  all = List.filled_by(accepted.size, i => i)
-  as_chosen = all.filter(i => contrasts[i].has_main_words_of(contrasts[nearest], answer))
-
-  spec is_current = @is_current()
-  var wrong = List<Int>(), unclear = List<Int>()
-  for at, verdict in judged {
-    invariant if wrong.is_empty() and is_current {
-      every done in 0..at {
-        judged[done] is not :wrong or may_be_spare_article(answer, done, accepted, language)
-      }
-    }
-
-    if answer.words[at].is_article and not as_chosen.any(i => contrasts[i].has_partner(at)) {
-      prove if is_current { may_be_spare_article(answer, at, accepted, language) }
-      continue
-    }
-
-    match verdict {
+  var suspects = Suspects {}
+  for at, word in @answer.words {
+    match @judge_word(at) {
       :right => {}
-      :wrong => wrong.push(at)
-      :unclear => unclear.push(at)
+      :wrong if word.is_article => suspects.wrong_articles.push(at)
+      :wrong => suspects.plainly_wrong.push(at)
+      :unclear => suspects.unclear.push(at)
     }
   }
 
+  suspects
+}
+
+// A word is unclear if it depends on which of the key's it stands for.
+type Accents = right | wrong | unclear
+
+// Compares the answer's word at `at` with each of the key's that it's like.
+fn Analysis.judge_word(self, at: Int) -> Accents {
+  require 0 <= at < @answer.words.size
+  claim if has_other_accented_letters(@answer, at, @accepted, @language) { result is :wrong }
+  claim result is :right or varies_a_key_word(@answer.words[at], @accepted, @language)
+
+  word = @answer.words[at]
+  may_be_wrong = @accepted.any(expected => expected.words.any(own => {
+    // Most words have no accents, which is the quickest to tell.
+    (own.accented.size > 0 or word.accented.size > 0)
+      and pairing.are_alike(own, word, @language)
+      and Fit.of(own, word).is_wrong()
+  }))
+
+  if not may_be_wrong or is_respaced(@answer, at, @accepted) { return :right }
+  if is_miswritten(word, @accepted) { return :wrong }
+
+  may_be_right = @accepted.any(expected => expected.words.any(own => {
+    pairing.are_alike(own, word, @language) and not Fit.of(own, word).is_wrong()
+  }))
+
+  if may_be_right { :unclear } else { :wrong }
+}
+
+// Returns the positions of the suspects that have a wrong accent, as the answer now stands.
+fn Analysis.find_charged(self, suspects: Suspects) -> List<Int> {
+  claim if suspects == (Suspects {}) { result.is_empty() }
+  claim if result.is_empty() and @is_current() {
+    suspects.plainly_wrong.is_empty() and every at in suspects.wrong_articles {
+      may_be_spare_article(@answer, at, @accepted, @language)
+    }
+  }
+
+  if suspects.wrong_articles.is_empty() and suspects.unclear.is_empty() {
+    return suspects.plainly_wrong
+  }
+
+  nearest = @nearest()
+  with_same_choices = @find_same_choices(nearest)
+  wrong = suspects.plainly_wrong
+    + suspects.wrong_articles.filter(at => not @is_spare_article(at, with_same_choices))
+  unclear = suspects.unclear.filter(at => not @is_spare_article(at, with_same_choices))
   if unclear.is_empty() { return wrong }
 
+  Analysis { answer, accepted, language, contrasts } = self
   places = accepted.map(expected => pairing.places_in_order(expected.words, answer.words, language))
 
   // If the answer has different words from them all, the nearest is no likelier to be what was
   // meant than any other that has the same ones.
-  rivals = if contrasts[nearest].kinds.has(:different_words) { copy as_chosen } else { List<Int>() }
+  rivals = if contrasts[nearest].kinds.has(:different_words) {
+    copy with_same_choices
+  } else {
+    List<Int>()
+  }
+
   wrong + unclear.filter(at => {
     compared = if answer.words[at].is_article {
-      fullest(as_chosen, contrasts, at)
+      fullest(with_same_choices, contrasts, at)
     } else {
-      copy all
+      @accepted_positions()
     }
 
     var readings = List.filled(accepted.size, Reading {})
@@ -97,6 +136,17 @@ fn Analysis.find_misaccented(self, judged: [Accents]) -> List<Int> {
     is_read_as_wrong(readings, nearest, rivals)
       or misplaces_an_accent(answer, at, accepted, open, places, language)
   })
+}
+
+// The positions of the accepted answers that have the alternatives which the student chose, going
+// by the nearest. They may have more of the optional words.
+fn Analysis.find_same_choices(self, nearest: Int) -> List<Int> {
+  @accepted_positions().filter(i => @contrasts[i].has_main_words_of(@contrasts[nearest], @answer))
+}
+
+// An article may stand for an optional word, but not for an alternative to one that was written.
+fn Analysis.is_spare_article(self, at: Int, with_same_choices: [Int]) -> Bool {
+  @answer.words[at].is_article and not with_same_choices.any(i => @contrasts[i].has_partner(at))
 }
 
 // Whether each word that has a partner in `other` has one here too, apart from articles.
@@ -113,32 +163,6 @@ fn fullest(among: [Int], contrasts: [Contrast], at: Int) -> List<Int> {
   partnered = among.filter(i => contrasts[i].has_partner(at))
   most = partnered.map(i => contrasts[i].pairs.size).max()
   partnered.filter(i => some(contrasts[i].pairs.size) == most)
-}
-
-// A word is unclear if it depends on which of the key's it stands for.
-type Accents = right | wrong | unclear
-
-// Compares the answer's word at `at` with each of the key's that it's like.
-fn judge_word(answer: Phrase, at: Int, accepted: [Phrase], language: Language) -> Accents {
-  require 0 <= at < answer.words.size
-  claim if has_other_accented_letters(answer, at, accepted, language) { result is :wrong }
-  claim result is :right or varies_a_key_word(answer.words[at], accepted, language)
-
-  word = answer.words[at]
-  may_be_wrong = accepted.any(expected => expected.words.any(own => {
-    // Most words have no accents, which is the quickest to tell.
-    (own.accented.size > 0 or word.accented.size > 0)
-      and pairing.are_alike(own, word, language)
-      and Fit.of(own, word).is_wrong()
-  }))
-
-  if not may_be_wrong or is_respaced(answer, at, accepted) { return :right }
-
-  may_be_right = accepted.any(expected => expected.words.any(own => {
-    pairing.are_alike(own, word, language) and not Fit.of(own, word).is_wrong()
-  }))
-
-  if may_be_right { :unclear } else { :wrong }
 }
 
 // How a word fits its partner in one accepted answer, how many neighbors the two share, and whether

@@ -61,6 +61,8 @@ fn Analysis.new(take answer: Phrase, accepted: [Phrase], language: Language) -> 
   Analysis { answer, accepted, language, contrasts }
 }
 
+fn Analysis.accepted_positions(self) -> List<Int> { List.filled_by(@accepted.size, i => i) }
+
 fn Analysis.nearest(self) -> Int {
   @contrasts.find_min_by(each => each.distance()) else panic("a key accepts some answer")
 }

@@ -6,28 +6,21 @@ fn Analysis.put_accents_right(edit self) {
   claim if (old self).is_current() { @has_current_near_misses() }
 
   // Those that are wrong wherever they stand go first, since they sway how the rest are read.
-  var plainly_wrong = List<Int>(), judged = List.filled(@answer.words.size, Accents.right)
-  for at, word in @answer.words {
-    verdict = judge_word(@answer, at, @accepted, @language)
-    if is_miswritten(word, @accepted) or (verdict is :wrong and not word.is_article) {
-      plainly_wrong.push(at)
-    } else {
-      judged[at] = verdict
-    }
-  }
+  var suspects = @find_suspects()
+  @correct(replace(edit suspects.plainly_wrong, []))
 
-  @correct(plainly_wrong)
-  var rest = @find_misaccented(judged)
-  if rest.is_empty() or @has_wrong_accent_once_mended() == false { return }
+  // The rest may only look wrong because a space is misplaced.
+  var charged = @find_charged(suspects)
+  if charged.is_empty() or @has_wrong_accent_once_mended() == false { return }
 
   // An article goes last, since it's known by its neighbors.
-  main_words = rest.filter(at => not @answer.words[at].is_article)
-  if 0 < main_words.size < rest.size {
+  main_words = charged.filter(at => not @answer.words[at].is_article)
+  if 0 < main_words.size < charged.size {
     @correct(main_words)
-    rest = @find_misaccented(judged)
+    charged = @find_charged(suspects)
   }
 
-  @correct(rest)
+  @correct(charged)
 }
 
 // Gives the words at `wrong` the key's accents. Those come from one accepted answer, since two
@@ -41,7 +34,7 @@ fn Analysis.correct(edit self, wrong: [Int]) {
     wrong.has(pair.given) and @fit(pair, @accepted[i]).is_wrong()
   }))
 
-  source = List.filled_by(@accepted.size, i => i).min_by(i => {
+  source = @accepted_positions().min_by(i => {
     fit = misread[i].sum(pair => Int(@fit(pair, @accepted[i])))
     neighbors = misread[i].sum(
       pair => shared_neighbors(@answer, pair.given, @accepted[i], pair.expected, @language)
