@@ -1,4 +1,13 @@
-// Finds a wrong accent, on a question that tests them. The terms that the claims use come last.
+// Finds a wrong accent, on a question that tests them. These are the steps, in order:
+//
+// 1. A word of the key is wrong if it has accents that the key never gives it (`is_miswritten`).
+// 2. Misplaced spaces are mended (spacing.stet), and step 1 is taken again.
+// 3. An answer with just the letters of an accepted one is judged letter by letter, and that's all.
+// 4. In any other, each word is compared with the key's that are like it (`find_suspects`).
+// 5. A suspect is let off if it's a spare article, and one that's unclear is judged by its place
+//    (unclear_words.stet). The rest are charged (`find_charged`).
+//
+// meant.stet then puts the charged words right. The terms that the claims use come last.
 part of differences
 
 fn Analysis.has_wrong_accent(self) -> Bool {
@@ -108,34 +117,8 @@ fn Analysis.find_charged(self, suspects: Suspects) -> List<Int> {
   unclear = suspects.unclear.filter(at => not @is_spare_article(at, with_same_choices))
   if unclear.is_empty() { return wrong }
 
-  Analysis { answer, accepted, language, contrasts } = self
-  places = accepted.map(expected => pairing.places_in_order(expected.words, answer.words, language))
-
-  // If the answer has different words from them all, the nearest is no likelier to be what was
-  // meant than any other that has the same ones.
-  rivals = if contrasts[nearest].kinds.has(:different_words) {
-    copy with_same_choices
-  } else {
-    List<Int>()
-  }
-
-  wrong + unclear.filter(at => {
-    compared = if answer.words[at].is_article {
-      fullest(with_same_choices, contrasts, at)
-    } else {
-      @accepted_positions()
-    }
-
-    var readings = List.filled(accepted.size, Reading {})
-    for i in compared {
-      readings[i] = read_word(answer, at, accepted[i], contrasts[i].pairs, places[i], language)
-    }
-
-    // Out of order, a word's partner has already been picked by its neighbors.
-    open = compared.filter(i => readings[nearest].fit is :no_partner or places[i] is not none)
-    is_read_as_wrong(readings, nearest, rivals)
-      or misplaces_an_accent(answer, at, accepted, open, places, language)
-  })
+  reader = Reader(self, nearest, with_same_choices)
+  wrong + unclear.filter(at => reader.charges(at))
 }
 
 // The positions of the accepted answers that have the alternatives which the student chose, going
@@ -155,94 +138,6 @@ fn Contrast.has_main_words_of(self, other: Contrast, answer: Phrase) -> Bool {
     word = answer.words[pair.given]
     word.is_article or @pairs.any(own => answer.words[own.given].split == word.split)
   })
-}
-
-// Those of `among` that have a partner for the word at `at`, and for the most others. A shorter
-// accepted answer could vouch for one "el" just by leaving the other one over.
-fn fullest(among: [Int], contrasts: [Contrast], at: Int) -> List<Int> {
-  partnered = among.filter(i => contrasts[i].has_partner(at))
-  most = partnered.map(i => contrasts[i].pairs.size).max()
-  partnered.filter(i => some(contrasts[i].pairs.size) == most)
-}
-
-// How a word fits its partner in one accepted answer, how many neighbors the two share, and whether
-// they have the same position.
-data Reading {
-  fit: Fit = :no_partner,
-  neighbors: Int = 0,
-  is_in_place: Bool = false,
-  is_in_order: Bool = false,
-}
-
-// Of several partners that are as like the word and keep the order, this takes the one with its
-// neighbors, or else the closest to its position.
-fn read_word(
-  answer: Phrase,
-  at: Int,
-  expected: Phrase,
-  pairs: [Pair],
-  places: Places?,
-  language: Language,
-) -> Reading {
-  word = answer.words[at]
-  pair = pairs.first_where(each => each.given == at) else return Reading {}
-
-  var partner = pair.expected
-  if places is some(in_order) {
-    partner = in_order[at]
-        .filter(place => pairing.is_like(expected.words[place], word, pair.likeness, language))
-        .min_by(
-          place => (-shared_neighbors(answer, at, expected, place, language), (place - at).abs())
-        )
-      else partner
-  }
-
-  Reading {
-    fit: Fit.of(expected.words[partner], word),
-    neighbors: shared_neighbors(answer, at, expected, partner, language),
-    is_in_place: partner == at,
-    is_in_order: places is not none,
-  }
-}
-
-// A word is judged by its best fit in any accepted answer. It's also judged by the nearest, unless
-// it's right in another, in which it keeps the order and has more of its neighbors. In one of the
-// `rivals`, it's enough to have as many, if only there it's in its partner's position.
-fn is_read_as_wrong(readings: [Reading], nearest: Int, rivals: [Int]) -> Bool {
-  if readings.max_by(each => Int(each.fit)) is some(best) and best.fit.is_wrong() { return true }
-  usual = readings[nearest]
-  if not usual.fit.is_wrong() { return false }
-
-  for i, other in readings {
-    if not other.is_in_order or other.fit.is_wrong() { continue }
-    if other.neighbors > usual.neighbors { return false }
-    if other.neighbors == usual.neighbors
-        and other.is_in_place
-        and not usual.is_in_place
-        and rivals.has(i) {
-      return false
-    }
-  }
-
-  true
-}
-
-const sides = [-1, 1]
-
-fn shared_neighbors(
-  answer: Phrase,
-  at: Int,
-  expected: Phrase,
-  place: Int,
-  language: Language,
-) -> Int {
-  sides.count(side => are_alike_at(answer, at + side, expected, place + side, language))
-}
-
-fn are_alike_at(answer: Phrase, at: Int, expected: Phrase, place: Int, language: Language) -> Bool {
-  answer.words.get(at) is some(word)
-    and expected.words.get(place) is some(own)
-    and pairing.are_alike(own, word, language)
 }
 
 // Whether the word is two of the key's run together, or half of one, with all their accents. It may
@@ -286,38 +181,6 @@ fn is_miswritten(word: Word, accepted: [Phrase]) -> Bool {
   not word.is_article
     and accepted.any(expected => expected.has_twin_of(word))
     and not accepted.any(expected => expected.has_word(word))
-}
-
-// Where a key has both "tú" and "tu", an answer that omits or repeats words may have either for
-// each. So each is also compared with those that the key has beside the same neighbor, apart from
-// any that the order of the words rules out. `among` has positions in `accepted`.
-fn misplaces_an_accent(
-  answer: Phrase,
-  at: Int,
-  accepted: [Phrase],
-  among: [Int],
-  places: [Places?],
-  language: Language,
-) -> Bool {
-  word = answer.words[at]
-  for side in sides {
-    if answer.words.get(at + side)?.split == some(word.split) { continue }  // It's no guide.
-    var spellings = Set<Text>()
-    for i in among {
-      expected = accepted[i]
-      for place, own in expected.words {
-        if own.split == word.split
-            and are_alike_at(answer, at + side, expected, place + side, language)
-            and not (places[i] is some(in_order) and not in_order[at].has(place)) {
-          spellings.add(own.spelled)
-        }
-      }
-    }
-
-    if not spellings.is_empty() and not spellings.has(word.spelled) { return true }
-  }
-
-  false
 }
 
 pub spec fn mended(answer: Phrase, accepted: [Phrase], language: Language) -> Phrase {

@@ -6,7 +6,7 @@ import ./phrases { Letter, Phrase, split_ligatures, Word }
 import ./spacing
 import ./twins
 
-part accents, meant
+part accents, meant, unclear_words
 
 // `distance` is how far one such difference takes an answer from an accepted one.
 pub table Kind    | distance: Int {
