@@ -87,7 +87,7 @@ fn Analysis.judge_word(self, at: Int) -> Accents {
       and Fit.of(own, word).is_wrong()
   }))
 
-  if not may_be_wrong or is_respaced(@answer, at, @accepted) { return :right }
+  if not may_be_wrong or spacing.is_only_misspaced(@answer, at, @accepted) { return :right }
   if is_miswritten(word, @accepted) { return :wrong }
 
   may_be_right = @accepted.any(expected => expected.words.any(own => {
@@ -138,21 +138,6 @@ fn Contrast.has_main_words_of(self, other: Contrast, answer: Phrase) -> Bool {
     word = answer.words[pair.given]
     word.is_article or @pairs.any(own => answer.words[own.given].split == word.split)
   })
-}
-
-// Whether the word is two of the key's run together, or half of one, with all their accents. It may
-// then look like a misspelling, as "àParis" does of "Paris".
-fn is_respaced(answer: Phrase, at: Int, accepted: [Phrase]) -> Bool {
-  word = answer.words[at]
-
-  // "la" may be "l'a", but it may also be "là".
-  if accepted.any(expected => expected.has_twin_of(word)) { return false }
-  accepted.any(
-    expected => expected.has_halves_of(word) or expected.words.any(own => {
-      (answer.words.get(at - 1) is some(before) and own.joins(before, word))
-        or (answer.words.get(at + 1) is some(after) and own.joins(word, after))
-    })
-  )
 }
 
 // From the weakest sign of which word a student meant to the strongest.
@@ -218,7 +203,7 @@ spec fn has_other_accented_letters(
         }
       }
     })
-    and not is_respaced(answer, at, accepted)
+    and not spacing.is_only_misspaced(answer, at, accepted)
 }
 
 // It's an article, and each accepted answer that has a partner for it leaves over some other word

@@ -1,4 +1,8 @@
-// Puts an answer's spaces where the key has them, so that a misplaced one can't hide an accent.
+// Keeps a misplaced space from hiding a wrong accent, or from making a right one look wrong.
+//
+// That takes two functions. What `mend` does can get a word charged, so it leaves alone whatever
+// may be chance, such as short words and those that the answer has elsewhere too.
+// `is_only_misspaced` covers those as well, since it needs every accent right and only lets off.
 import ./languages { Language }
 import ./phrases { Letter, Phrase, split_ligatures, Word }
 
@@ -85,34 +89,41 @@ fn count_parts(answer: Phrase, start: Int, accepted: [Phrase], lacking: [Set<Tex
   none
 }
 
-// The letters of the words that `word` is made of, if the answer lacks each of them. It needn't
-// lack an article, since it may have added the same one elsewhere.
+// The letters of the key's words that `word` is made of.
 fn find_pieces(word: Word, accepted: [Phrase], lacking: [Set<Text>]) -> List<Text>? {
   if is_in_key(word, accepted) { return none }
 
   for at, expected in accepted {
-    for start in 0..expected.words.size {
-      var rest = word.split[..]
-      for last in start..expected.words.size {
-        own = expected.words[last]
-        rest = rest.strip_prefix(own.split) else break
-        is_lacking = lacking[at].has(own.split)
-        if not is_lacking and not own.is_article { break }
-        if rest.is_empty() {
-          pieces = expected.words[start..=last]
-          if pieces.all(piece => lacking[at].has(piece.split)) or is_no_accident(word, pieces) {
-            return pieces.map(piece => piece.split)
-          }
-        }
+    for start, first in expected.words {
+      rest = word.split.strip_prefix(first.split) else continue
+      if are_two_lacking_words(first.split, rest, lacking[at]) { return [first.split, rest] }
+      if find_run(word, expected.words[start..], lacking[at]) is some(run) { return run }
+    }
+  }
 
-        // The answer may have moved or left out whatever the key has between two words.
-        if last == start
-            and is_lacking
-            and lacking[at].has(rest)
-            and max(own.split.char_count(), rest.char_count()) >= telling_size {
-          return [own.split, rest]
-        }
-      }
+  none
+}
+
+// The two needn't be neighbors, since the answer may have moved or left out whatever the key has
+// between them.
+fn are_two_lacking_words(first: Str, second: Str, lacking: Set<Text>) -> Bool {
+  lacking.has(first)
+    and lacking.has(second)
+    and max(first.char_count(), second.char_count()) >= telling_size
+}
+
+// The letters of the first few of `expected`, if together they're `word` and the answer lacks each.
+// It needn't lack an article, since it may have added the same one elsewhere.
+fn find_run(word: Word, expected: [Word], lacking: Set<Text>) -> List<Text>? {
+  var rest = word.split[..]
+  for last, own in expected {
+    rest = try rest.strip_prefix(own.split)
+    if not own.is_article and not lacking.has(own.split) { return none }
+    if not rest.is_empty() { continue }
+
+    pieces = expected[..=last]
+    if pieces.all(piece => lacking.has(piece.split)) or is_no_accident(word, pieces) {
+      return pieces.map(piece => piece.split)
     }
   }
 
@@ -126,4 +137,19 @@ fn is_no_accident(word: Word, pieces: [Word]) -> Bool {
 
 fn is_in_key(word: Word, accepted: [Phrase]) -> Bool {
   accepted.any(expected => expected.words.any(own => own.split == word.split))
+}
+
+// Whether the word at `at` is two of the key's run together, or half of one, with all their
+// accents. It may then look like a slip with wrong ones, as "ét" in "ét é" does beside "été".
+pub fn is_only_misspaced(answer: Phrase, at: Int, accepted: [Phrase]) -> Bool {
+  word = answer.words[at]
+
+  // "la" may be "l'a", but it may also be "là".
+  if accepted.any(expected => expected.has_twin_of(word)) { return false }
+  accepted.any(
+    expected => expected.has_halves_of(word) or expected.words.any(own => {
+      (answer.words.get(at - 1) is some(before) and own.joins(before, word))
+        or (answer.words.get(at + 1) is some(after) and own.joins(word, after))
+    })
+  )
 }
