@@ -36,7 +36,8 @@ fn Analysis.correct(edit self, wrong: [Int]) {
 
   source = @accepted_positions().min_by(i => {
     fit = misread[i].sum(pair => Int(@fit(pair, @accepted[i])))
-    neighbors = misread[i].sum(pair => @shared_neighbors(pair.given, @accepted[i], pair.expected))
+    neighbors =
+      misread[i].sum(pair => @count_like_neighbors(pair.given, @accepted[i], pair.expected))
     (-fit, -@contrasts[i].pairs.size, -neighbors, @contrasts[i].distance())
   }) else panic("a key accepts some answer")
 

@@ -86,30 +86,38 @@ data Sides {
   language: Language,
 }
 
-// How strongly the given word is tied to the expected one. Neighbors that they share count most,
-// and the next word for a little more than the one before. Accents only decide what those don't.
+// A trade compares the sums of two links' ties, in which accents make up at most 2. So these sizes
+// put two neighbors above one (6 + 6 > 9 + 2), and the next word above the one before (9 > 6 + 2),
+// and leave accents to decide only what neighbors don't.
+const tie_by_next_word = 9
+const tie_by_word_before = 6
+const tie_by_accents = 1
+
+// How strongly the given word is tied to the expected one.
 fn Sides.tie(self, link: Link) -> Int {
   (place, at) = (link.expected else return 0, link.given else return 0)
   (own, word) = (@expected[place], @given[at])
-  has_next = @share_neighbor(place, at, side: 1)
+  has_next = @has_telling_neighbor(place, at, side: 1)
 
   // An article that's one too many belongs to the word after it, if that isn't the key's next.
   if word.is_article and not own.is_article and @spare.has(word.split) {
     if not has_next and at + 1 < @given.size { return 0 }
   }
 
-  var tie = if has_next { 9 } else { 0 }
-  if @share_neighbor(place, at, side: -1) { tie += 6 }
-  if own.spelled == word.spelled { tie += 1 }
+  var tie = if has_next { tie_by_next_word } else { 0 }
+  if @has_telling_neighbor(place, at, side: -1) { tie += tie_by_word_before }
+  if own.spelled == word.spelled { tie += tie_by_accents }
   tie
 }
 
 // A sentence has no more in a row, and an answer of nothing else would take seconds to search.
 const max_articles_between = 2
 
-// Articles that were added between two words don't keep them from being neighbors. Nor does a slip,
-// unless it makes another word of the key.
-fn Sides.share_neighbor(self, place: Int, at: Int, side: Int) -> Bool {
+// Whether the two share a neighbor that tells one twin from the other. A slip doesn't stop that,
+// unless it makes another word of the key. Nor do articles that were added in between, since for
+// "él y", the added "el" in "él el y" would then take the place of "él". That's why it isn't enough
+// here that the adjacent words are alike, as it is in `count_like_neighbors`.
+fn Sides.has_telling_neighbor(self, place: Int, at: Int, side: Int) -> Bool {
   neighbor = @expected.get(place + side) else return false
   if neighbor.split == @expected[place].split { return false }  // Either could be the other.
 

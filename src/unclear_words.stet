@@ -51,7 +51,7 @@ fn Reader.candidates_for(self, at: Int) -> List<Int> {
 // How a word stands to its partner in one accepted answer.
 data Reading {
   fit: Fit = :no_partner,
-  shared_neighbors: Int = 0,
+  like_neighbors: Int = 0,
   keeps_position: Bool = false,
   keeps_order: Bool = false,
   is_as_likely_as_nearest: Bool = false,
@@ -61,8 +61,8 @@ data Reading {
 // Neighbors decide, and its position only breaks a tie between two answers that are as likely.
 fn Reading.outweighs(self, in_nearest: Reading) -> Bool {
   if @fit.is_wrong() or not @keeps_order { return false }
-  if @shared_neighbors != in_nearest.shared_neighbors {
-    return @shared_neighbors > in_nearest.shared_neighbors
+  if @like_neighbors != in_nearest.like_neighbors {
+    return @like_neighbors > in_nearest.like_neighbors
   }
 
   @is_as_likely_as_nearest and @keeps_position and not in_nearest.keeps_position
@@ -79,13 +79,13 @@ fn Reader.read_word(self, at: Int, candidate: Int) -> Reading {
   if @places[candidate] is some(in_order) {
     partner = in_order[at]
         .filter(place => pairing.is_like(expected.words[place], word, pair.likeness, language))
-        .min_by(place => (-@analysis.shared_neighbors(at, expected, place), (place - at).abs()))
+        .min_by(place => (-@analysis.count_like_neighbors(at, expected, place), (place - at).abs()))
       else partner
   }
 
   Reading {
     fit: Fit.of(expected.words[partner], word),
-    shared_neighbors: @analysis.shared_neighbors(at, expected, partner),
+    like_neighbors: @analysis.count_like_neighbors(at, expected, partner),
     keeps_position: partner == at,
     keeps_order: @places[candidate] is not none,
     is_as_likely_as_nearest: @is_as_likely_as_nearest(candidate),
@@ -122,7 +122,10 @@ fn Reader.is_wrong_beside_neighbor(self, at: Int, side: Int, candidates: [Int]) 
 
 const sides = [-1, 1]
 
-fn Analysis.shared_neighbors(self, at: Int, expected: Phrase, place: Int) -> Int {
+// On how many sides the answer's word at `at` and the expected one at `place` have like words next
+// to them. Twins have been paired by now, by `has_telling_neighbor`. That depends on
+// what one accepted answer has and leaves over, and this has to be the same measure in them all.
+fn Analysis.count_like_neighbors(self, at: Int, expected: Phrase, place: Int) -> Int {
   sides.count(side => @are_alike_at(at + side, expected, place + side))
 }
 
