@@ -45,7 +45,7 @@ fn Analysis.has_other_wrong_accent(self) -> Bool {
 data Suspects {
   plainly_wrong: List<Int> = [],   // charged wherever they stand
   wrong_articles: List<Int> = [],  // charged unless they're spare
-  unclear: List<Int> = [],
+  unclear: List<Int> = [],         // charged or not by their place
 }
 
 fn Analysis.find_suspects(self) -> Suspects {
@@ -88,13 +88,12 @@ fn Analysis.judge_word(self, at: Int) -> Accents {
   }))
 
   if not may_be_wrong or spacing.is_only_misspaced(@answer, at, @accepted) { return :right }
-  if is_miswritten(word, @accepted) { return :wrong }
 
   may_be_right = @accepted.any(expected => expected.words.any(own => {
     pairing.are_alike(own, word, @language) and not Fit.of(own, word).is_wrong()
   }))
 
-  if may_be_right { :unclear } else { :wrong }
+  if may_be_right and not is_miswritten(word, @accepted) { :unclear } else { :wrong }
 }
 
 // Returns the positions of the suspects that have a wrong accent, as the answer now stands.
@@ -112,8 +111,8 @@ fn Analysis.find_charged(self, suspects: Suspects) -> List<Int> {
 
   nearest = @nearest()
   with_same_choices = @find_same_choices(nearest)
-  wrong = suspects.plainly_wrong
-    + suspects.wrong_articles.filter(at => not @is_spare_article(at, with_same_choices))
+  var wrong = suspects.wrong_articles.filter(at => not @is_spare_article(at, with_same_choices))
+  wrong.extend(suspects.plainly_wrong)
   unclear = suspects.unclear.filter(at => not @is_spare_article(at, with_same_choices))
   if unclear.is_empty() { return wrong }
 
@@ -140,8 +139,13 @@ fn Contrast.has_main_words_of(self, other: Contrast, answer: Phrase) -> Bool {
   })
 }
 
-// From the weakest sign of which word a student meant to the strongest.
-type Fit = no_partner | slip_and_accents | slip | other_accents | same
+// How a word differs from a like one of the key's, and how strong a sign that is that it was meant.
+table Fit          | strength: Int {
+  slip_and_accents | 1
+  slip             | 2
+  other_accents    | 3
+  same             | 4
+}
 
 fn Fit.of(wanted: Word, given: Word) -> Fit {
   if wanted.spelled == given.spelled { return :same }

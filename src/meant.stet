@@ -35,7 +35,7 @@ fn Analysis.correct(edit self, wrong: [Int]) {
   }))
 
   source = @accepted_positions().min_by(i => {
-    fit = misread[i].sum(pair => Int(@fit(pair, @accepted[i])))
+    fit = misread[i].sum(pair => @fit(pair, @accepted[i]).strength)
     neighbors =
       misread[i].sum(pair => @count_like_neighbors(pair.given, @accepted[i], pair.expected))
     (-fit, -@contrasts[i].pairs.size, -neighbors, @contrasts[i].distance())

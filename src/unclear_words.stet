@@ -21,18 +21,20 @@ fn Reader.new(analysis: Analysis, nearest: Int, with_same_choices: [Int]) -> Rea
 // right in the nearest, unless another outweighs that, and right for its neighbors.
 fn Reader.charges(self, at: Int) -> Bool {
   candidates = @candidates_for(at)
-  var readings = List.filled(@places.size, Reading {})
-  for i in candidates { readings[i] = @read_word(at, i) }
+  readings = candidates.filter_map(i => @read_word(at, i))
+  if readings.max_by(each => each.fit.strength) is some(best) and best.fit.is_wrong() {
+    return true
+  }
 
-  if readings.max_by(each => Int(each.fit)) is some(best) and best.fit.is_wrong() { return true }
-
-  in_nearest = readings[@nearest]
-  if in_nearest.fit.is_wrong() and not readings.any(other => other.outweighs(in_nearest)) {
+  in_nearest = readings.first_where(each => each.candidate == @nearest)
+  if in_nearest is some(reading)
+      and reading.fit.is_wrong()
+      and not readings.any(other => @outweighs(other, reading)) {
     return true
   }
 
   // Out of order, a word's partner has already been picked by its neighbors.
-  undecided = candidates.filter(i => in_nearest.fit is :no_partner or @places[i] is not none)
+  undecided = candidates.filter(i => in_nearest is none or @places[i] is not none)
   sides.any(side => @is_wrong_beside_neighbor(at, side, undecided))
 }
 
@@ -48,32 +50,34 @@ fn Reader.candidates_for(self, at: Int) -> List<Int> {
   partnered.filter(i => some(contrasts[i].pairs.size) == most)
 }
 
-// How a word stands to its partner in one accepted answer.
-data Reading {
-  fit: Fit = :no_partner,
-  like_neighbors: Int = 0,
-  keeps_position: Bool = false,
-  keeps_order: Bool = false,
-  is_as_likely_as_nearest: Bool = false,
-}
+// How a word stands to its partner in the accepted answer at `candidate`.
+data Reading { candidate: Int, fit: Fit, like_neighbors: Int, keeps_position: Bool }
 
-// Whether this shows that the word is right, though it's wrong in the nearest accepted answer.
+// Whether `other` shows that the word is right, though it's wrong in the nearest accepted answer.
 // Neighbors decide, and its position only breaks a tie between two answers that are as likely.
-fn Reading.outweighs(self, in_nearest: Reading) -> Bool {
-  if @fit.is_wrong() or not @keeps_order { return false }
-  if @like_neighbors != in_nearest.like_neighbors {
-    return @like_neighbors > in_nearest.like_neighbors
+fn Reader.outweighs(self, other: Reading, in_nearest: Reading) -> Bool {
+  if other.fit.is_wrong() or @places[other.candidate] is none { return false }
+  if other.like_neighbors != in_nearest.like_neighbors {
+    return other.like_neighbors > in_nearest.like_neighbors
   }
 
-  @is_as_likely_as_nearest and @keeps_position and not in_nearest.keeps_position
+  other.keeps_position
+    and not in_nearest.keeps_position
+    and @is_as_likely_as_nearest(other.candidate)
+}
+
+// If the answer has different words from them all, the nearest is no likelier to be what was meant
+// than any other with the same choices.
+fn Reader.is_as_likely_as_nearest(self, candidate: Int) -> Bool {
+  @analysis.contrasts[@nearest].has_different_words() and @with_same_choices.has(candidate)
 }
 
 // Of several partners that are as like the word and keep the order, this takes the one with its
 // neighbors, or else the closest to its position.
-fn Reader.read_word(self, at: Int, candidate: Int) -> Reading {
+fn Reader.read_word(self, at: Int, candidate: Int) -> Reading? {
   Analysis { answer, accepted, language, contrasts } = @analysis
   (word, expected) = (answer.words[at], accepted[candidate])
-  pair = contrasts[candidate].pairs.first_where(each => each.given == at) else return Reading {}
+  pair = try contrasts[candidate].pairs.first_where(each => each.given == at)
 
   var partner = pair.expected
   if @places[candidate] is some(in_order) {
@@ -84,18 +88,11 @@ fn Reader.read_word(self, at: Int, candidate: Int) -> Reading {
   }
 
   Reading {
+    candidate,
     fit: Fit.of(expected.words[partner], word),
     like_neighbors: @analysis.count_like_neighbors(at, expected, partner),
     keeps_position: partner == at,
-    keeps_order: @places[candidate] is not none,
-    is_as_likely_as_nearest: @is_as_likely_as_nearest(candidate),
   }
-}
-
-// If the answer has different words from them all, the nearest is no likelier to be what was meant
-// than any other with the same choices.
-fn Reader.is_as_likely_as_nearest(self, candidate: Int) -> Bool {
-  @analysis.contrasts[@nearest].has_different_words() and @with_same_choices.has(candidate)
 }
 
 // Where a key has both "tú" and "tu", an answer that omits or repeats words may have either for
