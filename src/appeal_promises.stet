@@ -1,5 +1,5 @@
 // What a student can count on once their appeal is settled. This is only here to be proved.
-import ./accent_order { Marked }
+import ./appeal_accents { AppealVariant }
 import ./differences { Group }
 import ./exams { Exam, Label }
 import ./marking
@@ -12,7 +12,7 @@ pub fn a_settled_appeal_is_in_force(
   student: Str,
   answer: Str,
   points: Points,
-  variants: [Marked],
+  variants: [AppealVariant],
 ) -> ProofOnly<Bool> {
   claim if succeeds { result }
 
@@ -50,7 +50,7 @@ pub fn a_withdrawn_appeal_leaves_no_trace(
   student: Str,
   answer: Str,
   points: Points,
-  variants: [Marked],
+  variants: [AppealVariant],
 ) -> ProofOnly<Bool> {
   claim if succeeds { result }
 

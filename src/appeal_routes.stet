@@ -3,7 +3,7 @@ import error
 import json { Json }
 import server/http { Request, Response }
 import server/verbs { Verbs }
-import ./accent_order { Marked }
+import ./appeal_accents { AppealVariant }
 import ./access { Insider, Teacher }
 import ./exam_routes { Saved }
 import ./exams { Exam, Label }
@@ -49,7 +49,7 @@ fn settle(caller: Insider, request: Request, exam: Str, new: NewAppeal) -> Respo
   })
 }
 
-data Variants { revision: Int, marked: List<Marked> = [] }
+data Variants { revision: Int, marked: List<AppealVariant> = [] }
 
 // The answers that the appeal has to be weighed against. An unknown question or student is left for
 // the write to refuse, since a repeated request has to get its first reply.
@@ -65,7 +65,7 @@ fn NewAppeal.variants(self, state: State, teacher: Teacher, exam: Str) -> Varian
   own = written.filter(((student, _)) => student == @student).map(((_, answer)) => answer)
   Variants {
     revision: stored.revision,
-    marked: accent_order.mark_variants(stored, question, written, of: own),
+    marked: appeal_accents.mark_variants(stored, question, written, of: own),
   }
 }
 

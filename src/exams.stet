@@ -1,12 +1,12 @@
 // An exam, as it's being marked.
 import error
 import server/store
-import ./accent_order { Marked }
+import ./appeal_accents { AppealVariant }
 import ./answers { tidy }
 import ./differences { Group }
 import ./languages { Language }
 import ./marking
-import ./questions { Appeal, Hundredths, Points, Question, RulingError }
+import ./questions { Appeal, Hundredths, Points, Question, PointsError }
 import ./schemes { Scheme }
 
 pub type Title = Text where 1 <= it.char_count() <= 200
@@ -228,7 +228,7 @@ pub fn Exam.settle(
   student: Str,
   answer: Str,
   points: Points?,
-  variants: [Marked],
+  variants: [AppealVariant],
 ) {
   claim if fails { identical(self, old self) }
   claim if (old self).has_suitable_scheme() { @has_suitable_scheme() }
@@ -237,7 +237,12 @@ pub fn Exam.settle(
   if points is some(given) {
     verdict = marking.verdict_for(question, @scheme, @language, answer)
     comparison = verdict.comparison else fail nothing_to_appeal(id)
-    own = Marked { ..Marked(question, student, answer, verdict), points: given, is_appealed: true }
+    own = AppealVariant {
+      ..AppealVariant(question, student, answer, verdict),
+      points: given,
+      is_appealed: true,
+    }
+
     if given <= question.points and own.find_clash(id, variants) is some(clash) {
       fail clash.refusal()
     }
@@ -274,7 +279,7 @@ fn Exam.end_appeals(edit self, is_over: fn(Label, Appeal) -> Bool) {
   }
 }
 
-fn refusal_for(reason: RulingError, id: Label) -> error.Error {
+fn refusal_for(reason: PointsError, id: Label) -> error.Error {
   match reason {
     :over_full_points => over_full_points(id)
     :accent_ignored => accent_ignored(id)

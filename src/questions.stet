@@ -67,7 +67,8 @@ pub fn Question.inherit_decisions(edit self, earlier: Question) {
   }
 }
 
-pub type RulingError = over_full_points | accent_ignored
+// Why a ruling or an appeal can't give the points that it asks for.
+pub type PointsError = over_full_points | accent_ignored
 
 pub spec fn are_canonical(changes: [(Group, Points?)]) -> Bool {
   every (group, _) in changes { differences.is_canonical(group) }
@@ -86,10 +87,10 @@ pub fn Question.rule(edit self, changes: [(Group, Points?)]) {
     if earned is some(points) { rulings[group] = points } else { _ = rulings.swap_remove(group) }
   }
 
-  if rulings.any((_, earned) => earned > @points) { fail RulingError.over_full_points }
+  if rulings.any((_, earned) => earned > @points) { fail PointsError.over_full_points }
   if @tests_accents
       and rulings.any((group, earned) => ignores_accents(group, earned, rulings, @points)) {
-    fail RulingError.accent_ignored
+    fail PointsError.accent_ignored
   }
 
   @rulings = rulings
@@ -114,8 +115,8 @@ fn ignores_accents(
 pub fn Question.settle(edit self, take appeal: Appeal, group: Group) {
   claim if fails { identical(self, old self) }
 
-  if appeal.points > @points { fail RulingError.over_full_points }
-  if @frees_an_accent(appeal, group) { fail RulingError.accent_ignored }
+  if appeal.points > @points { fail PointsError.over_full_points }
+  if @frees_an_accent(appeal, group) { fail PointsError.accent_ignored }
   @withdraw_appeal(appeal.student)
   @appeals.push(appeal)
 }

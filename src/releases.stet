@@ -33,12 +33,12 @@ pub fn State.draft(self, teacher: Teacher, exam: Str) -> Draft {
   }
 
   claim if succeeds and @exams.row((teacher.course, exam)) is some(row) {
-    (result.clash is none) == accent_order.is_kept(row, result.grades)
+    (result.clash is none) == appeal_accents.has_no_clash(row, result.grades)
   }
 
   stored = @exam(teacher, exam)
   graded = grades.of_exam(stored, @papers(teacher, exam))
-  clash = accent_order.find_clash(stored, graded)
+  clash = appeal_accents.find_clash(stored, graded)
   Draft { course: teacher.course, exam, revision: stored.revision, grades: graded, clash }
 }
 

@@ -3,7 +3,7 @@ import error
 import json { Json }
 import server/saved_state { Tx }
 import server/store
-import ./accent_order { Clash }
+import ./appeal_accents { Clash }
 import ./access { Head, Teacher }
 import ./exams { Exam, Label, max_students, Paper, Title, unknown_question }
 import ./grades { Grade, Grades, Score }

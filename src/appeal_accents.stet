@@ -7,15 +7,22 @@ import ./marking { Verdict }
 import ./phrases { without_accents }
 import ./questions { Points, Question }
 
-// One student's answer. `plain` is that without its accents, and `points` is none while it waits.
-pub data Marked { student: Text, plain: Text, points: Points?, is_wrong: Bool, is_appealed: Bool }
+// A student's answer that's under appeal, or differs from such a one only in accents. `plain` is
+// the answer without its accents, and `points` is none while it waits.
+pub data AppealVariant {
+  student: Text,
+  plain: Text,
+  points: Points?,
+  has_wrong_accent: Bool,
+  is_appealed: Bool,
+}
 
 // `wrong` and `right` are the students who wrote the two answers.
 pub data Clash { question: Label, wrong: Text, right: Text }
 
 // Returns the first that the grades have.
 pub fn find_clash(exam: Exam, graded: Grades) -> Clash? {
-  claim (result is none) == is_kept(exam, graded)
+  claim (result is none) == has_no_clash(exam, graded)
 
   for id, question in exam.questions {
     if not question.tests_accents or question.appeals.is_empty() { continue }
@@ -50,9 +57,9 @@ fn find_among(exam: Exam, id: Label, question: Question, written: [(Text, Text)]
   }
 
   appealed = question.appeals.map(appeal => appeal.answer)
-  marked = mark_variants(exam, question, written, of: appealed)
-  for wrong in marked {
-    if marked.first_where(right => wrong.clashes_with(right)) is some(right) {
+  variants = mark_variants(exam, question, written, of: appealed)
+  for wrong in variants {
+    if variants.first_where(right => wrong.clashes_with(right)) is some(right) {
       return Clash { question: id, wrong: wrong.student, right: right.student }
     }
   }
@@ -61,9 +68,14 @@ fn find_among(exam: Exam, id: Label, question: Question, written: [(Text, Text)]
 }
 
 // Returns the first that one answer has with any of the others, whichever has the wrong accent.
-pub fn Marked.find_clash(self, id: Label, others: [Marked]) -> Clash? {
+pub fn AppealVariant.find_clash(self, id: Label, others: [AppealVariant]) -> Clash? {
   other = try others.first_where(other => @clashes_with(other) or other.clashes_with(self))
-  (wrong, right) = if @is_wrong { (@student, other.student) } else { (other.student, @student) }
+  (wrong, right) = if @has_wrong_accent {
+    (@student, other.student)
+  } else {
+    (other.student, @student)
+  }
+
   Clash { question: id, wrong, right }
 }
 
@@ -74,7 +86,7 @@ pub fn mark_variants(
   question: Question,
   written: [(Text, Text)],
   of: [Text],
-) -> List<Marked> {
+) -> List<AppealVariant> {
   claim every each in result {
     any (student, answer) in written { is_marked(exam, question, student, answer, each) }
   }
@@ -86,28 +98,38 @@ pub fn mark_variants(
   }
 
   wanted = Set.of(of.map(answer => without_accents(answer)))
-  variants = written.filter(((_, answer)) => wanted.has(without_accents(answer)))
-  answers = variants.map(((_, answer)) => answer)
+  matching = written.filter(((_, answer)) => wanted.has(without_accents(answer)))
+  answers = matching.map(((_, answer)) => answer)
   verdicts = marking.mark_answers(question, exam.scheme, exam.language, answers)
-  variants.map(((student, answer)) => {
-    Marked(question, student, answer, verdicts.get(answer) else panic("each answer has a verdict"))
+  matching.map(((student, answer)) => {
+    AppealVariant(
+      question,
+      student,
+      answer,
+      verdicts.get(answer) else panic("each answer has a verdict"),
+    )
   })
 }
 
-pub fn Marked.new(question: Question, student: Str, answer: Str, verdict: Verdict) -> Marked {
+pub fn AppealVariant.new(
+  question: Question,
+  student: Str,
+  answer: Str,
+  verdict: Verdict,
+) -> AppealVariant {
   group = verdict.comparison?.group
-  Marked {
+  AppealVariant {
     student,
     plain: without_accents(answer),
     points: verdict.points,
-    is_wrong: group is some(kinds) and kinds.has(:accents),
+    has_wrong_accent: group is some(kinds) and kinds.has(:accents),
     is_appealed: group is some(kinds) and question.appealed_points(answer, kinds) is not none,
   }
 }
 
-fn Marked.clashes_with(self, right: Marked) -> Bool {
-  @is_wrong
-    and not right.is_wrong
+fn AppealVariant.clashes_with(self, right: AppealVariant) -> Bool {
+  @has_wrong_accent
+    and not right.has_wrong_accent
     and (@is_appealed or right.is_appealed)
     and @points is some(earned)
     and right.points is some(deserved)
@@ -125,7 +147,7 @@ pub fn Clash.refusal(self) -> error.Error {
   )
 }
 
-pub spec fn is_kept(exam: Exam, graded: Grades) -> Bool {
+pub spec fn has_no_clash(exam: Exam, graded: Grades) -> Bool {
   every id, question in exam.questions {
     every _, first in graded {
       every _, second in graded {
@@ -156,14 +178,14 @@ spec fn is_marked(
   question: Question,
   student: Str,
   answer: Str,
-  marked: Marked,
+  variant: AppealVariant,
 ) -> Bool {
   verdict = marking.verdict_for(question, exam.scheme, exam.language, answer)
-  marked.student == student
-    and marked.plain == without_accents(answer)
-    and marked.points == verdict.points
-    and marked.is_wrong == has_accents(verdict)
-    and marked.is_appealed == is_by_appeal(question, answer, verdict)
+  variant.student == student
+    and variant.plain == without_accents(answer)
+    and variant.points == verdict.points
+    and variant.has_wrong_accent == has_accents(verdict)
+    and variant.is_appealed == is_by_appeal(question, answer, verdict)
 }
 
 spec fn has_accents(verdict: Verdict) -> Bool {
