@@ -1,23 +1,16 @@
 // What a student can count on once their appeal is settled. This is only here to be proved.
-import ./appeal_accents { AppealVariant }
-import ./differences { Group }
-import ./exams { Exam, Label }
-import ./marking
-import ./questions { Points }
-import ./schemes { Scheme }
+part of appeals
 
 pub fn a_settled_appeal_is_in_force(
   edit exam: Exam,
-  id: Label,
-  student: Str,
+  hearing: Hearing,
   answer: Str,
   points: Points,
-  variants: [AppealVariant],
 ) -> ProofOnly<Bool> {
   claim if succeeds { result }
 
-  exam.settle(id, student, answer, points, variants)
-  is_in_force = earns_by_appeal(exam, id, answer, points)
+  hearing.settle(edit exam, answer, points)
+  is_in_force = earns_by_appeal(exam, hearing.decision.question, answer, points)
   proof_only(is_in_force)
 }
 
@@ -46,22 +39,21 @@ pub fn no_ruling_or_scheme_moves_an_appeal(
 // answer earns what it would have.
 pub fn a_withdrawn_appeal_leaves_no_trace(
   edit exam: Exam,
-  id: Label,
-  student: Str,
+  hearing: Hearing,
   answer: Str,
   points: Points,
-  variants: [AppealVariant],
 ) -> ProofOnly<Bool> {
   claim if succeeds { result }
 
-  exam.settle(id, student, answer, none, variants)
+  (id, student) = (hearing.decision.question, hearing.decision.student)
+  withdraw(edit exam, id, student)
   without = copy exam.questions.get(id)
   prove without is some(question) and every appeal in question.appeals { appeal.student != student }
-  exam.settle(id, student, answer, points, variants)
+  hearing.settle(edit exam, answer, points)
   prove without is some(was)
     and exam.questions.get(id) is some(now)
     and identical(now.appeals.filter(appeal => appeal.student != student), was.appeals)
-  exam.settle(id, student, answer, none, variants)
+  withdraw(edit exam, id, student)
   proof_only(identical(exam.questions.get(id), without))
 }
 

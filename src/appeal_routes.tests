@@ -1,6 +1,5 @@
 import tasks
 import server/scenarios { kill, Reply, start }
-import ./questions { Question }
 import ./scenes {
   appeal, Course, new_course, one_question, release_body, responses, rulings, sign_up, with_server,
 }
@@ -340,46 +339,6 @@ test "an appeal that stands aside isn't listed, even if another student's marks 
     sitting.replace_key(strict)
     expect sitting.listed() == ["s1 q1 2.00", "s2 q1 2.00"] and sitting.earned() == "2.00 2.00"
   })
-}
-
-type Pick = Int where 0 <= it <= 2
-
-test "a student is listed just if their own appeal would mark their answer, without anyone else's" (
-  settled: List<(Pick, Pick)>,
-) {
-  tests_accents = each(true, false)
-  first = Question("la voiture rouge", :french, 2, tests_accents)
-  var exam = Exam {
-    title: "Quiz",
-    language: :french,
-    pass_percent: 50,
-    questions: Map.of_pairs([("q1", first)]),
-  }
-
-  (written, points): ([Str; 3], [Points; 3]) =
-    (["le velo rouge", "le vélo rouge", "l'auto"], [2, 0.5, 0])
-  for at, (answer, given) in settled.first_items(6) {
-    exam.settle("q1", "s{at}", written[answer], points[given], variants: [])
-  }
-
-  // The new key may accept an answer, or find a wrong accent in it.
-  key = "(la voiture|{each("le bus", "le vélo", "le velo", "le vélo|le velo")}) rouge"
-  later = Question(key, :french, 2, tests_accents)
-  exam.replace_key(Exam { ..exam, questions: Map.of_pairs([("q1", later)]) })
-
-  // With no rulings, an answer that isn't accepted only has points by an appeal.
-  question = exam.questions.get("q1") else panic("the new key has it")
-  marking_alone = question.appeals.filter(own => {
-    var alone = copy question
-    alone.end_appeals(other => other != own)
-    not alone.accepted.has(own.answer)
-      and marking.verdict_for(alone, exam.scheme, :french, own.answer).points == some(own.points)
-  })
-
-  expect in_force(exam).map(view => view.student) == marking_alone.map(own => own.student)
-  for view in in_force(exam) {
-    expect marking.verdict_for(question, exam.scheme, :french, view.answer).points == view.points
-  }
 }
 
 // The ticket's exam on accents, in which s1 earns 1 and s2 earns 0.5.

@@ -1,12 +1,10 @@
 // An exam, as it's being marked.
 import error
 import server/store
-import ./appeal_accents { AppealVariant }
 import ./answers { tidy }
 import ./differences { Group }
 import ./languages { Language }
-import ./marking
-import ./questions { Appeal, Hundredths, Points, Question, PointsError }
+import ./questions { Hundredths, Points, Question, PointsError }
 import ./schemes { Scheme }
 
 pub type Title = Text where 1 <= it.char_count() <= 200
@@ -220,75 +218,11 @@ pub fn Exam.replace_scheme(edit self, scheme: Scheme) {
   @scheme = scheme
 }
 
-// Settles the student's appeal for their tidied `answer`, or withdraws it if `points` is none.
-// `variants` has the uploaded answers that differ from it only in accents, if those are tested.
-pub fn Exam.settle(
-  edit self,
-  id: Label,
-  student: Str,
-  answer: Str,
-  points: Points?,
-  variants: [AppealVariant],
-) {
-  claim if fails { identical(self, old self) }
-  claim if (old self).has_suitable_scheme() { @has_suitable_scheme() }
-
-  var question = copy @questions.get(id) else fail unknown_question(id)
-  if points is some(given) {
-    verdict = marking.verdict_for(question, @scheme, @language, answer)
-    comparison = verdict.comparison else fail nothing_to_appeal(id)
-    own = AppealVariant {
-      ..AppealVariant(question, student, answer, verdict),
-      points: given,
-      is_appealed: true,
-    }
-
-    if given <= question.points and own.find_clash(id, variants) is some(clash) {
-      fail clash.refusal()
-    }
-
-    question.settle(Appeal { student, answer, points: given }, comparison.group) catch e {
-      fail refusal_for(e, id)
-    }
-  } else {
-    question.withdraw_appeal(student)
-  }
-
-  proof schemes.the_key_makes_no_difference(@scheme, @questions.get(id) else question, question)
-  @questions[id] = question
-}
-
-// An appeal is for one answer, so it ends if the upload gives its student a different one.
-pub fn Exam.end_replaced_appeals(edit self, uploaded: Map<Label, Paper>) {
-  @end_appeals((id, appeal) => {
-    uploaded.get(appeal.student)?.answers.get(id) is some(answer) and tidy(answer) != appeal.answer
-  })
-}
-
-pub fn Exam.end_appeals_of(edit self, student: Str) {
-  @end_appeals((_, appeal) => appeal.student == student)
-}
-
-fn Exam.end_appeals(edit self, is_over: fn(Label, Appeal) -> Bool) {
-  claim if (old self).has_suitable_scheme() { @has_suitable_scheme() }
-
-  for id, edit question in @questions {
-    spec earlier = question
-    question.end_appeals(appeal => is_over(id, appeal))
-    proof schemes.the_key_makes_no_difference(@scheme, earlier, question)
-  }
-}
-
-fn refusal_for(reason: PointsError, id: Label) -> error.Error {
+pub fn refusal_for(reason: PointsError, id: Label) -> error.Error {
   match reason {
     :over_full_points => over_full_points(id)
     :accent_ignored => accent_ignored(id)
   }
-}
-
-fn nothing_to_appeal(id: Label) -> error.Error {
-  refusal = error.conflict("has an answer that's blank or accepted", code: "nothing_to_appeal")
-  error.with_field(refusal, id)
 }
 
 fn over_full_points(id: Label) -> error.Error {

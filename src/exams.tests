@@ -2,6 +2,7 @@ import bytes
 import codec
 import ./grades { Grade, Mark, Score }
 import ./previews { Preview }
+import ./questions { Appeal }
 
 test "an exam from before the grouping changed keeps its rulings, and needs a new preview" {
   var question = Question("chat [noir]", :french, 2, true)

@@ -116,7 +116,7 @@ pub fn Question.settle(edit self, take appeal: Appeal, group: Group) {
   claim if fails { identical(self, old self) }
 
   if appeal.points > @points { fail PointsError.over_full_points }
-  if @frees_an_accent(appeal, group) { fail PointsError.accent_ignored }
+  if not @is_in_force(appeal, group) { fail PointsError.accent_ignored }
   @withdraw_appeal(appeal.student)
   @appeals.push(appeal)
 }
@@ -132,8 +132,7 @@ pub fn Question.end_appeals(edit self, is_over: fn(Appeal) -> Bool) {
 }
 
 // What a tidied answer in `group` earns by an appeal, if any. It doesn't matter whose the appeal
-// is, since identical answers have to earn identical points. A new key can find a wrong accent in
-// an answer that had none when it was settled, so that's looked at again here.
+// is, since identical answers have to earn identical points.
 pub fn Question.appealed_points(self, answer: Str, group: Group) -> Points? {
   // Points only come from an appeal for this very answer, and never free a tested accent.
   claim if result is some(points) {
@@ -149,12 +148,12 @@ pub fn Question.appealed_points(self, answer: Str, group: Group) -> Points? {
     }
   }
 
-  @appeals.last_where(
-    appeal => appeal.answer == answer and not @frees_an_accent(appeal, group)
-  )?.points
+  @appeals.last_where(appeal => appeal.answer == answer and @is_in_force(appeal, group))?.points
 }
 
-// Such an appeal isn't in force. `group` is the one that its answer is in.
-pub fn Question.frees_an_accent(self, appeal: Appeal, group: Group) -> Bool {
-  @tests_accents and group.has(:accents) and appeal.points == @points
+// An appeal stands aside while the key accepts its answer, which is then in no `group`, or while it
+// would give full points to a tested accent. A new key can bring either about after it's settled.
+pub fn Question.is_in_force(self, appeal: Appeal, group: Group?) -> Bool {
+  kinds = group else return false
+  not (@tests_accents and kinds.has(:accents) and appeal.points == @points)
 }

@@ -5,6 +5,7 @@ import server/saved_state { Tx }
 import server/store
 import ./appeal_accents { Clash }
 import ./access { Head, Teacher }
+import ./appeals
 import ./exams { Exam, Label, max_students, Paper, Title, unknown_question }
 import ./grades { Grade, Grades, Score }
 import ./previews { Preview }
@@ -133,7 +134,7 @@ pub fn State.add_papers(edit self, teacher: Teacher, exam: Str, papers: Map<Labe
   }
 
   if @papers.count_under((teacher.course, exam)) > max_students { fail exams.too_many_students() }
-  @revise_exam(teacher, exam, stored => stored.end_replaced_appeals(papers))
+  @revise_exam(teacher, exam, stored => appeals.end_replaced(edit stored, papers))
 }
 
 // Returns the exam's new revision.
@@ -145,7 +146,7 @@ pub fn State.remove_paper(edit self, teacher: Teacher, exam: Str, student: Str) 
   }
 
   @papers.remove(key)
-  @revise_exam(teacher, exam, stored => stored.end_appeals_of(student))
+  @revise_exam(teacher, exam, stored => appeals.end_all_of(edit stored, student))
 }
 
 // This is what scheme_accents.stet and scheme_promises.stet need of an exam, for their promises.

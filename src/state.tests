@@ -5,7 +5,7 @@ import tasks
 import ./questions
 
 // Ann is the head of the course "c", and Bo is its instructor. It has the exam "e".
-fn with_course() -> State {
+pub fn with_course() -> State {
   var state = State {}
   state.courses.put("c", Course { name: "French", head: "ann", instructors: ["bo"] })
   state.exams.put(("c", "e"), Exam {
