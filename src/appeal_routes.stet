@@ -5,16 +5,14 @@ import server/http { Request, Response }
 import server/verbs { Verbs }
 import ./access { Insider }
 import ./appeals { AppealView, Decision, Hearing }
-import ./exam_routes { Saved }
 import ./exams { Label }
 import ./questions { Points }
-import ./response_routes { uploads }
-import ./ruling_routes { marks_whole_exam }
+import ./routes { large_write_cpu, marks_whole_exam, Saved }
 
 pub fn add_routes(edit router: http.Router<Text>) {
   // Comparing one answer with a long key can take a second or two, and a whole class may have
   // written that answer with other accents.
-  router.with(http.Options { ..marks_whole_exam, cpu: uploads.cpu }, group => {
+  router.with(http.Options { ..marks_whole_exam, cpu: large_write_cpu }, group => {
     group.write("POST /courses/:course/exams/:exam/appeals", settle)
   })
 

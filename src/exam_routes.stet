@@ -7,6 +7,7 @@ import ./access { Insider }
 import ./exams { Exam, Label, Percent, Title }
 import ./languages { Language }
 import ./questions { FullPoints, Question }
+import ./routes { Saved }
 
 pub fn add_routes(edit router: http.Router<Text>) {
   router.read("GET /courses/:course/exams", list)
@@ -49,7 +50,6 @@ data ExamView is Json {
 
 data ExamSummary { id: Text, title: Text }
 data ExamList is Json { exams: List<ExamSummary> }
-pub data Saved is Json { id: Text, revision: Int }
 
 fn list(caller: Insider, request: Request) -> ExamList {
   access.read(request, caller, (state, teacher) => {

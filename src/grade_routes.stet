@@ -8,8 +8,7 @@ import ./courses
 import ./exams { Label }
 import ./grades { Mark, Score }
 import ./previews { Preview }
-import ./response_routes { uploads }
-import ./ruling_routes { marks_whole_exam }
+import ./routes { large_write_cpu, marks_whole_exam }
 import ./state { database, Release, ScoreChange }
 
 pub fn add_routes(edit router: http.Router<Text>) {
@@ -19,7 +18,7 @@ pub fn add_routes(edit router: http.Router<Text>) {
     group.read("GET /courses/:course/exams/:exam/preview", preview)
 
     // Once marking has taken 10 s, this is all the time that's left for saving the grades.
-    group.with(http.Options { cpu: uploads.cpu }, saving => {
+    group.with(http.Options { cpu: large_write_cpu }, saving => {
       saving.write("POST /courses/:course/exams/:exam/releases", release)
     })
   })

@@ -4,12 +4,9 @@ import json { Json }
 import server/http { Request, Response }
 import server/verbs { Verbs }
 import ./access { Insider }
-import ./exam_routes { Saved }
 import ./exams { Answer, Label, Paper }
+import ./routes { Saved, uploads }
 import ./spreadsheets
-
-// For a route that takes a whole exam's answers or rulings.
-pub const uploads = http.Options { max_body: 8 << 20, cpu: 5s }
 
 pub fn add_routes(edit router: http.Router<Text>) {
   router.read("GET /courses/:course/exams/:exam/responses/:student", show)

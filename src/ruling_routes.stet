@@ -5,20 +5,15 @@ import server/http { Request, Response }
 import server/verbs { Verbs }
 import ./access { Insider }
 import ./differences { Group, Kind }
-import ./exam_routes { Saved }
 import ./exams { Exam, Label }
 import ./groups { QuestionGroups }
 import ./previews { Preview }
 import ./questions { Points }
-import ./response_routes { uploads }
-
-// For a route that marks every answer to an exam. That takes seconds for 50,000 short answers, but
-// can pass this limit if the answers and keys are as long as they may be.
-pub const marks_whole_exam = http.Options { time_limit: 20m, memory: 1 << 30 }
+import ./routes { marks_whole_exam, max_upload_bytes, Saved, uploads }
 
 pub fn add_routes(edit router: http.Router<Text>) {
   router.with(uploads, group => group.write("POST /courses/:course/exams/:exam/rulings", rule))
-  router.with(http.Options { ..marks_whole_exam, max_body: uploads.max_body }, group => {
+  router.with(http.Options { ..marks_whole_exam, max_body: max_upload_bytes }, group => {
     group.read("GET /courses/:course/exams/:exam/groups", show_groups)
     group.read("POST /courses/:course/exams/:exam/rulings/preview", try_out)
   })

@@ -4,18 +4,16 @@ import json { Json }
 import server/http { Request, Response }
 import server/verbs { Verbs }
 import ./access { Insider }
-import ./exam_routes { Saved }
 import ./exams { Exam }
 import ./previews { Preview }
-import ./response_routes { uploads }
-import ./ruling_routes { marks_whole_exam }
+import ./routes { large_write_cpu, marks_whole_exam, Saved }
 import ./schemes { Deductions, Scheme }
 
 pub fn add_routes(edit router: http.Router<Text>) {
   router.read("GET /courses/:course/exams/:exam/scheme", show)
 
   // A scheme is checked against every ruling, so it gets as long as an upload of those.
-  router.with(http.Options { cpu: uploads.cpu }, group => {
+  router.with(http.Options { cpu: large_write_cpu }, group => {
     group.write("PUT /courses/:course/exams/:exam/scheme", save)
   })
 
