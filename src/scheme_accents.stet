@@ -12,11 +12,12 @@ spec fn Scheme.allows_ruling(self, question: Question, group: Group, points: Poi
   opaque
 
   if not group.has(:accents) or points == 0 { return true }
-  right = without_accents(group) else return true
+  right = other_kinds(group) else return true
   @waits_or_earns_more(question, right, points)
 }
 
-spec fn without_accents(group: Group) -> Group? {
+// The group's kinds apart from `accents`, or none if it has no others.
+spec fn other_kinds(group: Group) -> Group? {
   opaque
 
   claim if group.has(:accents) {
@@ -61,7 +62,7 @@ pub proof fn the_key_makes_no_difference(scheme: Scheme, a: Question, b: Questio
   prove every group, points in a.rulings {
     scheme.allows_ruling(a, group, points) == scheme.allows_ruling(b, group, points)
   } by {
-    if without_accents(group) is some(right) {
+    if other_kinds(group) is some(right) {
       costs_ignore_the_key(scheme, a, b, right, [])
       prove every ruled, _ in a.rulings {
         scheme.fits(a, right, ruled) == scheme.fits(b, right, ruled)
@@ -93,13 +94,13 @@ pub proof fn a_wrong_accent_costs_points(scheme: Scheme, question: Question, wro
   }
 
   claim if scheme.points_for(question, wrong) is some(points)
-      and without_accents(wrong) is some(right)
+      and other_kinds(wrong) is some(right)
       and scheme.points_for(question, right) is some(its_points) {
     points == 0 or points < its_points
   }
 
   if scheme.points_for(question, wrong) is some(points)
-      and without_accents(wrong) is some(right)
+      and other_kinds(wrong) is some(right)
       and scheme.points_for(question, right) is some(its_points) {
     right_accents_earn_more(scheme, question, wrong, points, right, its_points)
   }
@@ -114,7 +115,7 @@ proof fn right_accents_earn_more(
   its_points: Points,
 ) {
   require scheme.suits(question) and question.tests_accents
-  require wrong.has(:accents) and without_accents(wrong) == some(right)
+  require wrong.has(:accents) and other_kinds(wrong) == some(right)
   require scheme.earns(question, wrong, points) and scheme.earns(question, right, its_points)
   claim points == 0 or points < its_points
 
@@ -181,8 +182,8 @@ proof fn is_below_a_ruling(
   }
 
   prove ruled.has(ruled[0])
-  prove without_accents(wider) is not none
-  if without_accents(wider) is some(between) {
+  prove other_kinds(wider) is not none
+  if other_kinds(wider) is some(between) {
     prove scheme.allows_ruling(question, wider, given)
     prove scheme.waits_or_earns_more(question, between, given)
     prove scheme.fits(question, right, between) and scheme.fits(question, between, ruled)
@@ -218,7 +219,7 @@ proof fn is_below_full_points(
     }
   } by {
     prove wider.has(:accents)
-    if without_accents(wider) is some(between) {
+    if other_kinds(wider) is some(between) {
       prove scheme.waits_or_earns_more(question, between, given)
 
       costs_add_up(scheme, question, wrong, right, wider, between, [])
