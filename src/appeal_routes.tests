@@ -1,13 +1,11 @@
 import tasks
 import server/scenarios { kill, Reply, start }
-import ./scenes {
-  appeal, Course, new_course, one_question, release_body, responses, rulings, sign_up, with_server,
-}
+import ./scenes { appeal, one_question, release_body, rulings, sign_up, Sitting, with_server }
 
 with scenarios
 
-const car = `{"title":"Voiture","language":"french","pass_percent":50,"questions":[`
-  + `{"id":"q1","key":"la voiture rouge","points":2,"tests_accents":false}]}`
+const car = one_question("french", "la voiture rouge", tests_accents: false)
+const strict_car = one_question("french", "la voiture rouge")
 
 const papers: List<Str> = [
   "s1/l'auto rouge",
@@ -20,40 +18,12 @@ const papers: List<Str> = [
 
 const no_appeals = `{"appeals":[]}`
 
-// The ticket's exam, in a course of its own.
-data Sitting { course: Course, exam: Text }
-
-fn empty_sitting(key: Str) -> Sitting {
-  course = new_course("ann")
-  id = course.instructor.post("{course.path}/exams", key).text_at("id")
-  Sitting { course, exam: "{course.path}/exams/{id}" }
-}
-
-fn new_sitting(key: Str = car) -> Sitting {
-  sitting = empty_sitting(key)
-  sitting.save("responses", responses(papers))
-  sitting.save("rulings", rulings(["q1 different_words 0", "q1 articles 1"]))
+// The six `papers` earn 0, 0, 1, 1, 2 and 0 in the exam on the car.
+fn ruled_sitting(body: Str = car) -> Sitting {
+  sitting = Sitting(body)
+  sitting.upload(papers)
+  sitting.rule(["q1 different_words 0", "q1 articles 1"])
   sitting
-}
-
-fn Sitting.get(self, route: Str) -> Reply { @course.instructor.get("{@exam}/{route}") }
-
-fn Sitting.post(self, route: Str, body: Str) -> Reply {
-  @course.instructor.post("{@exam}/{route}", body)
-}
-
-fn Sitting.save(self, route: Str, body: Str) { expect @post(route, body).status() == 200 }
-
-fn Sitting.settle(self, row: Str) { @save("appeals", appeal(row)) }
-
-fn Sitting.replace_key(self, key: Str) { expect @course.instructor.put(@exam, key).status() == 200 }
-
-// Each student's draft points for q1, before any release.
-fn Sitting.earned(self) -> Text {
-  shown = @get("preview")
-  List
-    .filled_by(shown.int_at("students"), i => shown.json_at("changes.{i}.marks.0.after.points"))
-    .join(" ")
 }
 
 // The appeals that are listed, each as `appeal` takes it.
@@ -67,7 +37,7 @@ fn Sitting.listed(self) -> List<Text> {
 
 test "an appeal lifts one answer, leaves its group alone, and outlasts a restart" {
   with_server(() => {
-    sitting = new_sitting()
+    sitting = ruled_sitting()
     groups = sitting.get("groups").json_at("questions")
     expect sitting.get("appeals").body == no_appeals
 
@@ -87,7 +57,7 @@ test "an appeal lifts one answer, leaves its group alone, and outlasts a restart
 
 test "an appeal is released like any regrade, and withdrawing it needs approval" {
   with_server(() => {
-    sitting = new_sitting()
+    sitting = ruled_sitting()
     Sitting { course, exam } = sitting
     expect course.release(exam).status() == 201
     (released, revision) = (sitting.get("grades").body, sitting.get("preview").int_at("revision"))
@@ -110,16 +80,16 @@ test "an appeal is released like any regrade, and withdrawing it needs approval"
 
 test "no ruling or scheme moves an appeal's points, until it's withdrawn" {
   with_server(() => {
-    sitting = new_sitting()
+    sitting = ruled_sitting()
     sitting.settle("s3 q1 1.75")
     tried = sitting.post("rulings/preview", rulings(["q1 articles 0.5"]))
     expect tried.int_at("changes.size") == 1 and tried.text_at("changes.0.student") == "s4"
-    sitting.save("rulings", rulings(["q1 articles 0.5"]))
+    sitting.rule(["q1 articles 0.5"])
     expect sitting.earned() == "0.00 0.00 1.75 0.50 2.00 0.00"
 
-    sitting.save("rulings", rulings(["q1 articles null"]))
+    sitting.rule(["q1 articles null"])
     scheme = `{"deductions":{"articles":25,"tested_accents":25}}`
-    expect sitting.course.instructor.put("{sitting.exam}/scheme", scheme).status() == 200
+    sitting.replace_scheme(scheme)
     expect sitting.earned() == "0.00 0.00 1.75 1.50 2.00 0.00"
 
     sitting.settle("s3 q1 0.25")
@@ -134,24 +104,24 @@ test "no ruling or scheme moves an appeal's points, until it's withdrawn" {
 
 test "an answer with an appeal waits for no ruling" {
   with_server(() => {
-    sitting = new_sitting()
-    sitting.save("rulings", rulings(["q1 different_words null"]))
+    sitting = ruled_sitting()
+    sitting.rule(["q1 different_words null"])
     expect sitting.get("preview").int_at("waiting") == 2
 
     sitting.settle("s1 q1 1.5")
     expect sitting.get("preview").int_at("waiting") == 1
-    expect sitting.course.release(sitting.exam).text_at("error") == "rulings_needed"
+    expect sitting.release().text_at("error") == "rulings_needed"
 
     sitting.settle("s2 q1 0")
     expect sitting.get("preview").int_at("waiting") == 0
-    expect sitting.course.release(sitting.exam).status() == 201
+    expect sitting.release().status() == 201
   })
 }
 
 test "an appeal that's refused saves nothing" {
   with_server(() => {
-    sitting = new_sitting()
-    sitting.save("responses", responses(["s7"]))
+    sitting = ruled_sitting()
+    sitting.upload(["s7"])
     sitting.settle("s1 q1 1.5")
     before = sitting.get("preview").body
     for (row, status, code) in [
@@ -178,7 +148,7 @@ test "an appeal that's refused saves nothing" {
 
 test "nobody outside a course finds its appeals" {
   with_server(() => {
-    (path, outsider) = ("{new_sitting().exam}/appeals", sign_up("cy"))
+    (path, outsider) = ("{ruled_sitting().exam}/appeals", sign_up("cy"))
     expect outsider.get(path).status() == 404
     expect outsider.post(path, appeal("s1 q1 1.5")).status() == 404
   })
@@ -186,7 +156,7 @@ test "nobody outside a course finds its appeals" {
 
 test "withdrawing an appeal that isn't there is a new revision, and changes no points" {
   with_server(() => {
-    sitting = new_sitting()
+    sitting = ruled_sitting()
     for at, student in ["s1", "s5", "s6"] {
       expect sitting.post("appeals", appeal("{student} q1 null")).int_at("revision") == 4 + at
     }
@@ -198,8 +168,8 @@ test "withdrawing an appeal that isn't there is a new revision, and changes no p
 test "appeals are listed in the order of the questions, and then by student" {
   with_server(() => {
     first = `[{"id":"q2","key":"oui","points":1,"tests_accents":false},`
-    sitting = new_sitting(car.replace("[", first))
-    sitting.save("responses", responses(["s3/une voiture rouge/non"]))
+    sitting = ruled_sitting(car.replace("[", first))
+    sitting.upload(["s3/une voiture rouge/non"])
     for row in ["s2 q1 2", "s1 q1 \"1.5\"", "s3 q2 1"] { sitting.settle(row) }
     expect sitting.listed() == ["s3 q2 1.00", "s1 q1 1.50", "s2 q1 2.00"]
   })
@@ -207,9 +177,9 @@ test "appeals are listed in the order of the questions, and then by student" {
 
 test "identical answers share an appeal's points, though the appeal is one student's" {
   with_server(() => {
-    sitting = new_sitting()
+    sitting = ruled_sitting()
     sitting.settle("s1 q1 1.5")
-    sitting.save("responses", responses(["s7/ l\u{2019}auto  rouge"]))
+    sitting.upload(["s7/ l\u{2019}auto  rouge"])
     sitting.settle("s7 q1 null")
     expect sitting.earned() == "1.50 0.00 1.00 1.00 2.00 0.00 1.50"
     expect sitting.listed() == ["s1 q1 1.50"]
@@ -227,8 +197,8 @@ test "identical answers share an appeal's points, though the appeal is one stude
 
 test "an appeal can't give full points to a wrong accent that's tested" {
   with_server(() => {
-    sitting = new_sitting(car.replace("false", "true"))
-    sitting.save("responses", responses(["s2/la voiture rougé"]))
+    sitting = ruled_sitting(strict_car)
+    sitting.upload(["s2/la voiture rougé"])
     refusal = sitting.post("appeals", appeal("s2 q1 2"))
     expect refusal.status() == 409 and refusal.text_at("error") == "accent_ignored"
 
@@ -240,10 +210,10 @@ test "an appeal can't give full points to a wrong accent that's tested" {
 
 test "neither a ruling nor an appeal frees a wrong accent in a word that's run into the next" {
   with_server(() => {
-    sitting = new_sitting(one_question("french", "il est allé jusqu'à Paris"))
+    sitting = ruled_sitting(one_question("french", "il est allé jusqu'à Paris"))
     rows: List<Str> = ["s1/il est allée jusqua Paris", "s2/il est allée jusquà Paris"]
-    sitting.save("responses", responses(rows))
-    sitting.save("rulings", rulings(["q1 punctuation+endings+missing_words 2"]))
+    sitting.upload(rows)
+    sitting.rule(["q1 punctuation+endings+missing_words 2"])
     expect sitting.earned().starts_with("null 2.00 ")
 
     ruling = rulings(["q1 accents+punctuation+endings+missing_words 2"])
@@ -254,39 +224,39 @@ test "neither a ruling nor an appeal frees a wrong accent in a word that's run i
 
 test "an appeal lasts until an upload gives the student a different answer" {
   with_server(() => {
-    sitting = new_sitting()
+    sitting = ruled_sitting()
     sitting.settle("s1 q1 1.5")
     for rows in [papers, ["s1/l\u{2019}auto rouge "], ["s1", "s2/un vélo rouge"]] {
-      sitting.save("responses", responses(rows))
+      sitting.upload(rows)
       expect sitting.earned() == "1.50 0.00 1.00 1.00 2.00 0.00"
     }
 
-    sitting.save("responses", responses(["s1/la rouge voiture"]))
+    sitting.upload(["s1/la rouge voiture"])
     expect sitting.earned() == "null 0.00 1.00 1.00 2.00 0.00"
     expect sitting.get("appeals").body == no_appeals
-    sitting.save("rulings", rulings(["q1 word_order 0.5"]))
+    sitting.rule(["q1 word_order 0.5"])
     expect sitting.earned() == "0.50 0.00 1.00 1.00 2.00 0.00"
 
-    sitting.save("responses", responses(papers))
+    sitting.upload(papers)
     expect sitting.earned() == "0.00 0.00 1.00 1.00 2.00 0.00"
   })
 }
 
 test "an appeal ends when its student's answers are removed" {
   with_server(() => {
-    sitting = new_sitting()
+    sitting = ruled_sitting()
     for row in ["s1 q1 1.5", "s2 q1 0.5"] { sitting.settle(row) }
-    expect sitting.course.instructor.delete("{sitting.exam}/responses/s1").status() == 200
+    sitting.remove("s1")
     expect sitting.listed() == ["s2 q1 0.50"]
 
-    sitting.save("responses", responses(papers))
+    sitting.upload(papers)
     expect sitting.earned() == "0.00 0.50 1.00 1.00 2.00 0.00"
   })
 }
 
 test "a new key keeps an appeal, which stands aside while the key accepts the answer" {
   with_server(() => {
-    sitting = new_sitting()
+    sitting = ruled_sitting()
     sitting.settle("s1 q1 1.5")
     sitting.replace_key(car.replace("la voiture", "la [belle] voiture"))
     expect sitting.earned().starts_with("1.50 ")
@@ -300,9 +270,9 @@ test "a new key keeps an appeal, which stands aside while the key accepts the an
 }
 
 test "a new key drops a question's appeals when it drops its rulings" {
-  key = each(car.replace(":2", ":3"), car.replace("false", "true"), car.replace("q1", "q2"))
+  key = each(car.replace(":2", ":3"), strict_car, car.replace("q1", "q2"))
   with_server(() => {
-    sitting = new_sitting()
+    sitting = ruled_sitting()
     sitting.settle("s1 q1 1.5")
     sitting.replace_key(key)
     expect sitting.get("appeals").body == no_appeals
@@ -315,41 +285,37 @@ test "a new key drops a question's appeals when it drops its rulings" {
 
 test "an appeal of full points stands aside if a new key finds a wrong accent in its answer" {
   with_server(() => {
-    strict = car.replace("false", "true")
-    sitting = new_sitting(strict)
-    sitting.save("responses", responses(["s1/le velo rouge", "s2/le vèlo rouge"]))
+    sitting = ruled_sitting(strict_car)
+    sitting.upload(["s1/le velo rouge", "s2/le vèlo rouge"])
     for row in ["s1 q1 2", "s2 q1 1.5"] { sitting.settle(row) }
 
-    sitting.replace_key(strict.replace("la voiture", "(la voiture|le vélo)"))
+    sitting.replace_key(strict_car.replace("la voiture", "(la voiture|le vélo)"))
     expect sitting.earned().starts_with("null 1.50 ") and sitting.listed() == ["s2 q1 1.50"]
   })
 }
 
 test "an appeal that stands aside isn't listed, even if another student's marks its answer" {
   with_server(() => {
-    strict = one_question("french", "la voiture rouge")
-    sitting = empty_sitting(strict)
-    sitting.save("responses", responses(["s1/le velo rouge", "s2/le velo rouge"]))
+    sitting = Sitting(strict_car)
+    sitting.upload(["s1/le velo rouge", "s2/le velo rouge"])
     for row in ["s2 q1 0.5", "s1 q1 2"] { sitting.settle(row) }
     expect sitting.listed() == ["s1 q1 2.00", "s2 q1 2.00"]
 
     sitting.replace_key(one_question("french", "(la voiture|le vélo) rouge"))
     expect sitting.listed() == ["s2 q1 0.50"] and sitting.earned() == "0.50 0.50"
 
-    sitting.replace_key(strict)
+    sitting.replace_key(strict_car)
     expect sitting.listed() == ["s1 q1 2.00", "s2 q1 2.00"] and sitting.earned() == "2.00 2.00"
   })
 }
 
-// The ticket's exam on accents, in which s1 earns 1 and s2 earns 0.5.
+// s1 and s2 differ only in an accent. s1 has it right and earns 1, and s2 earns 0.5.
 fn coffee_sitting(tests_accents: Bool = true) -> Sitting {
-  sitting = empty_sitting(one_question("french", "le café noir", tests_accents))
-  sitting.save("responses", responses(["s1/la café noir", "s2/la cafe noir"]))
-  sitting.save("rulings", rulings(["q1 articles 1", "q1 accents+articles 0.5"]))
+  sitting = Sitting(one_question("french", "le café noir", tests_accents))
+  sitting.upload(["s1/la café noir", "s2/la cafe noir"])
+  sitting.rule(["q1 articles 1", "q1 accents+articles 0.5"])
   sitting
 }
-
-fn Sitting.release(self, approved: List<Text> = []) -> Reply { @course.release(@exam, approved) }
 
 fn expect_clash(refusal: Reply, wrong: Str, right: Str) {
   expect refusal.status() == 409 and refusal.text_at("error") == "accent_ignored"
@@ -369,7 +335,7 @@ test "no release is made while an appeal leaves a wrong accent earning as much a
     expect sitting.release().status() == 201
     released = sitting.get("grades").body
 
-    sitting.save("rulings", rulings(["q1 articles 0.6"]))
+    sitting.rule(["q1 articles 0.6"])
     expect sitting.listed() == ["s2 q1 0.75"]
     for approved in [["s1"], List<Text>()] { expect_clash(sitting.release(approved), "s2", "s1") }
     expect sitting.get("grades").body == released
@@ -381,7 +347,7 @@ test "an appeal may lift a wrong accent above the right one where accents aren't
     sitting = coffee_sitting(tests_accents: false)
     for row in ["s2 q1 1", "s1 q1 0.5", "s1 q1 null", "s2 q1 1.99"] { sitting.settle(row) }
     expect sitting.release().status() == 201
-    sitting.save("rulings", rulings(["q1 articles 0.6"]))
+    sitting.rule(["q1 articles 0.6"])
     expect sitting.release(["s1"]).status() == 201
   })
 }
@@ -390,7 +356,7 @@ test "an appeal is only held against an answer that differs in nothing but accen
   other = each("La café noir", "la café noir.", "un café noir")
   with_server(() => {
     sitting = coffee_sitting()
-    sitting.save("responses", responses(["s1/{other}"]))
+    sitting.upload(["s1/{other}"])
     for row in ["s1 q1 0.25", "s2 q1 1.5"] { sitting.settle(row) }
     expect sitting.release().status() == 201
   })
@@ -415,11 +381,11 @@ test "an appeal is refused if it would leave a wrong accent earning as much as t
 
 test "an upload may bring the right accent after an appeal, and then holds up the release" {
   with_server(() => {
-    sitting = empty_sitting(one_question("french", "le café noir"))
-    sitting.save("rulings", rulings(["q1 different_words 0", "q1 accents+different_words 0"]))
-    sitting.save("responses", responses(["s1/le cafe sombre"]))
+    sitting = Sitting(one_question("french", "le café noir"))
+    sitting.rule(["q1 different_words 0", "q1 accents+different_words 0"])
+    sitting.upload(["s1/le cafe sombre"])
     sitting.settle("s1 q1 1")
-    sitting.save("responses", responses(["s2/le café sombre"]))
+    sitting.upload(["s2/le café sombre"])
     expect sitting.earned() == "1.00 0.00"
     expect_clash(sitting.release(), wrong: "s1", right: "s2")
     expect_clash(sitting.post("appeals", appeal("s2 q1 1")), wrong: "s1", right: "s2")
@@ -432,12 +398,12 @@ test "an upload may bring the right accent after an appeal, and then holds up th
 test "an appeal is saved while the other answer waits, or beside a clash between two others" {
   with_server(() => {
     sitting = coffee_sitting()
-    sitting.save("rulings", rulings(["q1 articles null"]))
+    sitting.rule(["q1 articles null"])
     sitting.settle("s2 q1 1.5")
     expect sitting.release().text_at("error") == "rulings_needed"
 
-    sitting.save("rulings", rulings(["q1 articles 1"]))
-    sitting.save("responses", responses(["s3/la cafè noir"]))
+    sitting.rule(["q1 articles 1"])
+    sitting.upload(["s3/la cafè noir"])
     sitting.settle("s3 q1 0.75")
     expect_clash(sitting.release(), wrong: "s2", right: "s1")
   })

@@ -35,10 +35,26 @@ pub const quiz = `{"title":"Quiz","language":"french","pass_percent":60,"questio
   + `{"id":"q2","key":"(le|un) café [noir]","points":2,"tests_accents":false},`
   + `{"id":"q3","key":"nous parlons","points":1,"tests_accents":false}]}`
 
-// Returns the path of a new copy of the quiz.
-pub fn Course.add_quiz(self) -> Text {
-  "{@path}/exams/{@instructor.post("{@path}/exams", quiz).text_at("id")}"
+// An exam whose one question, q1, is worth 2 points and has its pass at 1.
+pub fn one_question(language: Str, key: Str, tests_accents: Bool = true) -> Text {
+  question = json.object()
+    .put("id", "q1")
+    .put("key", key)
+    .put("points", 2)
+    .put("tests_accents", tests_accents)
+  `{"title":"Quiz","language":"`
+    + language
+    + `","pass_percent":50,"questions":[`
+    + question.finish()
+    + "]}"
 }
+
+// Returns the new exam's path.
+pub fn Course.add_exam(self, body: Str) -> Text {
+  "{@path}/exams/{@instructor.post("{@path}/exams", body).text_at("id")}"
+}
+
+pub fn Course.add_quiz(self) -> Text { @add_exam(quiz) }
 
 // Each row is a student's id, and then their answers to q1, q2 and so on, separated by slashes.
 pub fn responses(rows: [Str]) -> Text {
@@ -98,16 +114,53 @@ pub fn Course.add_marked_quiz(self) -> Text {
   exam
 }
 
-// An exam whose one question, q1, is worth 2 points and has its pass at 1.
-pub fn one_question(language: Str, key: Str, tests_accents: Bool = true) -> Text {
-  question = json.object()
-    .put("id", "q1")
-    .put("key", key)
-    .put("points", 2)
-    .put("tests_accents", tests_accents)
-  `{"title":"Quiz","language":"`
-    + language
-    + `","pass_percent":50,"questions":[`
-    + question.finish()
-    + "]}"
+// An exam in a course of its own. The instructor makes every request, apart from a release.
+pub data Sitting { course: Course, exam: Text }
+
+pub fn Sitting.new(body: Str) -> Sitting {
+  course = new_course("ann")
+  Sitting { exam: course.add_exam(body), course }
+}
+
+pub fn Sitting.get(self, route: Str) -> Reply { @course.instructor.get("{@exam}/{route}") }
+
+pub fn Sitting.post(self, route: Str, body: Str) -> Reply {
+  @course.instructor.post("{@exam}/{route}", body)
+}
+
+pub fn Sitting.put(self, route: Str, body: Str) -> Reply {
+  @course.instructor.put("{@exam}/{route}", body)
+}
+
+pub fn Sitting.release(self, approved: List<Text> = []) -> Reply {
+  @course.release(@exam, approved)
+}
+
+// Each of the next six expects its change to be saved.
+pub fn Sitting.upload(self, rows: [Str]) {
+  expect @post("responses", responses(rows)).status() == 200
+}
+
+pub fn Sitting.remove(self, student: Str) {
+  expect @course.instructor.delete("{@exam}/responses/{student}").status() == 200
+}
+
+pub fn Sitting.rule(self, rows: [Str]) { expect @post("rulings", rulings(rows)).status() == 200 }
+
+pub fn Sitting.settle(self, row: Str) { expect @post("appeals", appeal(row)).status() == 200 }
+
+pub fn Sitting.replace_scheme(self, body: Str) { expect @put("scheme", body).status() == 200 }
+
+pub fn Sitting.replace_key(self, body: Str) {
+  expect @course.instructor.put(@exam, body).status() == 200
+}
+
+// Each student's draft points for the question at that position, before any release.
+pub fn Sitting.earned(self, question: Int = 0) -> Text {
+  shown = @get("preview")
+  points = List.filled_by(shown.int_at("students"), i => {
+    shown.json_at("changes.{i}.marks.{question}.after.points")
+  })
+
+  points.join(" ")
 }
