@@ -1,4 +1,5 @@
 import server/saved_state
+import ./exams { exam_of }
 import ./questions { Question }
 import ./state { with_course }
 
@@ -11,12 +12,7 @@ test "a student is listed just if their own appeal would mark their answer, with
   first = Question("la voiture rouge", :french, 2, tests_accents)
   var state = with_course()
   teacher = access.head(state, saved_state.fake_tx("ann", Moment.epoch()), "c").teacher
-  state.add_exam(teacher, "quiz", Exam {
-    title: "Quiz",
-    language: :french,
-    pass_percent: 50,
-    questions: Map.of_pairs([("q1", first)]),
-  })
+  state.add_exam(teacher, "quiz", exam_of([first]))
 
   (written, points): ([Str; 3], [Points; 3]) =
     (["le velo rouge", "le vélo rouge", "l'auto"], [2, 0.5, 0])
@@ -31,7 +27,7 @@ test "a student is listed just if their own appeal would mark their answer, with
   key = "(la voiture|{each("le bus", "le vélo", "le velo", "le vélo|le velo")}) rouge"
   later = Question(key, :french, 2, tests_accents)
   var exam = state.exam(teacher, "quiz")
-  exam.replace_key(Exam { ..exam, questions: Map.of_pairs([("q1", later)]) })
+  exam.replace_key(exam_of([later]))
 
   // With no rulings, an answer that isn't accepted only has points by an appeal.
   question = exam.questions.get("q1") else panic("the new key has it")

@@ -80,15 +80,7 @@ test "an exam that was saved before keys closed their gaps has them read again, 
   asked.settle(Appeal { student: "s2", answer: "¿comes?", points: 0.5 }, [:different_words])
   deductions: schemes.Deductions =
     Map.of_pairs([(:tested_accents, 25), (:kind(:articles), 10), (:kind(:word_order), 60)])
-  var exam = Exam {
-    title: "Quiz",
-    language: :spanish,
-    pass_percent: 50,
-    questions: Map.of_pairs([("q1", moved), ("q2", asked)]),
-    revision: 9,
-    scheme: Scheme(deductions),
-  }
-
+  var exam = Exam { ..exam_of([moved, asked], :spanish), revision: 9, scheme: Scheme(deductions) }
   expect bytes.read_row<Exam>(codec.from_hex(row) else panic("that's hex")) == some(exam)
 
   // That build released this answer with 1.3.
@@ -125,15 +117,7 @@ test "an exam from when a wrong accent could hide an article keeps its decisions
     (:kind(:word_order), 60),
     (:kind(:extra_words), 10),
   ])
-  exam = Exam {
-    title: "Quiz",
-    language: :spanish,
-    pass_percent: 50,
-    questions: Map.of_pairs([("q1", question)]),
-    revision: 8,
-    scheme: Scheme(deductions),
-  }
-
+  exam = Exam { ..exam_of([question], :spanish), revision: 8, scheme: Scheme(deductions) }
   expect bytes.read_row<Exam>(codec.from_hex(row) else panic("that's hex")) == some(exam)
   expect_fall(exam, "ella habla el espanol", from: 1.3, to: 0.3)
 }

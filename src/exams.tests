@@ -1,10 +1,16 @@
+// An exam with those questions, as q1, q2 and so on.
+pub fn exam_of(
+  asked: [Question],
+  language: Language = :french,
+  pass_percent: Percent = 50,
+) -> Exam {
+  var exam = Exam { title: "Quiz", language, pass_percent, questions: Map() }
+  for at, question in asked { exam.questions["q{at + 1}"] = question }
+  exam
+}
+
 fn quiz(tests_accents: Bool = true) -> Exam {
-  Exam {
-    title: "Quiz",
-    language: :french,
-    pass_percent: 50,
-    questions: Map.of_pairs([("q1", Question("le café", :french, 2, tests_accents))]),
-  }
+  exam_of([Question("le café", :french, 2, tests_accents)])
 }
 
 fn articles_cost(percent: Percent) -> Scheme {

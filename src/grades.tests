@@ -1,3 +1,4 @@
+import ./exams { exam_of }
 import ./questions { Appeal, Question }
 import ./schemes { Scheme }
 
@@ -22,12 +23,7 @@ test "a grade is lower if its points, its share or its pass is lost" {
 test "accepted, ruled, waiting and blank answers add up" {
   var question = Question("le café", :french, 2, false)
   question.rule([([:accents], 1.5)])
-  exam = Exam {
-    title: "Quiz",
-    language: :french,
-    pass_percent: 75,
-    questions: Map.of_pairs([("q1", question), ("q2", question)]),
-  }
+  exam = exam_of([question, question], pass_percent: 75)
 
   graded = of_exam(exam, [
     ("a", paper(["le café", "le cafe"])),
@@ -40,12 +36,7 @@ test "accepted, ruled, waiting and blank answers add up" {
 }
 
 test "the scheme's points count like a ruling's" {
-  var exam = Exam {
-    title: "Quiz",
-    language: :french,
-    pass_percent: 75,
-    questions: Map.of_pairs([("q1", Question("le café", :french, 2, true))]),
-  }
+  var exam = exam_of([Question("le café", :french, 2, true)], pass_percent: 75)
 
   exam.replace_scheme(Scheme(Map.of_pairs([(:tested_accents, 25), (:kind(:missing_words), 0)])))
   exam.rule("q1", [([:articles], 1)])
@@ -59,12 +50,7 @@ test "the scheme's points count like a ruling's" {
 test "an appeal's points go to each identical answer, and to no other in its group" {
   var question = Question("le café", :french, 2, false)
   question.settle(Appeal { student: "a", answer: "le moka", points: 1.5 }, [:different_words])
-  exam = Exam {
-    title: "Quiz",
-    language: :french,
-    pass_percent: 75,
-    questions: Map.of_pairs([("q1", question)]),
-  }
+  exam = exam_of([question], pass_percent: 75)
 
   graded = of_exam(exam, [
     ("a", paper(["le moka"])),

@@ -371,7 +371,7 @@ fn compare_with_model(actions: List<Action>) {
       key: Key { q2_points: 2, q2_tests_accents: false, accepts_plural: false, is_strict: false },
     }
 
-    exam = "{course.path}/exams/{course.head.post("{course.path}/exams", model.key.body()).text_at("id")}"
+    exam = course.add_exam(model.key.body())
 
     // Start from released grades, and end with a regrade.
     first: List<Action> = [

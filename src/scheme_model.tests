@@ -2,7 +2,7 @@
 // steps. It has more kinds than model.tests can reach with real answers. The model tries the rule
 // about accents on every group, where the code only looks at those that have a ruling.
 import ./differences { Group, Kind }
-import ./exams { Exam, Percent }
+import ./exams { Exam, exam_of, Percent }
 import ./questions { Hundredths, Points, Question }
 import ./schemes { Deductions, Scheme }
 
@@ -93,12 +93,7 @@ fn take_step(edit exam: Exam, step: Step) -> Bool {
 
 fn compare_with_model(tests_accents: Bool, steps: [Step]) {
   asked = Question("le café", :french, Hundredths.units(full), tests_accents)
-  var exam = Exam {
-    title: "Quiz",
-    language: :french,
-    pass_percent: 50,
-    questions: Map.of_pairs([("q1", asked)]),
-  }
+  var exam = exam_of([asked])
 
   var model = Model { tests_accents }
   for step in steps {

@@ -2,19 +2,14 @@
 // would notice if a rule were weakened or removed.
 import sim
 import tasks
+import ./exams { exam_of }
 import ./questions
 
 // Ann is the head of the course "c", and Bo is its instructor. It has the exam "e".
 pub fn with_course() -> State {
   var state = State {}
   state.courses.put("c", Course { name: "French", head: "ann", instructors: ["bo"] })
-  state.exams.put(("c", "e"), Exam {
-    title: "Quiz",
-    language: :french,
-    pass_percent: 50,
-    questions: Map(),
-  })
-
+  state.exams.put(("c", "e"), exam_of([]))
   state
 }
 
