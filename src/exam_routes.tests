@@ -15,64 +15,11 @@ test "an instructor uploads a key, sees what it accepts, and replaces it" {
   })
 }
 
-fn accepted(language: Language, key: Key) -> List<Text> {
-  question = NewQuestion { id: "q1", key, points: 2, tests_accents: true }
+test "a key is read in its exam's language" {
+  language = each(Language.all)
+  question = NewQuestion { id: "q1", key: "l'[ancienne] école", points: 2, tests_accents: true }
   exam = NewExam { title: "Quiz", language, pass_percent: 50, questions: [question] }.to_exam()
-  exam.questions.values()[0].accepted
-}
-
-test "an optional word just after an opening mark or an elision is left out with its space" {
-  expect accepted(:spanish, "¿[tú] hablas español?") == ["¿tú hablas español?", "¿hablas español?"]
-  expect accepted(:spanish, "¡[muy] bien!") == ["¡muy bien!", "¡bien!"]
-  expect accepted(:spanish, "¿[tú] [no] hablas?")
-    == ["¿tú no hablas?", "¿tú hablas?", "¿no hablas?", "¿hablas?"]
-  expect accepted(:french, each("l'[ancienne] école", "l\u{2019}[ancienne]\u{a0} école"))
-    == ["l'ancienne école", "l'école"]
-  expect accepted(:french, "(l'|cette )[[très] ancienne] école").has("l'école")
-  expect accepted(:italian, "l'[antica] università") == ["l'antica università", "l'università"]
-}
-
-test "any other space after an opening mark or an apostrophe is kept" {
-  expect accepted(:italian, "un po' [di] pane") == ["un po' di pane", "un po' pane"]
-  expect accepted(:italian, "un po'[,] grazie") == ["un po', grazie", "un po' grazie"]
-  expect accepted(:italian, "un po'[ di] pane") == ["un po' di pane", "un po' pane"]
-  expect accepted(:english, "James'[s] book") == ["James's book", "James' book"]
-  expect accepted(:spanish, "¿ [tú] hablas?") == ["¿ tú hablas?", "¿ hablas?"]
-  expect accepted(:french, "l'\u{2063} école") == ["l' école"]
-}
-
-table Token | text: Str | is_optional: Bool | joins_next: Bool {
-  word      | "vino"    | false             | false
-  optional  | "muy"     | true              | false
-  phrase    | "tú no"   | true              | false
-  question  | "¿"       | false             | true
-  cry       | "¡"       | false             | true
-  elision   | "l'"      | false             | true
-}
-
-fn write(tokens: [Token], in_key: Bool) -> Text {
-  written = tokens.map(token => {
-    text = if in_key and token.is_optional { "[{token.text}]" } else { "{token.text}" }
-    if token.joins_next { text } else { "{text} " }
-  })
-
-  "{written.join("")}fin"
-}
-
-test "a key accepts its sentence as it's written with any optional words left out, and no other" (
-  drawn: List<Token>,
-  language: Language,
-) {
-  elides = language is :french | :italian
-  tokens = drawn.filter(token => elides or token is not :elision).first_items(6)
-  var sentences: List<List<Token>> = [[]]
-  for token in tokens {
-    longer = sentences.map(sentence => sentence + [token])
-    sentences = if token.is_optional { longer + sentences } else { longer }
-  }
-
-  expect Set.of(accepted(language, write(tokens, in_key: true)))
-    == Set.of(sentences.map(sentence => write(sentence, in_key: false)))
+  expect exam.questions.values()[0].accepted.has("l'école") == (language is :french | :italian)
 }
 
 test "a bad exam is refused, with the field that's at fault" {

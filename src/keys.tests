@@ -11,6 +11,60 @@ test "brackets may be inside a word, or inside each other" {
   expect expand("[[très] bon] vin", :french) == ["très bon vin", "bon vin", "vin"]
 }
 
+test "an optional word just after an opening mark or an elision is left out with its space" {
+  expect expand("¿[tú] hablas español?", :spanish) == ["¿tú hablas español?", "¿hablas español?"]
+  expect expand("¡[muy] bien!", :spanish) == ["¡muy bien!", "¡bien!"]
+  expect expand("¿[tú] [no] hablas?", :spanish)
+    == ["¿tú no hablas?", "¿tú hablas?", "¿no hablas?", "¿hablas?"]
+  expect expand(each("l'[ancienne] école", "l\u{2019}[ancienne]\u{a0} école"), :french)
+    == ["l'ancienne école", "l'école"]
+  expect expand("(l'|cette )[[très] ancienne] école", :french).has("l'école")
+  expect expand("l'[antica] università", :italian) == ["l'antica università", "l'università"]
+}
+
+test "any other space after an opening mark or an apostrophe is kept" {
+  expect expand("un po' [di] pane", :italian) == ["un po' di pane", "un po' pane"]
+  expect expand("un po'[,] grazie", :italian) == ["un po', grazie", "un po' grazie"]
+  expect expand("un po'[ di] pane", :italian) == ["un po' di pane", "un po' pane"]
+  expect expand("James'[s] book", :english) == ["James's book", "James' book"]
+  expect expand("¿ [tú] hablas?", :spanish) == ["¿ tú hablas?", "¿ hablas?"]
+  expect expand("l'\u{2063} école", :french) == ["l' école"]
+}
+
+table Token | text: Str | is_optional: Bool | joins_next: Bool {
+  word      | "vino"    | false             | false
+  optional  | "muy"     | true              | false
+  phrase    | "tú no"   | true              | false
+  question  | "¿"       | false             | true
+  cry       | "¡"       | false             | true
+  elision   | "l'"      | false             | true
+}
+
+fn write(tokens: [Token], in_key: Bool) -> Text {
+  written = tokens.map(token => {
+    text = if in_key and token.is_optional { "[{token.text}]" } else { "{token.text}" }
+    if token.joins_next { text } else { "{text} " }
+  })
+
+  "{written.join("")}fin"
+}
+
+test "a key accepts its sentence as it's written with any optional words left out, and no other" (
+  drawn: List<Token>,
+  language: Language,
+) {
+  elides = language is :french | :italian
+  tokens = drawn.filter(token => elides or token is not :elision).first_items(6)
+  var sentences: List<List<Token>> = [[]]
+  for token in tokens {
+    longer = sentences.map(sentence => sentence + [token])
+    sentences = if token.is_optional { longer + sentences } else { longer }
+  }
+
+  expect Set.of(expand(write(tokens, in_key: true), language))
+    == Set.of(sentences.map(sentence => write(sentence, in_key: false)))
+}
+
 test "an optional word that touches a quotation mark needs its space inside the brackets" {
   expect expand("«[très] bon»", :french) == ["«très bon»", "« bon»"]
   expect expand("«[très ]bon[ marché]»", :french)
