@@ -1,7 +1,7 @@
 // Which answers have `accents`. twins.tests has the keys with a word both with and without one.
 import unicode
 import ./answers
-import ./grouping { group, key_of, Part, sentence, Term }
+import ./grouping { group, key_of, KeyPart, sentence, Term }
 import ./keys
 
 test "on a question that tests accents, no other difference hides a wrong one" {
@@ -45,7 +45,7 @@ test "a wrong accent is found beside the same word with the right one" {
 
 test "a key's word with a wrong accent is found, however often it's also written rightly" (
   word: Term,
-  parts: List<Part>,
+  parts: List<KeyPart>,
   before: List<Term>,
   after: List<Term>,
 ) {
@@ -74,7 +74,7 @@ test "an optional word that's written needs its accents" {
 
 test "an optional word's wrong accent is found, whatever else the key and the answer have" (
   word: Term,
-  parts: List<Part>,
+  parts: List<KeyPart>,
   before: List<Term>,
   after: List<Term>,
 ) {
@@ -91,7 +91,7 @@ test "a wrong accent is found in an optional word that has another slip too" {
 
 test "an optional word's wrong accent is found, whatever other slip the word has" (
   word: Term,
-  parts: List<Part>,
+  parts: List<KeyPart>,
   before: List<Term>,
   after: List<Term>,
 ) {
@@ -147,15 +147,15 @@ test "a word that's too badly misspelled is another word" {
 
 // Ways to write a word of the key, with its accents and without. No two rows are alike, and none is
 // like a stranger.
-table Model | right: Str | misaccented: Str | slipped: Str | slipped_and_misaccented: Str {
-  pupil     | "élève"    | "èléve"          | "élèves"     | "eleves"
-  sweet     | "sucré"    | "sucre"          | "sukré"      | "sucrons"
-  forest    | "forêt"    | "forét"          | "forêts"     | "foert"
-  sing      | "chante"   | "chanté"         | "chantons"   | "chantée"
+table WordOfKey | right: Str | misaccented: Str | slipped: Str | slipped_and_misaccented: Str {
+  pupil         | "élève"    | "èléve"          | "élèves"     | "eleves"
+  sweet         | "sucré"    | "sucre"          | "sukré"      | "sucrons"
+  forest        | "forêt"    | "forét"          | "forêts"     | "foert"
+  sing          | "chante"   | "chanté"         | "chantons"   | "chantée"
 }
 
 // `slipped_and_misaccented`, with the key's accents on the letters that the two have in common.
-table mended(model: Model) -> Str {
+table put_right(word: WordOfKey) -> Str {
   :pupil  => "élèves"
   :sweet  => "sucrons"
   :forest => "foert"
@@ -163,34 +163,34 @@ table mended(model: Model) -> Str {
 }
 
 type Stranger = Int where 0 <= it <= 4
-type Place = required | optional | alternative
-type Token = stranger(Stranger) | right(Model) | slipped(Model)
+type RoleInKey = required | optional | alternative
+type WordOfAnswer = stranger(Stranger) | right(WordOfKey) | slipped(WordOfKey)
 
-fn Token.text(self) -> Str {
+fn WordOfAnswer.text(self) -> Str {
   match self {
     :stranger(at) => ["thé", "déjà", "être", "vite", "la"][at]
-    :right(model) => model.right
-    :slipped(model) => model.slipped
+    :right(word) => word.right
+    :slipped(word) => word.slipped
   }
 }
 
 test "an answer has `accents` just if it miswrites a word of the key, whatever it adds or omits" (
-  places: [Place; 3],
-  tokens: List<Token>,
-  miswritten: Model,
+  places: [RoleInKey; 3],
+  tokens: List<WordOfAnswer>,
+  miswritten: WordOfKey,
   position: u8,
 ) {
   parts = [0, 1, 2].map(at => match places[at] {
-    :required => "{Model.all[at].right}"
-    :optional => "[{Model.all[at].right}]"
-    :alternative => "(bien|{Model.all[at].right})"
+    :required => "{WordOfKey.all[at].right}"
+    :optional => "[{WordOfKey.all[at].right}]"
+    :alternative => "(bien|{WordOfKey.all[at].right})"
   })
 
-  key = "{parts.join(" ")} {Model.sing.right}"
+  key = "{parts.join(" ")} {WordOfKey.sing.right}"
   (mistake, meant) = each(
     ("", ""),
     (miswritten.misaccented, miswritten.right),
-    (miswritten.slipped_and_misaccented, mended(miswritten)),
+    (miswritten.slipped_and_misaccented, put_right(miswritten)),
   )
   var words = tokens.first_items(6).map(token => token.text())
   words.insert(Int(position) % (words.size + 1), "_")

@@ -1,6 +1,6 @@
 // The kinds of difference, and which accepted answer is the nearest.
 import ./answers
-import ./grouping { group, key_of, Part, sentence, Term, terms }
+import ./grouping { group, key_of, KeyPart, sentence, Term, terms }
 import ./keys
 
 test "each kind of difference is recognized" {
@@ -39,16 +39,16 @@ expect group("la", "chien") == "different_words"
 expect group("don't go", "dont go", :english) == "punctuation"
 expect group("der Hund", "den hund", :german) == "capitals articles"
 
-type Pick = Int where 0 <= it <= 15
+type PieceAt = Int where 0 <= it <= 15
 
-fn text_of(picks: [Pick]) -> Text {
+fn text_of(picks: [PieceAt]) -> Text {
   pieces = "le /l'/là /é/e/È/s/ /,/chat /\u{301}/ø/o/ς/σ/İ".split('/').list()
   answers.tidy(picks.map(pick => pieces[pick]).join(""))
 }
 
 test "every answer that isn't accepted has a group" (
-  key: List<Pick>,
-  answer: List<Pick>,
+  key: List<PieceAt>,
+  answer: List<PieceAt>,
   tests_accents: Bool,
 ) {
   (expected, given) = (text_of([4] + key), text_of(answer))
@@ -82,7 +82,7 @@ test "an alternative doesn't turn a near miss into a wrong answer" {
 
 test "an answer is a near miss of a key if it's one of anything that the key accepts" (
   word: Term,
-  parts: List<Part>,
+  parts: List<KeyPart>,
   words: List<Term>,
 ) {
   (key, answer) = (key_of(word, parts), sentence(words))

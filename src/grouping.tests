@@ -18,14 +18,15 @@ pub fn group(
   comparison.group.map(kind => kind.name).join(" ")
 }
 
+// A position in `terms`.
 pub type Term = Int where 0 <= it <= 7
-pub type Part = required(Term) | optional(Term) | optional_pair(Term, Term) | either(Term, Term)
+pub type KeyPart = required(Term) | optional(Term) | optional_pair(Term, Term) | either(Term, Term)
 
 pub const terms: List<Text> = ["le", "chat", "chats", "noir", "nior", "café", "très", "vite"]
 
 pub fn sentence(words: [Term]) -> Text { words.first_items(5).map(word => terms[word]).join(" ") }
 
-pub fn key_of(word: Term, parts: [Part]) -> Text {
+pub fn key_of(word: Term, parts: [KeyPart]) -> Text {
   written = parts.first_items(3).map(part => match part {
     :required(a) => "{terms[a]}"
     :optional(a) => "[{terms[a]}]"
@@ -37,18 +38,18 @@ pub fn key_of(word: Term, parts: [Part]) -> Text {
 }
 
 // Each key offers a word that's an article but for its accent. `twin` is that article.
-pub table Sample | language: Language | twin: Str | key: Str {
-  speaks         | :spanish           | "el"      | "(él|ella) habla español"
-  opened         | :spanish           | "el"      | "[ella|él] abrió la puerta"
-  ate            | :spanish           | "el"      | "(él|ella) comió el pan"
-  spoke          | :spanish           | "el"      | "él habló|habló él|ella habló"
-  coffee         | :french            | "la"      | "le café est (ici|là)"
-  had_to         | :french            | "du"      | "elle a (dû|pu) payer le thé"
-  espresso       | :italian           | "la"      | "il caffè è (qui|là)"
-  classes        | :portuguese        | "as"      | "as aulas começam (às|pelas) três"
+pub table KeyWithTwin | language: Language | twin: Str | key: Str {
+  speaks              | :spanish           | "el"      | "(él|ella) habla español"
+  opened              | :spanish           | "el"      | "[ella|él] abrió la puerta"
+  ate                 | :spanish           | "el"      | "(él|ella) comió el pan"
+  spoke               | :spanish           | "el"      | "él habló|habló él|ella habló"
+  coffee              | :french            | "la"      | "le café est (ici|là)"
+  had_to              | :french            | "du"      | "elle a (dû|pu) payer le thé"
+  espresso            | :italian           | "la"      | "il caffè è (qui|là)"
+  classes             | :portuguese        | "as"      | "as aulas começam (às|pelas) três"
 }
 
 // It's empty for an answer that's accepted.
-pub fn Sample.group(self, answer: Str) -> Text {
+pub fn KeyWithTwin.group(self, answer: Str) -> Text {
   if keys.expand(@key, @language).has(answer) { "" } else { group(@key, answer, @language, true) }
 }

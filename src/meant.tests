@@ -1,5 +1,5 @@
 // A wrong accent leaves an answer's other differences as they are.
-import ./grouping { group, key_of, Part, Sample, sentence, Term }
+import ./grouping { group, key_of, KeyPart, KeyWithTwin, sentence, Term }
 import ./keys
 
 test "an answer has the other differences that it would have with its accents put right" {
@@ -19,7 +19,7 @@ test "an answer has the other differences that it would have with its accents pu
 
 test "a wrong accent adds `accents` to an answer's group, and changes nothing else" (
   word: Term,
-  parts: List<Part>,
+  parts: List<KeyPart>,
   words: List<Term>,
   position: u8,
 ) {
@@ -46,7 +46,7 @@ test "a wrong accent adds `accents` to an answer's group, and changes nothing el
   expect group(key, bad, :french, true) == "accents {expected}".trim()
 }
 
-type Change =
+type WordEdit =
   | add_twin(u8)
   | add_article(u8, which: u8)
   | swap_in_twin(u8)
@@ -55,15 +55,15 @@ type Change =
   | move(u8, to: u8)
   | add_ending(u8)
 
-fn changed(sample: Sample, accepted: Str, changes: [Change]) -> List<Text> {
-  articles = sample.language.articles.words().list()
+fn edited(drawn: KeyWithTwin, accepted: Str, edits: [WordEdit]) -> List<Text> {
+  articles = drawn.language.articles.words().list()
   var words = accepted.words().map(word => "{word}")
-  for change in changes {
+  for change in edits {
     size = words.size
     match change {
-      :add_twin(at) => words.insert(at % (size + 1), sample.twin)
+      :add_twin(at) => words.insert(at % (size + 1), drawn.twin)
       :add_article(at, which) => words.insert(at % (size + 1), articles[which % articles.size])
-      :swap_in_twin(at) => words[at % size] = sample.twin
+      :swap_in_twin(at) => words[at % size] = drawn.twin
       :add_word(at) => words.insert(at % (size + 1), "zzz")
       :leave_out(at) => if size > 1 { _ = words.remove(at % size) }
       :move(at, to) => {
@@ -81,17 +81,17 @@ fn changed(sample: Sample, accepted: Str, changes: [Change]) -> List<Text> {
 }
 
 test "whatever articles an answer has, a wrong accent in any of its words only adds `accents`" (
-  sample: Sample,
+  drawn: KeyWithTwin,
   chosen: u8,
-  changes: List<Change>,
+  edits: List<WordEdit>,
 ) {
-  accepted = keys.expand(sample.key, sample.language)
-  words = changed(sample, accepted[chosen % accepted.size], changes.first_items(each(1..4)))
-  expected = sample.group(words.join(" "))
+  accepted = keys.expand(drawn.key, drawn.language)
+  words = edited(drawn, accepted[chosen % accepted.size], edits.first_items(each(1..4)))
+  expected = drawn.group(words.join(" "))
   if expected.starts_with("accents") { return }
 
   for at, word in words {
-    if word == "zzz" or sample.language.is_article(word) { continue }
+    if word == "zzz" or drawn.language.is_article(word) { continue }
     plain = phrases.without_accents(word)
     var wrong = copy words
     wrong[at] = if plain == word {
@@ -100,10 +100,10 @@ test "whatever articles an answer has, a wrong accent in any of its words only a
       copy plain
     }
 
-    kinds = sample.group(wrong.join(" "))
+    kinds = drawn.group(wrong.join(" "))
 
     // An article may be right as it stands, and `different_words` is told from what was written.
-    if plain == sample.twin {
+    if plain == drawn.twin {
       if not kinds.starts_with("accents") { continue }
       if kinds.contains("different_words") != expected.contains("different_words") { continue }
     }

@@ -1,5 +1,5 @@
 // A misplaced space neither hides a wrong accent nor makes a right one wrong.
-import ./grouping { group, Sample }
+import ./grouping { group, KeyWithTwin }
 import ./keys
 
 test "a space in the wrong place doesn't make a right accent wrong" {
@@ -30,13 +30,13 @@ test "a space in the wrong place doesn't hide a wrong accent, in an answer with 
 }
 
 type Position = Int where 0 <= it <= 3
-type Other = none_at_all | moved | ending | left_out | added
-type Space = missing_before | missing_after | spare(Position)
+type OtherSlip = none_at_all | moved | ending | left_out | added
+type MisplacedSpace = missing_before | missing_after | spare(Position)
 
 test "a word with a misplaced space has `accents` just if they're wrong, whatever else slips" (
   at: Position,
-  space: Space,
-  other: Other,
+  space: MisplacedSpace,
+  other: OtherSlip,
   other_at: Position,
 ) {
   is_wrong = each(false, true)
@@ -102,12 +102,12 @@ test "a word of the key and an article aren't taken for another that was split" 
 }
 
 test "whatever alternatives the key has, a misplaced space neither adds `accents` nor hides them" (
-  sample: Sample,
+  drawn: KeyWithTwin,
   chosen: u8,
   first: u8,
   unaccented: u8?,
 ) {
-  accepted = keys.expand(sample.key, sample.language)
+  accepted = keys.expand(drawn.key, drawn.language)
   var words = accepted[chosen % accepted.size].words().map(word => "{word}")
   if unaccented is some(at) {
     edit word = words[at % words.size]
@@ -124,8 +124,8 @@ test "whatever alternatives the key has, a misplaced space neither adds `accents
     misspaced[at].insert(1, " ")
   }
 
-  frame = each("_ zzz", "zzz _", "_ {sample.twin} zzz", "{sample.twin} zzz _")
+  frame = each("_ zzz", "zzz _", "_ {drawn.twin} zzz", "{drawn.twin} zzz _")
   (spaced, answer) = (frame.replace("_", words.join(" ")), frame.replace("_", misspaced.join(" ")))
-  expect (answer, sample.group(answer).starts_with("accents"))
-    == (answer, sample.group(spaced).starts_with("accents"))
+  expect (answer, drawn.group(answer).starts_with("accents"))
+    == (answer, drawn.group(spaced).starts_with("accents"))
 }

@@ -58,11 +58,11 @@ table Clause | right: Str         | wrong: Str {
   speaks     | "ahora habla poco" | "ahora hablé poco"
 }
 
-type Fate = kept | cut_short | left_out | replaced | followed
+type ClauseFate = kept | cut_short | left_out | replaced | followed
 
 test "whichever clauses are left out or replaced, just a wrong accent in the rest is found" (
   order: [u8; 6],
-  fates: [Fate; 6],
+  fates: [ClauseFate; 6],
   mistake: Clause,
 ) {
   miswritten: Clause? = each(none, some(mistake))
@@ -119,10 +119,10 @@ test "an accent that's on the wrong one of two like words is found, however the 
   expect group(key, answer, :spanish, true).starts_with("accents")
 }
 
-type Shape = whole | without_first_word | without_last_word
+type ClauseShape = whole | without_first_word | without_last_word
 type ClauseAt = Int where 0 <= it <= 5
 
-fn Shape.of(self, clause: Str) -> Text {
+fn ClauseShape.of(self, clause: Str) -> Text {
   words = clause.words().list()
   match self {
     :whole => clause
@@ -133,7 +133,7 @@ fn Shape.of(self, clause: Str) -> Text {
 
 test "wherever some clauses are moved, the answer has `accents` just if one is wrong" (
   order: [u8; 6],
-  shapes: [Shape; 6],
+  shapes: [ClauseShape; 6],
   cuts: [ClauseAt; 3],
   mistakes: List<Clause>,
   tests_accents: Bool,
