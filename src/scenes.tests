@@ -136,9 +136,14 @@ pub fn Sitting.release(self, approved: List<Text> = []) -> Reply {
   @course.release(@exam, approved)
 }
 
-// Each of the next six expects its change to be saved.
+// The helpers that return nothing expect their change to be saved.
 pub fn Sitting.upload(self, rows: [Str]) {
   expect @post("responses", responses(rows)).status() == 200
+}
+
+// The answers are those of s1, s2 and so on.
+pub fn Sitting.upload_numbered(self, answers: [Str]) {
+  for at, answer in answers { @upload(["s{at + 1}/{answer}"]) }
 }
 
 pub fn Sitting.remove(self, student: Str) {

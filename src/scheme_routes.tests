@@ -13,7 +13,7 @@ const coffee = one_question("french", "le café noir")
 fn sitting_with_scheme(answers: [Str], body: Str = coffee) -> Sitting {
   sitting = Sitting(body)
   sitting.replace_scheme(usual_scheme)
-  for at, answer in answers { sitting.upload(["s{at + 1}/{answer}"]) }
+  sitting.upload_numbered(answers)
   sitting
 }
 

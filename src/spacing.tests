@@ -12,6 +12,13 @@ test "a space in the wrong place doesn't make a right accent wrong" {
   expect group("il l'a mis là", "il l'a mis la hier", :french, true) == "accents extra_words"
 }
 
+test "a right accent stays right beside a misplaced space that isn't mended" {
+  for (key, answer) in [("en été", "en ét é ici"), ("il va à Paris", "il va à àParis")] {
+    expect mend(Phrase(answer, :french), [Phrase(key, :french)], :french) is none
+    expect not group(key, answer, :french, true).contains("accents")
+  }
+}
+
 test "a space in the wrong place doesn't hide a wrong accent, in an answer with another slip" {
   key = "il est allé jusqu'à Paris"
   others = "punctuation endings missing_words"
