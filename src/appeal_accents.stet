@@ -159,7 +159,7 @@ pub spec fn has_no_clash(exam: Exam, graded: Grades) -> Bool {
   }
 }
 
-// NOTES.md's rule 15, for two tidied answers.
+// What NOTES.md's rule 2 says of appeals and releases, for two tidied answers.
 spec fn is_broken_by(exam: Exam, question: Question, wrong: Str, right: Str) -> Bool {
   first = marking.verdict_for(question, exam.scheme, exam.language, wrong)
   second = marking.verdict_for(question, exam.scheme, exam.language, right)

@@ -184,7 +184,7 @@ pub fn Score.is_lower_than(self, earlier: Score) -> Bool {
     or (earlier.passed and not @passed)
 }
 
-// NOTES.md's lower grade. The shares are compared by cross-multiplying, so nothing is rounded.
+// README.md's lower grade. The shares are compared by cross-multiplying, so nothing is rounded.
 pub spec fn is_worse(now: Score, earlier: Score) -> Bool {
   has_fewer_points = now.points < earlier.points
   has_smaller_share =

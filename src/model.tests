@@ -1,6 +1,6 @@
-// Runs generated requests on the real server and on a plain model of NOTES.md, and compares every
-// preview, refusal, list of appeals and released grade. The model uses none of the server's code,
-// and its questions, rulings and appeals have whole points.
+// Runs generated requests on the real server and on a plain model of README.md and NOTES.md, and
+// compares every preview, refusal, list of appeals and released grade. The model uses none of the
+// server's code, and its questions, rulings and appeals have whole points.
 import json { Json }
 import server/scenarios { kill, start }
 import ./scenes { appeal, Course, new_course, release_body, rulings, with_server }
