@@ -115,8 +115,8 @@ const max_articles_between = 2
 
 // Whether the two share a neighbor that tells one twin from the other. A slip doesn't stop that,
 // unless it makes another word of the key. Nor do articles that were added in between, since for
-// "él y", the added "el" in "él el y" would then take the place of "él". That's why it isn't enough
-// here that the adjacent words are alike, as it is in `count_like_neighbors`.
+// "él y", the added "el" in "él el y" would otherwise take the place of "él". That's why it isn't
+// enough here that the adjacent words are alike, as it is in `count_like_neighbors`.
 fn Sides.has_telling_neighbor(self, place: Int, at: Int, side: Int) -> Bool {
   neighbor = @expected.get(place + side) else return false
   if neighbor.split == @expected[place].split { return false }  // Either could be the other.
