@@ -5,9 +5,9 @@
 1. If I wrote the same answer to a question as another student, I get the same points for it.
 2. On a question that tests accents, a wrong accent never earns full points, even by an appeal. My
    group earns less than the same group without `accents`, or nothing, whatever mix of scheme and
-   rulings marks the two, and even if either is still empty. No release is made while an appeal leaves
-   my answer earning something, and as much as an uploaded one without `accents` that differs from it
-   only in accents.
+   rulings marks the two, and even if either is still empty. If my answer has `accents`, an uploaded
+   one without that kind differs from it only in accents, and an appeal marks either, no release is made
+   unless mine earns less than the other, or nothing.
 3. My released grade only changes when the head releases a regrade, and is only lowered if the head
    approved that for me, by name, in that regrade. It is never taken away.
 4. What the head commits is exactly what the head previewed, and no grade is released while an
@@ -33,8 +33,8 @@
 11. While my appeal is in force, no ruling or scheme changes what my answer earns, and only then am I
     listed among the appeals. Once it's withdrawn, I earn what I would have without it.
 
-Rules 8 and 9 share one limit. An answer with just the letters of an accepted one may be taken for that
-one with a misplaced space, even if I meant other words.
+Rules 2, 8 and 9 share one limit. An answer with just the letters of an accepted one may be taken for
+that one with a misplaced space, even if I meant other words.
 
 ## Other rules
 

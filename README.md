@@ -21,7 +21,8 @@ SPEC.md makes three promises. The first and the last are proved, and the second 
    proved for every route, and it's checked again on each write. Signing in and reading the head's
    request are only tested.
 
-[The last section](#whats-proved-and-whats-only-tested) has the details.
+[The last section](#whats-proved-and-whats-only-tested) has the details, and NOTES.md lists the rules
+that must always hold.
 
 ## Running it
 
